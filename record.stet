@@ -8,6 +8,19 @@
 // An argument of a log call. A string is any bytes, and needs no zero byte after it.
 pub type Arg = signed(Int) | unsigned(u64) | float(F64) | pointer(u64) | string([u8]) | null_string
 
+// An argument as a reader gets it back. It owns its bytes, so the record's memory can be reused.
+pub type Value =
+  | signed(Int)
+  | unsigned(u64)
+  | float(F64)
+  | pointer(u64)
+  | string(KeptString)
+  | null_string
+
+pub data KeptString { bytes: List<u8> }
+
+pub data Unpacked { format_number: u32, values: List<Value> }
+
 // The buffer can't hold the record. `needed` is the smallest size that would do.
 pub data NoRoom { needed: Int }
 
@@ -60,5 +73,38 @@ fn Arg.tag_and_word(self) -> (u8, u64) {
     :pointer(address) => (pointer_tag, address)
     :string(bytes) => (string_tag, u64(bytes.size))
     :null_string => (null_string_tag, 0)
+  }
+}
+
+// Returns none unless `bytes` is a header and then whole arguments, with nothing after them.
+pub fn unpack(bytes: [u8]) -> Unpacked? {
+  if bytes.size < header_size { return none }
+
+  var values = List<Value>(), rest = bytes[header_size..]
+  while not rest.is_empty() {
+    (value, size) = try first_value(rest)
+    values.push(value)
+    rest = rest[size..]
+  }
+
+  Unpacked { format_number: bytes.load_le32(0), values }
+}
+
+// Returns the argument that `bytes` begins with, and how many bytes it takes.
+fn first_value(bytes: [u8]) -> (Value, Size)? {
+  if bytes.size < arg_size { return none }
+
+  word = bytes.load_le64(1)
+  match bytes[0] {
+    record.signed_tag => (:signed(Int.wrap(word)), arg_size)
+    record.unsigned_tag => (:unsigned(word), arg_size)
+    record.float_tag => (:float(F64.from_bits(word)), arg_size)
+    record.pointer_tag => (:pointer(word), arg_size)
+    record.null_string_tag if word == 0 => (:null_string, arg_size)
+    record.string_tag => {
+      end = arg_size + try Size.of(word)
+      (:string(KeptString { bytes: try bytes.slice(arg_size, end) }), end)
+    }
+    else => none
   }
 }

@@ -39,3 +39,47 @@ test "a buffer that's too small for the numbers is refused, and left alone" {
   expect pack(edit buffer, 1, [:signed(1), :float(2.0)]) fails NoRoom { needed: 26 }
   expect buffer.all(byte => byte == 0xee)
 }
+
+fn is_whole(value: Value, arg: Arg) -> Bool {
+  match (value, arg) {
+    (:signed(a), :signed(b)) => a == b
+    (:unsigned(a), :unsigned(b)) | (:pointer(a), :pointer(b)) => a == b
+    (:float(a), :float(b)) => a.bits() == b.bits()
+    (:string(kept), :string(bytes)) => kept.bytes == bytes
+    (:null_string, :null_string) => true
+    else => false
+  }
+}
+
+test "what fits comes back whole" (format_number: u32, args: [Arg]) {
+  size = 8 + 9 * args.size + args.sum(arg => if arg is :string(bytes) { bytes.size } else { 0 })
+  unpacked = unpack(packed(size, format_number, args)) else panic("it's damaged")
+  expect unpacked.format_number == format_number
+  expect unpacked.values.size == args.size
+  for index, value in unpacked.values { expect is_whole(value, args[index]) }
+}
+
+test "a torn record never gives all of its arguments" {
+  bytes = packed(100, 3, [:signed(1), :string("spindle"), :float(2.5), :string("x")])
+  for size in 0..bytes.size {
+    expect unpack(bytes[..size])?.values.size == match size {
+      8 => some(0)
+      17 => some(1)
+      33 => some(2)
+      42 => some(3)
+      else => none
+    }
+  }
+}
+
+test "unknown tags, impossible words and leftover bytes are damage" {
+  arg = each(
+    "00" + "0000000000000000",
+    "07" + "0000000000000000",
+    "06" + "0100000000000000",
+    "05" + "ffffffffffffffff",
+    "05" + "0200000000000000" + "68",
+    "01" + "0000000000000000" + "00",
+  )
+  expect unpack(codec.from_hex("00000000ffffffff" + arg) else panic("it's hex")) is none
+}
