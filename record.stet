@@ -1,9 +1,10 @@
 // The bytes of a record. Numbers are little-endian, and nothing is aligned.
 //
-//     header         the format's number (4 bytes), and the most that a string keeps (4 bytes)
+//     header         the format's number (4 bytes), and the cap (4 bytes)
 //     each argument  a tag (1 byte) and a word (8 bytes)
 //
-// A string's word is its whole size, and the bytes that it kept come right after the word.
+// A string's word is its whole size, and its bytes come right after the word. One that's longer
+// than the cap has only that many of them.
 
 // An argument of a log call. A string is any bytes, and needs no zero byte after it.
 pub type Arg = signed(Int) | unsigned(u64) | float(F64) | pointer(u64) | string([u8]) | null_string
@@ -17,11 +18,13 @@ pub type Value =
   | string(KeptString)
   | null_string
 
-pub data KeptString { bytes: List<u8> }
+// The start of a string, and how many more bytes it had. `cut` is 0 unless it was shortened.
+pub data KeptString { bytes: List<u8>, cut: u64 }
 
 pub data Unpacked { format_number: u32, values: List<Value> }
 
-// The buffer can't hold the record. `needed` is the smallest size that would do.
+// The buffer can't hold the record, even with its strings emptied. `needed` is the smallest size
+// that would do.
 pub data NoRoom { needed: Int }
 
 // What a record takes before its first argument.
@@ -38,14 +41,15 @@ const pointer_tag = 4
 const string_tag = 5
 const null_string_tag = 6
 
-const no_cap = 0xffff_ffff
+const max_cap = 0xffff_ffff
 
 pub fn pack(edit buffer: [u8], format_number: u32, args: [Arg]) -> Size fails NoRoom {
-  needed = header_size + arg_size * args.size + args.sum(arg => arg.string_size())
+  needed = header_size + arg_size * args.size
   if needed > buffer.size { fail NoRoom { needed } }
 
+  cap = largest_cap(args, buffer.size - needed)
   buffer.store_le32(0, format_number)
-  buffer.store_le32(4, no_cap)
+  buffer.store_le32(4, cap)
   var at = header_size
   for arg in args {
     (tag, word) = arg.tag_and_word()
@@ -53,12 +57,44 @@ pub fn pack(edit buffer: [u8], format_number: u32, args: [Arg]) -> Size fails No
     buffer.store_le64(at + 1, word)
     at += arg_size
     if arg is :string(bytes) {
-      buffer[at..at + bytes.size].copy_from(bytes)
-      at += bytes.size
+      kept = min(bytes.size, Int(cap))
+      buffer[at..at + kept].copy_from(bytes[..kept])
+      at += kept
     }
   }
 
   at
+}
+
+// Returns the largest cap under which the strings fit in `room`. One cap for all of them means that
+// the longest are shortened first, so a long path can't crowd out the short name that follows it.
+fn largest_cap(args: [Arg], room: Size) -> u32 {
+  if fits_whole(args, room) { return max_cap }
+
+  // Each pass shares the spare room among the strings that want more. It only leaves enough for
+  // another pass if one of them needed less than its share.
+  var cap = 0
+  loop {
+    var spare: Int = room, longer = 0
+    for arg in args {
+      spare -= min(arg.string_size(), cap)
+      longer += Int(arg.string_size() > cap)
+    }
+
+    if spare < longer { return u32(cap) }
+    cap += spare / longer
+    if cap >= max_cap { return max_cap }
+  }
+}
+
+fn fits_whole(args: [Arg], room: Size) -> Bool {
+  var spare: Int = room
+  for arg in args {
+    spare -= arg.string_size()
+    if spare < 0 { return false }
+  }
+
+  true
 }
 
 fn Arg.string_size(self) -> Size {
@@ -80,9 +116,10 @@ fn Arg.tag_and_word(self) -> (u8, u64) {
 pub fn unpack(bytes: [u8]) -> Unpacked? {
   if bytes.size < header_size { return none }
 
+  cap = bytes.load_le32(4)
   var values = List<Value>(), rest = bytes[header_size..]
   while not rest.is_empty() {
-    (value, size) = try first_value(rest)
+    (value, size) = try first_value(rest, cap)
     values.push(value)
     rest = rest[size..]
   }
@@ -91,7 +128,7 @@ pub fn unpack(bytes: [u8]) -> Unpacked? {
 }
 
 // Returns the argument that `bytes` begins with, and how many bytes it takes.
-fn first_value(bytes: [u8]) -> (Value, Size)? {
+fn first_value(bytes: [u8], cap: u32) -> (Value, Size)? {
   if bytes.size < arg_size { return none }
 
   word = bytes.load_le64(1)
@@ -102,8 +139,12 @@ fn first_value(bytes: [u8]) -> (Value, Size)? {
     record.pointer_tag => (:pointer(word), arg_size)
     record.null_string_tag if word == 0 => (:null_string, arg_size)
     record.string_tag => {
-      end = arg_size + try Size.of(word)
-      (:string(KeptString { bytes: try bytes.slice(arg_size, end) }), end)
+      end = arg_size + Int(min(word, u64(cap)))
+      stored = try bytes.slice(arg_size, end)
+
+      // The packer cuts at any byte, to save time. Half of a UTF-8 character is dropped here.
+      kept = if word > cap { stored.trim_partial_char() } else { stored }
+      (:string(KeptString { bytes: kept, cut: word - u64(kept.size) }), end)
     }
     else => none
   }

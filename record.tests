@@ -45,7 +45,7 @@ fn is_whole(value: Value, arg: Arg) -> Bool {
     (:signed(a), :signed(b)) => a == b
     (:unsigned(a), :unsigned(b)) | (:pointer(a), :pointer(b)) => a == b
     (:float(a), :float(b)) => a.bits() == b.bits()
-    (:string(kept), :string(bytes)) => kept.bytes == bytes
+    (:string(kept), :string(bytes)) => kept.bytes == bytes and kept.cut == 0
     (:null_string, :null_string) => true
     else => false
   }
@@ -82,4 +82,66 @@ test "unknown tags, impossible words and leftover bytes are damage" {
     "01" + "0000000000000000" + "00",
   )
   expect unpack(codec.from_hex("00000000ffffffff" + arg) else panic("it's hex")) is none
+}
+
+// Packs the strings with `room` bytes for their contents, and shows what's left of each.
+fn shortened(room: Size, strings: [Text]) -> Text {
+  bytes = packed(8 + 9 * strings.size + room, 0, strings.map(text => Arg.string(text.bytes)))
+  unpacked = unpack(bytes) else panic("it's damaged")
+  parts = unpacked.values.map(value => {
+    :string(kept) = value else panic("it's a string")
+    "{kept.bytes.utf8_lossy()}+{kept.cut}"
+  })
+
+  parts.join(" ")
+}
+
+test shortened {
+  6, ["abcdef"]                                 => "abcdef+0"
+  5, ["abcdef"]                                 => "abcde+1"
+  0, ["abcdef", ""]                             => "+6 +0"
+  8, ["abcdefghij", "xy"]                       => "abcdef+4 xy+0"
+  7, ["abcdef", "uvwxyz"]                       => "abc+3 uvw+3"
+  12, ["a", "abcdefghij", "abcd", "abcdefghij"] => "a+0 abc+7 abc+1 abc+7"
+  13, ["a", "abcdefghij", "abcd", "abcdefghij"] => "a+0 abcd+6 abcd+0 abcd+6"
+  6, ["Montréal"]                               => "Montr+4"
+  7, ["Montréal"]                               => "Montré+2"
+  3, ["🍁!"]                                    => "+5"
+}
+
+test "a shortened record's layout, worked by hand" {
+  expect codec.hex(packed(19, 1, [:string("hello")]))
+    == "01000000" + "02000000" + "05" + "0500000000000000" + "6865"
+}
+
+test "a whole string keeps a broken last character" {
+  unpacked = unpack(packed(19, 0, [:string([0x61, 0xc3])])) else panic("it's damaged")
+  expect is_whole(unpacked.values[0], :string([0x61, 0xc3]))
+}
+
+// The plain way to make strings fit: take a byte from all of the longest ones, until they do.
+fn plainly_kept(sizes: [u8], room: Size) -> List<Int> {
+  var kept = sizes.map(size => Int(size))
+  while kept.sum() > room {
+    longest = kept.max() else panic("there's a string")
+    for edit size in kept {
+      if size == longest { size -= 1 }
+    }
+  }
+
+  kept
+}
+
+test "the longest strings are shortened, and numbers never are" (sizes: [u8], room: u8, n: Int) {
+  letters = List.filled_by(255, i => u8(i % 26) + 'a')
+  var args = List<Arg>()
+  for size in sizes { args.extend([:string(letters[..size]), :signed(n)]) }
+
+  unpacked = unpack(packed(8 + 9 * args.size + room, 0, args)) else panic("it's damaged")
+  expect unpacked.values.size == args.size
+  for index, kept in plainly_kept(sizes, room) {
+    expect unpacked.values[2 * index]
+      == :string(KeptString { bytes: letters[..kept], cut: u64(sizes[index] - kept) })
+    expect unpacked.values[2 * index + 1] == :signed(n)
+  }
 }
