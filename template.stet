@@ -9,7 +9,14 @@ pub type Width = Int where 0 <= it <= max_width
 // The C type that a length modifier names, on 64-bit Linux.
 pub type Length = char | short | int | long
 
-pub type Base = octal | decimal | hex | upper_hex
+pub table Base | radix: Radix | prefix: Str {
+  octal        | 8            | ""
+  decimal      | 10           | ""
+  hex          | 16           | "0x"
+  upper_hex    | 16           | "0X"
+}
+
+pub type Radix = u64 where it is 8 | 10 | 16
 pub type FloatLetter = u8 where it is 'f' | 'F' | 'e' | 'E' | 'g' | 'G' | 'a' | 'A'
 
 pub type Kind =

@@ -1,0 +1,66 @@
+// Writes one value as printf would, with its flags, its width and its precision.
+
+import ./template { Base, Style, Width }
+
+// A value that's written out but not yet padded. Padding with zeros goes between the prefix and
+// the body.
+pub data Field { sign: Str = "", prefix: Str = "", body: List<u8>, takes_zeros: Bool = false }
+
+pub fn put(edit out: List<u8>, field: Field, style: Style) {
+  padding = max(style.width - field.sign.size - field.prefix.size - field.body.size, 0)
+  pads_with_zeros = field.takes_zeros and style.is_zero_padded and not style.is_left_aligned
+
+  if not style.is_left_aligned and not pads_with_zeros { out.grow_by(padding, ' ') }
+  out.extend(field.sign)
+  out.extend(field.prefix)
+  if pads_with_zeros { out.grow_by(padding, '0') }
+  out.extend(field.body)
+  if style.is_left_aligned { out.grow_by(padding, ' ') }
+}
+
+pub fn signed(n: Int, style: Style) -> Field {
+  magnitude = u64(if n < 0 { -i128(n) } else { i128(n) })
+  Field { ..unsigned(magnitude, :decimal, style), sign: sign(n < 0, style) }
+}
+
+pub fn unsigned(n: u64, base: Base, style: Style) -> Field {
+  var body = digits(n, base, style.precision else 1)
+  if style.is_alternate and base == :octal and body.first() != some('0') { body.insert(0, '0') }
+
+  Field {
+    prefix: if style.is_alternate and n != 0 { base.prefix } else { "" },
+    body,
+    takes_zeros: style.precision is none,
+  }
+}
+
+// C leaves the look of a pointer open, and this is glibc's.
+pub fn pointer(address: u64, style: Style) -> Field {
+  if address == 0 { return Field { body: "(nil)".bytes } }
+  Field { ..unsigned(address, :hex, style), sign: sign(false, style), prefix: "0x" }
+}
+
+fn sign(is_negative: Bool, style: Style) -> Str {
+  if is_negative { "-" } else if style.has_plus { "+" } else if style.has_space { " " } else { "" }
+}
+
+// Zero has no digits of its own, which is how `%.0d` comes to print nothing for it.
+fn digits(n: u64, base: Base, at_least: Width) -> List<u8> {
+  var written = List<u8>(), rest = n
+  while rest > 0 or written.size < at_least {
+    digit = u8(rest % base.radix)
+    written.push(
+      if digit < 10 {
+        '0' + digit
+      } else if base == :upper_hex {
+        'A' + digit - 10
+      } else {
+        'a' + digit - 10
+      }
+    )
+    rest /= base.radix
+  }
+
+  written.reverse()
+  written
+}
