@@ -1,6 +1,8 @@
 // Writes one value as printf would, with its flags, its width and its precision.
 
-import ./template { Base, Style, Width }
+import printf
+import ./record { KeptString }
+import ./template { Base, FloatLetter, Style, Width }
 
 // A value that's written out but not yet padded. Padding with zeros goes between the prefix and
 // the body.
@@ -38,6 +40,53 @@ pub fn unsigned(n: u64, base: Base, style: Style) -> Field {
 pub fn pointer(address: u64, style: Style) -> Field {
   if address == 0 { return Field { body: "(nil)".bytes } }
   Field { ..unsigned(address, :hex, style), sign: sign(false, style), prefix: "0x" }
+}
+
+pub fn float(bits: u64, letter: FloatLetter, style: Style) -> Field {
+  x = F64.from_bits(bits)
+
+  // The package printf works out the exact digits. It's never given a sign or a width.
+  flag = if style.is_alternate { "#" } else { "" }
+  precision = if style.precision is some(places) { ".{places}" } else { "" }
+  text = printf.format("%{flag}{precision}{Char(letter)}", [:float(x.abs())]) catch e {
+    panic("a float's conversion is always valid: {e}")
+  }
+
+  prefix = if letter == 'a' and x.is_finite() {
+    "0x"
+  } else if letter == 'A' and x.is_finite() {
+    "0X"
+  } else {
+    ""
+  }
+
+  Field {
+    sign: sign((bits >> 63) == 1, style),
+    prefix,
+    body: text.bytes[prefix.size..],
+    takes_zeros: x.is_finite(),
+  }
+}
+
+// The mark is added after the precision has been applied, so that no precision can hide it.
+pub fn string(kept: KeptString, style: Style) -> Field {
+  shown = kept.bytes.first_items(style.precision else kept.bytes.size)
+  Field { body: concat([shown, cut_mark(kept.cut)]) }
+}
+
+// This is glibc's too, which prints nothing in place of a part of the word.
+pub fn null_string(style: Style) -> Field {
+  word = "(null)"
+  Field { body: if style.precision is some(most) and most < word.size { [] } else { word.bytes } }
+}
+
+// Returns what follows a string that has lost its last `cut` bytes.
+pub fn cut_mark(cut: u64) -> Text {
+  match cut {
+    0 => ""
+    1 => "[...1 byte cut]"
+    else => "[...{cut} bytes cut]"
+  }
 }
 
 fn sign(is_negative: Bool, style: Style) -> Str {

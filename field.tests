@@ -58,3 +58,47 @@ test "every integer reads back as itself" (n: Int, bits: u64, base: Base) {
   expect show_signed("", n).to_int() == n
   expect show_unsigned("", base, bits).bytes.parse_digits_u64(Int(base.radix)) == bits
 }
+
+fn show_float(flags: Str, letter: FloatLetter, x: F64) -> Text {
+  padded(float(x.bits(), letter, styled(flags)), flags)
+}
+
+test show_float {
+  "", 'f', 1.5               => "1.500000"
+  ".0", 'f', 2.5             => "2"
+  "#.0", 'f', 2.5            => "2."
+  ".20", 'f', 0.1            => "0.10000000000000000555"
+  "09.2", 'f', -3.14159      => "-00003.14"
+  ".1", 'f', -0.0            => "-0.0"
+  "+.2", 'E', 12345.0        => "+1.23E+04"
+  "", 'g', 0.00001           => "1e-05"
+  "#", 'g', 100.0            => "100.000"
+  "012", 'a', -1.5           => "-0x0001.8p+0"
+  ".2", 'A', 255.0           => "0X1.FEP+7"
+  "06", 'f', -F64.infinity() => "  -inf"
+}
+
+test "a NaN keeps its sign" {
+  expect padded(float(0x7ff8_0000_0000_0000, 'A', Style {}), "05") == "  NAN"
+  expect padded(float(0xfff8_0000_0000_0000, 'e', Style {}), "") == "-nan"
+}
+
+fn show_string(flags: Str, text: Str, cut: u64) -> Text {
+  padded(string(KeptString { bytes: text.bytes, cut }, styled(flags)), flags)
+}
+
+test show_string {
+  "", "100%d", 0    => "100%d"
+  "05", "ab", 0     => "   ab"
+  "-5.2", "abcd", 0 => "ab   "
+  "4", "é", 0       => "  é"
+  "", "ab", 1       => "ab[...1 byte cut]"
+  "", "", 40        => "[...40 bytes cut]"
+  ".0", "ab", 2     => "[...2 bytes cut]"
+  "-20", "ab", 2    => "ab[...2 bytes cut]  "
+}
+
+test "a null string is the whole word or nothing" {
+  expect padded(null_string(styled("7.6")), "7.6") == " (null)"
+  expect padded(null_string(styled(".5")), ".5") == ""
+}

@@ -6,14 +6,21 @@
 // A string's word is its whole size, and its bytes come right after the word. One that's longer
 // than the cap has only that many of them.
 
-// An argument of a log call. A string is any bytes, and needs no zero byte after it.
-pub type Arg = signed(Int) | unsigned(u64) | float(F64) | pointer(u64) | string([u8]) | null_string
+// An argument of a log call. A string is any bytes, and needs no zero byte after it. A
+// double travels as its bits, since an F64 wouldn't keep the sign or the payload of a NaN.
+pub type Arg =
+  | signed(Int)
+  | unsigned(u64)
+  | float_bits(u64)
+  | pointer(u64)
+  | string([u8])
+  | null_string
 
 // An argument as a reader gets it back. It owns its bytes, so the record's memory can be reused.
 pub type Value =
   | signed(Int)
   | unsigned(u64)
-  | float(F64)
+  | float_bits(u64)
   | pointer(u64)
   | string(KeptString)
   | null_string
@@ -105,7 +112,7 @@ fn Arg.tag_and_word(self) -> (u8, u64) {
   match self {
     :signed(n) => (signed_tag, u64.wrap(n))
     :unsigned(n) => (unsigned_tag, n)
-    :float(x) => (float_tag, x.bits())
+    :float_bits(bits) => (float_tag, bits)
     :pointer(address) => (pointer_tag, address)
     :string(bytes) => (string_tag, u64(bytes.size))
     :null_string => (null_string_tag, 0)
@@ -135,7 +142,7 @@ fn first_value(bytes: [u8], cap: u32) -> (Value, Size)? {
   match bytes[0] {
     record.signed_tag => (:signed(Int.wrap(word)), arg_size)
     record.unsigned_tag => (:unsigned(word), arg_size)
-    record.float_tag => (:float(F64.from_bits(word)), arg_size)
+    record.float_tag => (:float_bits(word), arg_size)
     record.pointer_tag => (:pointer(word), arg_size)
     record.null_string_tag if word == 0 => (:null_string, arg_size)
     record.string_tag => {

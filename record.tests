@@ -12,7 +12,7 @@ test "the layout, worked by hand" {
   args: List<Arg> = [
     :signed(-2),
     :unsigned(258),
-    :float(1.0),
+    :float_bits(F64(1.0).bits()),
     :pointer(16),
     :string("hi"),
     :null_string,
@@ -31,12 +31,15 @@ test "the layout, worked by hand" {
 
 test "a record may fill its buffer exactly" {
   expect packed(8, 1, []).size == 8
-  expect packed(26, 1, [:signed(1), :float(2.0)]).size == 26
+  expect packed(26, 1, [:signed(1), :float_bits(F64(2.0).bits())]).size == 26
 }
 
 test "a buffer that's too small for the numbers is refused, and left alone" {
   var buffer = List.filled(each(0..26), u8(0xee))
-  expect pack(edit buffer, 1, [:signed(1), :float(2.0)]) fails NoRoom { needed: 26 }
+  expect pack(edit buffer, 1, [:signed(1), :float_bits(F64(2.0).bits())]) fails NoRoom {
+    needed: 26,
+  }
+
   expect buffer.all(byte => byte == 0xee)
 }
 
@@ -44,7 +47,7 @@ fn is_whole(value: Value, arg: Arg) -> Bool {
   match (value, arg) {
     (:signed(a), :signed(b)) => a == b
     (:unsigned(a), :unsigned(b)) | (:pointer(a), :pointer(b)) => a == b
-    (:float(a), :float(b)) => a.bits() == b.bits()
+    (:float_bits(a), :float_bits(b)) => a == b
     (:string(kept), :string(bytes)) => kept.bytes == bytes and kept.cut == 0
     (:null_string, :null_string) => true
     else => false
@@ -60,7 +63,8 @@ test "what fits comes back whole" (format_number: u32, args: [Arg]) {
 }
 
 test "a torn record never gives all of its arguments" {
-  bytes = packed(100, 3, [:signed(1), :string("spindle"), :float(2.5), :string("x")])
+  bytes =
+    packed(100, 3, [:signed(1), :string("spindle"), :float_bits(F64(2.5).bits()), :string("x")])
   for size in 0..bytes.size {
     expect unpack(bytes[..size])?.values.size == match size {
       8 => some(0)
