@@ -7,7 +7,12 @@ export const max_width = 65_535
 pub type Width = Int where 0 <= it <= max_width
 
 // The C type that a length modifier names, on 64-bit Linux.
-pub type Length = char | short | int | long
+pub table Length | bits: Int {
+  char           | 8
+  short          | 16
+  int            | 32
+  long           | 64
+}
 
 pub table Base | radix: Radix | prefix: Str {
   octal        | 8            | ""

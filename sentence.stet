@@ -1,0 +1,115 @@
+// Checks a record's values against a template, and writes the sentence if they agree.
+
+import ./field { Field }
+import ./record { Value }
+import ./template { Kind, Role, Slot, Style, Template, Width, max_width }
+
+// How a record disagrees with its format. A number is an argument's position, from 0.
+pub type Mismatch = too_few_arguments | too_many_arguments | wrong_type(Size) | out_of_range(Size)
+
+Mismatch is Shown {
+  fn text(self) -> Text {
+    match self {
+      :too_few_arguments => "too few arguments"
+      :too_many_arguments => "too many arguments"
+      :wrong_type(index) => "argument {index + 1} has the wrong type"
+      :out_of_range(index) => "argument {index + 1} is out of range"
+    }
+  }
+}
+
+pub fn write(form: Template, values: [Value]) -> List<u8> fails Mismatch {
+  if find_mismatch(form.slots, values) is some(mismatch) { fail mismatch }
+
+  var out = List<u8>(), stars = Stars {}
+  for index, slot in form.slots {
+    out.extend(slot.before)
+    value = values[index]
+    match slot.role {
+      :width => stars.width = Int(integer(value))
+      :precision => stars.precision = Int(integer(value))
+      :field(kind, written) => {
+        style = stars.applied_to(written)
+        field.put(edit out, field_of(kind, value, style), style)
+        stars = Stars {}
+      }
+    }
+  }
+
+  out.extend(form.after)
+  out
+}
+
+fn find_mismatch(slots: [Slot], values: [Value]) -> Mismatch? {
+  if values.size < slots.size { return :too_few_arguments }
+  if values.size > slots.size { return :too_many_arguments }
+
+  for index, slot in slots {
+    value = values[index]
+    if not has_type_for(slot.role, value) { return :wrong_type(index) }
+    if range_of(slot.role) is some((low, high)) and not low <= integer(value) <= high {
+      return :out_of_range(index)
+    }
+  }
+
+  none
+}
+
+// Either sort of integer will do for any integer conversion, since C promotes a uint8_t to an int,
+// and a literal is one too. It's the value that has to fit.
+table has_type_for(role: Role, value: Value) -> Bool {
+  :width or :precision | :signed(_) or :unsigned(_) => true
+  :field(:signed(_) | :unsigned(_, _) | :char, _) | :signed(_) or :unsigned(_) => true
+  :field(:float(_), _) | :float_bits(_)             => true
+  :field(:string, _)   | :string(_) or :null_string => true
+  :field(:pointer, _)  | :pointer(_)                => true
+  _                    | _                          => false
+}
+
+// The integers that a role takes. For any other, printf would show a number that wasn't logged.
+fn range_of(role: Role) -> (i128, i128)? {
+  match role {
+    :width => (-max_width, max_width)
+    :precision => (-(1 << 31), max_width)
+    :field(:signed(length), _) => (-(1 << (length.bits - 1)), (1 << (length.bits - 1)) - 1)
+    :field(:unsigned(length, _), _) => (0, (1 << length.bits) - 1)
+    :field(:char, _) => (-128, 255)  // C's char may be signed or not.
+    :field(:float(_) | :string | :pointer, _) => none
+  }
+}
+
+fn integer(value: Value) -> i128 {
+  match value {
+    :signed(n) => i128(n)
+    :unsigned(n) => i128(n)
+    else => panic("its type was checked")
+  }
+}
+
+// The arguments that were given for the stars of the next field.
+type Stars { width: Int? = none, precision: Int? = none }
+
+// As in C, a negative width aligns to the left, and a negative precision is as good as none.
+fn Stars.applied_to(self, written: Style) -> Style {
+  var style = written
+  if @width is some(width) {
+    style.width = width.abs()
+    if width < 0 { style.is_left_aligned = true }
+  }
+
+  if @precision is some(precision) and precision >= 0 { style.precision = precision }
+  style
+}
+
+fn field_of(kind: Kind, value: Value, style: Style) -> Field {
+  match (kind, value) {
+    (:signed(_), _) => field.signed(Int(integer(value)), style)
+    (:unsigned(_, base), _) => field.unsigned(u64(integer(value)), base, style)
+    (:char, _) => Field { body: [u8.wrap(integer(value))] }
+    (:float(letter), :float_bits(bits)) => field.float(bits, letter, style)
+    (:string, :string(kept)) => field.string(kept, style)
+    (:string, :null_string) => field.null_string(style)
+    (:pointer, :pointer(address)) => field.pointer(address, style)
+    else => panic("its type was checked")
+  }
+}
