@@ -2,7 +2,7 @@
 
 import printf
 import ./record { KeptString }
-import ./template { Base, FloatLetter, Style, Width }
+import ./template { Base, FloatLetter, Precision, Style }
 
 // A value that's written out but not yet padded. Padding with zeros goes between the prefix and
 // the body.
@@ -94,7 +94,7 @@ fn sign(is_negative: Bool, style: Style) -> Str {
 }
 
 // Zero has no digits of its own, which is how `%.0d` comes to print nothing for it.
-fn digits(n: u64, base: Base, at_least: Width) -> List<u8> {
+fn digits(n: u64, base: Base, at_least: Precision) -> List<u8> {
   var written = List<u8>(), rest = n
   while rest > 0 or written.size < at_least {
     digit = u8(rest % base.radix)

@@ -2,7 +2,7 @@
 
 import ./field { Field }
 import ./record { Value }
-import ./template { Kind, Role, Slot, Style, Template, Width, max_width }
+import ./template { Kind, Role, Slot, Style, Template, max_width }
 
 // How a record disagrees with its format. A number is an argument's position, from 0.
 pub type Mismatch = too_few_arguments | too_many_arguments | wrong_type(Size) | out_of_range(Size)
@@ -27,7 +27,7 @@ pub fn write(form: Template, values: [Value]) -> List<u8> fails Mismatch {
     value = values[index]
     match slot.role {
       :width => stars.width = Int(integer(value))
-      :precision => stars.precision = Int(integer(value))
+      :precision(_) => stars.precision = Int(integer(value))
       :field(kind, written) => {
         style = stars.applied_to(written)
         field.put(edit out, field_of(kind, value, style), style)
@@ -58,19 +58,19 @@ fn find_mismatch(slots: [Slot], values: [Value]) -> Mismatch? {
 // Either sort of integer will do for any integer conversion, since C promotes a uint8_t to an int,
 // and a literal is one too. It's the value that has to fit.
 table has_type_for(role: Role, value: Value) -> Bool {
-  :width or :precision | :signed(_) or :unsigned(_) => true
+  :width or :precision(_) | :signed(_) or :unsigned(_) => true
   :field(:signed(_) | :unsigned(_, _) | :char, _) | :signed(_) or :unsigned(_) => true
-  :field(:float(_), _) | :float_bits(_)             => true
-  :field(:string, _)   | :string(_) or :null_string => true
-  :field(:pointer, _)  | :pointer(_)                => true
-  _                    | _                          => false
+  :field(:float(_), _)    | :float_bits(_)             => true
+  :field(:string, _)      | :string(_) or :null_string => true
+  :field(:pointer, _)     | :pointer(_)                => true
+  _                       | _                          => false
 }
 
 // The integers that a role takes. For any other, printf would show a number that wasn't logged.
 fn range_of(role: Role) -> (i128, i128)? {
   match role {
     :width => (-max_width, max_width)
-    :precision => (-(1 << 31), max_width)
+    :precision(most) => (-(1 << 31), most)
     :field(:signed(length), _) => (-(1 << (length.bits - 1)), (1 << (length.bits - 1)) - 1)
     :field(:unsigned(length, _), _) => (0, (1 << length.bits) - 1)
     :field(:char, _) => (-128, 255)  // C's char may be signed or not.

@@ -14,6 +14,7 @@ test written {
   "[%*d] [%d]", [:signed(4), :signed(7), :signed(8)] => "[   7] [8]"
   "[%0*d]", [:signed(-4), :signed(7)]                => "[7   ]"
   "[%*.*s]", [:unsigned(4), :unsigned(2), text("abc")] => "[  ab]"
+  "%.*s", [:signed(0x7fff_ffff), text("abc")]        => "abc"
   "%.*f", [:signed(-1), float(0.5)]                  => "0.500000"
 }
 

@@ -1,10 +1,15 @@
 // Reads a printf-style format into a template, which has a slot for each argument that it takes.
 
-// The largest width or precision. Without a limit, one stray `*` argument could ask the reader for
-// gigabytes of padding.
+// The largest width, and the largest precision of a number. Without a limit, one stray `*` argument
+// could ask the reader for gigabytes of padding.
 export const max_width = 65_535
 
 pub type Width = Int where 0 <= it <= max_width
+
+// A string's precision only takes bytes away, so it may be as large as C's int.
+pub type Precision = Int where 0 <= it <= max_c_int
+
+const max_c_int = 0x7fff_ffff
 
 // The C type that a length modifier names, on 64-bit Linux.
 pub table Length | bits: Int {
@@ -40,11 +45,12 @@ pub data Style {
   is_alternate: Bool = false,
   is_zero_padded: Bool = false,
   width: Width = 0,
-  precision: Width? = none,
+  precision: Precision? = none,
 }
 
-// What an argument is for. A `*` gives the width or the precision of the next field.
-pub type Role = width | precision | field(Kind, Style)
+// What an argument is for. A `*` gives the width or the precision of the next field, and a
+// precision says how large it may be.
+pub type Role = width | precision(Precision) | field(Kind, Style)
 
 // `before` is the plain text that's printed ahead of the argument.
 pub data Slot { before: List<u8>, role: Role }
@@ -76,14 +82,17 @@ pub fn parse(format: [u8]) -> Template fails BadConversion {
 // Reads what follows a `%`, and returns the roles of the one to three arguments that it takes.
 fn Reader.read_conversion(edit self) -> List<Role>? {
   var roles = List<Role>(), style = @read_flags()
-  if @skip("*") { roles.push(:width) } else { style.width = try @read_width() }
-  if @skip(".*") {
-    roles.push(:precision)
-  } else if @skip(".") {
-    style.precision = try @read_width()
-  }
+  if @skip("*") { roles.push(:width) } else { style.width = try Width.of(try @read_number()) }
 
-  roles.push(:field(try @read_kind(), style))
+  has_star = @skip(".*")
+  if not has_star and @skip(".") { style.precision = try Precision.of(try @read_number()) }
+
+  kind = try @read_kind()
+  max_precision: Precision = if kind is :string { max_c_int } else { max_width }
+  if style.precision is some(precision) and precision > max_precision { return none }
+  if has_star { roles.push(:precision(max_precision)) }
+
+  roles.push(:field(kind, style))
   roles
 }
 
@@ -104,9 +113,9 @@ fn Reader.read_flags(edit self) -> Style {
 const digit_bytes = ascii_set("0123456789")
 
 // As in C, no digits means 0.
-fn Reader.read_width(edit self) -> Width? {
+fn Reader.read_number(edit self) -> Int? {
   digits = @read_run(digit_bytes)
-  if digits.is_empty() { 0 } else { Width.of(try digits.parse_digits(10)) }
+  if digits.is_empty() { 0 } else { digits.parse_digits(10) }
 }
 
 const modifier_bytes = ascii_set("hljzt")

@@ -31,6 +31,7 @@ test "flags, widths and precisions" {
     ("%-+s", Style { is_left_aligned: true, has_plus: true }),
     ("%# #'s", Style { is_alternate: true, has_space: true }),
     ("%0010.03s", Style { is_zero_padded: true, width: 10, precision: 3 }),
+    ("%.2147483647s", Style { precision: 0x7fff_ffff }),
     ("%.s", Style { precision: 0 }),
     ("%65535.65535s", Style { width: 65_535, precision: 65_535 }),
   )
@@ -38,8 +39,8 @@ test "flags, widths and precisions" {
 }
 
 test "each star takes an argument, ahead of its field" {
-  expect roles("%*.*s") == [:width, :precision, :field(:string, Style {})]
-  expect roles("%5.*s") == [:precision, :field(:string, Style { width: 5 })]
+  expect roles("%*.*s") == [:width, :precision(0x7fff_ffff), :field(:string, Style {})]
+  expect roles("%5.*p") == [:precision(65_535), :field(:pointer, Style { width: 5 })]
 }
 
 test "what can't be rendered is refused, with its place" {
@@ -66,6 +67,7 @@ test "what can't be rendered is refused, with its place" {
     "%5-d",
     "%65536d",
     "%.65536f",
+    "%.2147483648s",
     "%99999999999999999999d",
   )
   expect parse("%d %% " + bad) fails BadConversion { offset: 6 }
