@@ -1,0 +1,74 @@
+fn packed(buffer_size: Size, format_number: u32, args: [Arg]) -> List<u8> {
+  var buffer = List.filled(buffer_size, u8(0))
+  size = pack(edit buffer, format_number, args)
+  copy buffer[..size]
+}
+
+fn entry(text: Str) -> Format { Format { text: text.bytes } }
+fn float(x: F64) -> Arg { :float_bits(x.bits()) }
+
+test "a record is rendered by the format that has its number" {
+  bytes = packed(64, 1, [:string("x"), :signed(-42), float(0.25), :unsigned(u64.max_value())])
+  rendered = render(bytes, [entry("idle"), entry("axis %-2s at %+05d, %.1e off, tick %llu")])
+  expect rendered.outcome == :sentence
+  expect rendered.text == "axis x  at -0042, 2.5e-01 off, tick 18446744073709551615"
+}
+
+test "the sentence shows where a string was shortened" {
+  bytes = packed(48, 0, [:string("/var/lib/recipes/maple.cfg"), :string("busy"), :signed(16)])
+  expect render(bytes, [entry("%s is %s (%d)")]).text == "/var/lib/[...17 bytes cut] is busy (16)"
+}
+
+test "a record that disagrees is listed, with every value exact" {
+  args: List<Arg> = [
+    :signed(Int.min_value()),
+    :unsigned(u64.max_value()),
+    float(-0.1),
+    :pointer(255),
+    :null_string,
+    :string("a\"b\\\né and so on"),
+  ]
+  rendered = render(packed(69, 0, args), [entry("%lld %llu %d %p %s %s")])
+  expect rendered.outcome == :mismatch(:wrong_type(2))
+  expect rendered.text
+    == "<raw record, format 0: argument 3 has the wrong type> "
+      + "signed -9223372036854775808, unsigned 18446744073709551615, float -0.10000000000000001, "
+      + `pointer 0xff, null string, string "a\"b\\\x0a\xc3\xa9"[...10 bytes cut]`
+}
+
+test "a listing says why it isn't a sentence" {
+  formats = [entry("%u"), entry("%d %d"), entry("idle"), entry("at %n"), entry("")]
+  (number, outcome, reason): (u32, Outcome, Str) = each(
+    (0, :mismatch(:out_of_range(0)), "argument 1 is out of range"),
+    (1, :mismatch(:too_few_arguments), "too few arguments"),
+    (2, :mismatch(:too_many_arguments), "too many arguments"),
+    (3, :bad_format(:bad_conversion(3)), "bad conversion at offset 3"),
+    (4, :bad_format(:missing), "no such format"),
+    (5, :bad_format(:missing), "no such format"),
+    (0xffff_ffff, :bad_format(:missing), "no such format"),
+  )
+  rendered = render(packed(64, number, [:signed(-1)]), formats)
+  expect rendered.outcome == outcome
+  expect rendered.text == "<raw record, format {number}: {reason}> signed -1"
+}
+
+test "a damaged record is listed as bytes" {
+  rendered = render(packed(64, 0, [:signed(-1)])[..10], [entry("%d")])
+  expect rendered.outcome == :damaged
+  expect rendered.text == "<raw record: damaged> 00 00 00 00 ff ff ff ff 01 ff"
+  expect render([], []).text == "<raw record: damaged>"
+}
+
+test "no part of a record makes a sentence" {
+  bytes = packed(each(35, 40, 64), 0, [:string("spindle"), :signed(7), :string("stalled")])
+  formats = [entry("%s %d %s")]
+  expect render(bytes, formats).outcome == :sentence
+  for size in 0..bytes.size {
+    expect render(bytes[..size], formats).text.starts_with("<raw record")
+  }
+}
+
+test "a listing is one line of ASCII" (args: [Arg], room: u8) {
+  text = render(packed(8 + 9 * args.size + room, 0, args), []).text
+  expect text.all(byte => byte is ' '..='~')
+}

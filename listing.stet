@@ -1,0 +1,56 @@
+// Writes what a record holds when it can't be trusted to fill in its format. A listing is one line
+// of ASCII, whatever the record's strings have in them.
+
+import printf
+import ./field
+import ./record { Unpacked, Value }
+
+// Every listing begins with this.
+const mark = "<raw record"
+
+pub fn of_values(unpacked: Unpacked, reason: Str) -> Text {
+  var out = "{mark}, format {unpacked.format_number}: {reason}>"
+  for index, value in unpacked.values {
+    out.add(if index == 0 { " " } else { ", " })
+    out.add(describe(value))
+  }
+
+  out
+}
+
+// Nothing in a damaged record can be trusted, not even its format's number.
+pub fn of_bytes(bytes: [u8], reason: Str) -> Text {
+  var out = "{mark}: {reason}>"
+  for byte in bytes { out.add(" {byte.hex(2)}") }
+  out
+}
+
+fn describe(value: Value) -> Text {
+  match value {
+    :signed(n) => "signed {n}"
+    :unsigned(n) => "unsigned {n}"
+    :float_bits(bits) => "float {exact_float(bits)}"
+    :pointer(address) => "pointer 0x{address.hex(1)}"
+    :string(kept) => "string \"{escaped(kept.bytes)}\"{field.cut_mark(kept.cut)}"
+    :null_string => "null string"
+  }
+}
+
+// Seventeen digits tell any two doubles apart.
+fn exact_float(bits: u64) -> Text {
+  sign = if (bits >> 63) == 1 { "-" } else { "" }
+  sign + printf.format_double(F64.from_bits(bits).abs(), 'g', 17)
+}
+
+fn escaped(bytes: [u8]) -> Text {
+  var out = ""
+  for byte in bytes {
+    match byte {
+      '"' | '\\' => out.add("\\{Char(byte)}")
+      ' '..='~' => out.push_char(Char(byte))
+      else => out.add("\\x{byte.hex(2)}")
+    }
+  }
+
+  out
+}
