@@ -4,7 +4,7 @@ fn packed(buffer_size: Size, format_number: u32, args: [Arg]) -> List<u8> {
   copy buffer[..size]
 }
 
-fn entry(text: Str) -> Format { Format { text: text.bytes } }
+fn entry(text: Str, names: Str = "") -> Format { Format { text: text.bytes, names: names.bytes } }
 fn float(x: F64) -> Arg { :float_bits(x.bits()) }
 
 test "a record is rendered by the format that has its number" {
@@ -55,6 +55,7 @@ test "a listing says why it isn't a sentence" {
 test "a damaged record is listed as bytes" {
   rendered = render(packed(64, 0, [:signed(-1)])[..10], [entry("%d")])
   expect rendered.outcome == :damaged
+  expect rendered.format_number is none and rendered.values.is_empty()
   expect rendered.text == "<raw record: damaged> 00 00 00 00 ff ff ff ff 01 ff"
   expect render([], []).text == "<raw record: damaged>"
 }
@@ -71,4 +72,41 @@ test "no part of a record makes a sentence" {
 test "a listing is one line of ASCII" (args: [Arg], room: u8) {
   text = render(packed(8 + 9 * args.size + room, 0, args), []).text
   expect text.all(byte => byte is ' '..='~')
+}
+
+test "values come back whole under their names, however the text shows them" {
+  bytes = packed(39, 0, [:signed(2), float(0.125), :string("spindle")])
+  rendered = render(bytes, [entry("%.*f %s", "places, température ,part")])
+  expect rendered.text == "0.12 spin[...3 bytes cut]"
+  expect rendered.format_number == 0
+  expect rendered.values == [
+    NamedValue { name: "places", value: :signed(2) },
+    NamedValue { name: "température", value: :float_bits(F64(0.125).bits()) },
+    NamedValue { name: "part", value: :string(record.KeptString { bytes: "spin".bytes, cut: 3 }) },
+  ]
+}
+
+test "values are named by position if the format has no names, or can't be trusted" {
+  format = each(entry("%d %d"), entry("%d %s", "a, b"), entry("%d %d", "a"))
+  expect render(packed(64, 0, [:signed(5), :signed(6)]), [format]).values == [
+    NamedValue { name: "arg1", value: :signed(5) },
+    NamedValue { name: "arg2", value: :signed(6) },
+  ]
+}
+
+test "each argument needs a name of its own" {
+  names: List<u8> =
+    each("a".bytes, "a,b,c".bytes, "a,".bytes, " ,b".bytes, "a, a".bytes, ['a', ',', 0xe9])
+  format = Format { text: "%d %d".bytes, names }
+  expect find_fault(format) == :bad_names
+  expect render(packed(64, 0, [:signed(5), :signed(6)]), [format]).text
+    == "<raw record, format 0: bad names> signed 5, signed 6"
+}
+
+test "a format can be checked without a record" {
+  expect find_fault(entry("%*d", "width, count")) is none
+  expect find_fault(entry("idle")) is none
+  expect find_fault(entry("idle", "state")) == :bad_names
+  expect find_fault(entry("100%")) == :bad_conversion(3)
+  expect find_fault(entry("")) == :missing
 }
