@@ -1,0 +1,24 @@
+// What the C tests share.
+#include <stdio.h>
+#include <stdlib.h>
+
+#include "deferlog_macros.h"
+
+#define CHECK(condition)                                                  \
+  do {                                                                    \
+    if (!(condition)) {                                                   \
+      fprintf(stderr, "%s:%d: not %s\n", __FILE__, __LINE__, #condition); \
+      exit(1);                                                            \
+    }                                                                     \
+  } while (0)
+
+// Renders a record that was packed with format number 0.
+static inline deferlog_Rendered render_as(const char *text, const uint8_t *record, deferlog_IntOrNoRoom packed) {
+  CHECK(packed.kind == deferlog_IntOrNoRoom_ok);
+  deferlog_Format format = {.text = {(const uint8_t *)text, strlen(text)}};
+  return deferlog_render((deferlog_Bytes){record, (size_t)packed.ok}, (deferlog_FormatSlice){&format, 1});
+}
+
+static inline bool has_text(const deferlog_Rendered *rendered, const char *text, size_t size) {
+  return rendered->text.size == size && (size == 0 || memcmp(rendered->text.data, text, size) == 0);
+}

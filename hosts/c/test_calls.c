@@ -1,0 +1,71 @@
+// Tests the macros, and what passes between C and the library.
+#include "check.h"
+
+#define EXPECT(expected, format, ...)                                                           \
+  do {                                                                                          \
+    uint8_t record[256];                                                                        \
+    deferlog_Rendered got = render_as(format, record, DEFERLOG_PACK(record, 256, __VA_ARGS__)); \
+    CHECK(has_text(&got, expected, sizeof(expected) - 1));                                      \
+    deferlog_drop_Rendered(&got);                                                               \
+  } while (0)
+
+static void each_c_type_is_tagged(void) {
+  enum { idle, busy } state = busy;
+  struct { unsigned mode : 3; int trim : 4; } bits = {5, -2};
+  volatile uint16_t adc = 4095;
+  char name[] = "x";
+  const char *nothing = NULL;
+
+  EXPECT("idle", "idle", 0);
+  EXPECT("-1 255 -3 4095 1", "%hhd %hhu %hd %u %d", 0, (int8_t)-1, (uint8_t)255, (short)-3, adc, true);
+  EXPECT("1 5 -2 q", "%d %u %d %c", 0, state, bits.mode, bits.trim, 'q');
+  EXPECT("-9223372036854775808 18446744073709551615", "%ld %zu", 0, INT64_MIN, SIZE_MAX);
+  EXPECT("-1 2 4294967295", "%lld %llu %u", 0, -1LL, 2ULL, UINT32_MAX);
+  EXPECT("0.5 0.25", "%g %g", 0, 0.5f, 0.25);
+  EXPECT("x y (null)", "%s %s %s", 0, name, "y", nothing);
+  EXPECT("0x10 0x20 (nil)", "%p %p %p", 0, (volatile int *)16, (uint8_t *)32, NULL);
+  EXPECT("a\0b []", "%s [%s]", 0, deferlog_sized_string("a\0bc", 3), deferlog_sized_string(NULL, 0));
+  EXPECT("123456789abcdef10", "%x%x%x%x%x%x%x%x%x%x%x%x%x%x%x%x", 0, 1, 2, 3, 4, 5, 6, 7, 8, 9, 10, 11, 12, 13, 14, 15, 16);
+}
+
+static void arguments_are_evaluated_once(void) {
+  int number = 0, n = 1;
+  const char *text = "ab";
+  EXPECT("1 ab", "%d %s", number++, n++, text++);
+  CHECK(number == 1 && n == 2 && *text == 'b');
+}
+
+static void latin1_passes_through(void) { EXPECT("arr\xeat\xe9 \xe0", "arr\xeat\xe9 %s", 0, "\xe0"); }
+
+static void a_small_buffer_is_refused(void) {
+  deferlog_IntOrNoRoom packed = DEFERLOG_PACK(NULL, 0, 0, 1, "text");
+  CHECK(packed.kind == deferlog_IntOrNoRoom_failed);
+  CHECK(packed.failed.needed == deferlog_header_size + 2 * deferlog_arg_size);
+}
+
+static void named_values_outlive_their_record(void) {
+  static const deferlog_Format formats[] = {[1] = DEFERLOG_FORMAT("%s %.0f", "part, volts")};
+  CHECK(deferlog_find_fault(&formats[0]).value.kind == deferlog_FormatFault_missing);
+  CHECK(!deferlog_find_fault(&formats[1]).is_some);
+
+  uint8_t record[30];
+  size_t size = (size_t)DEFERLOG_PACK(record, sizeof record, 1, "spindle", 23.75).ok;
+  deferlog_Rendered got = deferlog_render((deferlog_Bytes){record, size}, (deferlog_FormatSlice){formats, 2});
+  memset(record, 0, sizeof record);
+
+  CHECK(got.outcome.kind == deferlog_Outcome_sentence && got.format_number.value == 1 && got.values.size == 2);
+  deferlog_NamedValue part = got.values.data[0], volts = got.values.data[1];
+  CHECK(part.name.size == 4 && memcmp(part.name.data, "part", 4) == 0);
+  CHECK(part.value.kind == deferlog_Value_string && part.value.string.cut == 3);
+  CHECK(part.value.string.bytes.size == 4 && memcmp(part.value.string.bytes.data, "spin", 4) == 0);
+  CHECK(volts.value.kind == deferlog_Value_float_bits && deferlog_double_of(volts.value.float_bits) == 23.75);
+  deferlog_drop_Rendered(&got);
+}
+
+int main(void) {
+  each_c_type_is_tagged();
+  arguments_are_evaluated_once();
+  latin1_passes_through();
+  a_small_buffer_is_refused();
+  named_values_outlive_their_record();
+}

@@ -1,0 +1,23 @@
+#!/bin/sh
+set -eu
+# Builds the library for C, and runs the callers in hosts/c. It runs in the package's folder.
+
+stet build --lib c deferlog.stet -o dist/c
+flags="-std=c11 -O2 -Wall -Wextra -Werror -Idist/c -Iinclude"
+
+for source in hosts/c/test_*.c; do
+  program="dist/$(basename "$source" .c)"
+  cc $flags -fsanitize=address,undefined -fno-sanitize-recover=all \
+    "$source" dist/c/deferlog_rt.c dist/c/libdeferlog.a -pthread -lm -o "$program"
+  "$program"
+done
+
+# An argument that can't be packed exactly doesn't compile, even with warnings off.
+compiles() {
+  printf '#include "deferlog_macros.h"\nvoid f(void *b, %s x) { DEFERLOG_PACK(b, 99, 0, x); }\n' "$1" |
+    cc -w -Idist/c -Iinclude -fsyntax-only -xc - 2>/dev/null
+}
+compiles "long long"
+for type in "long double" "__int128" "deferlog_Bytes"; do
+  if compiles "$type"; then echo "an argument of type $type compiled"; exit 1; fi
+done
