@@ -22,3 +22,15 @@ static inline deferlog_Rendered render_as(const char *text, const uint8_t *recor
 static inline bool has_text(const deferlog_Rendered *rendered, const char *text, size_t size) {
   return rendered->text.size == size && (size == 0 || memcmp(rendered->text.data, text, size) == 0);
 }
+
+#define COUNT(array) (sizeof(array) / sizeof *(array))
+
+// The seed is fixed, so that a failure repeats.
+static inline uint64_t random_bits(void) {
+  static uint64_t state = 0x9e3779b97f4a7c15;
+  state ^= state << 13;
+  state ^= state >> 7;
+  return state ^= state << 17;
+}
+
+static inline uint64_t random_below(uint64_t limit) { return random_bits() % limit; }
