@@ -21,3 +21,8 @@ compiles "long long"
 for type in "long double" "__int128" "deferlog_Bytes"; do
   if compiles "$type"; then echo "an argument of type $type compiled"; exit 1; fi
 done
+
+# The first column is the time.
+cc $flags hosts/c/demo.c dist/c/libdeferlog.a -pthread -lm -o dist/demo
+dist/demo > dist/demo.out
+cut -f2 dist/demo.out | diff hosts/c/demo.expected -
