@@ -80,10 +80,11 @@ static inline deferlog_Arg deferlog_same_(deferlog_Arg arg) { return arg; }
 #define DEFERLOG_FIRST_(first, ...) (first)
 
 // These all begin with the format's number, since C11 has no empty list of macro arguments. For a
-// like reason, the array has a spare item at its end.
+// like reason, the array has a spare item at its end. Writing that as {0} would have gcc clear the
+// whole array first, which costs several nanoseconds.
 #define DEFERLOG_SLICE_(...) DEFERLOG_SLICE_OF_(DEFERLOG_COUNT_(__VA_ARGS__), __VA_ARGS__)
 #define DEFERLOG_SLICE_OF_(count, ...) \
-  (deferlog_ArgSlice){(const deferlog_Arg[]){DEFERLOG_EACH_(count)(__VA_ARGS__){0}}, count}
+  (deferlog_ArgSlice){(const deferlog_Arg[]){DEFERLOG_EACH_(count)(__VA_ARGS__) deferlog_signed_(0)}, count}
 #define DEFERLOG_COUNT_(...) DEFERLOG_PICK_(__VA_ARGS__, 16, 15, 14, 13, 12, 11, 10, 9, 8, 7, 6, 5, 4, 3, 2, 1, 0, ~)
 #define DEFERLOG_PICK_(number, a, b, c, d, e, f, g, h, i, j, k, l, m, n, o, p, count, ...) count
 #define DEFERLOG_EACH_(count) DEFERLOG_EACH_##count##_

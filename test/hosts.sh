@@ -26,3 +26,6 @@ done
 cc $flags hosts/c/demo.c dist/c/libdeferlog.a -pthread -lm -o dist/demo
 dist/demo > dist/demo.out
 cut -f2 dist/demo.out | diff hosts/c/demo.expected -
+
+# The benchmark is built here, and run by hand.
+cc $flags hosts/c/bench.c dist/c/libdeferlog.a -pthread -lm -o dist/bench
