@@ -6,6 +6,8 @@
 // A string's word is its whole size, and its bytes come right after the word. One that's longer
 // than the cap has only that many of them.
 
+must not panic
+
 // An argument of a log call. A string is any bytes, and needs no zero byte after it. A
 // double travels as its bits, since an F64 wouldn't keep the sign or the payload of a NaN.
 pub type Arg =
@@ -51,6 +53,17 @@ const null_string_tag = 6
 const max_cap = 0xffff_ffff
 
 pub fn pack(edit buffer: [u8], format_number: u32, args: [Arg]) -> Size fails NoRoom {
+  claim never allocates
+  claim never frees
+  claim terminates
+
+  // Strings never make it fail, and it writes nothing but the record.
+  claim fails == (buffer.size < 8 + 9 * args.size)
+  claim if fails { buffer == old buffer }
+  claim if succeeds {
+    result <= buffer.size and buffer[result..] == (old buffer)[result..]
+  }
+
   needed = header_size + arg_size * args.size
   if needed > buffer.size { fail NoRoom { needed } }
 
@@ -58,7 +71,10 @@ pub fn pack(edit buffer: [u8], format_number: u32, args: [Arg]) -> Size fails No
   buffer.store_le32(0, format_number)
   buffer.store_le32(4, cap)
   var at = header_size
-  for arg in args {
+  for index, arg in args {
+    invariant at == header_size + arg_size * index + kept_size(args[..index], cap)
+    invariant buffer[at..] == (old buffer)[at..]
+
     (tag, word) = arg.tag_and_word()
     buffer[at] = tag
     buffer.store_le64(at + 1, word)
@@ -76,25 +92,35 @@ pub fn pack(edit buffer: [u8], format_number: u32, args: [Arg]) -> Size fails No
 // Returns the largest cap under which the strings fit in `room`. One cap for all of them means that
 // the longest are shortened first, so a long path can't crowd out the short name that follows it.
 fn largest_cap(args: [Arg], room: Size) -> u32 {
+  claim kept_size(args, result) <= room
+  claim result == max_cap or kept_size(args, result + 1) > room
+
   if fits_whole(args, room) { return max_cap }
 
   // Each pass shares the spare room among the strings that want more. It only leaves enough for
   // another pass if one of them needed less than its share.
   var cap = 0
   loop {
+    invariant 0 <= cap < max_cap and kept_size(args, cap) <= room
+    decreases max_cap - cap
+
     var spare: Int = room, longer = 0
     for arg in args {
       spare -= min(arg.string_size(), cap)
       longer += Int(arg.string_size() > cap)
     }
 
+    proof raising_the_cap(args, cap, 1)
     if spare < longer { return u32(cap) }
+    proof raising_the_cap(args, cap, spare / longer)
     cap += spare / longer
     if cap >= max_cap { return max_cap }
   }
 }
 
 fn fits_whole(args: [Arg], room: Size) -> Bool {
+  claim result == (args.sum(arg => arg.string_size()) <= room)
+
   var spare: Int = room
   for arg in args {
     spare -= arg.string_size()
@@ -155,4 +181,20 @@ fn first_value(bytes: [u8], cap: u32) -> (Value, Size)? {
     }
     else => none
   }
+}
+
+// ---- The rest is only for the proofs. ----
+
+// How many bytes the strings keep between them.
+pub spec fn kept_size(args: [Arg], cap: Int) -> Int { args.sum(arg => min(arg.string_size(), cap)) }
+
+proof fn raising_the_cap(args: [Arg], cap: Int, step: Int) {
+  require cap >= 0, step >= 0
+
+  spec longer = args.count(arg => arg.string_size() > cap)
+  claim kept_size(args, cap + step) <= kept_size(args, cap) + step * longer
+  claim kept_size(args, cap + 1) == kept_size(args, cap) + longer
+  claim if longer == 0 { kept_size(args, cap) == args.sum(arg => arg.string_size()) }
+
+  if args.size > 0 { raising_the_cap(args[..args.size - 1], cap, step) }
 }
