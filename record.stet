@@ -64,6 +64,22 @@ pub fn pack(edit buffer: [u8], format_number: u32, args: [Arg]) -> Size fails No
     result <= buffer.size and buffer[result..] == (old buffer)[result..]
   }
 
+  claim if succeeds {
+    result == 8 + 9 * args.size + kept_size(args, buffer.load_le32(4))
+  }
+
+  claim if succeeds { is_record_of(buffer[..result], format_number, args) }
+
+  // It keeps as much of the strings as fits.
+  claim if succeeds and 8 + 9 * args.size + args.sum(arg => arg.string_size()) <= buffer.size {
+    buffer.load_le32(4) == max_cap
+  }
+
+  claim if succeeds {
+    buffer.load_le32(4) == max_cap
+      or 8 + 9 * args.size + kept_size(args, buffer.load_le32(4) + 1) > buffer.size
+  }
+
   needed = header_size + arg_size * args.size
   if needed > buffer.size { fail NoRoom { needed } }
 
@@ -74,7 +90,11 @@ pub fn pack(edit buffer: [u8], format_number: u32, args: [Arg]) -> Size fails No
   for index, arg in args {
     invariant at == header_size + arg_size * index + kept_size(args[..index], cap)
     invariant buffer[at..] == (old buffer)[at..]
+    invariant buffer.load_le32(0) == format_number and buffer.load_le32(4) == cap
+    invariant are_args(buffer[header_size..at], args[..index], cap)
 
+    spec start = at
+    spec done = buffer[header_size..at]
     (tag, word) = arg.tag_and_word()
     buffer[at] = tag
     buffer.store_le64(at + 1, word)
@@ -84,6 +104,9 @@ pub fn pack(edit buffer: [u8], format_number: u32, args: [Arg]) -> Size fails No
       buffer[at..at + kept].copy_from(bytes[..kept])
       at += kept
     }
+
+    prove buffer[header_size..start] == done
+    proof one_more_arg(buffer[header_size..at], start - header_size, args[..index + 1], cap)
   }
 
   at
@@ -93,6 +116,7 @@ pub fn pack(edit buffer: [u8], format_number: u32, args: [Arg]) -> Size fails No
 // the longest are shortened first, so a long path can't crowd out the short name that follows it.
 fn largest_cap(args: [Arg], room: Size) -> u32 {
   claim kept_size(args, result) <= room
+  claim if args.sum(arg => arg.string_size()) <= room { result == max_cap }
   claim result == max_cap or kept_size(args, result + 1) > room
 
   if fits_whole(args, room) { return max_cap }
@@ -130,7 +154,7 @@ fn fits_whole(args: [Arg], room: Size) -> Bool {
   true
 }
 
-fn Arg.string_size(self) -> Size {
+pub fn Arg.string_size(self) -> Size {
   if self is :string(bytes) { bytes.size } else { 0 }
 }
 
@@ -147,11 +171,30 @@ fn Arg.tag_and_word(self) -> (u8, u64) {
 
 // Returns none unless `bytes` is a header and then whole arguments, with nothing after them.
 pub fn unpack(bytes: [u8]) -> Unpacked? {
+  claim terminates
+  claim every format_number: u32 {
+    every args: List<Arg> {
+      if is_record_of(bytes, format_number, args) {
+        result is some(unpacked)
+          and unpacked.format_number == format_number
+          and are_kept(unpacked.values, args, bytes.load_le32(4))
+      }
+    }
+  }
+
   if bytes.size < header_size { return none }
 
   cap = bytes.load_le32(4)
   var values = List<Value>(), rest = bytes[header_size..]
   while not rest.is_empty() {
+    invariant every args: List<Arg> {
+      if are_args(bytes[header_size..], args, cap) {
+        values.size <= args.size
+          and are_args(rest, args[values.size..], cap)
+          and are_kept(values, args[..values.size], cap)
+      }
+    }
+
     (value, size) = try first_value(rest, cap)
     values.push(value)
     rest = rest[size..]
@@ -162,6 +205,13 @@ pub fn unpack(bytes: [u8]) -> Unpacked? {
 
 // Returns the argument that `bytes` begins with, and how many bytes it takes.
 fn first_value(bytes: [u8], cap: u32) -> (Value, Size)? {
+  claim if result is some((_, size)) { arg_size <= size <= bytes.size }
+  claim every arg: Arg {
+    if begins_with_arg(bytes, arg, cap) {
+      result is some((value, size)) and size == packed_size(arg, cap) and is_kept(value, arg, cap)
+    }
+  }
+
   if bytes.size < arg_size { return none }
 
   word = bytes.load_le64(1)
@@ -187,6 +237,65 @@ fn first_value(bytes: [u8], cap: u32) -> (Value, Size)? {
 
 // How many bytes the strings keep between them.
 pub spec fn kept_size(args: [Arg], cap: Int) -> Int { args.sum(arg => min(arg.string_size(), cap)) }
+
+// The value is the argument itself, or for a string, its start and an exact count of the rest. Only
+// a string that's longer than the cap loses anything, and it keeps the cap's worth, less a part of
+// a character.
+pub spec fn is_kept(value: Value, arg: Arg, cap: Int) -> Bool {
+  match arg {
+    :signed(n) => value is :signed(m) and m == n
+    :unsigned(n) => value is :unsigned(m) and m == n
+    :float_bits(n) => value is :float_bits(m) and m == n
+    :pointer(n) => value is :pointer(m) and m == n
+    :null_string => value is :null_string
+    :string(bytes) => value is :string(kept)
+      and kept.bytes.size + kept.cut == bytes.size
+      and kept.bytes == bytes[..kept.bytes.size]
+      and if bytes.size <= cap { kept.cut == 0 } else { cap - 3 <= kept.bytes.size <= cap }
+  }
+}
+
+pub spec fn are_kept(values: [Value], args: [Arg], cap: Int) -> Bool {
+  values.size == args.size and every i in 0..args.size { is_kept(values[i], args[i], cap) }
+}
+
+pub spec fn is_record_of(bytes: [u8], format_number: u32, args: [Arg]) -> Bool {
+  bytes.size >= 8
+    and bytes.load_le32(0) == format_number
+    and are_args(bytes[8..], args, bytes.load_le32(4))
+}
+
+spec fn are_args(bytes: [u8], args: [Arg], cap: u32) -> Bool {
+  if args.size == 0 { return bytes.size == 0 }
+  begins_with_arg(bytes, args[0], cap)
+    and are_args(bytes[packed_size(args[0], cap)..], args[1..], cap)
+}
+
+spec fn packed_size(arg: Arg, cap: u32) -> Int { 9 + min(arg.string_size(), Int(cap)) }
+
+spec fn begins_with_arg(bytes: [u8], arg: Arg, cap: u32) -> Bool {
+  size = packed_size(arg, cap)
+  (tag, word) = arg.tag_and_word()
+  size <= bytes.size
+    and bytes[0] == tag
+    and bytes.load_le64(1) == word
+    and if arg is :string(string) { bytes[9..size] == string[..size - 9] } else { true }
+}
+
+// `are_args` reads from the front, and `pack` adds at the back.
+proof fn one_more_arg(bytes: [u8], at: Int, args: [Arg], cap: u32) {
+  require 0 <= at <= bytes.size, args.size > 0
+  require are_args(bytes[..at], args[..args.size - 1], cap)
+  require begins_with_arg(bytes[at..], args[args.size - 1], cap)
+  require bytes.size == at + packed_size(args[args.size - 1], cap)
+
+  claim are_args(bytes, args, cap)
+
+  if args.size > 1 {
+    size = packed_size(args[0], cap)
+    one_more_arg(bytes[size..], at - size, args[1..], cap)
+  }
+}
 
 proof fn raising_the_cap(args: [Arg], cap: Int, step: Int) {
   require cap >= 0, step >= 0
