@@ -9,6 +9,14 @@ import ./template { Base, FloatLetter, Precision, Style }
 pub data Field { sign: Str = "", prefix: Str = "", body: List<u8>, takes_zeros: Bool = false }
 
 pub fn put(edit out: List<u8>, field: Field, style: Style) {
+  // Padding only adds to a field, and a width never cuts one.
+  spec size = field.sign.size + field.prefix.size + field.body.size
+  spec fill = max(style.width - size, 0)
+  spec lead = field.sign.bytes + field.prefix.bytes
+  claim out == old out + lead + field.body + [u8(' ')].repeat(fill)
+    or out == old out + [u8(' ')].repeat(fill) + lead + field.body
+    or (field.takes_zeros and out == old out + lead + [u8('0')].repeat(fill) + field.body)
+
   padding = max(style.width - field.sign.size - field.prefix.size - field.body.size, 0)
   pads_with_zeros = field.takes_zeros and style.is_zero_padded and not style.is_left_aligned
 
@@ -21,13 +29,22 @@ pub fn put(edit out: List<u8>, field: Field, style: Style) {
 }
 
 pub fn signed(n: Int, style: Style) -> Field {
+  claim spells(result.body, 10, max(n, -n))
+  claim (result.sign == "-") == (n < 0), result.sign is "" | "-" | "+" | " ", result.prefix == ""
+
   magnitude = u64(if n < 0 { -i128(n) } else { i128(n) })
   Field { ..unsigned(magnitude, :decimal, style), sign: sign(n < 0, style) }
 }
 
 pub fn unsigned(n: u64, base: Base, style: Style) -> Field {
+  claim spells(result.body, if base == :octal { 8 } else if base == :decimal { 10 } else { 16 }, n)
+  claim result.sign == "", result.body.size > 0 or (n == 0 and style.precision == some(0))
+
   var body = digits(n, base, style.precision else 1)
-  if style.is_alternate and base == :octal and body.first() != some('0') { body.insert(0, '0') }
+  if style.is_alternate and base == :octal and body.first() != some('0') {
+    proof leading_zero(body, 8)
+    body.insert(0, '0')
+  }
 
   Field {
     prefix: if style.is_alternate and n != 0 { base.prefix } else { "" },
@@ -95,21 +112,64 @@ fn sign(is_negative: Bool, style: Style) -> Str {
 
 // Zero has no digits of its own, which is how `%.0d` comes to print nothing for it.
 fn digits(n: u64, base: Base, at_least: Precision) -> List<u8> {
+  claim spells(result, base.radix, n), result.size >= at_least
+
   var written = List<u8>(), rest = n
   while rest > 0 or written.size < at_least {
+    invariant every byte in written { digit_of(byte) < base.radix }
+    invariant value_before(rest, written, base.radix) == n
+    decreases (rest, max(at_least - written.size, 0))
+
     digit = u8(rest % base.radix)
-    written.push(
-      if digit < 10 {
-        '0' + digit
-      } else if base == :upper_hex {
-        'A' + digit - 10
-      } else {
-        'a' + digit - 10
-      }
-    )
+    byte = digit_byte(digit, base)
+    proof one_more_digit(rest / base.radix, written, byte, base.radix)
+    written.push(byte)
     rest /= base.radix
   }
 
+  proof reversed_value(written, base.radix)
   written.reverse()
   written
+}
+
+fn digit_byte(digit: u8, base: Base) -> u8 {
+  require digit < 16
+
+  if digit < 10 { return '0' + digit }
+  if base == :upper_hex { 'A' + digit - 10 } else { 'a' + digit - 10 }
+}
+
+// ---- The rest is only for the proofs. ----
+
+// Read as digits in that radix, the bytes are exactly `n`.
+pub spec fn spells(bytes: [u8], radix: Int, n: Int) -> Bool {
+  (every byte in bytes { digit_of(byte) < radix }) and value_of_digits(bytes, radix) == n
+}
+
+// The number whose high part is `high`, and whose other digits are these, lowest first.
+spec fn value_before(high: Int, low: [u8], radix: Int) -> Int {
+  if low.size == 0 {
+    high
+  } else {
+    value_before(high, low[1..], radix) * radix + digit_of(low[0])
+  }
+}
+
+proof fn one_more_digit(high: Int, low: [u8], byte: u8, radix: Int) {
+  claim value_before(high, low + [byte], radix)
+    == value_before(high * radix + digit_of(byte), low, radix)
+
+  if low.size > 0 { one_more_digit(high, low[1..], byte, radix) }
+}
+
+proof fn reversed_value(low: [u8], radix: Int) {
+  claim value_of_digits(low.reversed(), radix) == value_before(0, low, radix)
+
+  if low.size > 0 { reversed_value(low[1..], radix) }
+}
+
+proof fn leading_zero(bytes: [u8], radix: Int) {
+  claim value_of_digits(['0'] + bytes, radix) == value_of_digits(bytes, radix)
+
+  if bytes.size > 0 { leading_zero(bytes[..bytes.size - 1], radix) }
 }
