@@ -1,5 +1,8 @@
 // Packs a log call's raw arguments into a small record, and renders its text later.
 
+must only panic explicitly
+
+import ./field
 import ./listing
 import ./record { Arg, NoRoom, Unpacked, Value }
 import ./sentence { Mismatch }
@@ -48,12 +51,43 @@ data Checked { form: Template, names: List<Text> }
 // size. If the record is too big for the buffer, its longest strings are shortened. It fails, and
 // writes nothing, if even empty strings wouldn't fit.
 export fn pack(edit buffer: [u8], format_number: u32, args: [Arg]) -> Size fails NoRoom {
+  claim never panics
+  claim never allocates
+  claim never frees
+  claim terminates
+
   record.pack(edit buffer, format_number, args)
 }
 
 // Renders a record, which has to be just the bytes that `pack` wrote. The text is a sentence if the
 // record agrees with its format, and otherwise a raw listing that begins with "<raw record".
 export fn render(packed: [u8], formats: [Format]) -> Rendered {
+  claim result.outcome is :sentence or result.text.starts_with("<raw record")
+
+  // There's a sentence just when the format with the record's number is usable, and they agree.
+  claim (result.outcome is :sentence)
+    == (record.unpack(packed) is some(unpacked)
+      and formats.get(unpacked.format_number) is some(format)
+      and find_fault(format) is none
+      and sentence.all_agree(template.parse(format.text).slots, unpacked.values))
+
+  // The values are the record's, and a sentence has the mark of each string that was cut.
+  claim if record.unpack(packed) is some(unpacked) {
+    result.values.size == unpacked.values.size
+      and every i in 0..result.values.size { result.values[i].value == unpacked.values[i] }
+  }
+
+  claim if result.outcome is :sentence {
+    every each in result.values {
+      if each.value is :string(kept) and kept.cut > 0 {
+        result.text.contains(field.cut_mark(kept.cut))
+      }
+    }
+  }
+
+  claim never panics except [field.float]
+  claim terminates
+
   unpacked = record.unpack(packed) else {
     text = listing.of_bytes(packed, "damaged").into_bytes()
     return Rendered { outcome: :damaged, text, format_number: none, values: [] }

@@ -80,7 +80,7 @@ pub fn float(bits: u64, letter: FloatLetter, style: Style) -> Field {
   Field {
     sign: sign((bits >> 63) == 1, style),
     prefix,
-    body: text.bytes[prefix.size..],
+    body: text.bytes.strip_prefix(prefix) else panic("%a begins with 0x"),
     takes_zeros: x.is_finite(),
   }
 }
@@ -99,6 +99,12 @@ pub fn null_string(style: Style) -> Field {
 
 // Returns what follows a string that has lost its last `cut` bytes.
 pub fn cut_mark(cut: u64) -> Text {
+  claim if cut == 0 {
+    result == ""
+  } else {
+    result.starts_with("[...") and result.ends_with(" cut]")
+  }
+
   match cut {
     0 => ""
     1 => "[...1 byte cut]"

@@ -53,10 +53,6 @@ const null_string_tag = 6
 const max_cap = 0xffff_ffff
 
 pub fn pack(edit buffer: [u8], format_number: u32, args: [Arg]) -> Size fails NoRoom {
-  claim never allocates
-  claim never frees
-  claim terminates
-
   // Strings never make it fail, and it writes nothing but the record.
   claim fails == (buffer.size < 8 + 9 * args.size)
   claim if fails { buffer == old buffer }

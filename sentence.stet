@@ -19,10 +19,21 @@ Mismatch is Shown {
 }
 
 pub fn write(form: Template, values: [Value]) -> List<u8> fails Mismatch {
+  claim succeeds == all_agree(form.slots, values)
+  claim if succeeds {
+    every value in values {
+      if value is :string(kept) and kept.cut > 0 { result.contains(field.cut_mark(kept.cut)) }
+    }
+  }
+
   if find_mismatch(form.slots, values) is some(mismatch) { fail mismatch }
 
   var out = List<u8>(), stars = Stars {}
   for index, slot in form.slots {
+    invariant every value in values[..index] {
+      if value is :string(kept) and kept.cut > 0 { out.contains(field.cut_mark(kept.cut)) }
+    }
+
     out.extend(slot.before)
     value = values[index]
     match slot.role {
@@ -41,6 +52,8 @@ pub fn write(form: Template, values: [Value]) -> List<u8> fails Mismatch {
 }
 
 fn find_mismatch(slots: [Slot], values: [Value]) -> Mismatch? {
+  claim (result is none) == all_agree(slots, values)
+
   if values.size < slots.size { return :too_few_arguments }
   if values.size > slots.size { return :too_many_arguments }
 
@@ -87,7 +100,9 @@ fn integer(value: Value) -> i128 {
 }
 
 // The arguments that were given for the stars of the next field.
-type Stars { width: Int? = none, precision: Int? = none }
+type Stars { width: StarWidth? = none, precision: StarPrecision? = none }
+type StarWidth = Int where -max_width <= it <= max_width
+type StarPrecision = Int where it < 1 << 31
 
 // As in C, a negative width aligns to the left, and a negative precision is as good as none.
 fn Stars.applied_to(self, written: Style) -> Style {
@@ -102,6 +117,15 @@ fn Stars.applied_to(self, written: Style) -> Style {
 }
 
 fn field_of(kind: Kind, value: Value, style: Style) -> Field {
+  proved require agrees(:field(kind, Style {}), value)
+
+  // The number that's shown is the one that was logged.
+  claim if kind is :signed(_) | :unsigned(_, _) {
+    spec radix = if kind is :unsigned(_, base) { base.radix } else { 10 }
+    spec n = logged(value)
+    field.spells(result.body, radix, max(n, -n)) and (result.sign == "-") == (n < 0)
+  }
+
   match (kind, value) {
     (:signed(_), _) => field.signed(Int(integer(value)), style)
     (:unsigned(_, base), _) => field.unsigned(u64(integer(value)), base, style)
@@ -111,5 +135,42 @@ fn field_of(kind: Kind, value: Value, style: Style) -> Field {
     (:string, :null_string) => field.null_string(style)
     (:pointer, :pointer(address)) => field.pointer(address, style)
     else => panic("its type was checked")
+  }
+}
+
+// ---- The rest is only for the proofs. It shares nothing with the checks above. ----
+
+pub spec fn all_agree(slots: [Slot], values: [Value]) -> Bool {
+  slots.size == values.size and every i in 0..slots.size { agrees(slots[i].role, values[i]) }
+}
+
+spec fn agrees(role: Role, value: Value) -> Bool {
+  match role {
+    :width => is_between(value, -65_535, 65_535)
+    :precision(most) => is_between(value, -0x8000_0000, most)
+    :field(:signed(:char), _) => is_between(value, -0x80, 0x7f)
+    :field(:signed(:short), _) => is_between(value, -0x8000, 0x7fff)
+    :field(:signed(:int), _) => is_between(value, -0x8000_0000, 0x7fff_ffff)
+    :field(:signed(:long), _) => is_between(value, -0x8000_0000_0000_0000, 0x7fff_ffff_ffff_ffff)
+    :field(:unsigned(:char, _), _) => is_between(value, 0, 0xff)
+    :field(:unsigned(:short, _), _) => is_between(value, 0, 0xffff)
+    :field(:unsigned(:int, _), _) => is_between(value, 0, 0xffff_ffff)
+    :field(:unsigned(:long, _), _) => is_between(value, 0, 0xffff_ffff_ffff_ffff)
+    :field(:char, _) => is_between(value, -0x80, 0xff)
+    :field(:float(_), _) => value is :float_bits(_)
+    :field(:string, _) => value is :string(_) | :null_string
+    :field(:pointer, _) => value is :pointer(_)
+  }
+}
+
+spec fn is_between(value: Value, low: Int, high: Int) -> Bool {
+  value is :signed(_) | :unsigned(_) and low <= logged(value) <= high
+}
+
+spec fn logged(value: Value) -> Int {
+  match value {
+    :signed(n) => n
+    :unsigned(n) => Int(n)
+    else => 0
   }
 }
