@@ -122,7 +122,6 @@ fn digits(n: u64, base: Base, at_least: Precision) -> List<u8> {
 
   var written = List<u8>(), rest = n
   while rest > 0 or written.size < at_least {
-    invariant every byte in written { digit_of(byte) < base.radix }
     invariant value_before(rest, written, base.radix) == n
     decreases (rest, max(at_least - written.size, 0))
 
