@@ -84,7 +84,35 @@ static void several_threads_at_once(void) {
   for (size_t i = 0; i < COUNT(threads); i++) pthread_join(threads[i], NULL);
 }
 
+// The proof that packing doesn't allocate leaves out the generated C around it, and whatever a
+// thread's first call might set up. The address sanitizer reports each use of the heap to us.
+int __sanitizer_install_malloc_and_free_hooks(void (*)(const volatile void *, size_t), void (*)(const volatile void *));
+
+static _Thread_local volatile int heap_uses;
+static void on_malloc(const volatile void *block, size_t size) { (void)block, (void)size, heap_uses++; }
+static void on_free(const volatile void *block) { (void)block, heap_uses++; }
+
+static void *pack_first_record(void *unused) {
+  uint8_t record[40];
+  int before = heap_uses;
+  deferlog_IntOrNoRoom packed = DEFERLOG_PACK(record, sizeof record, 0, 1, 2.5, "too long to fit");
+  CHECK(heap_uses == before);
+
+  deferlog_Rendered got = render_as("%d %f %s", record, packed);
+  CHECK(heap_uses > before);
+  deferlog_drop_Rendered(&got);
+  return unused;
+}
+
+static void the_first_call_leaves_the_heap_alone(void) {
+  pthread_t thread;
+  CHECK(__sanitizer_install_malloc_and_free_hooks(on_malloc, on_free));
+  CHECK(pthread_create(&thread, NULL, pack_first_record, NULL) == 0);
+  pthread_join(thread, NULL);
+}
+
 int main(void) {
+  the_first_call_leaves_the_heap_alone();
   a_string_of_over_4_gib();
   a_hundred_thousand_strings();
   damaged_records_and_formats();
