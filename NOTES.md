@@ -21,3 +21,22 @@ SPEC.md is silent on these. Each says what the library does today.
    raw listing.
 6. A sentence with whole strings is what printf would have printed.
 7. No record and no format, however broken, crashes my reader.
+
+## Other rules
+- An entry with no text counts as a missing format, so that a gap in the table can't hide a record.
+- The reader has to pass just the record's bytes. Bytes left over after it give a raw listing.
+- The names are optional. If they're given, each argument needs its own, including one for a `*`, or
+  the format is faulty. Spaces around a name are dropped.
+- In a raw listing, and for a format with no names, the values are named arg1, arg2 and so on.
+- A value is what was logged, whatever the format's precision shows of it.
+- Widths and precisions count bytes, as printf's do. A cut's mark counts toward the width, and not
+  toward the precision.
+- Text is in the C locale, so the decimal mark is a point and the flag `'` does nothing.
+- Where C leaves the look open, it's glibc's: `(nil)`, `(null)`, `-nan`, and the digits of `%a`.
+- Rule 6 has two exceptions. A sized string is printed past any zero bytes in it. And `%#g` follows
+  the C standard where glibc doesn't, so 999999.5 is `1.00000e+06` and not `1.e+06`.
+- A raw listing is one line of ASCII. Its strings are quoted and escaped, and its floats have up to
+  17 digits.
+- An argument that can't be packed exactly, such as a `long double` or an `__int128`, doesn't compile.
+- A record keeps at most 4 GiB less a byte of any one string, however large the buffer. The rest is
+  marked as cut.
