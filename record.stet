@@ -6,7 +6,11 @@
 // A string's word is its whole size, and its bytes come right after the word. One that's longer
 // than the cap has only that many of them.
 
+part short_calls
+
 must not panic
+
+import hint
 
 // An argument of a log call. A string is any bytes, and needs no zero byte after it. A
 // double travels as its bits, since an F64 wouldn't keep the sign or the payload of a NaN.
@@ -97,7 +101,7 @@ pub fn pack(edit buffer: [u8], format_number: u32, args: [Arg]) -> Size fails No
     at += arg_size
     if arg is :string(bytes) {
       kept = min(bytes.size, Int(cap))
-      buffer[at..at + kept].copy_from(bytes[..kept])
+      copy_string(edit buffer[at..at + kept], bytes[..kept])
       at += kept
     }
 
@@ -106,6 +110,43 @@ pub fn pack(edit buffer: [u8], format_number: u32, args: [Arg]) -> Size fails No
   }
 
   at
+}
+
+// `copy_from` branches on the size, which the processor can't predict. So a string of the usual
+// size is copied as eight pieces that overlap.
+inline fn copy_string(edit to: [u8], from: [u8]) {
+  require to.size == from.size
+
+  claim to == from
+
+  if 4 <= from.size <= 32 {
+    copy_pieces(edit to, from, 4)
+  } else {
+    copy_other_string(edit to, from)
+  }
+}
+
+fn copy_other_string(edit to: [u8], from: [u8]) {
+  require to.size == from.size
+
+  claim to == from
+
+  hint.no_inline()
+  if 16 <= from.size <= 128 { copy_pieces(edit to, from, 16) } else { to.copy_from(from) }
+}
+
+inline fn copy_pieces(edit to: [u8], from: [u8], piece: Int) {
+  require piece is 4 | 16, to.size == from.size, piece <= from.size <= 8 * piece
+
+  claim to == from
+
+  // Four pieces begin at the start, and four end at the end.
+  step = min((from.size - piece) / 4, piece)
+  back = from.size - piece - 3 * step
+  for i in 0..4 { to[i * step..][..piece].copy_from(from[i * step..][..piece]) }
+  for i in 0..4 {
+    to[back + i * step..][..piece].copy_from(from[back + i * step..][..piece])
+  }
 }
 
 // Returns the largest cap under which the strings fit in `room`. One cap for all of them means that

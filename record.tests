@@ -149,3 +149,34 @@ test "the longest strings are shortened, and numbers never are" (sizes: [u8], ro
     expect unpacked.values[2 * index + 1] == :signed(n)
   }
 }
+
+test "a string of any size is copied whole" {
+  from = List.filled_by(each(0..200), i => u8(i + 1))
+  var to = List.filled(from.size, u8(0))
+  copy_string(edit to, from)
+  expect to == from
+}
+
+test "the cap for a few strings is the usual one" (a: u8, b: u8, c: u8, room: u8) {
+  count = each(0..=3)
+  sizes = List.filled_by(3, i => if i < count { Size([a, b, c][i]) } else { 0 })
+  zeros = List.filled(255, u8(0))
+  expect cap_for_few([sizes[0], sizes[1], sizes[2]], count, room)
+    == largest_cap(sizes.map(size => Arg.string(zeros[..size])), room)
+}
+
+test "a short call makes the same record" (s: [u8], t: [u8], a: u64, b: u64, size: u8) {
+  // Format 7 gets a double, a string, a null string, a pointer and another string.
+  call: Call = 7 | (2 << 32) | (3 << 34) | (1 << 48) | (1 << 52) | (2 << 56) | (1 << 61)
+  args: List<Arg> = [:float_bits(a), :string(s), :null_string, :pointer(b), :string(t)]
+  var buffer = List.filled(size, u8(0xee)), expected = List.filled(size, u8(0xee))
+  expect pack_3_2(edit buffer, call, s, [], t, a, b) == (pack(edit expected, 7, args) catch _ { 0 })
+  expect buffer == expected
+}
+
+test "a short call that doesn't suit its values writes nothing" {
+  var buffer = List.filled(64, u8(0xee))
+  call: Call = each(2 << 52, 1 << 48, 1 << 60)
+  expect pack_2_1(edit buffer, call, "a", "b", 1) == 0
+  expect buffer.all(byte => byte == 0xee)
+}

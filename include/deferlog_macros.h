@@ -6,12 +6,11 @@
 
 #include "deferlog.h"
 
-// DEFERLOG_PACK(buffer, buffer_size, format_number, args...) calls deferlog_pack with up to 16
-// arguments, each tagged by its C type and evaluated once. A `char *` is a string that ends at a
+// DEFERLOG_PACK(buffer, buffer_size, format_number, args...) does what deferlog_pack does, for up to
+// 16 arguments, each tagged by its C type and evaluated once. A `char *` is a string that ends at a
 // zero byte, and any other pointer is an address, so cast a `char *` to `void *` for %p.
-#define DEFERLOG_PACK(buffer, buffer_size, ...)                                  \
-  deferlog_pack((deferlog_MutableBytes){(uint8_t *)(buffer), (buffer_size)},     \
-                DEFERLOG_FIRST_(__VA_ARGS__, ~), DEFERLOG_SLICE_(__VA_ARGS__))
+#define DEFERLOG_PACK(buffer, buffer_size, ...) \
+  DEFERLOG_PACK_(DEFERLOG_COUNT_(__VA_ARGS__), ((deferlog_MutableBytes){(uint8_t *)(buffer), (buffer_size)}), __VA_ARGS__)
 
 // An entry in a table of formats, from two string literals.
 #define DEFERLOG_FORMAT(text, names) {DEFERLOG_LITERAL_(text), DEFERLOG_LITERAL_(names)}
@@ -30,29 +29,140 @@ static inline double deferlog_double_of(uint64_t float_bits) {
 
 // ---- The rest is private. ----
 
-static inline deferlog_Arg deferlog_signed_(int64_t n) {
-  return (deferlog_Arg){.kind = deferlog_Arg_signed, .signed_ = n};
+// An optimizer works out nearly all of this as it compiles a log call, however large the function
+// that the call is in, and leaves one call of the library. Without one, inlining would only add code.
+#if defined __OPTIMIZE__ && !defined __SANITIZE_ADDRESS__
+#define DEFERLOG_INLINE_ __attribute__((__always_inline__)) static inline
+#else
+#define DEFERLOG_INLINE_ static inline
+#endif
+
+// An argument, and whether its C type says that it's a number. A null string has no bytes.
+typedef struct { bool is_number; uint8_t kind; uint64_t word; deferlog_Bytes string; } deferlog_Typed_;
+
+DEFERLOG_INLINE_ deferlog_Typed_ deferlog_number_(uint8_t kind, uint64_t word) {
+  return (deferlog_Typed_){true, kind, word, {NULL, 0}};
 }
 
-static inline deferlog_Arg deferlog_unsigned_(uint64_t n) {
-  return (deferlog_Arg){.kind = deferlog_Arg_unsigned, .unsigned_ = n};
-}
+DEFERLOG_INLINE_ deferlog_Typed_ deferlog_signed_(int64_t n) { return deferlog_number_(deferlog_Arg_signed, (uint64_t)n); }
+DEFERLOG_INLINE_ deferlog_Typed_ deferlog_unsigned_(uint64_t n) { return deferlog_number_(deferlog_Arg_unsigned, n); }
 
-static inline deferlog_Arg deferlog_double_(double x) {
+DEFERLOG_INLINE_ deferlog_Typed_ deferlog_double_(double x) {
   uint64_t bits;
   memcpy(&bits, &x, sizeof bits);
-  return (deferlog_Arg){.kind = deferlog_Arg_float_bits, .float_bits = bits};
+  return deferlog_number_(deferlog_Arg_float_bits, bits);
 }
 
-static inline deferlog_Arg deferlog_string_(const char *text) {
-  return text ? deferlog_sized_string(text, strlen(text)) : (deferlog_Arg){.kind = deferlog_Arg_null_string};
+DEFERLOG_INLINE_ deferlog_Typed_ deferlog_pointer_(const volatile void *address) {
+  return deferlog_number_(deferlog_Arg_pointer, (uintptr_t)address);
 }
 
-static inline deferlog_Arg deferlog_pointer_(const volatile void *address) {
-  return (deferlog_Arg){.kind = deferlog_Arg_pointer, .pointer = (uintptr_t)address};
+DEFERLOG_INLINE_ deferlog_Typed_ deferlog_string_(const char *text) {
+  if (__builtin_expect(!text, 0)) return (deferlog_Typed_){false, deferlog_Arg_null_string, 0, {NULL, 0}};
+  return (deferlog_Typed_){false, deferlog_Arg_string, 0, {(const uint8_t *)text, strlen(text)}};
 }
 
-static inline deferlog_Arg deferlog_same_(deferlog_Arg arg) { return arg; }
+DEFERLOG_INLINE_ deferlog_Typed_ deferlog_same_(deferlog_Arg arg) {
+  if (arg.kind == deferlog_Arg_string) return (deferlog_Typed_){false, arg.kind, 0, arg.string};
+  return (deferlog_Typed_){false, arg.kind, arg.unsigned_, {NULL, 0}};
+}
+
+#define DEFERLOG_FOR_EACH_(i, count) _Pragma("GCC unroll 16") for (size_t i = 0; i < (count); i++)
+
+// This keeps the loops that test deferlog_pack's arguments out of each log call.
+__attribute__((__noinline__, __unused__)) static deferlog_IntOrNoRoom deferlog_call_pack_(deferlog_MutableBytes buffer, uint32_t number, deferlog_ArgSlice args) {
+  return deferlog_pack(buffer, number, args);
+}
+
+DEFERLOG_INLINE_ deferlog_IntOrNoRoom deferlog_pack_any_(deferlog_MutableBytes buffer, uint32_t number, const deferlog_Typed_ *typed, size_t count) {
+  deferlog_Arg args[16];
+  DEFERLOG_FOR_EACH_(i, count) {
+    args[i].kind = typed[i].kind;
+    if (typed[i].kind == deferlog_Arg_string) args[i].string = typed[i].string;
+    else args[i].unsigned_ = typed[i].word;
+  }
+  return deferlog_call_pack_(buffer, number, (deferlog_ArgSlice){count ? args : NULL, count});
+}
+
+// These only pass their arguments on, but gcc would still leave them out of line in a large function.
+#define DEFERLOG_ALWAYS_INLINE_(name) DEFERLOG_INLINE_ __typeof__(name) name;
+DEFERLOG_ALWAYS_INLINE_(deferlog_pack_0_0) DEFERLOG_ALWAYS_INLINE_(deferlog_pack_0_1) DEFERLOG_ALWAYS_INLINE_(deferlog_pack_0_2)
+DEFERLOG_ALWAYS_INLINE_(deferlog_pack_0_3) DEFERLOG_ALWAYS_INLINE_(deferlog_pack_0_4) DEFERLOG_ALWAYS_INLINE_(deferlog_pack_0_5)
+DEFERLOG_ALWAYS_INLINE_(deferlog_pack_0_6) DEFERLOG_ALWAYS_INLINE_(deferlog_pack_0_7) DEFERLOG_ALWAYS_INLINE_(deferlog_pack_0_8)
+
+// The arguments of an export in short_calls.stet, apart from the numbers. The strings aren't an array,
+// since gcc would keep that in memory.
+typedef struct { bool is_short; uint64_t call, strings; deferlog_Bytes s, t, u; } deferlog_Split_;
+
+DEFERLOG_INLINE_ deferlog_Split_ deferlog_split_(uint32_t number, const deferlog_Typed_ *typed, size_t count, uint64_t *numbers) {
+  deferlog_Split_ v = {true, number, 0, {NULL, 0}, {NULL, 0}, {NULL, 0}};
+  DEFERLOG_FOR_EACH_(i, count) {
+    uint64_t numbers_before = i - v.strings, is_null = typed[i].kind == deferlog_Arg_null_string;
+    if (typed[i].is_number) {
+      v.call |= (uint64_t)typed[i].kind << (32 + 2 * numbers_before);
+      numbers[numbers_before] = typed[i].word;
+    } else if (v.strings < 3 && (is_null || typed[i].kind == deferlog_Arg_string)) {
+      v.call |= numbers_before << (48 + 4 * v.strings) | is_null << (60 + v.strings);
+      if (v.strings == 0) v.s = typed[i].string;
+      if (v.strings == 1) v.t = typed[i].string;
+      if (v.strings == 2) v.u = typed[i].string;
+      v.strings++;
+    } else {
+      v.is_short = false;
+    }
+  }
+  return v;
+}
+
+// These define deferlog_pack_of_N_, which packs a call of N arguments.
+#define DEFERLOG_SHORT_(count, ...)                                                                  \
+  DEFERLOG_INLINE_ deferlog_IntOrNoRoom deferlog_pack_of_##count##_(                                 \
+      deferlog_MutableBytes to, uint32_t number, const deferlog_Typed_ *typed) {                     \
+    enum { needed = deferlog_header_size + deferlog_arg_size * count };                              \
+    uint64_t n[count + 1] = {0};                                                                     \
+    deferlog_Split_ v = deferlog_split_(number, typed, count, n);                                    \
+    if (!v.is_short) return deferlog_pack_any_(to, number, typed, count);                            \
+    if (to.size < needed) return (deferlog_IntOrNoRoom){deferlog_IntOrNoRoom_failed, {.failed = {needed}}}; \
+    return (deferlog_IntOrNoRoom){deferlog_IntOrNoRoom_ok, {.ok = __VA_ARGS__}};                     \
+  }
+#define DEFERLOG_LONG_(count)                                                                        \
+  DEFERLOG_INLINE_ deferlog_IntOrNoRoom deferlog_pack_of_##count##_(                                 \
+      deferlog_MutableBytes to, uint32_t number, const deferlog_Typed_ *typed) {                     \
+    return deferlog_pack_any_(to, number, typed, count);                                             \
+  }
+
+DEFERLOG_SHORT_(0, deferlog_pack_0_0(to, v.call))
+DEFERLOG_SHORT_(1, v.strings == 0 ? deferlog_pack_0_1(to, v.call, n[0])
+                 :                  deferlog_pack_1_0(to, v.call, v.s))
+DEFERLOG_SHORT_(2, v.strings == 0 ? deferlog_pack_0_2(to, v.call, n[0], n[1])
+                 : v.strings == 1 ? deferlog_pack_1_1(to, v.call, v.s, n[0])
+                 :                  deferlog_pack_2_0(to, v.call, v.s, v.t))
+DEFERLOG_SHORT_(3, v.strings == 0 ? deferlog_pack_0_3(to, v.call, n[0], n[1], n[2])
+                 : v.strings == 1 ? deferlog_pack_1_2(to, v.call, v.s, n[0], n[1])
+                 : v.strings == 2 ? deferlog_pack_2_1(to, v.call, v.s, v.t, n[0])
+                 :                  deferlog_pack_3_0(to, v.call, v.s, v.t, v.u))
+DEFERLOG_SHORT_(4, v.strings == 0 ? deferlog_pack_0_4(to, v.call, n[0], n[1], n[2], n[3])
+                 : v.strings == 1 ? deferlog_pack_1_3(to, v.call, v.s, n[0], n[1], n[2])
+                 : v.strings == 2 ? deferlog_pack_2_2(to, v.call, v.s, v.t, n[0], n[1])
+                 :                  deferlog_pack_3_1(to, v.call, v.s, v.t, v.u, n[0]))
+DEFERLOG_SHORT_(5, v.strings == 0 ? deferlog_pack_0_5(to, v.call, n[0], n[1], n[2], n[3], n[4])
+                 : v.strings == 1 ? deferlog_pack_1_4(to, v.call, v.s, n[0], n[1], n[2], n[3])
+                 : v.strings == 2 ? deferlog_pack_2_3(to, v.call, v.s, v.t, n[0], n[1], n[2])
+                 :                  deferlog_pack_3_2(to, v.call, v.s, v.t, v.u, n[0], n[1]))
+DEFERLOG_SHORT_(6, v.strings == 0 ? deferlog_pack_0_6(to, v.call, n[0], n[1], n[2], n[3], n[4], n[5])
+                 : v.strings == 1 ? deferlog_pack_1_5(to, v.call, v.s, n[0], n[1], n[2], n[3], n[4])
+                 : v.strings == 2 ? deferlog_pack_2_4(to, v.call, v.s, v.t, n[0], n[1], n[2], n[3])
+                 :                  deferlog_pack_3_3(to, v.call, v.s, v.t, v.u, n[0], n[1], n[2]))
+DEFERLOG_SHORT_(7, v.strings == 0 ? deferlog_pack_0_7(to, v.call, n[0], n[1], n[2], n[3], n[4], n[5], n[6])
+                 : v.strings == 1 ? deferlog_pack_1_6(to, v.call, v.s, n[0], n[1], n[2], n[3], n[4], n[5])
+                 : v.strings == 2 ? deferlog_pack_2_5(to, v.call, v.s, v.t, n[0], n[1], n[2], n[3], n[4])
+                 :                  deferlog_pack_3_4(to, v.call, v.s, v.t, v.u, n[0], n[1], n[2], n[3]))
+DEFERLOG_SHORT_(8, v.strings == 0 ? deferlog_pack_0_8(to, v.call, n[0], n[1], n[2], n[3], n[4], n[5], n[6], n[7])
+                 : v.strings == 1 ? deferlog_pack_1_7(to, v.call, v.s, n[0], n[1], n[2], n[3], n[4], n[5], n[6])
+                 : v.strings == 2 ? deferlog_pack_2_6(to, v.call, v.s, v.t, n[0], n[1], n[2], n[3], n[4], n[5])
+                 :                  deferlog_pack_3_5(to, v.call, v.s, v.t, v.u, n[0], n[1], n[2], n[3], n[4]))
+DEFERLOG_LONG_(9) DEFERLOG_LONG_(10) DEFERLOG_LONG_(11) DEFERLOG_LONG_(12)
+DEFERLOG_LONG_(13) DEFERLOG_LONG_(14) DEFERLOG_LONG_(15) DEFERLOG_LONG_(16)
 
 // The conditional promotes small integers and bit-fields to int, as a call of printf would.
 #define DEFERLOG_ARG_(x)                                                                     \
@@ -80,11 +190,11 @@ static inline deferlog_Arg deferlog_same_(deferlog_Arg arg) { return arg; }
 #define DEFERLOG_FIRST_(first, ...) (first)
 
 // These all begin with the format's number, since C11 has no empty list of macro arguments. For a
-// like reason, the array has a spare item at its end. Writing that as {0} would have gcc clear the
-// whole array first, which costs several nanoseconds.
-#define DEFERLOG_SLICE_(...) DEFERLOG_SLICE_OF_(DEFERLOG_COUNT_(__VA_ARGS__), __VA_ARGS__)
-#define DEFERLOG_SLICE_OF_(count, ...) \
-  (deferlog_ArgSlice){(const deferlog_Arg[]){DEFERLOG_EACH_(count)(__VA_ARGS__) deferlog_signed_(0)}, count}
+// like reason, the array has a spare item at its end.
+#define DEFERLOG_PACK_(count, to, ...)                              \
+  DEFERLOG_PACK_OF_(count)(to, DEFERLOG_FIRST_(__VA_ARGS__, ~),     \
+                           (const deferlog_Typed_[]){DEFERLOG_EACH_(count)(__VA_ARGS__) deferlog_signed_(0)})
+#define DEFERLOG_PACK_OF_(count) deferlog_pack_of_##count##_
 #define DEFERLOG_COUNT_(...) DEFERLOG_PICK_(__VA_ARGS__, 16, 15, 14, 13, 12, 11, 10, 9, 8, 7, 6, 5, 4, 3, 2, 1, 0, ~)
 #define DEFERLOG_PICK_(number, a, b, c, d, e, f, g, h, i, j, k, l, m, n, o, p, count, ...) count
 #define DEFERLOG_EACH_(count) DEFERLOG_EACH_##count##_

@@ -12,6 +12,10 @@ for source in hosts/c/test_*.c; do
   "$program"
 done
 
+# Without an optimizer, the macros choose an export as the program runs.
+cc $flags -O0 hosts/c/test_short_calls.c dist/c/libdeferlog.a -pthread -lm -o dist/unoptimized
+dist/unoptimized
+
 # An argument that can't be packed exactly doesn't compile, even with warnings off.
 compiles() {
   printf '#include "deferlog_macros.h"\nvoid f(void *b, %s x) { DEFERLOG_PACK(b, 99, 0, x); }\n' "$1" |
