@@ -1,3 +1,5 @@
+import ./rendered { NamedValue, Outcome }
+
 fn packed(buffer_size: Size, format_number: u32, args: [Arg]) -> List<u8> {
   var buffer = List.filled(buffer_size, u8(0))
   size = pack(edit buffer, format_number, args)

@@ -2,7 +2,7 @@
 // of ASCII, whatever the record's strings have in them.
 
 import printf
-import ./field
+import ./plain/field
 import ./record { Unpacked, Value }
 
 // Every listing begins with this.

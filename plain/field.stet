@@ -1,7 +1,7 @@
 // Writes one value as printf would, with its flags, its width and its precision.
 
 import printf
-import ./record { KeptString }
+import ../record { KeptString }
 import ./template { Base, FloatLetter, Precision, Style }
 
 // A value that's written out but not yet padded. Padding with zeros goes between the prefix and

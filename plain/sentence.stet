@@ -1,22 +1,9 @@
 // Checks a record's values against a template, and writes the sentence if they agree.
 
 import ./field { Field }
-import ./record { Value }
+import ../record { Value }
+import ../rendered { Mismatch }
 import ./template { Kind, Role, Slot, Style, Template, max_width }
-
-// How a record disagrees with its format. A number is an argument's position, from 0.
-pub type Mismatch = too_few_arguments | too_many_arguments | wrong_type(Size) | out_of_range(Size)
-
-Mismatch is Shown {
-  fn text(self) -> Text {
-    match self {
-      :too_few_arguments => "too few arguments"
-      :too_many_arguments => "too many arguments"
-      :wrong_type(index) => "argument {index + 1} has the wrong type"
-      :out_of_range(index) => "argument {index + 1} is out of range"
-    }
-  }
-}
 
 pub fn write(form: Template, values: [Value]) -> List<u8> fails Mismatch {
   claim succeeds == all_agree(form.slots, values)

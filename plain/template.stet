@@ -1,8 +1,6 @@
 // Reads a printf-style format into a template, which has a slot for each argument that it takes.
 
-// The largest width, and the largest precision of a number. Without a limit, one stray `*` argument
-// could ask the reader for gigabytes of padding.
-export const max_width = 65_535
+pub const max_width = 65_535
 
 pub type Width = Int where 0 <= it <= max_width
 
