@@ -2,13 +2,10 @@
 
 must only panic explicitly
 
+import ./field
 import ./plain/plain
 import ./record { Arg, NoRoom }
 import ./rendered { FormatFault, Rendered }
-
-// The largest width, and the largest precision of a number. Without a limit, one stray `*` argument
-// could ask the reader for gigabytes of padding.
-export const max_width = 65_535
 
 // An entry in the table of formats. A format's number is its position there. `names` has a name for
 // each argument, including those for a `*`, with commas between them. If it's empty, the names are

@@ -114,7 +114,7 @@ pub fn pack(edit buffer: [u8], format_number: u32, args: [Arg]) -> Size fails No
 
 // `copy_from` branches on the size, which the processor can't predict. So a string of the usual
 // size is copied as eight pieces that overlap.
-inline fn copy_string(edit to: [u8], from: [u8]) {
+pub inline fn copy_string(edit to: [u8], from: [u8]) {
   require to.size == from.size
 
   claim to == from
