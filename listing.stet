@@ -1,8 +1,8 @@
 // Writes what a record holds when it can't be trusted to fill in its format. A listing is one line
 // of ASCII, whatever the record's strings have in them.
 
-import printf
-import ./plain/field
+import ./exact_float
+import ./field { Style }
 import ./record { Unpacked, Value }
 
 // Every listing begins with this.
@@ -29,17 +29,23 @@ fn describe(value: Value) -> Text {
   match value {
     :signed(n) => "signed {n}"
     :unsigned(n) => "unsigned {n}"
-    :float_bits(bits) => "float {exact_float(bits)}"
+    :float_bits(bits) => "float {all_digits(bits)}"
     :pointer(address) => "pointer 0x{address.hex(1)}"
-    :string(kept) => "string \"{escaped(kept.bytes)}\"{field.cut_mark(kept.cut)}"
+    :string(kept) => "string \"{escaped(kept.bytes)}\"{cut_mark(kept.cut)}"
     :null_string => "null string"
   }
 }
 
 // Seventeen digits tell any two doubles apart.
-fn exact_float(bits: u64) -> Text {
+fn all_digits(bits: u64) -> Text {
   sign = if (bits >> 63) == 1 { "-" } else { "" }
-  sign + printf.format_double(F64.from_bits(bits).abs(), 'g', 17)
+  sign + exact_float.text(bits, :general, Style { precision: 17 }).utf8_lossy()
+}
+
+fn cut_mark(cut: u64) -> Text {
+  var out = List<u8>()
+  end = field.string(edit out, 0, [], cut, Style {})
+  out[..end].utf8_lossy()
 }
 
 fn escaped(bytes: [u8]) -> Text {
