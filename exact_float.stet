@@ -6,12 +6,15 @@ import ./field { Style }
 // A conversion's letter: f, e, g or a.
 pub type Notation = fixed | exponent | general | hex
 
-pub const default_precision = 6
-
 const fraction_mask: u64 = (1 << 52) - 1
 
 pub inline fn exponent_bits(bits: u64) -> Int { Int((bits >> 52) & 0x7ff) }
 pub inline fn is_finite(bits: u64) -> Bool { exponent_bits(bits) != 0x7ff }
+
+// The default isn't for %a, which shows as many digits as it needs.
+pub inline fn precision_of(style: Style) -> Int {
+  if style.precision < 0 { 6 } else { Int(style.precision) }
+}
 
 pub fn text(bits: u64, notation: Notation, style: Style) -> List<u8> {
   lower = lower_text(bits, notation, style)
@@ -27,7 +30,7 @@ fn lower_text(bits: u64, notation: Notation, style: Style) -> List<u8> {
   // The number is mantissa * 2^(power - 52).
   mantissa = if exponent_bits(bits) == 0 { fraction } else { fraction + (1 << 52) }
   power = if mantissa == 0 { 0 } else { max(exponent_bits(bits), 1) - 1023 }
-  precision = if style.precision < 0 { default_precision } else { Int(style.precision) }
+  precision = precision_of(style)
   match notation {
     :fixed => {
       number = expand(mantissa, power - 52)

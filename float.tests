@@ -8,6 +8,11 @@ fn expect_float(bits: u64, style: Style) {
     letter = FloatLetter((if style.is_upper { "FEGA" } else { "fega" })[index])
     expected = plain.float(bits, letter, plainly(style))
     expect_field(expected, style, (edit out, at) => exactly(edit out, at, bits, notation, style))
+    expect_field(expected, style, (edit out, at) => match notation {
+      :fixed => fixed(edit out, at, bits, style)
+      :exponent | :general => by_significant_digits(edit out, at, bits, notation, style)
+      :hex => exactly(edit out, at, bits, notation, style)
+    })
   }
 }
 
@@ -33,4 +38,18 @@ test "so are the edges" {
 test "so are infinities and NaNs, which zeros never pad" {
   bits: u64 = each(0x7ff0_0000_0000_0000, 0xfff0_0000_0000_0000, 0xfff8_0000_0000_0001)
   expect_float(bits, Style { width: 8, padding: :zeros, is_upper: each(false, true) })
+}
+
+test "so are numbers of every size that 128 bits might do for" (seed: u64) {
+  sign_and_fraction = (seed *% 0x9e37_79b9_7f4a_7c15) & 0x800f_ffff_ffff_ffff
+  expect_float(sign_and_fraction | (u64(1023 - 110 + Sim.below(190)) << 52), any_style())
+}
+
+test "so are powers of ten, and the doubles on each side of one" {
+  power = "1e{each(-30..22)}".to_float() else panic("it's a number")
+  for bits in [power.bits() - 1, power.bits(), power.bits() + 1] {
+    for precision in [0, 3, 15, 16, 17, 19] {
+      expect_float(bits, Style { precision: i32(precision) })
+    }
+  }
 }
