@@ -1,0 +1,257 @@
+// Reads a printf-style format into a template, which has a step for each argument that it takes.
+
+import masks
+import ./field { Style, max_width }
+
+const max_c_int = 0x7fff_ffff
+
+// The integers that a step takes, as how far they may be below zero and above it. For any other,
+// printf would show a number that wasn't logged. C's char may be signed or not.
+pub table Range  | below: u64 | above: u64 {
+  signed_char    | 1 << 7     | (1 << 7) - 1
+  short          | 1 << 15    | (1 << 15) - 1
+  int            | 1 << 31    | (1 << 31) - 1
+  long           | 1 << 63    | (1 << 63) - 1
+  unsigned_char  | 0          | 0xff
+  unsigned_short | 0          | 0xffff
+  unsigned_int   | 0          | 0xffff_ffff
+  unsigned_long  | 0          | 0xffff_ffff_ffff_ffff
+  char           | 128        | 255
+  width          | max_width  | max_width
+  precision      | 1 << 31    | max_width
+}
+
+// What a step does after its plain text. `width` and `precision` take the argument for a `*`, while
+// `percent` and `end` take none.
+pub type Kind =
+  | decimal
+  | long_decimal
+  | hex
+  | octal
+  | char
+  | pointer
+  | string
+  | fixed
+  | exponent
+  | general
+  | hex_float
+  | width
+  | precision
+  | percent
+  | end
+
+// `start` and `size` say where its plain text is, and `range` only matters for an integer. The
+// steps of one conversion have the same style, which its stars then change.
+pub data Step {
+  start: Size,
+  size: Size,
+  style: Style = Style {},
+  kind: Kind,
+  range: Range = :int,
+  follows_star: Bool = false,
+}
+
+// `text` is the format and then `overhang` zeros, so that it can be read in blocks of that size.
+pub data Template { text: List<u8>, steps: List<Step>, arg_count: Size }
+
+pub const overhang = 64
+
+// `offset` is where the `%` is.
+pub data BadConversion { offset: Size }
+
+pub fn parse(format: [u8]) -> Template fails BadConversion {
+  var text = List<u8>(), steps = List<Step>(), arg_count: Size = 0, start: Size = 0
+  text.reserve_exact(format.size + overhang)
+  text.extend(format)
+  text.extend([u8(0); overhang])
+  steps.reserve_exact(8)
+  loop {
+    invariant start <= format.size, arg_count <= start
+    decreases format.size - start
+
+    percent = next_percent(text, start)
+    if percent >= format.size {
+      steps.push(Step { start, size: format.size - start, kind: :end })
+      return Template { text, steps, arg_count }
+    }
+
+    var reader = Reader { text, at: percent + 1 }
+    if reader.skip('%') {
+      steps.push(Step { start, size: percent + 1 - start, kind: :percent })
+    } else {
+      found = reader.read_conversion() else fail BadConversion { offset: percent }
+      var step = Step {
+        start,
+        size: percent - start,
+        style: found.style,
+        kind: :width,
+        range: :width,
+      }
+
+      if found.has_star_width {
+        steps.push(step)
+        (step.size, step.follows_star, arg_count) = (0, true, arg_count + 1)
+      }
+
+      if found.has_star_precision {
+        steps.push(Step {
+          ..step,
+          kind: :precision,
+          range: if found.kind == :string { :int } else { :precision },
+        })
+
+        (step.size, step.follows_star, arg_count) = (0, true, arg_count + 1)
+      }
+
+      steps.push(Step { ..step, kind: found.kind, range: found.range })
+      arg_count += 1
+    }
+
+    start = reader.at
+  }
+}
+
+// If there isn't one, it returns an offset in the overhang or past it.
+inline fn next_percent(text: [u8], from: Size) -> Size {
+  var at = from
+  while at + overhang <= text.size {
+    block = text[at..at + overhang]
+    found = masks.bitmask_x64(lane => block[lane] == '%')
+    if found != 0 { return at + found.trailing_zeros() }
+    at += overhang
+  }
+
+  at
+}
+
+data Conversion {
+  kind: Kind,
+  range: Range,
+  style: Style,
+  has_star_width: Bool,
+  has_star_precision: Bool,
+}
+
+// No conversion has a zero byte, so the overhang stops a reader before it reaches the end.
+type Reader { text: [u8], at: Size }
+
+inline fn Reader.peek(self) -> u8 { @text[@at] }
+
+inline fn Reader.skip(edit self, byte: u8) -> Bool {
+  is_next = @peek() == byte
+  @at += Int(is_next)
+  is_next
+}
+
+// Reads what follows a `%`.
+inline fn Reader.read_conversion(edit self) -> Conversion? {
+  var style = @read_flags()
+  has_star_width = @skip('*')
+  if not has_star_width { style.width = try u16.of(try @read_number()) }
+
+  var has_star_precision = false
+  if @skip('.') {
+    has_star_precision = @skip('*')
+    if not has_star_precision { style.precision = i32(try @read_number()) }
+  }
+
+  length = @read_length()
+  letter = @peek()
+  (kind, range) = try meanings[Int(letter) * length_count + Int(length)]
+  if (kind != :string) & (style.precision > max_width) { return none }
+
+  @at += 1
+  style.is_upper = letter < 'a'
+  style.sign = if range.below == 0 { 0 } else { style.sign }  // An unsigned number never has one.
+  Conversion { kind, range, style, has_star_width, has_star_precision }
+}
+
+// The flag ' asks for the locale's grouping of digits, and the C locale has none.
+const flag_bytes = ascii_set("-+ #0'")
+
+inline fn Reader.read_flags(edit self) -> Style {
+  // Each flag is from ' ' to '0', and gets a bit by its distance from the first.
+  var flags: u32 = 0
+  while flag_bytes.has(@peek()) {
+    flags |= flag_bit(@peek())
+    @at += 1
+  }
+
+  space: u8 = if has(flags, ' ') { ' ' } else { 0 }
+  unaligned: field.Padding = if has(flags, '0') { :zeros } else { :spaces_before }
+  Style {
+    sign: if has(flags, '+') { '+' } else { space },
+    padding: if has(flags, '-') { :spaces_after } else { unaligned },
+    is_alternate: has(flags, '#'),
+  }
+}
+
+inline fn flag_bit(flag: u8) -> u32 { u32(1) << Int(flag % ' ') }
+inline fn has(flags: u32, flag: u8) -> Bool { (flags & flag_bit(flag)) != 0 }
+
+// As in C, no digits means 0. It returns none for a number that's too large for C's int.
+inline fn Reader.read_number(edit self) -> Int? {
+  var n = 0
+  while @peek().is_digit() {
+    invariant 0 <= n <= max_c_int
+
+    n = 10 * n + Int(@peek() - '0')
+    if n > max_c_int { return none }
+    @at += 1
+  }
+
+  n
+}
+
+// A length modifier. `long_long` stands for ll, j, z and t, which a float doesn't take.
+type Length = char | short | int | long | long_long
+
+const length_count = 5
+
+inline fn Reader.read_length(edit self) -> Length {
+  if @skip('l') {
+    return if @skip('l') { :long_long } else { :long }
+  }
+
+  if @skip('h') {
+    return if @skip('h') { :char } else { :short }
+  }
+
+  if @skip('j') or @skip('z') or @skip('t') { :long_long } else { :int }
+}
+
+// This is `meaning`, worked out for each letter and length.
+const meanings: List<(Kind, Range)?> = List.filled_by(256 * length_count, index => {
+  meaning(u8(index / length_count), Length.all[index % length_count])
+})
+
+table meaning(letter: u8, length: Length) -> (Kind, Range)? {
+  'd' or 'i' | :long or :long_long => (:long_decimal, :long)
+  'd' or 'i' | _                   => (:decimal, signed_range(length))
+  'u'        | :long or :long_long => (:long_decimal, :unsigned_long)
+  'u'        | _                   => (:decimal, unsigned_range(length))
+  'x' or 'X' | _                   => (:hex, unsigned_range(length))
+  'o'        | _                   => (:octal, unsigned_range(length))
+  'c'        | :int                => (:char, :char)
+  'p'        | :int                => (:pointer, :int)
+  's'        | :int                => (:string, :int)
+  'f' or 'F' | :int or :long       => (:fixed, :int)
+  'e' or 'E' | :int or :long       => (:exponent, :int)
+  'g' or 'G' | :int or :long       => (:general, :int)
+  'a' or 'A' | :int or :long       => (:hex_float, :int)
+  _          | _                   => none
+}
+
+table signed_range(length: Length) -> Range {
+  :char               => :signed_char
+  :short              => :short
+  :int                => :int
+  :long or :long_long => :long
+}
+
+table unsigned_range(length: Length) -> Range {
+  :char               => :unsigned_char
+  :short              => :unsigned_short
+  :int                => :unsigned_int
+  :long or :long_long => :unsigned_long
+}
