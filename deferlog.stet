@@ -4,8 +4,10 @@ must only panic explicitly
 
 import ./field
 import ./plain/plain
+import ./prepared { prepare, raw }
 import ./record { Arg, NoRoom }
 import ./rendered { FormatFault, Rendered }
+import ./sentence
 
 // An entry in the table of formats. A format's number is its position there. `names` has a name for
 // each argument, including those for a `*`, with commas between them. If it's empty, the names are
@@ -26,8 +28,32 @@ export fn pack(edit buffer: [u8], format_number: u32, args: [Arg]) -> Size fails
 
 // Renders a record, which has to be just the bytes that `pack` wrote. The text is a sentence if the
 // record agrees with its format, and otherwise a raw listing that begins with "<raw record".
-export fn render(packed: [u8], formats: [Format]) -> Rendered { plain.render(packed, formats) }
+export fn render(packed: [u8], formats: [Format]) -> Rendered {
+  tested claim same as plain.render
+  claim result.outcome is :sentence or result.text.starts_with("<raw record")
+  claim never panics except [sentence.write]
+  claim terminates
+
+  (number, args) = record.open(packed) else return raw(packed, :no_header)
+  format = formats.get(number) else return raw(packed, :bad_format(:missing))
+  var ready = prepare(format) catch fault { return raw(packed, :bad_format(fault)) }
+
+  // This is a guess at what it needs, so that it seldom has to grow.
+  var text = List<u8>()
+  text.grow_by(ready.form.text.size + packed.size + field.slack, 0)
+  size = sentence.write(ready.form, args, edit ready.values, edit text) catch mismatch {
+    return raw(packed, :stopped(mismatch, ready.form.arg_count))
+  }
+
+  text.truncate(size)
+  Rendered { outcome: :sentence, text, format_number: number, values: take ready.values }
+}
 
 // Returns what would keep a format from ever making a sentence, so that a table can be checked
 // before its records are needed.
-export fn find_fault(format: Format) -> FormatFault? { plain.find_fault(format) }
+export fn find_fault(format: Format) -> FormatFault? {
+  tested claim same as plain.find_fault
+
+  _ = prepare(format) catch fault { return fault }
+  none
+}

@@ -1,4 +1,5 @@
 import ./rendered { NamedValue, Outcome }
+import ./samples
 
 fn packed(buffer_size: Size, format_number: u32, args: [Arg]) -> List<u8> {
   var buffer = List.filled(buffer_size, u8(0))
@@ -111,4 +112,19 @@ test "a format can be checked without a record" {
   expect find_fault(entry("idle", "state")) == :bad_names
   expect find_fault(entry("100%")) == :bad_conversion(3)
   expect find_fault(entry("")) == :missing
+}
+
+test "a repeated name is found among many" {
+  names = List.filled_by(each(16, 17, 40), index => "n{index}")
+  format = "%d".repeat(names.size)
+  expect find_fault(entry(format, names.join(","))) is none
+  expect find_fault(entry(format, (names[1..] + ["n7"]).join(","))) == :bad_names
+}
+
+test "any record is rendered as the plain version renders it" (count: u8) {
+  for _ in 0..=count % 16 {
+    sample = samples.any_sample(0)
+    expect render(sample.packed, [sample.format()])
+      == plain.render(sample.packed, [sample.format()])
+  }
 }

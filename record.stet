@@ -47,12 +47,12 @@ export const header_size = 8
 export const arg_size = 9
 
 // No tag is 0, so memory that was never written doesn't read as arguments.
-const signed_tag = 1
-const unsigned_tag = 2
-const float_tag = 3
-const pointer_tag = 4
-const string_tag = 5
-const null_string_tag = 6
+pub const signed_tag = 1
+pub const unsigned_tag = 2
+pub const float_tag = 3
+pub const pointer_tag = 4
+pub const string_tag = 5
+pub const null_string_tag = 6
 
 const max_cap = 0xffff_ffff
 
@@ -268,6 +268,34 @@ fn first_value(bytes: [u8], cap: u32) -> (Value, Size)? {
     }
     else => none
   }
+}
+
+// The arguments of a record that haven't been read yet, for reading them where they lie.
+pub type Arguments { rest: [u8], cap: u32 }
+
+// Returns a record's format number and its arguments, if it has a header.
+pub inline fn open(bytes: [u8]) -> (u32, Arguments)? {
+  if bytes.size < header_size { return none }
+  (bytes.load_le32(0), Arguments { rest: bytes[header_size..], cap: bytes.load_le32(4) })
+}
+
+pub inline fn Arguments.is_empty(self) -> Bool { @rest.is_empty() }
+
+// Reads a tag and a word. If they're a string's, `next_string` has to follow.
+pub inline fn Arguments.next_word(edit self) -> (u8, u64)? {
+  if @rest.size < arg_size { return none }
+
+  next = (@rest[0], @rest.load_le64(1))
+  @rest = @rest[arg_size..]
+  next
+}
+
+// Reads what's kept of a string whose word is `size`, and returns that and how much was cut.
+pub inline fn Arguments.next_string(edit self, size: u64) -> ([u8], u64)? {
+  stored = try @rest.slice(0, Int(min(size, u64(@cap))))
+  @rest = @rest[stored.size..]
+  kept = if size > @cap { stored.trim_partial_char() } else { stored }
+  (kept, size - u64(kept.size))
 }
 
 // ---- The rest is only for the proofs. ----
