@@ -5,6 +5,7 @@ must only panic explicitly
 import ./field
 import ./plain/plain
 import ./prepared { prepare, raw }
+import ./reader
 import ./record { Arg, NoRoom }
 import ./rendered { FormatFault, Rendered }
 import ./sentence

@@ -83,15 +83,14 @@ static void print_value(const deferlog_NamedValue *named) {
   }
 }
 
-static void print_slot(const Slot *slot) {
-  deferlog_Rendered line = deferlog_render((deferlog_Bytes){slot->record, slot->size},
-                                           (deferlog_FormatSlice){formats, FORMAT_COUNT});
+static void print_slot(deferlog_Reader *reader, const Slot *slot) {
+  deferlog_Reader_render(reader, (deferlog_Bytes){slot->record, slot->size});
+  deferlog_Line line = deferlog_Reader_line(reader);
   printf("%lld.%06ld\t", (long long)slot->time.tv_sec, slot->time.tv_nsec / 1000);
   fwrite(line.text.data, 1, line.text.size, stdout);
   printf("\n\t ");
   for (size_t i = 0; i < line.values.size; i++) print_value(&line.values.data[i]);
   putchar('\n');
-  deferlog_drop_Rendered(&line);
 }
 
 int main(void) {
@@ -108,11 +107,14 @@ int main(void) {
     return 1;
   }
 
+  deferlog_Reader reader;
+  deferlog_Reader_new((deferlog_FormatSlice){formats, FORMAT_COUNT}, &reader);
   for (bool is_last_pass = false; !is_last_pass; wait_one_ms()) {
     is_last_pass = is_finished;
-    for (; slots_read < slots_written; slots_read++) print_slot(&ring[slots_read % RING_SIZE]);
+    for (; slots_read < slots_written; slots_read++) print_slot(&reader, &ring[slots_read % RING_SIZE]);
   }
 
+  deferlog_drop_Reader(&reader);
   pthread_join(loop, NULL);
   if (dropped) printf("%zu records were dropped\n", (size_t)dropped);
 }

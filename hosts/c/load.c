@@ -1,7 +1,7 @@
 // The load that the library is tuned for. A control loop packs log calls of 300 formats into a
 // ring, and a reader renders them. make_load.py writes load_calls.h.
 //
-//     load [CALLS RECORDS]   times packing CALLS calls, and rendering RECORDS records
+//     load [CALLS RECORDS]   times packing CALLS calls, and rendering RECORDS records each way
 //     load print RECORDS     prints all that's rendered, to compare two builds
 #define _POSIX_C_SOURCE 200809L
 #include <time.h>
@@ -85,6 +85,17 @@ static inline void use(deferlog_Outcome outcome, const uint8_t *text, size_t siz
   putchar('\n');
 }
 
+static deferlog_Reader reader;
+
+static void read_ring(void) {
+  for (size_t i = 0; i < RING_SIZE; i++) {
+    deferlog_Reader_render(&reader, (deferlog_Bytes){ring[i], sizes[i]});
+    deferlog_Line line = deferlog_Reader_line(&reader);
+    use(line.outcome, line.text.data, line.text.size, line.values.data, line.values.size);
+  }
+}
+
+// The same, without a deferlog_Reader.
 static void render_ring(void) {
   for (size_t i = 0; i < RING_SIZE; i++) {
     deferlog_Rendered line = deferlog_render((deferlog_Bytes){ring[i], sizes[i]}, (deferlog_FormatSlice){formats, COUNT(formats)});
@@ -119,6 +130,9 @@ int main(int argc, char **argv) {
 
   make_samples();
   time_rings("pack", calls, fill_ring);
+  deferlog_Reader_new((deferlog_FormatSlice){formats, COUNT(formats)}, &reader);
+  time_rings("Reader_render", records, read_ring);
+  deferlog_drop_Reader(&reader);
   time_rings("render", records, render_ring);
   fprintf(stderr, "%zu records, %zu bytes, %zu shortened, %zu listed raw\n", seen.records, seen.bytes, seen.cut, seen.listings);
 }

@@ -62,10 +62,29 @@ static void named_values_outlive_their_record(void) {
   deferlog_drop_Rendered(&got);
 }
 
+static void a_line_outlives_its_record_and_table(void) {
+  char text[] = "%s stalled", names[] = "part";
+  deferlog_Format format = {{(uint8_t *)text, strlen(text)}, {(uint8_t *)names, strlen(names)}};
+  deferlog_Reader reader;
+  deferlog_Reader_new((deferlog_FormatSlice){&format, 1}, &reader);
+  memset(text, 0, sizeof text), memset(names, 0, sizeof names);
+
+  uint8_t record[30];
+  deferlog_Reader_render(&reader, (deferlog_Bytes){record, (size_t)DEFERLOG_PACK(record, sizeof record, 0, "belt").ok});
+  memset(record, 0, sizeof record);
+
+  deferlog_Line line = deferlog_Reader_line(&reader);
+  CHECK(line.text.size == 12 && memcmp(line.text.data, "belt stalled", 12) == 0 && line.values.size == 1);
+  CHECK(line.values.data[0].name.size == 4 && memcmp(line.values.data[0].name.data, "part", 4) == 0);
+  CHECK(line.values.data[0].value.string.bytes.size == 4 && memcmp(line.values.data[0].value.string.bytes.data, "belt", 4) == 0);
+  deferlog_drop_Reader(&reader);
+}
+
 int main(void) {
   each_c_type_is_tagged();
   arguments_are_evaluated_once();
   latin1_passes_through();
   a_small_buffer_is_refused();
   named_values_outlive_their_record();
+  a_line_outlives_its_record_and_table();
 }

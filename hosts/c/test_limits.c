@@ -67,14 +67,23 @@ static void damaged_records_and_formats(void) {
 }
 
 static void *log_and_read(void *thread) {
+  static const deferlog_Format format = DEFERLOG_FORMAT("%p %d %.2f", "");
+  deferlog_Reader reader;
+  deferlog_Reader_new((deferlog_FormatSlice){&format, 1}, &reader);
   for (int i = 0; i < 20000; i++) {
     uint8_t record[64];
     char expected[64];
     int size = snprintf(expected, sizeof expected, "%p %d %.2f", thread, i, i / 3.0);
-    deferlog_Rendered got = render_as("%p %d %.2f", record, DEFERLOG_PACK(record, sizeof record, 0, thread, i, i / 3.0));
+    deferlog_IntOrNoRoom packed = DEFERLOG_PACK(record, sizeof record, 0, thread, i, i / 3.0);
+    deferlog_Rendered got = render_as("%p %d %.2f", record, packed);
     CHECK(has_text(&got, expected, (size_t)size));
+
+    deferlog_Reader_render(&reader, (deferlog_Bytes){record, (size_t)packed.ok});
+    deferlog_Line line = deferlog_Reader_line(&reader);
+    CHECK(has_text(&got, (const char *)line.text.data, line.text.size));
     deferlog_drop_Rendered(&got);
   }
+  deferlog_drop_Reader(&reader);
   return NULL;
 }
 
@@ -111,8 +120,24 @@ static void the_first_call_leaves_the_heap_alone(void) {
   pthread_join(thread, NULL);
 }
 
+// It runs after the hooks have been installed.
+static void a_reader_stops_using_the_heap(void) {
+  static const deferlog_Format formats[] = {DEFERLOG_FORMAT("%s at %8.3f, %e, %#x", "part, mm, error, status")};
+  deferlog_Reader reader;
+  deferlog_Reader_new((deferlog_FormatSlice){formats, 1}, &reader);
+  for (int i = 0; i < 1000; i++) {
+    uint8_t record[60];
+    size_t size = (size_t)DEFERLOG_PACK(record, sizeof record, 0, i % 2 ? "belt" : "a name that has to be cut", i / 7.0, 1.0 / (i + 1), i).ok;
+    int before = heap_uses;
+    deferlog_Reader_render(&reader, (deferlog_Bytes){record, size});
+    CHECK(deferlog_Reader_line(&reader).outcome.kind == deferlog_Outcome_sentence && (heap_uses > before) == (i == 0));
+  }
+  deferlog_drop_Reader(&reader);
+}
+
 int main(void) {
   the_first_call_leaves_the_heap_alone();
+  a_reader_stops_using_the_heap();
   a_string_of_over_4_gib();
   a_hundred_thousand_strings();
   damaged_records_and_formats();

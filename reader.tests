@@ -1,0 +1,42 @@
+import sim
+import ./plain/plain
+import ./samples
+
+fn expect_same(line: Line, expected: Rendered) {
+  expect line.outcome == expected.outcome and line.format_number == expected.format_number
+  expect line.text == expected.text and line.values == expected.values
+}
+
+// A format also gets the other formats' records, so that its values are left half set.
+test "a reader gives what the plain version does, whatever it rendered before" (count: u8) {
+  all = List.filled_by(4, number => samples.any_sample(u32(number)))
+  formats = all.map(sample => sample.format())
+  var reader = Reader.new(formats)
+  for _ in 0..=count % 32 {
+    var packed = copy all[Sim.below(all.size)].packed
+    if Sim.below(3) == 0 and not packed.is_empty() { packed[0] = u8(Sim.below(all.size + 1)) }
+    reader.render(packed)
+    expect_same(reader.line(), plain.render(packed, formats))
+  }
+}
+
+test "nothing of an earlier string shows in a later one" {
+  formats = [Format { text: "[%-6s]".bytes, names: "part".bytes }]
+  var reader = Reader.new(formats)
+  args: List<record.Arg> = [
+    :string("a string that's cut"),
+    :string("ab"),
+    :null_string,
+    :string(""),
+    :signed(1),
+    :string("x"),
+  ]
+  for arg in args {
+    var packed = List.filled(30, u8(0))
+    packed.truncate(record.pack(edit packed, 0, [arg]))
+    reader.render(packed)
+    expect_same(reader.line(), plain.render(packed, formats))
+  }
+}
+
+expect Reader.new([]).line().outcome == :damaged
