@@ -3,30 +3,10 @@
 // How many digits a number has is hard to predict, so nothing here loops over them. Each function
 // writes whole words, and may leave up to eight bytes of rubbish after the digits.
 
+import arrays
 import hint
 
-pub const powers_of_ten: [u64; 20] = [
-  1,
-  10,
-  100,
-  1_000,
-  10_000,
-  100_000,
-  1_000_000,
-  10_000_000,
-  100_000_000,
-  1_000_000_000,
-  10_000_000_000,
-  100_000_000_000,
-  1_000_000_000_000,
-  10_000_000_000_000,
-  100_000_000_000_000,
-  1_000_000_000_000_000,
-  10_000_000_000_000_000,
-  100_000_000_000_000_000,
-  1_000_000_000_000_000_000,
-  10_000_000_000_000_000_000,
-]
+pub const powers_of_ten: [u64; 20] = arrays.filled_by(power => u64(10).pow(power))
 
 // The most digits that a u64 has, which is in octal.
 pub type Count = Int where 0 <= it <= 22
@@ -77,27 +57,19 @@ pub fn put_octal(edit out: [u8], n: u64, count: Count) {
   for i in 0..count { out[count - 1 - i] = '0' + u8((n >> (3 * i)) & 7) }
 }
 
-const pair_bytes =
-  "00010203040506070809101112131415161718192021222324252627282930313233343536373839"
-    + "40414243444546474849505152535455565758596061626364656667686970717273747576777879"
-    + "8081828384858687888990919293949596979899"
-
-// The first digit is in the lowest byte, here and in the other words of digits.
-pub inline fn two_digits(n: u64) -> u16 {
-  require n < 100
-
-  pair_bytes.bytes.load_le16(2 * Int(n))
-}
+// The first digit is in the lowest byte, here and in the other words of digits. The tables are
+// arrays, since the compiler would spend a register on the address of a List's items.
+pub const pairs: [u16; 100] = arrays.filled_by(n => u16('0' + n / 10) | (u16('0' + n % 10) << 8))
 
 inline fn eight_digits(n: u64) -> u64 {
   require n < 100_000_000
 
   high = u32(n) / 10_000
   low = u32(n) % 10_000
-  u64(two_digits(high / 100))
-    | (u64(two_digits(high % 100)) << 16)
-    | (u64(two_digits(low / 100)) << 32)
-    | (u64(two_digits(low % 100)) << 48)
+  u64(pairs[high / 100])
+    | (u64(pairs[high % 100]) << 16)
+    | (u64(pairs[low / 100]) << 32)
+    | (u64(pairs[low % 100]) << 48)
 }
 
 inline fn eight_hex_digits(n: u32, is_upper: Bool) -> u64 {
@@ -113,5 +85,5 @@ inline fn eight_hex_digits(n: u32, is_upper: Bool) -> u64 {
 inline fn last_of(word: u64, count: Int) -> u64 {
   require 0 <= count <= 8
 
-  word >> ((64 - 8 * count) % 64)
+  word >> ((64 - 8 * count) & 63)
 }

@@ -3,6 +3,7 @@
 // Most fields show under 19 digits, of a number that isn't huge or tiny. Then the number times a
 // power of ten is rounded to an integer, exactly, in 128 bits. exact_float has the other cases.
 
+import arrays
 import hint
 import ./digits { powers_of_ten }
 import ./exact_float { Notation, exponent_bits }
@@ -25,8 +26,8 @@ pub inline fn fixed(edit out: List<u8>, at: Size, bits: u64, style: Style) -> Si
   exactly(edit out, at, bits, :fixed, style)
 }
 
-// `notation` is :exponent or :general.
-pub inline fn by_significant_digits(
+// Writes a number that is rounded to a count of digits, so `notation` is :exponent or :general.
+pub inline fn rounded(
   edit out: List<u8>,
   at: Size,
   bits: u64,
@@ -89,7 +90,7 @@ inline fn put(
     if exponent is some(power) {
       body[number_size] = if style.is_upper { 'E' } else { 'e' }
       body[number_size + 1] = if power < 0 { '-' } else { '+' }
-      body.store_le16(number_size + 2, digits.two_digits(u64(power.abs())))
+      body.store_le16(number_size + 2, digits.pairs[power.abs()])
     }
   })
 }
@@ -123,7 +124,7 @@ data Scale { mantissa: u64, shift: i8 }
 
 const max_scale = 27
 
-const scales: List<Scale> = List.filled_by(max_scale + 1, power => {
+const scales: [Scale; max_scale + 1] = arrays.filled_by(power => {
   fives = u64(5).pow(power)
   Scale { mantissa: fives << fives.leading_zeros(), shift: i8(fives.leading_zeros() - power) }
 })

@@ -10,7 +10,7 @@ fn expect_float(bits: u64, style: Style) {
     expect_field(expected, style, (edit out, at) => exactly(edit out, at, bits, notation, style))
     expect_field(expected, style, (edit out, at) => match notation {
       :fixed => fixed(edit out, at, bits, style)
-      :exponent | :general => by_significant_digits(edit out, at, bits, notation, style)
+      :exponent | :general => rounded(edit out, at, bits, notation, style)
       :hex => exactly(edit out, at, bits, notation, style)
     })
   }

@@ -1,7 +1,7 @@
 // Renders many records against one table, which is only read and checked once.
 
 import ./deferlog { Format }
-import ./prepared { Prepared, raw }
+import ./prepared { Obstacle, Prepared, raw }
 import ./record
 import ./rendered { FormatFault, NamedValue, Outcome, Rendered }
 import ./sentence
@@ -10,23 +10,25 @@ import ./sentence
 pub data Line { outcome: Outcome, text: [u8], format_number: u32?, values: [NamedValue] }
 
 // A copy of a table of formats, and the memory for its lines. It's for one thread at a time.
-pub type Reader { entries: List<Entry>, text: List<u8>, last: Last }
+pub type Reader {
+  entries: List<Entry>,
+
+  // If the last record got no listing, its sentence is the first `size` bytes of `text`, and its
+  // values are in the entry that has its number.
+  listing: Rendered?,
+  text: List<u8> = [],
+  size: Size = 0,
+  format_number: u32 = 0,
+}
 
 type Entry = usable(Prepared) | faulty(FormatFault)
-
-// A sentence is the start of the reader's text, and its values are in its format's entry.
-type Last = sentence(u32, Size) | listing(Rendered)
 
 // The table needn't outlive the reader. A faulty format only affects its own records.
 export fn Reader.new(formats: [Format]) -> Reader {
   claim never panics
   claim terminates
 
-  Reader {
-    entries: formats.map(format => entry_of(format)),
-    text: [],
-    last: :listing(raw([], :no_header)),
-  }
+  Reader { entries: formats.map(format => entry_of(format)), listing: raw([], :no_header) }
 }
 
 fn entry_of(format: Format) -> Entry {
@@ -40,37 +42,41 @@ fn entry_of(format: Format) -> Entry {
 export fn Reader.render(edit self, packed: [u8]) {
   claim terminates
 
-  @last = render_with(edit @entries, edit @text, packed)
+  if @write_sentence(packed) is some(obstacle) {
+    @listing = raw(packed, obstacle)
+  } else if @listing is not none {
+    @listing = none
+  }
 }
 
-fn render_with(edit entries: [Entry], edit text: List<u8>, packed: [u8]) -> Last {
-  (number, args) = record.open(packed) else return :listing(raw(packed, :no_header))
-  edit entry = entries.get(number) else return :listing(raw(packed, :bad_format(:missing)))
+inline fn Reader.write_sentence(edit self, packed: [u8]) -> Obstacle? {
+  (number, args) = record.open(packed) else return :no_header
+  edit entry = @entries.get(number) else return :bad_format(:missing)
   match edit entry {
-    :faulty(fault) => :listing(raw(packed, :bad_format(fault)))
+    :faulty(fault) => return :bad_format(fault)
     :usable(ready) => {
-      size = sentence.write(ready.form, args, edit ready.values, edit text) catch mismatch {
-        return :listing(raw(packed, :stopped(mismatch, ready.form.arg_count)))
+      @size = sentence.write(ready.form, args, edit ready.values, edit @text) catch mismatch {
+        return :stopped(mismatch, ready.form.arg_count)
       }
-
-      :sentence(number, size)
     }
   }
+
+  @format_number = number
+  none
 }
 
 // Returns what was last rendered. A new reader has the listing of an empty record.
 export fn Reader.line(self) -> Line {
-  match @last {
-    :sentence(number, size) => {
-      some(:usable(ready)) = @entries.get(number) else panic("it made a sentence")
-      text = @text.slice(0, size) else panic("the sentence is there")
-      Line { outcome: :sentence, text, format_number: number, values: ready.values }
-    }
-    :listing(listed) => Line {
+  if @listing is some(listed) {
+    return Line {
       outcome: listed.outcome,
       text: listed.text,
       format_number: listed.format_number,
       values: listed.values,
     }
   }
+
+  some(:usable(ready)) = @entries.get(@format_number) else panic("it made a sentence")
+  text = @text.slice(0, @size) else panic("the sentence is there")
+  Line { outcome: :sentence, text, format_number: @format_number, values: ready.values }
 }

@@ -18,54 +18,42 @@ pub fn write(
 ) -> Size fails Mismatch {
   claim if succeeds { result <= out.size }
 
-  var at: Size = 0, index: Size = 0, starred = Style {}
+  // A large table doesn't stay in the nearest cache, so its misses had better overlap.
+  form.text.prefetch(0)
+  form.text.prefetch(64)
+  form.steps.prefetch(2)
+
+  // Nothing but the one `match` branches on what a step is, since each such branch is often a miss.
+  var at: Size = 0, next = Cursor { args }, starred = Style {}
   for step in form.steps {
     at = put_plain_text(edit out, at, form.text, step)
-    if step.kind == :end { break }
-    if step.kind == :percent { continue }
-
-    (tag, word) = args.next_word() else fail :too_few_arguments
-    edit value = (values.get(index) else panic("there's a value for each argument")).value
     style = if step.follows_star { starred } else { step.style }
-    arg = Arg { tag, word, index }
-    match step.kind {
-      :decimal => at = decimal(edit out, at, arg.integer(step.range, edit value), style)
-      :long_decimal => at = decimal(edit out, at, arg.integer(step.range, edit value), style)
-      :hex => at = field.hex(edit out, at, arg.integer(step.range, edit value).magnitude, style)
-      :octal => at = field.octal(edit out, at, arg.integer(step.range, edit value).magnitude, style)
-      :char => {
-        _ = arg.integer(step.range, edit value)
-        at = field.text(edit out, at, Lead {}, [u8.wrap(word)], style)
+    at = match step.kind {
+      :decimal => decimal(edit out, at, next.integer(step.range, edit values), style)
+      :long_decimal => decimal(edit out, at, next.integer(step.range, edit values), style)
+      :hex => field.hex(edit out, at, next.integer(step.range, edit values).magnitude, style)
+      :octal => field.octal(edit out, at, next.integer(step.range, edit values).magnitude, style)
+      :char => char(edit out, at, next.integer(step.range, edit values), style)
+      :pointer => field.pointer(edit out, at, next.pointer(edit values), style)
+      :string => string(edit out, at, edit next, edit values, style)
+      :fixed => float.fixed(edit out, at, next.float_bits(edit values), style)
+      :exponent => float.rounded(edit out, at, next.float_bits(edit values), :exponent, style)
+      :general => float.rounded(edit out, at, next.float_bits(edit values), :general, style)
+      :hex_float => float.exactly(edit out, at, next.float_bits(edit values), :hex, style)
+      :width => {
+        starred = with_width(style, next.integer(step.range, edit values))
+        at
       }
-      :pointer => {
-        if tag != record.pointer_tag { fail :wrong_type(index) }
-        value = :pointer(word)
-        at = field.pointer(edit out, at, word, style)
+      :precision => {
+        starred = with_precision(style, next.integer(step.range, edit values))
+        at
       }
-      :string => if tag == record.string_tag {
-        (kept, cut) = args.next_string(word) else fail :too_few_arguments
-        set_string(edit value, kept, cut)
-        at = field.string(edit out, at, kept, cut, style)
-      } else {
-        if tag != record.null_string_tag or word != 0 { fail :wrong_type(index) }
-        value = :null_string
-        at = field.null_string(edit out, at, style)
-      }
-      :fixed => at = float.fixed(edit out, at, arg.float_bits(edit value), style)
-      :exponent =>
-        at = float.by_significant_digits(edit out, at, arg.float_bits(edit value), :exponent, style)
-      :general =>
-        at = float.by_significant_digits(edit out, at, arg.float_bits(edit value), :general, style)
-      :hex_float => at = float.exactly(edit out, at, arg.float_bits(edit value), :hex, style)
-      :width => starred = with_width(style, arg.integer(:width, edit value))
-      :precision => starred = with_precision(style, arg.integer(step.range, edit value))
-      :percent | :end => {}
+      :percent => at
+      :end => break
     }
-
-    index += 1
   }
 
-  if not args.is_empty() { fail :too_many_arguments }
+  if not next.args.is_empty() { fail :too_many_arguments }
   at
 }
 
@@ -84,34 +72,81 @@ inline fn put_plain_text(edit out: List<u8>, at: Size, text: [u8], step: Step) -
   at + step.size
 }
 
-// An argument as it's stored, and its position.
-data Arg { tag: u8, word: u64, index: Size }
+// The arguments that are left, and the position of the first. Its methods read one, check it and
+// set its value.
+type Cursor { args: Arguments, index: Size = 0 }
+
+inline fn Cursor.word(edit self) -> (u8, u64) fails Mismatch {
+  @args.next_word() else fail :too_few_arguments
+}
+
+inline fn Cursor.set(edit self, edit values: [NamedValue], take value: Value) {
+  edit named = values.get(@index) else panic("there's a value for each argument")
+  named.value = value
+  @index += 1
+}
 
 data Integer { is_negative: Bool, magnitude: u64 }
 
 // Either sort of integer will do for any integer conversion, since C promotes a uint8_t to an int,
 // and a literal is one too. It's the value that has to fit.
-inline fn Arg.integer(self, range: Range, edit value: Value) -> Integer fails Mismatch {
-  if not record.signed_tag <= @tag <= record.unsigned_tag { fail :wrong_type(@index) }
+inline fn Cursor.integer(edit self, range: Range, edit values: [NamedValue]) -> Integer
+    fails Mismatch {
+  (tag, word) = @word()
+  if not record.signed_tag <= tag <= record.unsigned_tag { fail :wrong_type(@index) }
 
-  is_signed = @tag == record.signed_tag
-  is_negative = is_signed & (Int.wrap(@word) < 0)
-  magnitude = if is_negative { 0 -% @word } else { @word }
+  is_signed = tag == record.signed_tag
+  is_negative = is_signed & (Int.wrap(word) < 0)
+  magnitude = if is_negative { 0 -% word } else { word }
   (below, above) = (range.below, range.above)
   if magnitude > (if is_negative { below } else { above }) { fail :out_of_range(@index) }
 
-  value = if is_signed { :signed(Int.wrap(@word)) } else { :unsigned(@word) }
+  @set(edit values, if is_signed { :signed(Int.wrap(word)) } else { :unsigned(word) })
   Integer { is_negative, magnitude }
 }
 
-inline fn Arg.float_bits(self, edit value: Value) -> u64 fails Mismatch {
-  if @tag != record.float_tag { fail :wrong_type(@index) }
-  value = :float_bits(@word)
-  @word
+inline fn Cursor.float_bits(edit self, edit values: [NamedValue]) -> u64 fails Mismatch {
+  (tag, word) = @word()
+  if tag != record.float_tag { fail :wrong_type(@index) }
+  @set(edit values, :float_bits(word))
+  word
+}
+
+inline fn Cursor.pointer(edit self, edit values: [NamedValue]) -> u64 fails Mismatch {
+  (tag, word) = @word()
+  if tag != record.pointer_tag { fail :wrong_type(@index) }
+  @set(edit values, :pointer(word))
+  word
+}
+
+inline fn string(
+  edit out: List<u8>,
+  at: Size,
+  edit next: Cursor,
+  edit values: [NamedValue],
+  style: Style,
+) -> Size fails Mismatch {
+  (tag, word) = next.word()
+  if tag != record.string_tag {
+    if tag != record.null_string_tag or word != 0 { fail :wrong_type(next.index) }
+    next.set(edit values, :null_string)
+    return field.null_string(edit out, at, style)
+  }
+
+  (kept, cut) = next.args.next_string(word) else fail :too_few_arguments
+  edit named = values.get(next.index) else panic("there's a value for each argument")
+  set_string(edit named.value, kept, cut)
+  next.index += 1
+  field.string(edit out, at, kept, cut, style)
 }
 
 inline fn decimal(edit out: List<u8>, at: Size, n: Integer, style: Style) -> Size {
   field.decimal(edit out, at, field.sign_of(n.is_negative, style), n.magnitude, style)
+}
+
+fn char(edit out: List<u8>, at: Size, n: Integer, style: Style) -> Size {
+  byte = u8.wrap(if n.is_negative { 0 -% n.magnitude } else { n.magnitude })
+  field.text(edit out, at, Lead {}, [byte], style)
 }
 
 // If the value was a string already, its memory is used again.

@@ -1,5 +1,6 @@
 // Reads a printf-style format into a template, which has a step for each argument that it takes.
 
+import arrays
 import masks
 import ./field { Style, max_width }
 
@@ -22,7 +23,8 @@ pub table Range  | below: u64 | above: u64 {
 }
 
 // What a step does after its plain text. `width` and `precision` take the argument for a `*`, while
-// `percent` and `end` take none.
+// `percent` and `end` take none. A `long_decimal` is written as a `decimal` is, but by its own copy
+// of the code, whose branch on having over eight digits mostly goes the other way.
 pub type Kind =
   | decimal
   | long_decimal
@@ -221,7 +223,7 @@ inline fn Reader.read_length(edit self) -> Length {
 }
 
 // This is `meaning`, worked out for each letter and length.
-const meanings: List<(Kind, Range)?> = List.filled_by(256 * length_count, index => {
+const meanings: [(Kind, Range)?; 256 * length_count] = arrays.filled_by(index => {
   meaning(u8(index / length_count), Length.all[index % length_count])
 })
 
