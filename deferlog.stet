@@ -35,8 +35,19 @@ export fn render(packed: [u8], formats: [Format]) -> Rendered {
   claim never panics except [sentence.write]
   claim terminates
 
+  entry = if format_number_of(packed) is some(number) { formats.get(number) } else { none }
+  render_by(packed, entry else Format { text: [], names: [] })
+}
+
+// Returns the number of a record's format, unless it's too short to have one.
+export fn format_number_of(packed: [u8]) -> u32? { (try record.open(packed)).0 }
+
+// This is `render` for a caller that has looked up the record's format. If there isn't one, pass a
+// format with no text.
+export fn render_by(packed: [u8], format: Format) -> Rendered {
+  claim result.outcome is :sentence or result.text.starts_with("<raw record")
+
   (number, args) = record.open(packed) else return raw(packed, :no_header)
-  format = formats.get(number) else return raw(packed, :bad_format(:missing))
   var ready = prepare(format) catch fault { return raw(packed, :bad_format(fault)) }
 
   // This is a guess at what it needs, so that it seldom has to grow.

@@ -24,15 +24,21 @@ fn read_names(list: [u8], count: Size) -> List<NamedValue>? {
     return List.filled_by(count, index => unset("arg{index + 1}"))
   }
 
-  var values = List<NamedValue>()
+  // Each name sets a bit. If no two set the same one, none is repeated.
+  var values = List<NamedValue>(), bits: u64 = 0
   values.reserve_exact(count)
   for part in (try list.utf8()).split(',') {
     name = part.trim()
     if name.is_empty() { return none }
+    bits |= u64(1) << ((5 * name.size + 3 * Int(name[0]) + Int(name[name.size - 1])) % 64)
     values.push(unset(name))
   }
 
-  if values.size != count or has_repeat(values) { none } else { values }
+  if values.size != count or (bits.count_ones() < count and has_repeat(values)) {
+    none
+  } else {
+    values
+  }
 }
 
 fn unset(take name: Text) -> NamedValue { NamedValue { name, value: :null_string } }

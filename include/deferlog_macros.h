@@ -29,6 +29,15 @@ static inline double deferlog_double_of(uint64_t float_bits) {
 
 // ---- The rest is private. ----
 
+// The function in deferlog.h tests the sizes of all of a table's entries, which can take longer than
+// rendering does. This gives the library just the entry that it would read, and that one is tested.
+static inline deferlog_Rendered deferlog_render_(deferlog_Bytes packed, deferlog_FormatSlice formats) {
+  deferlog_U32OrNone number = deferlog_format_number_of(packed);
+  deferlog_Format missing = {{NULL, 0}, {NULL, 0}};
+  return deferlog_render_by(packed, number.is_some && number.value < formats.size ? &formats.data[number.value] : &missing);
+}
+#define deferlog_render(...) deferlog_render_(__VA_ARGS__)
+
 // An optimizer works out nearly all of this as it compiles a log call, however large the function
 // that the call is in, and leaves one call of the library. Without one, inlining would only add code.
 #if defined __OPTIMIZE__ && !defined __SANITIZE_ADDRESS__

@@ -62,6 +62,21 @@ static void named_values_outlive_their_record(void) {
   deferlog_drop_Rendered(&got);
 }
 
+// Parentheses keep a macro from being expanded.
+static void the_macro_renders_as_the_function_does(void) {
+  static const deferlog_Format formats[] = {DEFERLOG_FORMAT("at %d", ""), [2] = DEFERLOG_FORMAT("%s", ""), DEFERLOG_FORMAT("%x", "")};
+  deferlog_FormatSlice table = {formats, 3};
+  for (uint32_t number = 0; number < 5; number++) {
+    uint8_t record[17];
+    DEFERLOG_PACK(record, sizeof record, number < 4 ? number : UINT32_MAX, 7);
+    for (deferlog_Bytes packed = {record, 0}; packed.size <= sizeof record; packed.size++) {
+      deferlog_Rendered got = deferlog_render(packed, table), expected = (deferlog_render)(packed, table);
+      CHECK(got.outcome.kind == expected.outcome.kind && has_text(&got, (char *)expected.text.data, expected.text.size));
+      deferlog_drop_Rendered(&got), deferlog_drop_Rendered(&expected);
+    }
+  }
+}
+
 static void a_line_outlives_its_record_and_table(void) {
   char text[] = "%s stalled", names[] = "part";
   deferlog_Format format = {{(uint8_t *)text, strlen(text)}, {(uint8_t *)names, strlen(names)}};
@@ -86,5 +101,6 @@ int main(void) {
   latin1_passes_through();
   a_small_buffer_is_refused();
   named_values_outlive_their_record();
+  the_macro_renders_as_the_function_does();
   a_line_outlives_its_record_and_table();
 }
