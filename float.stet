@@ -1,7 +1,7 @@
 // Writes a double as printf would.
 //
-// Most fields show under 19 digits, of a number that isn't huge or tiny. Then the number times a
-// power of ten is rounded to an integer, exactly, in 128 bits. exact_float has the other cases.
+// Most fields show under 19 digits. Then the number times a power of ten is rounded to an integer,
+// which takes a multiplication or two. exact_float has the other cases.
 
 import arrays
 import hint
@@ -27,13 +27,7 @@ pub inline fn fixed(edit out: List<u8>, at: Size, bits: u64, style: Style) -> Si
 }
 
 // Writes a number that is rounded to a count of digits, so `notation` is :exponent or :general.
-pub inline fn rounded(
-  edit out: List<u8>,
-  at: Size,
-  bits: u64,
-  notation: Notation,
-  style: Style,
-) -> Size {
+pub fn rounded(edit out: List<u8>, at: Size, bits: u64, notation: Notation, style: Style) -> Size {
   precision = exact_float.precision_of(style)
   is_general = notation == :general
   count = max(precision + Int(not is_general), 1)
@@ -64,8 +58,8 @@ pub fn exactly(edit out: List<u8>, at: Size, bits: u64, notation: Notation, styl
 
 inline fn sign_of(bits: u64, style: Style) -> u8 { field.sign_of((bits >> 63) == 1, style) }
 
-// The power of ten of a number's first digit. It always takes two digits to write.
-type Power = Int where -99 <= it <= 99
+// The power of ten of a number's first digit.
+type Power = Int where -308 <= it <= 309
 
 // Writes `n` with a point before its last `places` digits, and then any exponent.
 inline fn put(
@@ -81,7 +75,7 @@ inline fn put(
   (whole, fraction) = (n / unit, n % unit)
   count = digits.decimal_count(whole | 1)
   number_size = count + Int((places > 0) | style.is_alternate) + places
-  size = number_size + if exponent is none { 0 } else { 4 }
+  size = number_size + if exponent is some(power) { 4 + Int(power.abs() >= 100) } else { 0 }
   lead = Lead { sign: sign_of(bits, style), takes_zeros: true }
   field.put(edit out, at, style, lead, size, (edit body) => {
     digits.put_decimal(edit body, whole, count)
@@ -90,7 +84,8 @@ inline fn put(
     if exponent is some(power) {
       body[number_size] = if style.is_upper { 'E' } else { 'e' }
       body[number_size + 1] = if power < 0 { '-' } else { '+' }
-      body.store_le16(number_size + 2, digits.pairs[power.abs()])
+      body[number_size + 2] = '0' + u8(power.abs() / 100)
+      body.store_le16(size - 2, digits.pairs[power.abs() % 100])
     }
   })
 }
@@ -101,67 +96,93 @@ inline fn significant(bits: u64, count: Int) -> (u64, Power)? {
 
   if count > max_significant { return none }
   if (bits <<% 1) == 0 { return (0, 0) }
+  if not 0 < exponent_bits(bits) < 0x7ff { return none }
 
   // 78913 / 2^18 is close enough to log10(2) that this is right, or else one too small.
   guess = ((exponent_bits(bits) - 1023) * 78_913) >> 18
-  if not -99 <= guess < 99 { return none }
-
   n = try scaled(bits, count - 1 - guess)
   if n < powers_of_ten[count] { return (n, guess) }
   (try scaled(bits, count - 2 - guess), guess + 1)
 }
 
 // These return the number's magnitude times 10^power, rounded to an integer, and a tie to an even
-// one. They may return none, if either is large.
+// one. They return none where they can't.
 inline fn scaled(bits: u64, power: Int) -> u64? {
-  if 0 <= power <= max_scale { return scaled_up(bits, power) }
-  if -max_places <= power < 0 { scaled_down(bits, -power) } else { none }
+  if 0 <= power <= max_scale { scaled_up(bits, power) } else { scaled_far(bits, power) }
 }
 
 // 10^power is mantissa * 2^-shift, and the mantissa's top bit is set. That's exact while 5^power
 // fits in a word.
-data Scale { mantissa: u64, shift: i8 }
+data Scale { mantissa: u64, shift: i16 }
 
 const max_scale = 27
 
 const scales: [Scale; max_scale + 1] = arrays.filled_by(power => {
   fives = u64(5).pow(power)
-  Scale { mantissa: fives << fives.leading_zeros(), shift: i8(fives.leading_zeros() - power) }
+  Scale { mantissa: fives << fives.leading_zeros(), shift: i16(fives.leading_zeros() - power) }
 })
 
-// A normal double is this times 2^(exponent_bits - 1086). Zero and the subnormals come out as some
-// other tiny number, which rounds to 0 as they do.
-inline fn top_aligned_mantissa(bits: u64) -> u64 { (bits <<% 11) | (1 << 63) }
+// A normal double is this times 2^(exponent_bits - 1084). Zero and the subnormals come out as some
+// other tiny number, which `scaled_up` rounds to 0 as it would them.
+inline fn short_mantissa(bits: u64) -> u64 { ((bits <<% 11) | (1 << 63)) >> 2 }
 
 inline fn scaled_up(bits: u64, power: Int) -> u64? {
   require 0 <= power <= max_scale
 
   scale = scales[power]
-  mantissa = top_aligned_mantissa(bits) >> 2
+  mantissa = short_mantissa(bits)
   (high, low) = (mantissa.mul_high(scale.mantissa), mantissa *% scale.mantissa)
 
   // `high` has this many bits after the point. It's under 2^62, so 63 or more leave under a half.
   fraction_bits = min(Int(scale.shift) + 1020 - exponent_bits(bits), 63)
   if fraction_bits < 1 { return none }
 
+  // The lowest bit of `rest` is free, and setting it breaks a tie upward.
   n = high >> fraction_bits
-  n + u64(goes_up(high <<% (64 - fraction_bits), 1 << 63, low != 0, n))
+  rest = (high <<% (64 - fraction_bits)) | u64(low != 0) | (n & 1)
+  n + u64(rest > (1 << 63))
 }
 
-inline fn scaled_down(bits: u64, power: Int) -> u64? {
-  require 1 <= power <= max_places
+// Every 28th power of ten from 10^-308 to 10^308, rounded down.
+const far_scales: [Scale; 23] = [
+  Scale { mantissa: 0xe61a_cf03_3d1a_45df, shift: 1087 },
+  Scale { mantissa: 0xe858_ad24_8f5c_22c9, shift: 994 },
+  Scale { mantissa: 0xea9c_2277_23ee_8bcb, shift: 901 },
+  Scale { mantissa: 0xece5_3cec_4a31_4ebd, shift: 808 },
+  Scale { mantissa: 0xef34_0a98_172a_ace4, shift: 715 },
+  Scale { mantissa: 0xf188_99b1_bc3f_8ca1, shift: 622 },
+  Scale { mantissa: 0xf3e2_f893_dec3_f126, shift: 529 },
+  Scale { mantissa: 0xf643_35bc_f065_d37d, shift: 436 },
+  Scale { mantissa: 0xf8a9_5fcf_8874_7d94, shift: 343 },
+  Scale { mantissa: 0xfb15_8592_be06_8d2e, shift: 250 },
+  Scale { mantissa: 0xfd87_b5f2_8300_ca0d, shift: 157 },
+  Scale { mantissa: 0x8000_0000_0000_0000, shift: 63 },
+  Scale { mantissa: 0x813f_3978_f894_0984, shift: -30 },
+  Scale { mantissa: 0x8281_8f12_81ed_449f, shift: -123 },
+  Scale { mantissa: 0x83c7_088e_1aab_65db, shift: -216 },
+  Scale { mantissa: 0x850f_adc0_9923_329e, shift: -309 },
+  Scale { mantissa: 0x865b_8692_5b9b_c5c2, shift: -402 },
+  Scale { mantissa: 0x87aa_9aff_7904_2286, shift: -495 },
+  Scale { mantissa: 0x88fc_f317_f222_41e2, shift: -588 },
+  Scale { mantissa: 0x8a52_96ff_e33c_c92f, shift: -681 },
+  Scale { mantissa: 0x8bab_8eef_b640_9c1a, shift: -774 },
+  Scale { mantissa: 0x8d07_e334_5563_7eb2, shift: -867 },
+  Scale { mantissa: 0x8e67_9c2f_5e44_ff8f, shift: -960 },
+]
 
-  fraction_bits = 1086 - exponent_bits(bits)
-  if not 1 <= fraction_bits <= 63 { return none }
+// This takes only a normal double. The power of ten isn't exact here, so it gives up near a tie.
+fn scaled_far(bits: u64, power: Int) -> u64? {
+  hint.no_inline()
+  if not -308 <= power < 336 { return none }
 
-  mantissa = top_aligned_mantissa(bits)
-  whole = mantissa >> fraction_bits
-  unit = powers_of_ten[power]
-  n = whole / unit
-  n + u64(goes_up(whole % unit, unit / 2, (mantissa <<% (64 - fraction_bits)) != 0, n))
-}
+  (far, near) = (far_scales[(power + 308) / 28], scales[(power + 308) % 28])
+  fraction_bits = Int(far.shift) + Int(near.shift) + 956 - exponent_bits(bits)
+  if not 2 <= fraction_bits <= 63 { return none }
 
-// Whether `n` rounds up, if `rest` was left over, and perhaps a little more.
-inline fn goes_up(rest: u64, half: u64, has_more: Bool, n: u64) -> Bool {
-  (rest > half) | ((rest == half) & (has_more | (n % 2 == 1)))
+  // The product of the scales is under 2 too small, so this is under 1.5 too small.
+  high = short_mantissa(bits).mul_high(far.mantissa.mul_high(near.mantissa))
+  half = u64(1) << (fraction_bits - 1)
+  rest = high & (2 * half - 1)
+  if half - 1 <= rest <= half { return none }
+  (high >> fraction_bits) + u64(rest > half)
 }

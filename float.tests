@@ -1,3 +1,4 @@
+import big
 import sim
 import ./plain/field as plain
 import ./plain/template { FloatLetter }
@@ -46,10 +47,22 @@ test "so are numbers of every size that 128 bits might do for" (seed: u64) {
 }
 
 test "so are powers of ten, and the doubles on each side of one" {
-  power = "1e{each(-30..22)}".to_float() else panic("it's a number")
+  power = "1e{each(-323..=308)}".to_float() else panic("it's a number")
   for bits in [power.bits() - 1, power.bits(), power.bits() + 1] {
     for precision in [0, 3, 15, 16, 17, 19] {
       expect_float(bits, Style { precision: i32(precision) })
     }
+  }
+}
+
+test "each far scale is its power of ten, rounded down" {
+  for index, scale in far_scales {
+    // 10^power * 2^shift is a fraction whose parts are products of 2s and 10s.
+    power = 28 * index - 308
+    (two, ten) = (big.Integer.from_int(2), big.Integer.from_int(10))
+    above = ten.pow(max(power, 0)).mul(two.pow(max(Int(scale.shift), 0)))
+    below = ten.pow(max(-power, 0)).mul(two.pow(max(-Int(scale.shift), 0)))
+    quotient = above.div_rounded(below, :floor) else panic("it is not 0")
+    expect "{quotient}" == "{scale.mantissa}" and scale.mantissa.leading_zeros() == 0
   }
 }

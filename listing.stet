@@ -1,8 +1,8 @@
 // Writes what a record holds when it can't be trusted to fill in its format. A listing is one line
 // of ASCII, whatever the record's strings have in them.
 
-import ./exact_float
 import ./field { Style }
+import ./float
 import ./record { Unpacked, Value }
 
 // Every listing begins with this.
@@ -38,8 +38,9 @@ fn describe(value: Value) -> Text {
 
 // Seventeen digits tell any two doubles apart.
 fn all_digits(bits: u64) -> Text {
-  sign = if (bits >> 63) == 1 { "-" } else { "" }
-  sign + exact_float.text(bits, :general, Style { precision: 17 }).utf8_lossy()
+  var out = List<u8>()
+  end = float.rounded(edit out, 0, bits, :general, Style { precision: 17 })
+  out[..end].utf8_lossy()
 }
 
 fn cut_mark(cut: u64) -> Text {

@@ -101,7 +101,7 @@ pub fn pack(edit buffer: [u8], format_number: u32, args: [Arg]) -> Size fails No
     at += arg_size
     if arg is :string(bytes) {
       kept = min(bytes.size, Int(cap))
-      copy_string(edit buffer[at..at + kept], bytes[..kept])
+      buffer[at..at + kept].copy_from(bytes[..kept])
       at += kept
     }
 

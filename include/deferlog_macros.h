@@ -78,11 +78,6 @@ DEFERLOG_INLINE_ deferlog_Typed_ deferlog_same_(deferlog_Arg arg) {
 
 #define DEFERLOG_FOR_EACH_(i, count) _Pragma("GCC unroll 16") for (size_t i = 0; i < (count); i++)
 
-// This keeps the loops that test deferlog_pack's arguments out of each log call.
-__attribute__((__noinline__, __unused__)) static deferlog_IntOrNoRoom deferlog_call_pack_(deferlog_MutableBytes buffer, uint32_t number, deferlog_ArgSlice args) {
-  return deferlog_pack(buffer, number, args);
-}
-
 DEFERLOG_INLINE_ deferlog_IntOrNoRoom deferlog_pack_any_(deferlog_MutableBytes buffer, uint32_t number, const deferlog_Typed_ *typed, size_t count) {
   deferlog_Arg args[16];
   DEFERLOG_FOR_EACH_(i, count) {
@@ -90,7 +85,7 @@ DEFERLOG_INLINE_ deferlog_IntOrNoRoom deferlog_pack_any_(deferlog_MutableBytes b
     if (typed[i].kind == deferlog_Arg_string) args[i].string = typed[i].string;
     else args[i].unsigned_ = typed[i].word;
   }
-  return deferlog_call_pack_(buffer, number, (deferlog_ArgSlice){count ? args : NULL, count});
+  return deferlog_pack(buffer, number, (deferlog_ArgSlice){count ? args : NULL, count});
 }
 
 // These only pass their arguments on, but gcc would still leave them out of line in a large function.
