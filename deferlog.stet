@@ -32,7 +32,7 @@ export fn pack(edit buffer: [u8], format_number: u32, args: [Arg]) -> Size fails
 export fn render(packed: [u8], formats: [Format]) -> Rendered {
   tested claim same as plain.render
   claim result.outcome is :sentence or result.text.starts_with("<raw record")
-  claim never panics except [sentence.write]
+  claim never panics
   claim terminates
 
   entry = if format_number_of(packed) is some(number) { formats.get(number) } else { none }

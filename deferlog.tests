@@ -118,12 +118,15 @@ test "a repeated name is found among many" {
   names = List.filled_by(each(16, 17, 40), index => "n{index}")
   format = "%d".repeat(names.size)
   expect find_fault(entry(format, names.join(","))) is none
+  expect render(packed(8, 0, []), [entry(format, names.join(","))]).outcome
+    == :mismatch(:too_few_arguments)
   expect find_fault(entry(format, (names[1..] + ["n7"]).join(","))) == :bad_names
 }
 
 test "any record is rendered as the plain version renders it" (count: u8) {
   for _ in 0..=count % 16 {
     sample = samples.any_sample(0)
+    expect find_fault(sample.format()) == plain.find_fault(sample.format())
     expect render(sample.packed, [sample.format()])
       == plain.render(sample.packed, [sample.format()])
   }

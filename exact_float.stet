@@ -43,13 +43,18 @@ fn lower_text(bits: u64, notation: Notation, style: Style) -> List<u8> {
 }
 
 // The number 0.DIGITS * 10^point. The digits neither begin nor end with a zero.
-type Expansion { digits: List<u8>, point: i32 }
+type Expansion { digits: List<u8>, point: Position }
+
+// The range is far more than a double needs. It's only there to show that no sum overflows.
+type Position = Int where -1074 <= it <= 1 << 57
 
 const limb_base = 100_000_000
 
 // Returns mantissa * 2^power, exactly. A negative power of 2 is a power of 5, with the point moved.
 fn expand(mantissa: u64, power: Int) -> Expansion {
   require -1074 <= power <= 971
+
+  claim result.point <= 1 << 56
 
   if mantissa == 0 { return Expansion { digits: [], point: 1 } }
 
@@ -70,8 +75,7 @@ fn expand(mantissa: u64, power: Int) -> Expansion {
   }
 
   whole = all[..8 * limbs.size].trim_start_chars("0")
-  point = i32.of(whole.size + min(power, 0)) else panic("a double has under 800 digits")
-  Expansion { digits: whole.trim_end_chars("0"), point }
+  Expansion { digits: whole.trim_end_chars("0"), point: whole.size + min(power, 0) }
 }
 
 // The lowest limb comes first.
@@ -100,6 +104,8 @@ fn push_limbs(edit limbs: List<u32>, n: u64) {
 
 // Rounds to its first `count` digits, and a tie to an even digit.
 fn Expansion.rounded(self, count: Int) -> Expansion {
+  require @point <= 1 << 56
+
   if count >= @digits.size { return self }
   if count < 0 { return Expansion { digits: [], point: @point } }
 
@@ -109,21 +115,22 @@ fn Expansion.rounded(self, count: Int) -> Expansion {
     return Expansion { digits: @digits[..count].trim_end_chars("0"), point: @point }
   }
 
-  var kept = copy @digits[..count].trim_end_chars("9")
-  edit last = kept.last() else return Expansion { digits: ['1'], point: @point + 1 }
-  last += 1
-  Expansion { digits: kept, point: @point }
+  // The nines at the end become zeros, and carry into the digit before them.
+  last = @digits[..count].find_last_where(digit => digit < '9')
+    else return Expansion { digits: ['1'], point: @point + 1 }
+
+  Expansion { digits: @digits[..last] + [@digits[last] + 1], point: @point }
 }
 
 // There are zeros without end on both sides of the digits.
 fn Expansion.digit(self, at: Int) -> u8 { @digits.get(at) else '0' }
 
 // Appends the point, and `count` digits that begin with the one at `from`.
-fn Expansion.put_places(self, edit out: List<u8>, from: i32, count: Int, style: Style) {
+fn Expansion.put_places(self, edit out: List<u8>, from: Position, count: Int, style: Style) {
   require 0 <= count < 1 << 33
 
   if count > 0 or style.is_alternate { out.push('.') }
-  for at in Int(from)..from + count { out.push(@digit(at)) }
+  for at in from..from + count { out.push(@digit(at)) }
 }
 
 fn Expansion.fixed(self, places: Int, style: Style) -> List<u8> {
@@ -131,7 +138,7 @@ fn Expansion.fixed(self, places: Int, style: Style) -> List<u8> {
 
   var out = List<u8>()
   if @point <= 0 { out.push('0') }
-  for at in 0..Int(@point) { out.push(@digit(at)) }
+  for at in 0..@point { out.push(@digit(at)) }
   @put_places(edit out, @point, places, style)
   out
 }
@@ -141,14 +148,14 @@ fn Expansion.exponent(self, places: Int, style: Style) -> List<u8> {
 
   var out: List<u8> = [@digit(0)]
   @put_places(edit out, 1, places, style)
-  power = Int(@point) - 1
+  power = @point - 1
   out.extend(if power < 0 { "e-" } else { "e+" })
   out.extend(power.abs().zero_pad(2))
   out
 }
 
 fn Expansion.general(self, precision: Int, style: Style) -> List<u8> {
-  require 1 <= precision < 1 << 31
+  require 1 <= precision < 1 << 31, @point <= 1 << 56
 
   number = @rounded(precision)
   count = if style.is_alternate { precision } else { number.digits.size.clamp(1, precision) }

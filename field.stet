@@ -48,7 +48,8 @@ fn grow(edit out: List<u8>, size: Int) {
   claim out.size >= size
 
   hint.no_inline()
-  out.grow_to(size + 128, 0)
+  out.grow_to(size, 0)
+  out.grow_by(128, 0)
 }
 
 // Writes a padded field, whose body is the first `size` bytes that `put_body` writes.

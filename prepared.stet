@@ -8,7 +8,7 @@ import ./template { Template }
 
 // A format that has been found to be usable. `values` has its names, and a place for each argument
 // of a record.
-pub data Prepared { form: Template, values: List<NamedValue> }
+pub data Prepared { form: Template, values: List<NamedValue> } where values.size == form.arg_count
 
 pub fn prepare(format: Format) -> Prepared fails FormatFault {
   // A gap in a C table is all zeros, and an empty sentence would hide the record.
@@ -20,6 +20,8 @@ pub fn prepare(format: Format) -> Prepared fails FormatFault {
 }
 
 fn read_names(list: [u8], count: Size) -> List<NamedValue>? {
+  claim if result is some(values) { values.size == count }
+
   if list.is_empty() {
     return List.filled_by(count, index => unset("arg{index + 1}"))
   }

@@ -20,6 +20,13 @@ pub type Reader {
   size: Size = 0,
   format_number: u32 = 0,
 }
+  claim if @listing is some(listed) {
+    listed.outcome is not :sentence and listed.text.starts_with("<raw record")
+  } else {
+    @size <= @text.size
+      and @format_number < @entries.size
+      and @entries[@format_number] is :usable(_)
+  }
 
 type Entry = usable(Prepared) | faulty(FormatFault)
 
@@ -33,40 +40,46 @@ export fn Reader.new(formats: [Format]) -> Reader {
 
 fn entry_of(format: Format) -> Entry {
   var ready = prepared.prepare(format) catch fault { return :faulty(fault) }
-  ready.form.steps.shrink_to_fit()
+  ready.form.shrink_to_fit()
   :usable(ready)
 }
 
 // Renders a record as `render` would by the reader's table, for `line` to give. Once the reader's
 // memory has grown to suit the records, the usual sentence allocates nothing.
 export fn Reader.render(edit self, packed: [u8]) {
+  claim never panics
   claim terminates
 
-  if @write_sentence(packed) is some(obstacle) {
+  (@format_number, @size) = write_sentence(edit @entries, edit @text, packed) catch obstacle {
     @listing = raw(packed, obstacle)
-  } else if @listing is not none {
-    @listing = none
+    return
   }
+
+  if @listing is not none { @listing = none }
 }
 
-inline fn Reader.write_sentence(edit self, packed: [u8]) -> Obstacle? {
-  (number, args) = record.open(packed) else return :no_header
-  edit entry = @entries.get(number) else return :bad_format(:missing)
+// Returns the record's format number, and the size of its sentence.
+inline fn write_sentence(edit entries: [Entry], edit text: List<u8>, packed: [u8]) -> (u32, Size)
+    fails Obstacle {
+  (number, args) = record.open(packed) else fail :no_header
+  edit entry = entries.get(number) else fail :bad_format(:missing)
   match edit entry {
-    :faulty(fault) => return :bad_format(fault)
+    :faulty(fault) => fail :bad_format(fault)
     :usable(ready) => {
-      @size = sentence.write(ready.form, args, edit ready.values, edit @text) catch mismatch {
-        return :stopped(mismatch, ready.form.arg_count)
+      size = sentence.write(ready.form, args, edit ready.values, edit text) catch mismatch {
+        fail :stopped(mismatch, ready.form.arg_count)
       }
+
+      (number, size)
     }
   }
-
-  @format_number = number
-  none
 }
 
 // Returns what was last rendered. A new reader has the listing of an empty record.
 export fn Reader.line(self) -> Line {
+  claim result.outcome is :sentence or result.text.starts_with("<raw record")
+  claim never panics
+
   if @listing is some(listed) {
     return Line {
       outcome: listed.outcome,
@@ -76,7 +89,7 @@ export fn Reader.line(self) -> Line {
     }
   }
 
-  some(:usable(ready)) = @entries.get(@format_number) else panic("it made a sentence")
-  text = @text.slice(0, @size) else panic("the sentence is there")
+  :usable(ready) = @entries[@format_number] else panic("it made a sentence")
+  text = @text[..@size]
   Line { outcome: :sentence, text, format_number: @format_number, values: ready.values }
 }

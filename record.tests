@@ -1,4 +1,5 @@
 import codec
+import sim
 
 fn packed(buffer_size: Size, format_number: u32, args: [Arg]) -> List<u8> {
   var buffer = List.filled(buffer_size, u8(0xee))
@@ -172,6 +173,17 @@ test "a short call makes the same record" (s: [u8], t: [u8], a: u64, b: u64, siz
   var buffer = List.filled(size, u8(0xee)), expected = List.filled(size, u8(0xee))
   expect pack_3_2(edit buffer, call, s, [], t, a, b) == (pack(edit expected, 7, args) catch _ { 0 })
   expect buffer == expected
+}
+
+// pack_short's claim compares each of these with its model.
+test "a short call may have its strings anywhere" (s: [u8], t: [u8], cases: u16, size: u8) {
+  var buffer = List.filled(size, u8(0xee))
+  first = u64(Sim.below(3))
+  call = (u64(cases) << 32) | (first << 48) | ((first + u64(Sim.below(3))) << 52) | (4 << 56)
+  _ = pack_0_8(edit buffer, call, 1, 2, 3, 4, 5, 6, 7, 8)
+  _ = pack_1_2(edit buffer, call, s, 1, 2)
+  _ = pack_2_4(edit buffer, call, s, t, 1, 2, 3, 4)
+  _ = pack_3_5(edit buffer, call, s, t, "a third string", 1, 2, 3, 4, 5)
 }
 
 test "a short call that doesn't suit its values writes nothing" {

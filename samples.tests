@@ -31,7 +31,7 @@ fn any_integer(bits: Int) -> Arg {
 
 fn any_float() -> Arg {
   measured = F64(Sim.below(2_000_001) - 1_000_000) / sim.one_of([1.0, 8.0, 1e3, 3e6, 7e12, 1e-9])
-  :float_bits(if one_in(5) { any_word() } else { measured.bits() })
+  :float_bits(if one_in(5) { any_word() } else if one_in(20) { 0 } else { measured.bits() })
 }
 
 const long_text = "l'érable à sucre 🍁 est prêt; ".repeat(8)
@@ -50,7 +50,13 @@ fn add_size(edit text: Text, edit args: List<Arg>) {
     text.add("*")
     args.push(if one_in(20) { any_integer(16) } else { :signed(Sim.below(80) - 30) })
   } else if not one_in(3) {
-    text.add("{Sim.below(sim.one_of([8, 24, 80]))}")
+    text.add(
+      if one_in(100) {
+        sim.one_of(["65536", "2147483648"])
+      } else {
+        "{Sim.below(sim.one_of([8, 24, 80]))}"
+      }
+    )
   }
 }
 

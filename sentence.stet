@@ -16,6 +16,8 @@ pub fn write(
   edit values: [NamedValue],
   edit out: List<u8>,
 ) -> Size fails Mismatch {
+  proved require values.size == form.arg_count
+
   claim if succeeds { result <= out.size }
 
   // A large table doesn't stay in the nearest cache, so its misses had better overlap.
@@ -25,7 +27,9 @@ pub fn write(
 
   // Nothing but the one `match` branches on what a step is, since each such branch is often a miss.
   var at: Size = 0, next = Cursor { args }, starred = Style {}
-  for step in form.steps {
+  for done, step in form.steps {
+    invariant next.index == form.steps[..done].count(each => template.takes_arg(each.kind))
+
     at = put_plain_text(edit out, at, form.text, step)
     style = if step.follows_star { starred } else { step.style }
     at = match step.kind {
@@ -41,11 +45,15 @@ pub fn write(
       :general => float.rounded(edit out, at, next.float_bits(edit values), :general, style)
       :hex_float => float.exactly(edit out, at, next.float_bits(edit values), :hex, style)
       :width => {
-        starred = with_width(style, next.integer(step.range, edit values))
+        starred = with_width(style, next.integer(:width, edit values))
         at
       }
       :precision => {
-        starred = with_precision(style, next.integer(step.range, edit values))
+        starred = with_precision(style, next.integer(:precision, edit values))
+        at
+      }
+      :string_precision => {
+        starred = with_precision(style, next.integer(:int, edit values))
         at
       }
       :percent => at
@@ -59,9 +67,11 @@ pub fn write(
 
 // A whole block is copied, whatever the text's size, since a branch on that is hard to predict.
 inline fn put_plain_text(edit out: List<u8>, at: Size, text: [u8], step: Step) -> Size {
+  proved require step.start + step.size + overhang <= text.size
+
   claim result <= out.size
 
-  from = text.slice(step.start, step.start + step.size + overhang) else panic("it's in the format")
+  from = text[step.start..step.start + step.size + overhang]
   field.make_room(edit out, at + from.size)
   out[at..at + overhang].copy_from(from[..overhang])
   if step.size > overhang {
@@ -81,8 +91,7 @@ inline fn Cursor.word(edit self) -> (u8, u64) fails Mismatch {
 }
 
 inline fn Cursor.set(edit self, edit values: [NamedValue], take value: Value) {
-  edit named = values.get(@index) else panic("there's a value for each argument")
-  named.value = value
+  values[@index].value = value
   @index += 1
 }
 
@@ -134,8 +143,7 @@ inline fn string(
   }
 
   (kept, cut) = next.args.next_string(word) else fail :too_few_arguments
-  edit named = values.get(next.index) else panic("there's a value for each argument")
-  set_string(edit named.value, kept, cut)
+  set_string(edit values[next.index].value, kept, cut)
   next.index += 1
   field.string(edit out, at, kept, cut, style)
 }
@@ -162,11 +170,17 @@ inline fn set_string(edit value: Value, bytes: [u8], cut: u64) {
 
 // As in C, a negative width aligns to the left, and a negative precision is as good as none.
 fn with_width(style: Style, n: Integer) -> Style {
-  width = u16.of(n.magnitude) else panic("its range was checked")
-  Style { ..style, width, padding: if n.is_negative { :spaces_after } else { style.padding } }
+  require n.magnitude <= field.max_width
+
+  Style {
+    ..style,
+    width: u16(n.magnitude),
+    padding: if n.is_negative { :spaces_after } else { style.padding },
+  }
 }
 
 fn with_precision(style: Style, n: Integer) -> Style {
-  if n.is_negative { return style }
-  Style { ..style, precision: i32.of(n.magnitude) else panic("its range was checked") }
+  require n.is_negative or n.magnitude < 1 << 31
+
+  if n.is_negative { style } else { Style { ..style, precision: i32(n.magnitude) } }
 }

@@ -43,6 +43,13 @@ inline fn pack_short<n, s>(
 ) -> Size {
   require n <= 8, s <= 3
 
+  tested claim same as plain_pack_short
+  claim result <= buffer.size and buffer[result..] == (old buffer)[result..]
+  claim never panics
+  claim never allocates
+  claim never frees
+  claim terminates
+
   needed = header_size + arg_size * (n + s)
   if needed > buffer.size { return 0 }
 
@@ -77,6 +84,36 @@ inline fn pack_short<n, s>(
   }
 
   needed + string_bytes
+}
+
+// The model for `pack_short`, which lists the arguments and calls `pack`.
+fn plain_pack_short<n, s>(
+  edit buffer: [u8],
+  call: Call,
+  numbers: [u64; n],
+  strings: [[u8]; s],
+) -> Size {
+  require n <= 8, s <= 3
+
+  var args = List<Arg>(), earliest = 0
+  for i, word in numbers {
+    args.push(match (call >> (32 + 2 * i)) % 4 {
+      0 => :signed(Int.wrap(word))
+      1 => :unsigned(word)
+      2 => :float_bits(word)
+      else => :pointer(word)
+    })
+  }
+
+  for j, bytes in strings {
+    before = Int((call >> (48 + 4 * j)) % 16)
+    is_missing = (call >> (60 + j)) % 2 == 1
+    if before < earliest or before > n or (is_missing and bytes.size > 0) { return 0 }
+    args.insert(before + j, if is_missing { :null_string } else { :string(bytes) })
+    earliest = before
+  }
+
+  pack(edit buffer, u32.wrap(call), args) catch _ { 0 }
 }
 
 // This is `largest_cap` for the first `count` sizes, if the others are 0. The room that the whole

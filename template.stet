@@ -22,9 +22,9 @@ pub table Range  | below: u64 | above: u64 {
   precision      | 1 << 31    | max_width
 }
 
-// What a step does after its plain text. `width` and `precision` take the argument for a `*`, while
-// `percent` and `end` take none. A `long_decimal` is written as a `decimal` is, but by its own copy
-// of the code, whose branch on having over eight digits mostly goes the other way.
+// What a step does after its plain text. `width` and the precisions take the argument for a `*`,
+// while `percent` and `end` take none. A `long_decimal` is written as a `decimal` is, but by its
+// own copy of the code, whose branch on having over eight digits mostly goes the other way.
 pub type Kind =
   | decimal
   | long_decimal
@@ -39,6 +39,7 @@ pub type Kind =
   | hex_float
   | width
   | precision
+  | string_precision
   | percent
   | end
 
@@ -54,7 +55,17 @@ pub data Step {
 }
 
 // `text` is the format and then `overhang` zeros, so that it can be read in blocks of that size.
-pub data Template { text: List<u8>, steps: List<Step>, arg_count: Size }
+pub type Template {
+  pub readonly text: List<u8>,
+  pub readonly steps: List<Step>,
+  pub readonly arg_count: Size,
+}
+  claim every step in @steps { step.start + step.size + overhang <= @text.size }
+  claim @arg_count == @steps.count(step => takes_arg(step.kind))
+
+pub spec fn takes_arg(kind: Kind) -> Bool { kind is not :percent | :end }
+
+pub fn Template.shrink_to_fit(edit self) { @steps.shrink_to_fit() }
 
 pub const overhang = 64
 
@@ -69,6 +80,8 @@ pub fn parse(format: [u8]) -> Template fails BadConversion {
   steps.reserve_exact(8)
   loop {
     invariant start <= format.size, arg_count <= start
+    invariant arg_count == steps.count(step => takes_arg(step.kind))
+    invariant every step in steps { step.start + step.size <= format.size }
     decreases format.size - start
 
     percent = next_percent(text, start)
@@ -82,13 +95,7 @@ pub fn parse(format: [u8]) -> Template fails BadConversion {
       steps.push(Step { start, size: percent + 1 - start, kind: :percent })
     } else {
       found = reader.read_conversion() else fail BadConversion { offset: percent }
-      var step = Step {
-        start,
-        size: percent - start,
-        style: found.style,
-        kind: :width,
-        range: :width,
-      }
+      var step = Step { start, size: percent - start, style: found.style, kind: :width }
 
       if found.has_star_width {
         steps.push(step)
@@ -98,8 +105,7 @@ pub fn parse(format: [u8]) -> Template fails BadConversion {
       if found.has_star_precision {
         steps.push(Step {
           ..step,
-          kind: :precision,
-          range: if found.kind == :string { :int } else { :precision },
+          kind: if found.kind == :string { :string_precision } else { :precision },
         })
 
         (step.size, step.follows_star, arg_count) = (0, true, arg_count + 1)
@@ -126,8 +132,10 @@ inline fn next_percent(text: [u8], from: Size) -> Size {
   at
 }
 
+type FieldKind = Kind where it is not :percent | :end
+
 data Conversion {
-  kind: Kind,
+  kind: FieldKind,
   range: Range,
   style: Style,
   has_star_width: Bool,
@@ -223,11 +231,11 @@ inline fn Reader.read_length(edit self) -> Length {
 }
 
 // This is `meaning`, worked out for each letter and length.
-const meanings: [(Kind, Range)?; 256 * length_count] = arrays.filled_by(index => {
+const meanings: [(FieldKind, Range)?; 256 * length_count] = arrays.filled_by(index => {
   meaning(u8(index / length_count), Length.all[index % length_count])
 })
 
-table meaning(letter: u8, length: Length) -> (Kind, Range)? {
+table meaning(letter: u8, length: Length) -> (FieldKind, Range)? {
   'd' or 'i' | :long or :long_long => (:long_decimal, :long)
   'd' or 'i' | _                   => (:decimal, signed_range(length))
   'u'        | :long or :long_long => (:long_decimal, :unsigned_long)
