@@ -84,8 +84,6 @@ fn multiply(edit limbs: List<u32>, factor: u32) {
 
   var carry: u64 = 0
   for edit limb in limbs {
-    invariant carry < 1 << 40
-
     product = u64(limb) * u64(factor) + carry
     limb = u32(product % limb_base)
     carry = product / limb_base

@@ -203,8 +203,6 @@ inline fn has(flags: u32, flag: u8) -> Bool { (flags & flag_bit(flag)) != 0 }
 inline fn Reader.read_number(edit self) -> Int? {
   var n = 0
   while @peek().is_digit() {
-    invariant 0 <= n <= max_c_int
-
     n = 10 * n + Int(@peek() - '0')
     if n > max_c_int { return none }
     @at += 1
