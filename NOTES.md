@@ -25,6 +25,8 @@ SPEC.md is silent on these. Each says what the library does today.
 ## Other rules
 - An entry with no text counts as a missing format, so that a gap in the table can't hide a record.
 - The reader has to pass just the record's bytes. Bytes left over after it give a raw listing.
+- A `deferlog_Reader` keeps its own copy of the table, so it doesn't see later changes to it. Before
+  its first record, its line is the listing of an empty one.
 - The names are optional. If they're given, each argument needs its own, including one for a `*`, or
   the format is faulty. Spaces around a name are dropped.
 - In a raw listing, and for a format with no names, the values are named arg1, arg2 and so on.

@@ -2,7 +2,7 @@
 A C library for logging from control loops on 64-bit Linux. A log call only packs a format's number
 and its raw arguments into a small record. Later, a reader gives the library that record and the
 table of printf-style formats, and gets back text and named values. Your program keeps the clocks
-and the ring buffers. The library has no state, so any thread may call it.
+and the ring buffers. The library has no global state, so any thread may call it.
 
 ```c
 #include <stdio.h>
@@ -21,12 +21,17 @@ int main(void) {
       DEFERLOG_PACK(record, sizeof record, STALLED, "left conveyor belt", 12.5, UINT64_MAX);
   if (packed.kind != deferlog_IntOrNoRoom_ok) return 1;
 
-  // Later, in the reader:
-  deferlog_Rendered line = deferlog_render((deferlog_Bytes){record, (size_t)packed.ok},
-                                           (deferlog_FormatSlice){formats, 1});
+  // Once, when the reader starts:
+  deferlog_Reader reader;
+  deferlog_Reader_new((deferlog_FormatSlice){formats, 1}, &reader);
+
+  // And then for each record:
+  deferlog_Reader_render(&reader, (deferlog_Bytes){record, (size_t)packed.ok});
+  deferlog_Line line = deferlog_Reader_line(&reader);
   fwrite(line.text.data, 1, line.text.size, stdout);
   putchar('\n');
-  deferlog_drop_Rendered(&line);
+
+  deferlog_drop_Reader(&reader);
 }
 ```
 Save that as app.c, and then:
@@ -48,17 +53,19 @@ values too. out/deferlog.h documents each type and function.
 - **The macro calls `strlen` on each `char *`,** since it doesn't see the format. For bytes that
   have no zero after them, even under `%.*s`, pass `deferlog_sized_string(data, size)`.
 - The buffer mustn't overlap the arguments or their strings. If it does, the process aborts.
-
-hosts/c/bench.c gave these times on one x86-64 machine:
-
-| ns a call | pack | snprintf | render |
-|-|-:|-:|-:|
-| One integer | 5 | 50 | 270 |
-| Two integers and two doubles | 23 | 410 | 1,300 |
-| A string and an integer | 10 | 74 | 490 |
-| Three strings, two of them cut | 35 | 93 | 860 |
+- The macro is quickest with up to eight arguments and three strings, and with the optimizer on. It
+  then calls one of the exports named `deferlog_pack_S_N`, which are only there for it.
 
 ## Rendering
+There are two ways to render, and they give the same text and values.
+- **A `deferlog_Reader`** copies and checks the table once, and reuses its memory, so it's the one for
+  many records. It only lends its line, until it renders again or is dropped. It's for one thread at
+  a time. It takes about 700 bytes for a usual format, and keeps room for the longest sentence and
+  strings that it has seen.
+- **`deferlog_render(record, formats)`** needs no setting up, and returns a result that's yours until
+  you pass it to `deferlog_drop_Rendered`. Include deferlog_macros.h, or it takes longer with each
+  format in the table.
+
 | Conversion | Its argument |
 |-|-|
 | `d i o u x X`, with `hh h l ll j z t` | An integer whose value fits the C type that's named, so `%x` refuses -1 |
@@ -81,22 +88,41 @@ A sentence has its strings' bytes as they were logged, so a string could imitate
 cut's mark. A program should go by `outcome`, and by each string value's `cut`. Records have no
 checksum, so a changed bit in a number isn't noticed.
 
+## Speed
+hosts/c/load.c logs calls of 300 formats in mixed order into a ring, and renders them. test/hosts.sh
+builds it as dist/load. It gave these times on one shared x86-64 machine:
+
+| | ns each |
+|-|-:|
+| Packing, with about 20 ns of the load's own work | 32 |
+| Rendering through a reader | 160 |
+| Rendering by `deferlog_render` | 480 |
+
+hosts/c/bench.c repeats one call at a time. There, packing takes 2 to 30 ns, and snprintf 50 to 500.
+
 ## What's proved
-- Packing never allocates, panics or loops forever, and changes no byte beyond the record. It fails
-  only if empty strings wouldn't fit, and then changes nothing.
-- A reader gets back the format's number and every number, bit for bit. A string comes back as its
-  start and an exact count of the rest. It's whole if the record fitted and it's under 4 GiB.
+- Packing never allocates, panics or loops forever, and changes no byte past the size that it
+  returns. That covers `deferlog_pack`, and the exports that the macro calls.
+- `deferlog_pack` fails only if empty strings wouldn't fit, and then changes nothing.
+- Its record holds the format's number and every number, bit for bit. A string is there as its start
+  and an exact count of the rest. It's whole if the record fitted and it's under 4 GiB. The code that
+  reads values for a raw listing gets all of that back.
+- Any text that isn't a sentence begins with `<raw record`.
+- Rendering ends, and doesn't panic, for any bytes and any table. Running out of memory would still
+  abort the process.
+
+plain/ has a slow, plain renderer, which isn't in the built library. **These are proved of it, and
+the real one is only tested to give the same answers:**
 - There's a sentence just when the record has as many values as its format takes, each of the right
-  type and range, and the format has no fault. Any other text begins with `<raw record`. Reading the
-  format and its names is only tested.
+  type and range, and the format has no fault. Reading the format and its names is only tested.
+- The named values are the record's.
 - A sentence has the mark of each string that was cut. The mark's place and count are only tested.
 - The sign and digits that an integer conversion makes are exactly the logged number, and padding
   never cuts them. Joining the fields into a sentence is only tested.
-- Rendering ends, and doesn't panic, for any bytes and any table. The exceptions are two checks, made
-  at run time, that Stet's printf package has written a float as expected, and running out of
-  memory. Those would abort the process.
 
 ## What's only tested
+- That the macro and its exports make the same record as `deferlog_pack`, and fail when it does.
+- That both ways of rendering agree with the plain renderer, on generated formats and records.
 - Flags, widths, precisions and floats. Half a million sentences are compared with glibc's snprintf.
 - The contents of raw listings, the names of values, and that a cut doesn't split a character.
 - The macros and the generated C, under the address and undefined-behavior sanitizers, with damaged

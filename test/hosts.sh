@@ -31,7 +31,8 @@ cc $flags hosts/c/demo.c dist/c/libdeferlog.a -pthread -lm -o dist/demo
 dist/demo > dist/demo.out
 cut -f2 dist/demo.out | diff hosts/c/demo.expected -
 
-# The benchmark and the load are built here, and timed by hand.
+# The benchmark and the load are built here, and timed by hand. A little of the load is run too.
 cc $flags hosts/c/bench.c dist/c/libdeferlog.a -pthread -lm -o dist/bench
 python3 hosts/c/make_load.py > dist/c/load_calls.h
 cc $flags hosts/c/load.c dist/c/libdeferlog.a -pthread -lm -o dist/load
+dist/load 100000 20000
