@@ -3,10 +3,9 @@
 // How many digits a number has is hard to predict, so nothing here loops over them. Each function
 // writes whole words, and may leave up to eight bytes of rubbish after the digits.
 
-import arrays
-import hint
+import ./tables { tabulate }
 
-pub const powers_of_ten: [u64; 20] = arrays.filled_by(power => u64(10).pow(power))
+pub const powers_of_ten: [u64; 20] = tabulate(u64(0), power => u64(10).pow(power))
 
 // The most digits that a u64 has, which is in octal.
 pub type Count = Int where 0 <= it <= 22
@@ -53,13 +52,15 @@ pub inline fn put_hex(edit out: [u8], n: u64, count: Count, is_upper: Bool) {
 pub fn put_octal(edit out: [u8], n: u64, count: Count) {
   require count <= out.size
 
-  hint.no_inline()
-  for i in 0..count { out[count - 1 - i] = '0' + u8((n >> (3 * i)) & 7) }
+  var rest = n
+  for at in reverse 0..count {
+    out[at] = '0' + u8(rest % 8)
+    rest /= 8
+  }
 }
 
-// The first digit is in the lowest byte, here and in the other words of digits. The tables are
-// arrays, since the compiler would spend a register on the address of a List's items.
-pub const pairs: [u16; 100] = arrays.filled_by(n => u16('0' + n / 10) | (u16('0' + n % 10) << 8))
+// The first digit is in the lowest byte, here and in the other words of digits.
+pub const pairs: [u16; 100] = tabulate(u16(0), n => u16('0' + n / 10) | (u16('0' + n % 10) << 8))
 
 inline fn eight_digits(n: u64) -> u64 {
   require n < 100_000_000

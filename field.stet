@@ -5,7 +5,6 @@
 // that offset is rubbish. So short runs can be written at a fixed size, with no branch on their
 // own.
 
-import hint
 import ./digits
 import ./record
 
@@ -47,7 +46,6 @@ pub inline fn make_room(edit out: List<u8>, size: Int) {
 fn grow(edit out: List<u8>, size: Int) {
   claim out.size >= size
 
-  hint.no_inline()
   out.grow_to(size, 0)
   out.grow_by(128, 0)
 }
@@ -87,10 +85,7 @@ inline fn put_run(edit out: [u8], at: Size, count: Size, byte: u8) {
   require at + count + slack <= out.size
 
   out[at..at + slack].copy_from([byte; slack])
-  if count > slack {
-    hint.cold_path()
-    out[at..at + count].fill(byte)
-  }
+  if count > slack { out[at..at + count].fill(byte) }
 }
 
 // ---- Integers ----
@@ -136,7 +131,6 @@ inline fn hex_after(
 }
 
 pub fn octal(edit out: List<u8>, at: Size, n: u64, style: Style) -> Size {
-  hint.no_inline()
   count = digits.octal_count(n)
   var lead = integer_lead(count, style)
   if style.is_alternate { lead.zeros = max(lead.zeros, 1) }
@@ -153,7 +147,6 @@ pub inline fn pointer(edit out: List<u8>, at: Size, address: u64, style: Style) 
 
 // Writes a field whose body is ready.
 pub fn text(edit out: List<u8>, at: Size, lead: Lead, bytes: [u8], style: Style) -> Size {
-  hint.no_inline()
   put(edit out, at, style, lead, bytes.size, (edit body) => body[..bytes.size].copy_from(bytes))
 }
 
@@ -169,7 +162,6 @@ pub inline fn string(edit out: List<u8>, at: Size, kept: [u8], cut: u64, style: 
 }
 
 fn cut_string(edit out: List<u8>, at: Size, shown: [u8], cut: u64, style: Style) -> Size {
-  hint.no_inline()
   count = digits.decimal_count(cut)
   ending = if cut == 1 { " byte cut]" } else { " bytes cut]" }
   put(edit out, at, style, Lead {}, shown.size + 4 + count + ending.size, (edit body) => {

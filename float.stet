@@ -3,11 +3,10 @@
 // Most fields show under 19 digits. Then the number times a power of ten is rounded to an integer,
 // which takes a multiplication or two. exact_float has the other cases.
 
-import arrays
-import hint
 import ./digits { powers_of_ten }
 import ./exact_float { Notation, exponent_bits }
 import ./field { Lead, Style }
+import ./tables { tabulate }
 
 // How many digits come after the point.
 type Places = Int where 0 <= it <= max_places
@@ -45,7 +44,6 @@ pub fn rounded(edit out: List<u8>, at: Size, bits: u64, notation: Notation, styl
 
 // This takes any double, in any style.
 pub fn exactly(edit out: List<u8>, at: Size, bits: u64, notation: Notation, style: Style) -> Size {
-  hint.no_inline()
   is_finite = exact_float.is_finite(bits)
   lead = Lead {
     sign: sign_of(bits, style),
@@ -117,7 +115,7 @@ data Scale { mantissa: u64, shift: i16 }
 
 const max_scale = 27
 
-const scales: [Scale; max_scale + 1] = arrays.filled_by(power => {
+const scales: [Scale; max_scale + 1] = tabulate(Scale { mantissa: 0, shift: 0 }, power => {
   fives = u64(5).pow(power)
   Scale { mantissa: fives << fives.leading_zeros(), shift: i16(fives.leading_zeros() - power) }
 })
@@ -172,7 +170,6 @@ const far_scales: [Scale; 23] = [
 
 // This takes only a normal double. The power of ten isn't exact here, so it gives up near a tie.
 fn scaled_far(bits: u64, power: Int) -> u64? {
-  hint.no_inline()
   if not -308 <= power < 336 { return none }
 
   (far, near) = (far_scales[(power + 308) / 28], scales[(power + 308) % 28])

@@ -10,8 +10,6 @@ part short_calls
 
 must not panic
 
-import hint
-
 // An argument of a log call. A string is any bytes, and needs no zero byte after it. A
 // double travels as its bits, since an F64 wouldn't keep the sign or the payload of a NaN.
 pub type Arg =
@@ -119,20 +117,11 @@ pub inline fn copy_string(edit to: [u8], from: [u8]) {
 
   claim to == from
 
-  if 4 <= from.size <= 32 {
-    copy_pieces(edit to, from, 4)
-  } else {
-    copy_other_string(edit to, from)
+  match from.size {
+    4..=32 => copy_pieces(edit to, from, 4)
+    33..=128 => copy_pieces(edit to, from, 16)
+    else => to.copy_from(from)
   }
-}
-
-fn copy_other_string(edit to: [u8], from: [u8]) {
-  require to.size == from.size
-
-  claim to == from
-
-  hint.no_inline()
-  if 16 <= from.size <= 128 { copy_pieces(edit to, from, 16) } else { to.copy_from(from) }
 }
 
 inline fn copy_pieces(edit to: [u8], from: [u8], piece: Int) {

@@ -1,6 +1,5 @@
 // Writes a record's sentence, and reads and checks its arguments, all in one pass over a template.
 
-import hint
 import ./field { Lead, Style }
 import ./float
 import ./record { Arguments, KeptString, Value }
@@ -74,10 +73,7 @@ inline fn put_plain_text(edit out: List<u8>, at: Size, text: [u8], step: Step) -
   from = text[step.start..step.start + step.size + overhang]
   field.make_room(edit out, at + from.size)
   out[at..at + overhang].copy_from(from[..overhang])
-  if step.size > overhang {
-    hint.cold_path()
-    out[at..at + step.size].copy_from(from[..step.size])
-  }
+  if step.size > overhang { out[at..at + step.size].copy_from(from[..step.size]) }
 
   at + step.size
 }

@@ -1,8 +1,8 @@
 // Reads a printf-style format into a template, which has a step for each argument that it takes.
 
-import arrays
 import masks
 import ./field { Style, max_width }
+import ./tables { tabulate }
 
 const max_c_int = 0x7fff_ffff
 
@@ -229,7 +229,7 @@ inline fn Reader.read_length(edit self) -> Length {
 }
 
 // This is `meaning`, worked out for each letter and length.
-const meanings: [(FieldKind, Range)?; 256 * length_count] = arrays.filled_by(index => {
+const meanings: [(FieldKind, Range)?; 256 * length_count] = tabulate(meaning(0, :int), index => {
   meaning(u8(index / length_count), Length.all[index % length_count])
 })
 
