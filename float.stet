@@ -83,7 +83,7 @@ inline fn put(
       body[number_size] = if style.is_upper { 'E' } else { 'e' }
       body[number_size + 1] = if power < 0 { '-' } else { '+' }
       body[number_size + 2] = '0' + u8(power.abs() / 100)
-      body.store_le16(size - 2, digits.pairs[power.abs() % 100])
+      body.store_le16(size - 2, digits.pair(power.abs() % 100))
     }
   })
 }
