@@ -5,32 +5,56 @@
 
 import ./digits { powers_of_ten }
 import ./exact_float { Notation, exponent_bits }
-import ./field { Lead, Style }
+import ./field { Lead, Style, appends }
+import ./rules/floats
+import ./rules/numerals { last_digits, numeral }
 import ./tables { tabulate }
 
 // How many digits come after the point.
-type Places = Int where 0 <= it <= max_places
+pub type Places = Int where 0 <= it <= max_places
 
 const max_places = 19
 
 // The most digits that `significant` works out.
 const max_significant = 17
 
-pub inline fn fixed(edit out: List<u8>, at: Size, bits: u64, style: Style) -> Size {
-  if Places.of(exact_float.precision_of(style)) is some(places)
-      and scaled_up(bits, places) is some(n) {
-    return put(edit out, at, bits, n, places, none, style)
-  }
+// The power of ten of a number's first digit.
+pub type Power = Int where -308 <= it <= 309
 
-  exactly(edit out, at, bits, :fixed, style)
+// A rounded number: `n` with a point before its last `places` digits, and then any exponent.
+pub data Short { n: u64, places: Places, exponent: Power? }
+
+pub inline fn fixed(edit out: List<u8>, at: Size, bits: u64, style: Style) -> Size {
+  proved require at <= out.size
+
+  claim appends(old out, at, floats.shown(bits, :fixed, style), out, result)
+
+  proof unfold floats.shown(bits, :fixed, style)
+  number = short_fixed(bits, style) else return exactly(edit out, at, bits, :fixed, style)
+  put(edit out, at, bits, number, style)
 }
 
-// Writes a number that is rounded to a count of digits, so `notation` is :exponent or :general.
+pub inline fn short_fixed(bits: u64, style: Style) -> Short? {
+  places = try Places.of(exact_float.precision_of(style))
+  Short { n: try scaled_up(bits, places), places, exponent: none }
+}
+
+// Writes a number that is rounded to a count of digits.
 pub fn rounded(edit out: List<u8>, at: Size, bits: u64, notation: Notation, style: Style) -> Size {
-  precision = exact_float.precision_of(style)
+  proved require at <= out.size, notation is :exponent | :general
+
+  claim appends(old out, at, floats.shown(bits, notation, style), out, result)
+
+  proof unfold floats.shown(bits, notation, style)
+  number =
+    short_rounded(bits, notation, style) else return exactly(edit out, at, bits, notation, style)
+  put(edit out, at, bits, number, style)
+}
+
+pub inline fn short_rounded(bits: u64, notation: Notation, style: Style) -> Short? {
   is_general = notation == :general
-  count = max(precision + Int(not is_general), 1)
-  (found, power) = significant(bits, count) else return exactly(edit out, at, bits, notation, style)
+  count = max(exact_float.precision_of(style) + Int(not is_general), 1)
+  (found, power) = try significant(bits, count)
 
   has_exponent = not (is_general and -4 <= power < count)
   var n = found, places = if has_exponent { count - 1 } else { count - 1 - power }
@@ -38,12 +62,16 @@ pub fn rounded(edit out: List<u8>, at: Size, bits: u64, notation: Notation, styl
     while places > 0 and n % 10 == 0 { (n, places) = (n / 10, places - 1) }
   }
 
-  if places > max_places { return exactly(edit out, at, bits, notation, style) }
-  put(edit out, at, bits, n, places, if has_exponent { some(power) } else { none }, style)
+  if places > max_places { return none }
+  Short { n, places, exponent: if has_exponent { some(power) } else { none } }
 }
 
 // This takes any double, in any style.
 pub fn exactly(edit out: List<u8>, at: Size, bits: u64, notation: Notation, style: Style) -> Size {
+  proved require at <= out.size
+
+  claim appends(old out, at, floats.exactly(bits, notation, style), out, result)
+
   is_finite = exact_float.is_finite(bits)
   lead = Lead {
     sign: sign_of(bits, style),
@@ -56,22 +84,16 @@ pub fn exactly(edit out: List<u8>, at: Size, bits: u64, notation: Notation, styl
 
 inline fn sign_of(bits: u64, style: Style) -> u8 { field.sign_of((bits >> 63) == 1, style) }
 
-// The power of ten of a number's first digit.
-type Power = Int where -308 <= it <= 309
+inline fn put(edit out: List<u8>, at: Size, bits: u64, number: Short, style: Style) -> Size {
+  proved require at <= out.size
 
-// Writes `n` with a point before its last `places` digits, and then any exponent.
-inline fn put(
-  edit out: List<u8>,
-  at: Size,
-  bits: u64,
-  n: u64,
-  places: Places,
-  exponent: Power?,
-  style: Style,
-) -> Size {
+  claim appends(old out, at, floats.briefly(bits, number, style), out, result)
+
+  Short { n, places, exponent } = number
   unit = powers_of_ten[places]
+  prove unit == Int(10).power(places) by { cases places }
   (whole, fraction) = (n / unit, n % unit)
-  count = digits.decimal_count(whole | 1)
+  count = whole_count(whole)
   number_size = count + Int((places > 0) | style.is_alternate) + places
   size = number_size + if exponent is some(power) { 4 + Int(power.abs() >= 100) } else { 0 }
   lead = Lead { sign: sign_of(bits, style), takes_zeros: true }
@@ -79,13 +101,29 @@ inline fn put(
     digits.put_decimal(edit body, whole, count)
     body[count] = '.'
     digits.put_decimal(edit body[count + 1..], fraction, places)
-    if exponent is some(power) {
-      body[number_size] = if style.is_upper { 'E' } else { 'e' }
-      body[number_size + 1] = if power < 0 { '-' } else { '+' }
-      body[number_size + 2] = '0' + u8(power.abs() / 100)
-      body.store_le16(size - 2, digits.pair(power.abs() % 100))
-    }
+    prove body[..number_size] == floats.with_point(number, style)
+    if exponent is some(power) { put_exponent(edit body[number_size..], power, style) }
+    prove body[..size] == floats.with_point(number, style) + floats.exponent(exponent, style)
   })
+}
+
+// There's a digit before the point even if it's a zero.
+inline fn whole_count(n: u64) -> digits.Count {
+  claim last_digits(n, 10, false, result) == if n == 0 { ['0'] } else { numeral(n, 10, false) }
+
+  max(digits.decimal_count(n), 1)
+}
+
+inline fn put_exponent(edit out: [u8], power: Power, style: Style) {
+  require out.size >= 5
+
+  claim floats.exponent(power, style).is_prefix_of(out)
+
+  out[0] = if style.is_upper { 'E' } else { 'e' }
+  out[1] = if power < 0 { '-' } else { '+' }
+  out[2] = '0' + u8(power.abs() / 100)
+  out.store_le16(2 + Int(power.abs() >= 100), digits.pair(power.abs() % 100))
+  proof unfold last_digits(power.abs(), 10, false, 3) 4
 }
 
 // Returns the number's first `count` digits, rounded, and the power of ten of the first.
