@@ -10,6 +10,8 @@ part short_calls
 
 must not panic
 
+import ./rules/records
+
 // An argument of a log call. A string is any bytes, and needs no zero byte after it. A
 // double travels as its bits, since an F64 wouldn't keep the sign or the payload of a NaN.
 pub type Arg =
@@ -198,6 +200,8 @@ fn Arg.tag_and_word(self) -> (u8, u64) {
 // Returns none unless `bytes` is a header and then whole arguments, with nothing after them.
 pub fn unpack(bytes: [u8]) -> Unpacked? {
   claim terminates
+  claim result?.values == records.values_of(bytes)
+  claim if result is some(unpacked) { unpacked.format_number == bytes.load_le32(0) }
   claim every format_number: u32 {
     every args: List<Arg> {
       if is_record_of(bytes, format_number, args) {
@@ -213,6 +217,8 @@ pub fn unpack(bytes: [u8]) -> Unpacked? {
   cap = bytes.load_le32(4)
   var values = List<Value>(), rest = bytes[header_size..]
   while not rest.is_empty() {
+    invariant records.is_whole(rest, cap) == records.is_whole(bytes[header_size..], cap)
+    invariant values + records.values_in(rest, cap) == records.values_in(bytes[header_size..], cap)
     invariant every args: List<Arg> {
       if are_args(bytes[header_size..], args, cap) {
         values.size <= args.size
@@ -232,6 +238,7 @@ pub fn unpack(bytes: [u8]) -> Unpacked? {
 // Returns the argument that `bytes` begins with, and how many bytes it takes.
 fn first_value(bytes: [u8], cap: u32) -> (Value, Size)? {
   claim if result is some((_, size)) { arg_size <= size <= bytes.size }
+  claim result == records.first(bytes, cap) by { unfold records.first(bytes, cap) }
   claim every arg: Arg {
     if begins_with_arg(bytes, arg, cap) {
       result is some((value, size)) and size == packed_size(arg, cap) and is_kept(value, arg, cap)
@@ -260,7 +267,7 @@ fn first_value(bytes: [u8], cap: u32) -> (Value, Size)? {
 }
 
 // The arguments of a record that haven't been read yet, for reading them where they lie.
-pub type Arguments { rest: [u8], cap: u32 }
+pub type Arguments { pub readonly rest: [u8], pub readonly cap: u32 }
 
 // Returns a record's format number and its arguments, if it has a header.
 pub inline fn open(bytes: [u8]) -> (u32, Arguments)? {
