@@ -1,7 +1,10 @@
 // Reads a printf-style format into a template, which has a step for each argument that it takes.
 
+part proofs/template
+
 import masks
 import ./field { Style, max_width }
+import ./rules/formats { is_at, pieces_of }
 import ./tables { tabulate }
 
 const max_c_int = 0x7fff_ffff
@@ -63,6 +66,10 @@ pub type Template {
   claim every step in @steps { step.start + step.size + overhang <= @text.size }
   claim @arg_count == @steps.count(step => takes_arg(step.kind))
 
+pub spec fn Template.is_for(self, format: [u8]) -> Bool {
+  format.is_prefix_of(@text) and @steps == steps_from(format, 0)
+}
+
 pub spec fn takes_arg(kind: Kind) -> Bool { kind is not :percent | :end }
 
 pub fn Template.shrink_to_fit(edit self) { @steps.shrink_to_fit() }
@@ -73,18 +80,33 @@ pub const overhang = 64
 pub data BadConversion { offset: Size }
 
 pub fn parse(format: [u8]) -> Template fails BadConversion {
+  claim succeeds == (pieces_of(format, 0) succeeds)
+  claim if fails bad {
+    pieces_of(format, 0) fails found and found.offset == bad.offset
+  }
+
+  claim if succeeds { result.is_for(format) }
+
   var text = List<u8>(), steps = List<Step>(), arg_count: Size = 0, start: Size = 0
   text.reserve_exact(format.size + overhang)
   text.extend(format)
   text.extend([u8(0); overhang])
   steps.reserve_exact(8)
+  prove is_padded(text, format)
   loop {
     invariant start <= format.size, arg_count <= start
     invariant arg_count == steps.count(step => takes_arg(step.kind))
     invariant every step in steps { step.start + step.size <= format.size }
+    invariant steps + steps_from(format, start) == steps_from(format, 0)
+    invariant if pieces_of(format, start) succeeds { pieces_of(format, 0) succeeds }
+    invariant if pieces_of(format, start) fails bad {
+      pieces_of(format, 0) fails found and found == bad
+    }
+
     decreases format.size - start
 
     percent = next_percent(text, start)
+    prove min(percent, format.size) == start + format[start..].find_or_end('%')
     if percent >= format.size {
       steps.push(Step { start, size: format.size - start, kind: :end })
       return Template { text, steps, arg_count }
@@ -94,7 +116,9 @@ pub fn parse(format: [u8]) -> Template fails BadConversion {
     if reader.skip('%') {
       steps.push(Step { start, size: percent + 1 - start, kind: :percent })
     } else {
+      proof overhang_is_ignored(text, format, percent + 1)
       found = reader.read_conversion() else fail BadConversion { offset: percent }
+      spec earlier = steps
       var step = Step { start, size: percent - start, style: found.style, kind: :width }
 
       if found.has_star_width {
@@ -113,6 +137,10 @@ pub fn parse(format: [u8]) -> Template fails BadConversion {
 
       steps.push(Step { ..step, kind: found.kind, range: found.range })
       arg_count += 1
+      prove steps == earlier + steps_of(start, percent - start, found) by {
+        unfold steps_of(start, percent - start, found)
+        cases found.has_star_width, found.has_star_precision
+      }
     }
 
     start = reader.at
@@ -121,8 +149,14 @@ pub fn parse(format: [u8]) -> Template fails BadConversion {
 
 // If there isn't one, it returns an offset in the overhang or past it.
 inline fn next_percent(text: [u8], from: Size) -> Size {
+  claim from <= result
+  claim every i in from..min(result, text.size) { text[i] != '%' }
+  claim result + overhang > text.size or text[result] == '%'
+
   var at = from
   while at + overhang <= text.size {
+    invariant from <= at and every i in from..min(at, text.size) { text[i] != '%' }
+
     block = text[at..at + overhang]
     found = masks.bitmask_x64(lane => block[lane] == '%')
     if found != 0 { return at + found.trailing_zeros() }
@@ -132,9 +166,9 @@ inline fn next_percent(text: [u8], from: Size) -> Size {
   at
 }
 
-type FieldKind = Kind where it is not :percent | :end
+pub type FieldKind = Kind where it is not :percent | :end
 
-data Conversion {
+pub data Conversion {
   kind: FieldKind,
   range: Range,
   style: Style,
@@ -155,34 +189,82 @@ inline fn Reader.skip(edit self, byte: u8) -> Bool {
 
 // Reads what follows a `%`.
 inline fn Reader.read_conversion(edit self) -> Conversion? {
+  proved require @at < @text.size, @text[@text.size - 1] == 0
+
+  spec expected = formats.conversion_at(old @text, old @at)
+  claim @text == old @text
+  claim if expected is some(found) {
+    result == conversion_for(found) and @at == found.end
+  } else {
+    result is none
+  }
+
+  proof unfold formats.conversion_at(@text, @at)
+  spec flags = @text[@at..@text.skip(@at, formats.flag_bytes)]
   var style = @read_flags()
+  spec width = formats.amount_at(@text, @at)
   has_star_width = @skip('*')
   if not has_star_width { style.width = try u16.of(try @read_number()) }
+  prove width.end == @at, width.number == style.width, width.is_star == has_star_width
 
+  spec precision = formats.precision_at(@text, @at)
   var has_star_precision = false
   if @skip('.') {
     has_star_precision = @skip('*')
     if not has_star_precision { style.precision = i32(try @read_number()) }
   }
 
-  length = @read_length()
+  prove precision.end == @at,
+    precision.number == style.precision,
+    precision.is_star == has_star_precision
+  (kind, range) = try @read_meaning()
   letter = @peek()
-  (kind, range) = try meanings[Int(letter) * length_count + Int(length)]
   if (kind != :string) & (style.precision > max_width) { return none }
 
   @at += 1
   style.is_upper = letter < 'a'
   style.sign = if range.below == 0 { 0 } else { style.sign }  // An unsigned number never has one.
+  prove style == formats.style_of(flags, style.width, style.precision, letter)
   Conversion { kind, range, style, has_star_width, has_star_precision }
+}
+
+// Reads any length modifier, and stops at the letter.
+inline fn Reader.read_meaning(edit self) -> (FieldKind, Range)? {
+  proved require @at < @text.size, @text[@text.size - 1] == 0
+
+  spec end = (old @text).skip(old @at, formats.modifier_bytes)
+  claim @text == old @text, end < @text.size
+  claim result == meaning_for(@text[old @at..end], @text[end])
+  claim if result is not none { @at == end }
+
+  spec start = @at
+  length = @read_length()
+  letter = @peek()
+  proof longest_modifier(@text, start, @at, length)
+  proof meanings_are_right(letter, length)
+  meanings[Int(letter) * length_count + Int(length)]
 }
 
 // The flag ' asks for the locale's grouping of digits, and the C locale has none.
 const flag_bytes = ascii_set("-+ #0'")
 
 inline fn Reader.read_flags(edit self) -> Style {
+  proved require @at < @text.size, @text[@text.size - 1] == 0
+
+  claim @text == old @text, @at == @text.skip(old @at, formats.flag_bytes), @at < @text.size
+  claim result == formats.style_of(@text[old @at..@at], 0, -1, 'd')
+
+  spec start = @at
+
   // Each flag is from ' ' to '0', and gets a bit by its distance from the first.
   var flags: u32 = 0
   while flag_bytes.has(@peek()) {
+    invariant start <= @at < @text.size
+    invariant @text.skip(@at, formats.flag_bytes) == @text.skip(start, formats.flag_bytes)
+    invariant has_flags(flags, @text[start..@at])
+
+    proof one_more_flag(flags, @text[start..@at], @peek())
+    prove @text[start..@at + 1] == @text[start..@at] + [@peek()]
     flags |= flag_bit(@peek())
     @at += 1
   }
@@ -201,9 +283,26 @@ inline fn has(flags: u32, flag: u8) -> Bool { (flags & flag_bit(flag)) != 0 }
 
 // As in C, no digits means 0. It returns none for a number that's too large for C's int.
 inline fn Reader.read_number(edit self) -> Int? {
+  proved require @at < @text.size, @text[@text.size - 1] == 0
+
+  spec end = (old @text).skip(old @at, formats.digit_bytes)
+  spec number = value_of_digits((old @text)[old @at..end], 10)
+  claim @text == old @text, end < @text.size
+  claim if number <= 0x7fff_ffff {
+    result is some(n) and n == number and @at == end
+  } else {
+    result is none
+  }
+
+  spec start = @at
   var n = 0
   while @peek().is_digit() {
+    invariant start <= @at <= end, end < @text.size
+    invariant 0 <= n <= max_c_int, n == value_of_digits(@text[start..@at], 10)
+
     n = 10 * n + Int(@peek() - '0')
+    prove @at < end, n == value_of_digits(@text[start..@at + 1], 10)
+    proof valued_on(@text[start..end], 10, @at + 1 - start)
     if n > max_c_int { return none }
     @at += 1
   }
@@ -217,6 +316,11 @@ type Length = char | short | int | long | long_long
 const length_count = 5
 
 inline fn Reader.read_length(edit self) -> Length {
+  proved require @at < @text.size, @text[@text.size - 1] == 0
+
+  claim @text == old @text, old @at <= @at < @text.size
+  claim is_longest_modifier(result, @text[old @at..@at], @text[@at])
+
   if @skip('l') {
     return if @skip('l') { :long_long } else { :long }
   }
