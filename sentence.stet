@@ -1,10 +1,17 @@
 // Writes a record's sentence, and reads and checks its arguments, all in one pass over a template.
 
-import ./field { Lead, Style }
+part proofs/steps
+
+import ./field { Lead, Style, appends }
 import ./float
 import ./record { Arguments, KeptString, Value }
 import ./rendered { Mismatch, NamedValue }
-import ./template { Range, Step, Template, overhang }
+import ./rules/fields
+import ./rules/floats
+import ./rules/formats { pieces_of }
+import ./rules/records
+import ./rules/sentences { Need, number }
+import ./template { Kind, Range, Step, Template, overhang, steps_from }
 
 // Sets each of `values`, writes the sentence at the start of `out`, and returns its size. It stops
 // at the first thing that's wrong, so after a failure, the rest of the record may be damaged too,
