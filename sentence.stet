@@ -24,58 +24,138 @@ pub fn write(
 ) -> Size fails Mismatch {
   proved require values.size == form.arg_count
 
-  claim if succeeds { result <= out.size }
+  spec all = records.values_in((old args).rest, (old args).cap)
+  spec is_whole = records.is_whole((old args).rest, (old args).cap)
+  spec needs = step_needs(form.steps)
+  claim succeeds == (is_whole and sentences.agree(all, needs))
+  claim if fails mismatch {
+    if is_whole and all.size == needs.size { sentences.is_reason(mismatch, all, needs) }
+  }
+
+  claim if succeeds {
+    result <= out.size and out[..result] == run(form.text, form.steps, all, Style {})
+  }
+
+  claim if succeeds {
+    every i in 0..values.size { values[i].value == all[i] }
+  }
+
+  claim has_same_names(values, old values)
 
   // A large table doesn't stay in the nearest cache, so its misses had better overlap.
   form.text.prefetch(0)
   form.text.prefetch(64)
   form.steps.prefetch(2)
 
-  // Nothing but the one `match` branches on what a step is, since each such branch is often a miss.
   var at: Size = 0, next = Cursor { args }, starred = Style {}
   for done, step in form.steps {
-    invariant next.index == form.steps[..done].count(each => template.takes_arg(each.kind))
+    invariant next.index <= needs.size and step_needs(form.steps[done..]) == needs[next.index..]
+    invariant next.index <= all.size
+      and records.values_in(next.args.rest, next.args.cap) == all[next.index..]
+    invariant records.is_whole(next.args.rest, next.args.cap) == is_whole
+    invariant sentences.first_meet(all, needs, next.index)
+    invariant has_same_names(values, old values)
+    invariant every i in 0..next.index { values[i].value == all[i] }
+    invariant at <= out.size
+      and out[..at] + run(form.text, form.steps[done..], all[next.index..], starred)
+        == run(form.text, form.steps, all, Style {})
+
+    proof unfold run(form.text, form.steps[done..], all[next.index..], starred)
+    prove form.steps[done..][1..] == form.steps[done + 1..]
+    prove if template.takes_arg(step.kind) {
+      next.index < needs.size and needs[next.index] == need_of(step)
+    }
+
+    prove if next.first() is some(value) {
+      next.index < all.size and all[next.index] == value
+    } else {
+      next.index == all.size
+    }
 
     at = put_plain_text(edit out, at, form.text, step)
-    style = if step.follows_star { starred } else { step.style }
-    at = match step.kind {
-      :decimal => decimal(edit out, at, next.integer(step.range, edit values), style)
-      :long_decimal => decimal(edit out, at, next.integer(step.range, edit values), style)
-      :hex => field.hex(edit out, at, next.integer(step.range, edit values).magnitude, style)
-      :octal => field.octal(edit out, at, next.integer(step.range, edit values).magnitude, style)
-      :char => char(edit out, at, next.integer(step.range, edit values), style)
-      :pointer => field.pointer(edit out, at, next.pointer(edit values), style)
-      :string => string(edit out, at, edit next, edit values, style)
-      :fixed => float.fixed(edit out, at, next.float_bits(edit values), style)
-      :exponent => float.rounded(edit out, at, next.float_bits(edit values), :exponent, style)
-      :general => float.rounded(edit out, at, next.float_bits(edit values), :general, style)
-      :hex_float => float.exactly(edit out, at, next.float_bits(edit values), :hex, style)
-      :width => {
-        starred = with_width(style, next.integer(:width, edit values))
-        at
-      }
-      :precision => {
-        starred = with_precision(style, next.integer(:precision, edit values))
-        at
-      }
-      :string_precision => {
-        starred = with_precision(style, next.integer(:int, edit values))
-        at
-      }
-      :percent => at
-      :end => break
+    at = take_step(edit out, at, step, edit next, edit values, edit starred)
+    if step.kind == :end {
+      proof unfold run(form.text, form.steps[done + 1..], all[next.index..], starred)
+      break
     }
+  }
+
+  prove next.index == needs.size
+  prove out[..at] == run(form.text, form.steps, all, Style {}) by {
+    unfold run(form.text, [], all[next.index..], starred)
   }
 
   if not next.args.is_empty() { fail :too_many_arguments }
   at
 }
 
+// Nothing but the one `match` branches on what a step is, since each such branch is often a miss.
+inline fn take_step(
+  edit out: List<u8>,
+  at: Size,
+  step: Step,
+  edit next: Cursor,
+  edit values: [NamedValue],
+  edit starred: Style,
+) -> Size fails Mismatch {
+  proved require at <= out.size, not template.takes_arg(step.kind) or next.index < values.size
+  proved require template.has_fit_range(step.kind, step.range)
+
+  spec used = if step.follows_star { old starred } else { step.style }
+  claim succeeds == (not template.takes_arg(step.kind) or (old next).meets(need_of(step)))
+  claim if fails mismatch { (old next).is_stopped_by(mismatch, need_of(step)) }
+  claim has_same_names(values, old values)
+  claim if succeeds and not template.takes_arg(step.kind) {
+    result == at
+      and out == old out
+      and next == old next
+      and values == old values
+      and starred == old starred
+  }
+
+  claim if succeeds and template.takes_arg(step.kind) {
+    next.has_read(old next, values, old values)
+  }
+
+  claim if succeeds and template.takes_arg(step.kind) and (old next).first() is some(value) {
+    appends(old out, at, written(step.kind, value, used), out, result)
+      and starred == starred_after(step.kind, value, used, old starred)
+  }
+
+  style = if step.follows_star { starred } else { step.style }
+  match step.kind {
+    :decimal => decimal(edit out, at, next.integer(step.range, edit values), style)
+    :long_decimal => decimal(edit out, at, next.integer(step.range, edit values), style)
+    :hex => field.hex(edit out, at, next.integer(step.range, edit values).magnitude, style)
+    :octal => field.octal(edit out, at, next.integer(step.range, edit values).magnitude, style)
+    :char => char(edit out, at, next.integer(step.range, edit values), style)
+    :pointer => field.pointer(edit out, at, next.pointer(edit values), style)
+    :string => string(edit out, at, edit next, edit values, style)
+    :fixed => float.fixed(edit out, at, next.float_bits(edit values), style)
+    :exponent => float.rounded(edit out, at, next.float_bits(edit values), :exponent, style)
+    :general => float.rounded(edit out, at, next.float_bits(edit values), :general, style)
+    :hex_float => float.exactly(edit out, at, next.float_bits(edit values), :hex, style)
+    :width => {
+      starred = with_width(style, next.integer(:width, edit values))
+      at
+    }
+    :precision => {
+      starred = with_precision(style, next.integer(:precision, edit values))
+      at
+    }
+    :string_precision => {
+      starred = with_precision(style, next.integer(:int, edit values))
+      at
+    }
+    :percent | :end => at
+  }
+}
+
 // A whole block is copied, whatever the text's size, since a branch on that is hard to predict.
 inline fn put_plain_text(edit out: List<u8>, at: Size, text: [u8], step: Step) -> Size {
-  proved require step.start + step.size + overhang <= text.size
+  proved require step.start + step.size + overhang <= text.size, at <= out.size
 
-  claim result <= out.size
+  claim appends(old out, at, plain_text(text, step), out, result)
 
   from = text[step.start..step.start + step.size + overhang]
   field.make_room(edit out, at + from.size)
@@ -104,6 +184,21 @@ data Integer { is_negative: Bool, magnitude: u64 }
 // and a literal is one too. It's the value that has to fit.
 inline fn Cursor.integer(edit self, range: Range, edit values: [NamedValue]) -> Integer
     fails Mismatch {
+  proved require @index < values.size
+
+  claim succeeds == (old self).meets(within(range))
+  claim if fails mismatch {
+    (old self).is_stopped_by(mismatch, within(range)) and values == old values
+  }
+
+  claim if succeeds { @has_read(old self, values, old values) }
+  claim if succeeds {
+    (old self).first() is some(value)
+      and result.exact() == number(value)
+      and result.is_negative == (number(value) < 0)
+  }
+
+  proof unfold records.first(@args.rest, @args.cap)
   (tag, word) = @word()
   if not record.signed_tag <= tag <= record.unsigned_tag { fail :wrong_type(@index) }
 
@@ -118,6 +213,19 @@ inline fn Cursor.integer(edit self, range: Range, edit values: [NamedValue]) -> 
 }
 
 inline fn Cursor.float_bits(edit self, edit values: [NamedValue]) -> u64 fails Mismatch {
+  proved require @index < values.size
+
+  claim succeeds == (old self).meets(:float)
+  claim if fails mismatch {
+    (old self).is_stopped_by(mismatch, :float) and values == old values
+  }
+
+  claim if succeeds { @has_read(old self, values, old values) }
+  claim if succeeds {
+    (old self).first() is some(:float_bits(bits)) and result == bits
+  }
+
+  proof unfold records.first(@args.rest, @args.cap)
   (tag, word) = @word()
   if tag != record.float_tag { fail :wrong_type(@index) }
   @set(edit values, :float_bits(word))
@@ -125,6 +233,19 @@ inline fn Cursor.float_bits(edit self, edit values: [NamedValue]) -> u64 fails M
 }
 
 inline fn Cursor.pointer(edit self, edit values: [NamedValue]) -> u64 fails Mismatch {
+  proved require @index < values.size
+
+  claim succeeds == (old self).meets(:pointer)
+  claim if fails mismatch {
+    (old self).is_stopped_by(mismatch, :pointer) and values == old values
+  }
+
+  claim if succeeds { @has_read(old self, values, old values) }
+  claim if succeeds {
+    (old self).first() is some(:pointer(address)) and result == address
+  }
+
+  proof unfold records.first(@args.rest, @args.cap)
   (tag, word) = @word()
   if tag != record.pointer_tag { fail :wrong_type(@index) }
   @set(edit values, :pointer(word))
@@ -138,6 +259,20 @@ inline fn string(
   edit values: [NamedValue],
   style: Style,
 ) -> Size fails Mismatch {
+  proved require at <= out.size, next.index < values.size
+
+  claim succeeds == (old next).meets(:string)
+  claim if fails mismatch {
+    (old next).is_stopped_by(mismatch, :string) and values == old values
+  }
+
+  claim if succeeds { next.has_read(old next, values, old values) }
+  claim if succeeds {
+    (old next).first() is some(value)
+      and appends(old out, at, written(:string, value, style), out, result)
+  }
+
+  proof unfold records.first(next.args.rest, next.args.cap)
   (tag, word) = next.word()
   if tag != record.string_tag {
     if tag != record.null_string_tag or word != 0 { fail :wrong_type(next.index) }
@@ -152,16 +287,26 @@ inline fn string(
 }
 
 inline fn decimal(edit out: List<u8>, at: Size, n: Integer, style: Style) -> Size {
+  proved require at <= out.size, n.is_negative == (n.exact() < 0)
+
+  claim appends(old out, at, fields.decimal(n.exact(), style), out, result)
+
   field.decimal(edit out, at, field.sign_of(n.is_negative, style), n.magnitude, style)
 }
 
 fn char(edit out: List<u8>, at: Size, n: Integer, style: Style) -> Size {
+  proved require at <= out.size
+
+  claim appends(old out, at, fields.char(n.exact(), style), out, result)
+
   byte = u8.wrap(if n.is_negative { 0 -% n.magnitude } else { n.magnitude })
   field.text(edit out, at, Lead {}, [byte], style)
 }
 
 // If the value was a string already, its memory is used again.
 inline fn set_string(edit value: Value, bytes: [u8], cut: u64) {
+  claim value is :string(kept) and kept.bytes == bytes and kept.cut == cut
+
   if edit value is :string(kept) {
     kept.bytes.clear()
     kept.bytes.extend(bytes)

@@ -65,14 +65,25 @@ pub type Template {
 }
   claim every step in @steps { step.start + step.size + overhang <= @text.size }
   claim @arg_count == @steps.count(step => takes_arg(step.kind))
+  claim every step in @steps { has_fit_range(step.kind, step.range) }
+  claim every i, step in @steps { step.kind != :end or i == @steps.size - 1 }
 
 pub spec fn Template.is_for(self, format: [u8]) -> Bool {
   format.is_prefix_of(@text) and @steps == steps_from(format, 0)
 }
 
+// Hex and octal have no sign.
+pub spec fn has_fit_range(kind: Kind, range: Range) -> Bool {
+  kind is not :hex | :octal or range.below == 0
+}
+
 pub spec fn takes_arg(kind: Kind) -> Bool { kind is not :percent | :end }
 
-pub fn Template.shrink_to_fit(edit self) { @steps.shrink_to_fit() }
+pub fn Template.shrink_to_fit(edit self) {
+  claim self == old self
+
+  @steps.shrink_to_fit()
+}
 
 pub const overhang = 64
 
@@ -96,7 +107,8 @@ pub fn parse(format: [u8]) -> Template fails BadConversion {
   loop {
     invariant start <= format.size, arg_count <= start
     invariant arg_count == steps.count(step => takes_arg(step.kind))
-    invariant every step in steps { step.start + step.size <= format.size }
+    invariant every step in steps { step.start + step.size <= format.size and step.kind != :end }
+    invariant every step in steps { has_fit_range(step.kind, step.range) }
     invariant steps + steps_from(format, start) == steps_from(format, 0)
     invariant if pieces_of(format, start) succeeds { pieces_of(format, 0) succeeds }
     invariant if pieces_of(format, start) fails bad {
@@ -118,6 +130,7 @@ pub fn parse(format: [u8]) -> Template fails BadConversion {
     } else {
       proof overhang_is_ignored(text, format, percent + 1)
       found = reader.read_conversion() else fail BadConversion { offset: percent }
+      prove has_fit_range(found.kind, found.range)
       spec earlier = steps
       var step = Step { start, size: percent - start, style: found.style, kind: :width }
 

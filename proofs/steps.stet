@@ -217,3 +217,45 @@ proof fn same_field(letter: formats.Letter, bits: Int, value: Value, style: Styl
 
   unfold sentences.field_of(letter, value, style)
 }
+
+spec fn Integer.exact(self) -> Int {
+  if @is_negative { -Int(@magnitude) } else { Int(@magnitude) }
+}
+
+// The next argument, unless the record ends or is damaged there.
+spec fn Cursor.first(self) -> Value? { (try records.first(@args.rest, @args.cap)).0 }
+
+spec fn Cursor.meets(self, need: Need) -> Bool {
+  @first() is some(value) and sentences.meets(value, need)
+}
+
+// If there's a next argument, `mismatch` is what's wrong with it.
+spec fn Cursor.is_stopped_by(self, mismatch: Mismatch, need: Need) -> Bool {
+  value = @first() else return true
+  if sentences.has_type(value, need) {
+    mismatch == :out_of_range(@index)
+  } else {
+    mismatch == :wrong_type(@index)
+  }
+}
+
+// It's one argument on from `before`, and that argument is the only change to the values.
+spec fn Cursor.has_read(
+  self,
+  before: Cursor,
+  values: [NamedValue],
+  old_values: [NamedValue],
+) -> Bool {
+  records.first(before.args.rest, before.args.cap) is some((value, size))
+    and @args.rest == before.args.rest[size..]
+    and @args.cap == before.args.cap
+    and @index == before.index + 1
+    and @index <= values.size
+    and has_same_names(values, old_values)
+    and values[before.index].value == value
+    and every i in 0..before.index { values[i].value == old_values[i].value }
+}
+
+pub spec fn has_same_names(a: [NamedValue], b: [NamedValue]) -> Bool {
+  a.size == b.size and every i in 0..a.size { a[i].name == b[i].name }
+}
