@@ -8,7 +8,7 @@ import ./prepared { prepare, raw }
 import ./reader
 import ./record { Arg, NoRoom }
 import ./rendered { FormatFault, Rendered }
-import ./sentence
+import ./rules/lines
 
 // An entry in the table of formats. A format's number is its position there. `names` has a name for
 // each argument, including those for a `*`, with commas between them. If it's empty, the names are
@@ -30,6 +30,14 @@ export fn pack(edit buffer: [u8], format_number: u32, args: [Arg]) -> Size fails
 // Renders a record, which has to be just the bytes that `pack` wrote. The text is a sentence if the
 // record agrees with its format, and otherwise a raw listing that begins with "<raw record".
 export fn render(packed: [u8], formats: [Format]) -> Rendered {
+  claim lines.is_line(
+    result.outcome,
+    result.text,
+    result.format_number,
+    result.values,
+    packed,
+    lines.format_of(packed, formats),
+  )
   tested claim same as plain.render
   claim result.outcome is :sentence or result.text.starts_with("<raw record")
   claim never panics
@@ -45,6 +53,9 @@ export fn format_number_of(packed: [u8]) -> u32? { (try record.open(packed)).0 }
 // This is `render` for a caller that has looked up the record's format. If there isn't one, pass a
 // format with no text.
 export fn render_by(packed: [u8], format: Format) -> Rendered {
+  claim lines.is_line(
+    result.outcome, result.text, result.format_number, result.values, packed, format,
+  )
   claim result.outcome is :sentence or result.text.starts_with("<raw record")
 
   (number, args) = record.open(packed) else return raw(packed, :no_header)
@@ -53,8 +64,8 @@ export fn render_by(packed: [u8], format: Format) -> Rendered {
   // This is a guess at what it needs, so that it seldom has to grow.
   var text = List<u8>()
   text.grow_by(ready.form.text.size + packed.size + field.slack, 0)
-  size = sentence.write(ready.form, args, edit ready.values, edit text) catch mismatch {
-    return raw(packed, :stopped(mismatch, ready.form.arg_count))
+  size = ready.write(args, edit text, proof_only(packed), proof_only(format)) catch obstacle {
+    return raw(packed, obstacle)
   }
 
   text.truncate(size)
@@ -64,6 +75,7 @@ export fn render_by(packed: [u8], format: Format) -> Rendered {
 // Returns what would keep a format from ever making a sentence, so that a table can be checked
 // before its records are needed.
 export fn find_fault(format: Format) -> FormatFault? {
+  claim if result is some(fault) { lines.has_fault(format, fault) } else { lines.is_usable(format) }
   tested claim same as plain.find_fault
 
   _ = prepare(format) catch fault { return fault }

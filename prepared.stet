@@ -1,9 +1,17 @@
 // Gets a format ready for its records, and says why a record has no sentence.
 
+part proofs/prepared
+
 import ./deferlog { Format }
+import ./field
 import ./listing
-import ./record { Unpacked }
+import ./record { Arguments, Unpacked }
 import ./rendered { FormatFault, Mismatch, NamedValue, Outcome, Rendered }
+import ./rules/formats { pieces_of }
+import ./rules/lines
+import ./rules/records
+import ./rules/sentences
+import ./sentence
 import ./template { Template }
 
 // A format that has been found to be usable. `values` has its names, and a place for each argument
@@ -11,27 +19,45 @@ import ./template { Template }
 pub data Prepared { form: Template, values: List<NamedValue> } where values.size == form.arg_count
 
 pub fn prepare(format: Format) -> Prepared fails FormatFault {
+  claim if succeeds { result.is_for(format) }
+  claim if fails fault { lines.has_fault(format, fault) }
+
   // A gap in a C table is all zeros, and an empty sentence would hide the record.
   if format.text.is_empty() { fail :missing }
 
   form = template.parse(format.text) catch bad { fail :bad_conversion(bad.offset) }
+  proof sentence.needs_are_the_formats(format.text, 0)
   values = read_names(format.names, form.arg_count) else fail :bad_names
   Prepared { form, values }
 }
 
 fn read_names(list: [u8], count: Size) -> List<NamedValue>? {
-  claim if result is some(values) { values.size == count }
+  claim if result is some(values) { values.size == count and lines.has_names(values, list) }
+  claim (result is not none) == lines.are_good_names(list, count)
 
   if list.is_empty() {
     return List.filled_by(count, index => unset("arg{index + 1}"))
   }
 
+  spec parts = list.parts(',')
+
   // Each name sets a bit. If no two set the same one, none is repeated.
   var values = List<NamedValue>(), bits: u64 = 0
   values.reserve_exact(count)
   for part in (try list.utf8()).split(',') {
+    invariant values.size <= parts.size and _rest.remaining() == parts[values.size..]
+    invariant every i in 0..values.size {
+      values[i].name.bytes == parts[i].trim() and parts[i].trim().size > 0
+    }
+
+    invariant every i in 0..values.size { (bits >> bit_of(values[i].name.bytes)) & 1 == 1 }
+    invariant bits.count_ones() <= values.size
+    invariant bits.count_ones() < values.size or are_distinct(values)
+
     name = part.trim()
+    prove values.size < parts.size and name.bytes == parts[values.size].trim()
     if name.is_empty() { return none }
+    proof one_more_bit(bits, bit_of(name.bytes))
     bits |= u64(1) << ((5 * name.size + 3 * Int(name[0]) + Int(name[name.size - 1])) % 64)
     values.push(unset(name))
   }
@@ -47,11 +73,15 @@ fn unset(take name: Text) -> NamedValue { NamedValue { name, value: :null_string
 
 // Comparing every pair is quicker than hashing, unless there are many.
 fn has_repeat(values: [NamedValue]) -> Bool {
+  claim result == not are_distinct(values)
+
   if values.size > 16 {
     return Set.of(values.map(value => value.name)).size < values.size
   }
 
   for index, value in values {
+    invariant are_distinct(values[..index])
+
     if values[..index].any(earlier => earlier.name == value.name) { return true }
   }
 
@@ -62,10 +92,48 @@ fn has_repeat(values: [NamedValue]) -> Bool {
 // the format takes.
 pub type Obstacle = no_header | bad_format(FormatFault) | stopped(Mismatch, Size)
 
+// Sets the values and writes the sentence, for the arguments of `packed`.
+pub inline fn Prepared.write(
+  edit self,
+  take args: Arguments,
+  edit text: List<u8>,
+  packed: ProofOnly<[u8]>,
+  format: ProofOnly<Format>,
+) -> Size fails Obstacle {
+  proved require @is_for(format),
+    packed.size >= 8,
+    args.rest == packed[8..],
+    args.cap == packed.load_le32(4)
+
+  claim @is_for(format)
+  claim if fails obstacle { is_obstacle(obstacle, packed, format) }
+  claim if succeeds {
+    result <= text.size
+      and lines.is_line(:sentence, text[..result], packed.load_le32(0), @values, packed, format)
+  }
+
+  spec logged = records.values_in(args.rest, args.cap)
+  proof sentence.needs_are_the_formats(format.text, 0)
+  size = sentence.write(@form, args, edit @values, edit text) catch mismatch {
+    fail :stopped(mismatch, @form.arg_count)
+  }
+
+  proof sentence.run_is_the_sentence(@form.text, format.text, 0, logged, field.Style {})
+  proof unfold lines.is_line(:sentence, text[..size], packed.load_le32(0), @values, packed, format)
+  size
+}
+
 // Returns a record's raw listing. Damage is the first reason to give, and a wrong number of
 // arguments comes before anything that's wrong with one of them.
 pub fn raw(packed: [u8], obstacle: Obstacle) -> Rendered {
   claim result.outcome is not :sentence, result.text.starts_with("<raw record")
+  claim every format: Format {
+    if is_obstacle(obstacle, packed, format) {
+      lines.is_line(
+        result.outcome, result.text, result.format_number, result.values, packed, format,
+      )
+    }
+  }
 
   match (record.unpack(packed), obstacle) {
     (some(unpacked), :bad_format(fault)) => listed(unpacked, :bad_format(fault), "{fault}")

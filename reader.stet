@@ -4,7 +4,7 @@ import ./deferlog { Format }
 import ./prepared { Obstacle, Prepared, raw }
 import ./record
 import ./rendered { FormatFault, NamedValue, Outcome, Rendered }
-import ./sentence
+import ./rules/lines
 
 // A Rendered that's lent by a reader. It lasts until that reader renders again or is dropped.
 pub data Line { outcome: Outcome, text: [u8], format_number: u32?, values: [NamedValue] }
@@ -12,6 +12,7 @@ pub data Line { outcome: Outcome, text: [u8], format_number: u32?, values: [Name
 // A copy of a table of formats, and the memory for its lines. It's for one thread at a time.
 pub type Reader {
   entries: List<Entry>,
+  formats: ProofOnly<List<Format>>,
 
   // If the last record got no listing, its sentence is the first `size` bytes of `text`, and its
   // values are in the entry that has its number.
@@ -20,6 +21,7 @@ pub type Reader {
   size: Size = 0,
   format_number: u32 = 0,
 }
+  claim are_for(@entries, @formats)
   claim if @listing is some(listed) {
     listed.outcome is not :sentence and listed.text.starts_with("<raw record")
   } else {
@@ -30,15 +32,36 @@ pub type Reader {
 
 type Entry = usable(Prepared) | faulty(FormatFault)
 
+spec fn are_for(entries: [Entry], formats: [Format]) -> Bool {
+  entries.size == formats.size and every i in 0..entries.size { entries[i].is_for(formats[i]) }
+}
+
+spec fn Entry.is_for(self, format: Format) -> Bool {
+  match self {
+    :usable(ready) => ready.is_for(format)
+    :faulty(fault) => lines.has_fault(format, fault)
+  }
+}
+
+// The table that it was made from.
+pub spec fn Reader.table(self) -> List<Format> { @formats }
+
 // The table needn't outlive the reader. A faulty format only affects its own records.
 export fn Reader.new(formats: [Format]) -> Reader {
+  claim result.table() == formats
   claim never panics
   claim terminates
 
-  Reader { entries: formats.map(format => entry_of(format)), listing: raw([], :no_header) }
+  Reader {
+    entries: formats.map(format => entry_of(format)),
+    formats: proof_only(formats),
+    listing: raw([], :no_header),
+  }
 }
 
 fn entry_of(format: Format) -> Entry {
+  claim result.is_for(format)
+
   var ready = prepared.prepare(format) catch fault { return :faulty(fault) }
   ready.form.shrink_to_fit()
   :usable(ready)
@@ -47,10 +70,25 @@ fn entry_of(format: Format) -> Entry {
 // Renders a record as `render` would by the reader's table, for `line` to give. Once the reader's
 // memory has grown to suit the records, the usual sentence allocates nothing.
 export fn Reader.render(edit self, packed: [u8]) {
+  // The line is the right one for this record, whatever it rendered before.
+  claim @table() == (old self).table()
+  claim lines.is_line(
+    @line().outcome,
+    @line().text,
+    @line().format_number,
+    @line().values,
+    packed,
+    lines.format_of(packed, @table()),
+  )
   claim never panics
   claim terminates
 
-  (@format_number, @size) = write_sentence(edit @entries, edit @text, packed) catch obstacle {
+  (@format_number, @size) = write_sentence(
+    edit @entries,
+    edit @text,
+    packed,
+    @formats,
+  ) catch obstacle {
     @listing = raw(packed, obstacle)
     return
   }
@@ -59,19 +97,29 @@ export fn Reader.render(edit self, packed: [u8]) {
 }
 
 // Returns the record's format number, and the size of its sentence.
-inline fn write_sentence(edit entries: [Entry], edit text: List<u8>, packed: [u8]) -> (u32, Size)
-    fails Obstacle {
+inline fn write_sentence(
+  edit entries: [Entry],
+  edit text: List<u8>,
+  packed: [u8],
+  formats: ProofOnly<List<Format>>,
+) -> (u32, Size) fails Obstacle {
+  proved require are_for(entries, formats)
+
+  spec format = lines.format_of(packed, formats)
+  claim are_for(entries, formats)
+  claim if fails obstacle { prepared.is_obstacle(obstacle, packed, format) }
+  claim if succeeds {
+    result.0 < entries.size
+      and result.1 <= text.size
+      and entries[result.0] is :usable(ready)
+      and lines.is_line(:sentence, text[..result.1], result.0, ready.values, packed, format)
+  }
+
   (number, args) = record.open(packed) else fail :no_header
   edit entry = entries.get(number) else fail :bad_format(:missing)
   match edit entry {
     :faulty(fault) => fail :bad_format(fault)
-    :usable(ready) => {
-      size = sentence.write(ready.form, args, edit ready.values, edit text) catch mismatch {
-        fail :stopped(mismatch, ready.form.arg_count)
-      }
-
-      (number, size)
-    }
+    :usable(ready) => (number, ready.write(args, edit text, proof_only(packed), proof_only(format)))
   }
 }
 

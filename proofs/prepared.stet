@@ -1,0 +1,49 @@
+// Words and lemmas for the proofs about names and whole lines.
+
+part of prepared
+
+pub spec fn Prepared.is_for(self, format: Format) -> Bool {
+  lines.is_usable(format) and @form.is_for(format.text) and lines.has_names(@values, format.names)
+}
+
+// `sentence.write` fails as `Obstacle` says, or it's never called for the reason given.
+pub spec fn is_obstacle(obstacle: Obstacle, packed: [u8], format: Format) -> Bool {
+  values = records.values_of(packed) else return true
+  needs = sentences.needs_of(pieces_of(format.text, 0) catch _ { [] })
+  match obstacle {
+    :no_header => false
+    :bad_format(fault) => lines.has_fault(format, fault)
+    :stopped(first, count) => lines.is_usable(format)
+      and count == needs.size
+      and (values.size != count or sentences.is_reason(first, values, needs))
+  }
+}
+
+spec fn are_distinct(values: [NamedValue]) -> Bool {
+  every j in 0..values.size {
+    every i in 0..j { values[i].name != values[j].name }
+  }
+}
+
+proof fn one_more_bit(bits: u64, bit: Int) {
+  require 0 <= bit < 64
+
+  claim (bits | (u64(1) << bit)).count_ones()
+      == bits.count_ones() + Int((bits >> bit) & 1 == 0) by {
+    cases bit
+  }
+
+  claim every k in 0..64 {
+    (((bits | (u64(1) << bit)) >> k) & 1 == 1) == (k == bit or (bits >> k) & 1 == 1)
+  }
+}
+
+spec fn bit_of(name: [u8]) -> Int {
+  claim 0 <= result < 64
+
+  if name.size == 0 {
+    0
+  } else {
+    (5 * name.size + 3 * Int(name[0]) + Int(name[name.size - 1])) % 64
+  }
+}
