@@ -6,10 +6,11 @@
 // A string's word is its whole size, and its bytes come right after the word. One that's longer
 // than the cap has only that many of them.
 
-part short_calls
+part short_calls, proofs/short_calls
 
 must not panic
 
+import ./rules/calls { is_packed, place }
 import ./rules/records
 
 // An argument of a log call. A string is any bytes, and needs no zero byte after it. A

@@ -18,17 +18,23 @@ pub type Call = u64
 inline fn number_case(call: Call, i: Int) -> u8 {
   require 0 <= i < 8
 
+  claim result == (call >> (32 + 2 * i)) % 4
+
   u8((call >> (32 + 2 * i)) & 3)
 }
 
 inline fn numbers_before(call: Call, j: Int) -> Int {
   require 0 <= j < 3
 
+  claim result == place(call, j)
+
   Int((call >> (48 + 4 * j)) & 15)
 }
 
 inline fn is_null(call: Call, j: Int) -> Bool {
   require 0 <= j < 3
+
+  claim result == calls.is_null(call, j)
 
   ((call >> (60 + j)) & 1) == 1
 }
@@ -44,46 +50,113 @@ inline fn pack_short<n, s>(
   require n <= 8, s <= 3
 
   tested claim same as plain_pack_short
+  claim is_packed(old buffer, buffer, result, call, numbers, strings)
   claim result <= buffer.size and buffer[result..] == (old buffer)[result..]
   claim never panics
   claim never allocates
   claim never frees
   claim terminates
 
-  needed = header_size + arg_size * (n + s)
-  if needed > buffer.size { return 0 }
+  pack_slices(edit buffer, call, numbers, strings)
+}
 
-  var sizes = [Size(0); 3], earliest = 0
-  for j in 0..s {
-    if not earliest <= numbers_before(call, j) <= n { return 0 }
-    if is_null(call, j) and not strings[j].is_empty() { return 0 }
-    (sizes[j], earliest) = (strings[j].size, numbers_before(call, j))
+// This takes slices, so that it's proved once and not for each export. Once it's inlined, their
+// sizes are constants again.
+inline fn pack_slices(edit buffer: [u8], call: Call, numbers: [u64], strings: [[u8]]) -> Size {
+  require numbers.size <= 8, strings.size <= 3
+
+  claim is_packed(old buffer, buffer, result, call, numbers, strings) by {
+    unfold is_packed(old buffer, buffer, result, call, numbers, strings)
   }
 
+  claim result <= buffer.size and buffer[result..] == (old buffer)[result..]
+
+  (n, s) = (numbers.size, strings.size)
+  needed = header_size + arg_size * (n + s)
+  if needed > buffer.size or not suits(call, n, strings) { return 0 }
+
+  sizes = [size_at(strings, 0), size_at(strings, 1), size_at(strings, 2)]
   cap = cap_for_few(sizes, s, buffer.size - needed)
-  kept = [min(sizes[0], Int(cap)), min(sizes[1], Int(cap)), min(sizes[2], Int(cap))]
+  spec end = offset(strings, n, s, cap)
+  prove end <= buffer.size
+  proof places_are_apart(call, n, strings, cap)
   buffer.store_le32(0, u32.wrap(call))
   buffer.store_le32(4, cap)
   for i in 0..n {
-    var at = header_size + arg_size * i
-    for j in 0..s {
-      at += if i >= numbers_before(call, j) { arg_size + kept[j] } else { 0 }
-    }
+    invariant buffer.load_le32(0) == u32.wrap(call) and buffer.load_le32(4) == cap
+    invariant buffer[end..] == (old buffer)[end..]
+    invariant has_numbers(buffer, call, numbers, strings, i, cap)
 
+    at = number_place(call, strings, i, cap)
     buffer[at] = signed_tag + number_case(call, i)
     buffer.store_le64(at + 1, numbers[i])
   }
 
   var string_bytes = 0
   for j in 0..s {
+    invariant buffer.load_le32(0) == u32.wrap(call) and buffer.load_le32(4) == cap
+    invariant buffer[end..] == (old buffer)[end..]
+    invariant has_numbers(buffer, call, numbers, strings, n, cap)
+    invariant has_strings(buffer, call, strings, j, cap)
+    invariant string_bytes == kept_before(strings, j, cap)
+
     at = header_size + arg_size * (numbers_before(call, j) + j) + string_bytes
+    prove at == string_offset(call, strings, j, cap)
+    kept = min(strings[j].size, Int(cap))
     buffer[at] = string_tag + u8(Int(is_null(call, j)))
-    buffer.store_le64(at + 1, u64(sizes[j]))
-    copy_string(edit buffer[at + arg_size..at + arg_size + kept[j]], strings[j][..kept[j]])
-    string_bytes += kept[j]
+    buffer.store_le64(at + 1, u64(strings[j].size))
+    copy_string(edit buffer[at + arg_size..at + arg_size + kept], strings[j][..kept])
+    string_bytes += kept
+  }
+
+  proof {
+    placed_args(buffer, call, numbers, strings, 0, 0, cap)
+    sizes_of_args(call, numbers, strings, 0, 0, cap)
+    sizes_of_args(call, numbers, strings, 0, 0, cap + 1)
+    prove buffer[..end][8..] == buffer[8..end]
   }
 
   needed + string_bytes
+}
+
+inline fn suits(call: Call, n: Int, strings: [[u8]]) -> Bool {
+  require strings.size <= 3
+
+  claim result == calls.suits(call, n, strings)
+
+  var earliest = 0
+  for j in 0..strings.size {
+    invariant calls.suits(call, n, strings[..j])
+    invariant earliest == if j == 0 { 0 } else { place(call, j - 1) }
+
+    if not earliest <= numbers_before(call, j) <= n { return false }
+    if is_null(call, j) and not strings[j].is_empty() { return false }
+    earliest = numbers_before(call, j)
+  }
+
+  true
+}
+
+inline fn size_at(strings: [[u8]], j: Size) -> Size {
+  if j < strings.size { strings[j].size } else { 0 }
+}
+
+inline fn number_place(call: Call, strings: [[u8]], i: Int, cap: u32) -> Size {
+  require 0 <= i < 8, strings.size <= 3
+  proved require calls.suits(call, 15, strings)
+
+  claim result == number_offset(call, strings, i, cap)
+
+  prove strings.size < 2 or place(call, 0) <= place(call, 1)
+  prove strings.size < 3 or place(call, 1) <= place(call, 2)
+  var at = header_size + arg_size * i
+  for j in 0..strings.size {
+    invariant at == offset(strings, i, strings_before(call, j, i), cap)
+
+    at += if i >= numbers_before(call, j) { arg_size + min(strings[j].size, Int(cap)) } else { 0 }
+  }
+
+  at
 }
 
 // The model for `pack_short`, which lists the arguments and calls `pack`.
@@ -122,6 +195,8 @@ inline fn cap_for_few(sizes: [Size; 3], count: Int, room: Size) -> u32 {
   require 0 <= count <= 3, count > 1 or sizes[1] == 0, count > 2 or sizes[2] == 0
 
   claim min(sizes[0], Int(result)) + min(sizes[1], Int(result)) + min(sizes[2], Int(result)) <= room
+  claim result == max_cap
+    or min(sizes[0], result + 1) + min(sizes[1], result + 1) + min(sizes[2], result + 1) > room
 
   (a, b, c) = (sizes[0], sizes[1], sizes[2])
   var shared = room
@@ -140,26 +215,38 @@ const no_numbers = [u64(0); 0]
 const no_strings: [[u8]; 0] = []
 
 export fn pack_0_0(edit to: [u8], call: Call) -> Size {
+  claim is_packed(old to, to, result, call, [], [])
+
   pack_short(edit to, call, no_numbers, no_strings)
 }
 
 export fn pack_0_1(edit to: [u8], call: Call, a: u64) -> Size {
+  claim is_packed(old to, to, result, call, [a], [])
+
   pack_short(edit to, call, [a], no_strings)
 }
 
 export fn pack_0_2(edit to: [u8], call: Call, a: u64, b: u64) -> Size {
+  claim is_packed(old to, to, result, call, [a, b], [])
+
   pack_short(edit to, call, [a, b], no_strings)
 }
 
 export fn pack_0_3(edit to: [u8], call: Call, a: u64, b: u64, c: u64) -> Size {
+  claim is_packed(old to, to, result, call, [a, b, c], [])
+
   pack_short(edit to, call, [a, b, c], no_strings)
 }
 
 export fn pack_0_4(edit to: [u8], call: Call, a: u64, b: u64, c: u64, d: u64) -> Size {
+  claim is_packed(old to, to, result, call, [a, b, c, d], [])
+
   pack_short(edit to, call, [a, b, c, d], no_strings)
 }
 
 export fn pack_0_5(edit to: [u8], call: Call, a: u64, b: u64, c: u64, d: u64, e: u64) -> Size {
+  claim is_packed(old to, to, result, call, [a, b, c, d, e], [])
+
   pack_short(edit to, call, [a, b, c, d, e], no_strings)
 }
 
@@ -173,6 +260,8 @@ export fn pack_0_6(
   e: u64,
   f: u64,
 ) -> Size {
+  claim is_packed(old to, to, result, call, [a, b, c, d, e, f], [])
+
   pack_short(edit to, call, [a, b, c, d, e, f], no_strings)
 }
 
@@ -187,6 +276,8 @@ export fn pack_0_7(
   f: u64,
   g: u64,
 ) -> Size {
+  claim is_packed(old to, to, result, call, [a, b, c, d, e, f, g], [])
+
   pack_short(edit to, call, [a, b, c, d, e, f, g], no_strings)
 }
 
@@ -202,26 +293,38 @@ export fn pack_0_8(
   g: u64,
   h: u64,
 ) -> Size {
+  claim is_packed(old to, to, result, call, [a, b, c, d, e, f, g, h], [])
+
   pack_short(edit to, call, [a, b, c, d, e, f, g, h], no_strings)
 }
 
 export fn pack_1_0(edit to: [u8], call: Call, s: [u8]) -> Size {
+  claim is_packed(old to, to, result, call, [], [s])
+
   pack_short(edit to, call, no_numbers, [s])
 }
 
 export fn pack_1_1(edit to: [u8], call: Call, s: [u8], a: u64) -> Size {
+  claim is_packed(old to, to, result, call, [a], [s])
+
   pack_short(edit to, call, [a], [s])
 }
 
 export fn pack_1_2(edit to: [u8], call: Call, s: [u8], a: u64, b: u64) -> Size {
+  claim is_packed(old to, to, result, call, [a, b], [s])
+
   pack_short(edit to, call, [a, b], [s])
 }
 
 export fn pack_1_3(edit to: [u8], call: Call, s: [u8], a: u64, b: u64, c: u64) -> Size {
+  claim is_packed(old to, to, result, call, [a, b, c], [s])
+
   pack_short(edit to, call, [a, b, c], [s])
 }
 
 export fn pack_1_4(edit to: [u8], call: Call, s: [u8], a: u64, b: u64, c: u64, d: u64) -> Size {
+  claim is_packed(old to, to, result, call, [a, b, c, d], [s])
+
   pack_short(edit to, call, [a, b, c, d], [s])
 }
 
@@ -235,6 +338,8 @@ export fn pack_1_5(
   d: u64,
   e: u64,
 ) -> Size {
+  claim is_packed(old to, to, result, call, [a, b, c, d, e], [s])
+
   pack_short(edit to, call, [a, b, c, d, e], [s])
 }
 
@@ -249,6 +354,8 @@ export fn pack_1_6(
   e: u64,
   f: u64,
 ) -> Size {
+  claim is_packed(old to, to, result, call, [a, b, c, d, e, f], [s])
+
   pack_short(edit to, call, [a, b, c, d, e, f], [s])
 }
 
@@ -264,22 +371,32 @@ export fn pack_1_7(
   f: u64,
   g: u64,
 ) -> Size {
+  claim is_packed(old to, to, result, call, [a, b, c, d, e, f, g], [s])
+
   pack_short(edit to, call, [a, b, c, d, e, f, g], [s])
 }
 
 export fn pack_2_0(edit to: [u8], call: Call, s: [u8], t: [u8]) -> Size {
+  claim is_packed(old to, to, result, call, [], [s, t])
+
   pack_short(edit to, call, no_numbers, [s, t])
 }
 
 export fn pack_2_1(edit to: [u8], call: Call, s: [u8], t: [u8], a: u64) -> Size {
+  claim is_packed(old to, to, result, call, [a], [s, t])
+
   pack_short(edit to, call, [a], [s, t])
 }
 
 export fn pack_2_2(edit to: [u8], call: Call, s: [u8], t: [u8], a: u64, b: u64) -> Size {
+  claim is_packed(old to, to, result, call, [a, b], [s, t])
+
   pack_short(edit to, call, [a, b], [s, t])
 }
 
 export fn pack_2_3(edit to: [u8], call: Call, s: [u8], t: [u8], a: u64, b: u64, c: u64) -> Size {
+  claim is_packed(old to, to, result, call, [a, b, c], [s, t])
+
   pack_short(edit to, call, [a, b, c], [s, t])
 }
 
@@ -293,6 +410,8 @@ export fn pack_2_4(
   c: u64,
   d: u64,
 ) -> Size {
+  claim is_packed(old to, to, result, call, [a, b, c, d], [s, t])
+
   pack_short(edit to, call, [a, b, c, d], [s, t])
 }
 
@@ -307,6 +426,8 @@ export fn pack_2_5(
   d: u64,
   e: u64,
 ) -> Size {
+  claim is_packed(old to, to, result, call, [a, b, c, d, e], [s, t])
+
   pack_short(edit to, call, [a, b, c, d, e], [s, t])
 }
 
@@ -322,18 +443,26 @@ export fn pack_2_6(
   e: u64,
   f: u64,
 ) -> Size {
+  claim is_packed(old to, to, result, call, [a, b, c, d, e, f], [s, t])
+
   pack_short(edit to, call, [a, b, c, d, e, f], [s, t])
 }
 
 export fn pack_3_0(edit to: [u8], call: Call, s: [u8], t: [u8], u: [u8]) -> Size {
+  claim is_packed(old to, to, result, call, [], [s, t, u])
+
   pack_short(edit to, call, no_numbers, [s, t, u])
 }
 
 export fn pack_3_1(edit to: [u8], call: Call, s: [u8], t: [u8], u: [u8], a: u64) -> Size {
+  claim is_packed(old to, to, result, call, [a], [s, t, u])
+
   pack_short(edit to, call, [a], [s, t, u])
 }
 
 export fn pack_3_2(edit to: [u8], call: Call, s: [u8], t: [u8], u: [u8], a: u64, b: u64) -> Size {
+  claim is_packed(old to, to, result, call, [a, b], [s, t, u])
+
   pack_short(edit to, call, [a, b], [s, t, u])
 }
 
@@ -347,6 +476,8 @@ export fn pack_3_3(
   b: u64,
   c: u64,
 ) -> Size {
+  claim is_packed(old to, to, result, call, [a, b, c], [s, t, u])
+
   pack_short(edit to, call, [a, b, c], [s, t, u])
 }
 
@@ -361,6 +492,8 @@ export fn pack_3_4(
   c: u64,
   d: u64,
 ) -> Size {
+  claim is_packed(old to, to, result, call, [a, b, c, d], [s, t, u])
+
   pack_short(edit to, call, [a, b, c, d], [s, t, u])
 }
 
@@ -376,5 +509,7 @@ export fn pack_3_5(
   d: u64,
   e: u64,
 ) -> Size {
+  claim is_packed(old to, to, result, call, [a, b, c, d, e], [s, t, u])
+
   pack_short(edit to, call, [a, b, c, d, e], [s, t, u])
 }
