@@ -101,29 +101,39 @@ builds it as dist/load. It gave these times on one shared x86-64 machine:
 hosts/c/bench.c repeats one call at a time. There, packing takes 2 to 30 ns, and snprintf 50 to 500.
 
 ## What's proved
-- Packing never allocates, panics or loops forever, and changes no byte past the size that it
-  returns. That covers `deferlog_pack`, and the exports that the macro calls.
-- `deferlog_pack` fails only if empty strings wouldn't fit, and then changes nothing.
-- Its record holds the format's number and every number, bit for bit. A string is there as its start
-  and an exact count of the rest. It's whole if the record fitted and it's under 4 GiB. The code that
-  reads values for a raw listing gets all of that back.
-- Any text that isn't a sentence begins with `<raw record`.
-- Rendering ends, and doesn't panic, for any bytes and any table. Running out of memory would still
-  abort the process.
+rules/ says what the answers have to be, in functions that are only for claims. These are proved of
+the code that's in the built library. Running out of memory would still abort the process.
 
-plain/ has a slow, plain renderer, which isn't in the built library. **These are proved of it, and
-the real one is only tested to give the same answers:**
-- There's a sentence just when the record has as many values as its format takes, each of the right
-  type and range, and the format has no fault. Reading the format and its names is only tested.
-- The named values are the record's.
-- A sentence has the mark of each string that was cut. The mark's place and count are only tested.
-- The sign and digits that an integer conversion makes are exactly the logged number, and padding
-  never cuts them. Joining the fields into a sentence is only tested.
+**Packing,** by `deferlog_pack` and by each export that the macro calls:
+- It never allocates, panics or loops forever, and changes no byte past the size that it returns.
+- It fails only if empty strings wouldn't fit, and then changes nothing. A `deferlog_pack_S_N` also
+  refuses a `call` word that doesn't suit its values.
+- The record holds the format's number and every number, bit for bit and in order. A string is there
+  as its start and an exact count of the rest. It's whole if the record fitted and it's under 4 GiB,
+  and otherwise the strings are cut to the largest length that fits. A reader gets all of that back.
+
+**Rendering,** by `deferlog_render`, `deferlog_render_by` and a `deferlog_Reader`, for any bytes and
+any table, and whatever that reader rendered before:
+- It ends, and doesn't panic.
+- There's a sentence just when the record is undamaged, its format has no fault, and it has as many
+  values as the format takes, each of the right type and range. That includes reading the format and
+  its names. Otherwise `outcome` has the right reason, and the text begins with `<raw record`.
+  `deferlog_find_fault` finds just the same faults.
+- The values are the record's, in order and under the right names.
+- A sentence is the format's plain text with each conversion's field in its place, and nothing else.
+  An integer's, a character's, a pointer's and a string's field are known byte for byte, for any
+  flags, width and precision.
+- So an integer has its sign and its exact digits, which padding never cuts. A string that was cut
+  has its mark right after what's shown of it, with the exact count of the bytes that were lost.
+- A double's field depends only on its bits and its conversion, and is signed and padded rightly.
+  **Its digits are only tested.**
 
 ## What's only tested
-- That the macro and its exports make the same record as `deferlog_pack`, and fail when it does.
-- That both ways of rendering agree with the plain renderer, on generated formats and records.
-- Flags, widths, precisions and floats. Half a million sentences are compared with glibc's snprintf.
-- The contents of raw listings, the names of values, and that a cut doesn't split a character.
+- That rules/ says what printf does. Half a million sentences are compared with glibc's snprintf, and
+  generated formats and records with the slow renderer in plain/, which isn't in the built library.
+- The digits of a double, in the same two ways.
+- The text of a raw listing after its `<raw record`, and that a cut doesn't split a character.
+- The C side: that the macro gives each argument its type and passes it to the right export, and that
+  `deferlog_render` in deferlog_macros.h picks the record's entry.
 - The macros and the generated C, under the address and undefined-behavior sanitizers, with damaged
   records, a 5 GB string, 100,000 arguments and several threads. test/hosts.sh runs these.
