@@ -125,6 +125,8 @@ any table, and whatever that reader rendered before:
   flags, width and precision.
 - So an integer has its sign and its exact digits, which padding never cuts. A string that was cut
   has its mark right after what's shown of it, with the exact count of the bytes that were lost.
+- A raw listing has each value in order, with exact integers and the same marks. A damaged record's has
+  each of its bytes. Hex digits there come from Stet's own library.
 - A double's field depends only on its bits and its conversion, and is signed and padded rightly.
   **Its digits are only tested.**
 
@@ -132,7 +134,8 @@ any table, and whatever that reader rendered before:
 - That rules/ says what printf does. Half a million sentences are compared with glibc's snprintf, and
   generated formats and records with the slow renderer in plain/, which isn't in the built library.
 - The digits of a double, in the same two ways.
-- The text of a raw listing after its `<raw record`, and that a cut doesn't split a character.
+- The wording of a listing's reason, that a listing is one line of ASCII, and that a cut doesn't split
+  a character.
 - The C side: that the macro gives each argument its type and passes it to the right export, and that
   `deferlog_render` in deferlog_macros.h picks the record's entry.
 - The macros and the generated C, under the address and undefined-behavior sanitizers, with damaged

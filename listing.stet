@@ -4,13 +4,22 @@
 import ./field { Style }
 import ./float
 import ./record { Unpacked, Value }
+import ./rules/fields
+import ./rules/floats
+import ./rules/listings
 
 // Every listing begins with this.
 const mark = "<raw record"
 
 pub fn of_values(unpacked: Unpacked, reason: Str) -> Text {
+  claim result.bytes == listings.of_values(unpacked.format_number, reason.bytes, unpacked.values)
+  claim result.starts_with(mark)
+
   var out = "{mark}, format {unpacked.format_number}: {reason}>"
   for index, value in unpacked.values {
+    invariant out.bytes
+      == listings.of_values(unpacked.format_number, reason.bytes, unpacked.values[..index])
+
     out.add(if index == 0 { " " } else { ", " })
     out.add(describe(value))
   }
@@ -19,13 +28,22 @@ pub fn of_values(unpacked: Unpacked, reason: Str) -> Text {
 }
 
 // Nothing in a damaged record can be trusted, not even its format's number.
-pub fn of_bytes(bytes: [u8], reason: Str) -> Text {
-  var out = "{mark}: {reason}>"
-  for byte in bytes { out.add(" {byte.hex(2)}") }
+pub fn of_bytes(bytes: [u8]) -> Text {
+  claim result.bytes == listings.of_bytes(bytes), result.starts_with(mark)
+
+  var out = "{mark}: damaged>"
+  for index, byte in bytes {
+    invariant out.bytes == listings.of_bytes(bytes[..index]), out.starts_with(mark)
+
+    out.add(" {byte.hex(2)}")
+  }
+
   out
 }
 
 fn describe(value: Value) -> Text {
+  claim result.bytes == listings.item(value) by { unfold listings.item(value) }
+
   match value {
     :signed(n) => "signed {n}"
     :unsigned(n) => "unsigned {n}"
@@ -38,20 +56,30 @@ fn describe(value: Value) -> Text {
 
 // Seventeen digits tell any two doubles apart.
 fn all_digits(bits: u64) -> Text {
+  claim result.bytes == floats.shown(bits, :general, Style { precision: 17 }).utf8_lossy()
+
   var out = List<u8>()
   end = float.rounded(edit out, 0, bits, :general, Style { precision: 17 })
   out[..end].utf8_lossy()
 }
 
 fn cut_mark(cut: u64) -> Text {
+  claim result.bytes == fields.cut_mark(cut)
+
   var out = List<u8>()
   end = field.string(edit out, 0, [], cut, Style {})
+  prove out[..end] == fields.cut_mark(cut)
+  prove every byte in out[..end] { byte < 128 }
   out[..end].utf8_lossy()
 }
 
 fn escaped(bytes: [u8]) -> Text {
+  claim result.bytes == listings.escaped(bytes)
+
   var out = ""
-  for byte in bytes {
+  for index, byte in bytes {
+    invariant out.bytes == listings.escaped(bytes[..index])
+
     match byte {
       '"' | '\\' => out.add("\\{Char(byte)}")
       ' '..='~' => out.push_char(Char(byte))

@@ -149,7 +149,7 @@ pub fn raw(packed: [u8], obstacle: Obstacle) -> Rendered {
       listed(unpacked, :mismatch(mismatch), "{mismatch}")
     }
     (none, _) | (_, :no_header) => {
-      text = listing.of_bytes(packed, "damaged").into_bytes()
+      text = listing.of_bytes(packed).into_bytes()
       Rendered { outcome: :damaged, text, format_number: none, values: [] }
     }
   }

@@ -12,7 +12,6 @@ pub data Line { outcome: Outcome, text: [u8], format_number: u32?, values: [Name
 // A copy of a table of formats, and the memory for its lines. It's for one thread at a time.
 pub type Reader {
   entries: List<Entry>,
-  formats: ProofOnly<List<Format>>,
 
   // If the last record got no listing, its sentence is the first `size` bytes of `text`, and its
   // values are in the entry that has its number.
@@ -20,6 +19,9 @@ pub type Reader {
   text: List<u8> = [],
   size: Size = 0,
   format_number: u32 = 0,
+
+  // The table, for the proofs alone.
+  formats: ProofOnly<List<Format>>,
 }
   claim are_for(@entries, @formats)
   claim if @listing is some(listed) {

@@ -40,7 +40,7 @@ pub fn render(packed: [u8], formats: [Format]) -> Rendered {
   claim terminates
 
   unpacked = record.unpack(packed) else {
-    text = listing.of_bytes(packed, "damaged").into_bytes()
+    text = listing.of_bytes(packed).into_bytes()
     return Rendered { outcome: :damaged, text, format_number: none, values: [] }
   }
 

@@ -3,6 +3,7 @@
 import ../deferlog { Format }
 import ../rendered { FormatFault, NamedValue, Outcome }
 import ./formats { pieces_of }
+import ./listings
 import ./records
 import ./sentences { needs_of }
 
@@ -17,7 +18,10 @@ pub spec fn is_line(
   opaque
 
   logged = records.values_of(packed)
-    else return outcome is :damaged and format_number is none and values.size == 0
+    else return outcome is :damaged
+      and format_number is none
+      and values.size == 0
+      and text == listings.of_bytes(packed)
 
   if format_number != some(packed.load_le32(0)) or values.size != logged.size { return false }
   if not (every i in 0..values.size { values[i].value == logged[i] }) { return false }
@@ -30,8 +34,11 @@ pub spec fn is_line(
       and has_names(values, format.names)
     :mismatch(reason) => is_usable(format)
       and sentences.is_reason(reason, logged, needs_of(pieces))
+      and text == listings.of_values(packed.load_le32(0), reason.text().bytes, logged)
       and has_names(values, [])
-    :bad_format(fault) => has_fault(format, fault) and has_names(values, [])
+    :bad_format(fault) => has_fault(format, fault)
+      and text == listings.of_values(packed.load_le32(0), fault.text().bytes, logged)
+      and has_names(values, [])
     :damaged => false
   }
 }
