@@ -110,7 +110,8 @@ the code that's in the built library. Running out of memory would still abort th
   refuses a `call` word that doesn't suit its values.
 - The record holds the format's number and every number, bit for bit and in order. A string is there
   as its start and an exact count of the rest. It's whole if the record fitted and it's under 4 GiB,
-  and otherwise the strings are cut to the largest length that fits. A reader gets all of that back.
+  and otherwise the strings are cut to the largest length that fits, less any part of a character.
+  A reader gets all of that back.
 
 **Rendering,** by `deferlog_render`, `deferlog_render_by` and a `deferlog_Reader`, for any bytes and
 any table, and whatever that reader rendered before:
@@ -125,6 +126,8 @@ any table, and whatever that reader rendered before:
   flags, width and precision.
 - So an integer has its sign and its exact digits, which padding never cuts. A string that was cut
   has its mark right after what's shown of it, with the exact count of the bytes that were lost.
+  As a check on rules/, `%lld` and `%llu` are proved to print what Stet's own library does, and no
+  format at all can hide a mark.
 - A raw listing has each value in order, with exact integers and the same marks. A damaged record's has
   each of its bytes. Hex digits there come from Stet's own library.
 - A double's field depends only on its bits and its conversion, and is signed and padded rightly.
