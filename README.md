@@ -112,6 +112,7 @@ the code that's in the built library. Running out of memory would still abort th
   as its start and an exact count of the rest. It's whole if the record fitted and it's under 4 GiB,
   and otherwise the strings are cut to the largest length that fits, less any part of a character.
   A reader gets all of that back.
+- Those exports leave just the bytes that `deferlog_pack` would for the same arguments.
 
 **Rendering,** by `deferlog_render`, `deferlog_render_by` and a `deferlog_Reader`, for any bytes and
 any table, and whatever that reader rendered before:

@@ -57,6 +57,8 @@ export fn render_by(packed: [u8], format: Format) -> Rendered {
     result.outcome, result.text, result.format_number, result.values, packed, format,
   )
   claim result.outcome is :sentence or result.text.starts_with("<raw record")
+  claim never panics
+  claim terminates
 
   (number, args) = record.open(packed) else return raw(packed, :no_header)
   var ready = prepare(format) catch fault { return raw(packed, :bad_format(fault)) }
@@ -77,6 +79,8 @@ export fn render_by(packed: [u8], format: Format) -> Rendered {
 export fn find_fault(format: Format) -> FormatFault? {
   claim if result is some(fault) { lines.has_fault(format, fault) } else { lines.is_usable(format) }
   tested claim same as plain.find_fault
+  claim never panics
+  claim terminates
 
   _ = prepare(format) catch fault { return fault }
   none

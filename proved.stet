@@ -56,6 +56,39 @@ pub proof fn short_call_comes_back(
   prove record.kept_size(args, after.load_le32(4) + 1) <= args.sum(arg => arg.string_size())
 }
 
+// Those exports also leave just the bytes that `pack` does, and fail when it does. `after` and
+// `size` are what an export left of `buffer`, and what it returned.
+pub fn short_call_is_pack(
+  take buffer: List<u8>,
+  after: [u8],
+  size: Size,
+  call: u64,
+  numbers: [u64],
+  strings: [[u8]],
+  args: [Arg],
+) -> Bool {
+  proved require numbers.size <= 8, strings.size <= 3, calls.suits(call, numbers.size, strings)
+  proved require args == calls.args_from(call, numbers, strings, 0, 0)
+  proved require calls.is_packed(buffer, after, size, call, numbers, strings)
+
+  claim result
+
+  proof unfold calls.is_packed(buffer, after, size, call, numbers, strings)
+  proof record.sizes_of_args(call, numbers, strings, 0, 0, 0)
+  end = record.pack(edit buffer, u32.wrap(call), args) catch _ {
+    return size == 0 and after == buffer
+  }
+
+  proof record.only_one_record(
+    after[..size],
+    buffer[..end],
+    u32.wrap(call),
+    args,
+    buffer.size - 8 - 9 * args.size,
+  )
+  size == end and after == buffer
+}
+
 // With no flags, a 64-bit integer's sentence is what Stet's own library prints for it.
 pub proof fn integers_print_exactly(packed: [u8], value: Value) {
   require records.values_of(packed) is some(values) and values == [value]

@@ -118,7 +118,7 @@ spec fn is_start(call: Call, count: Int, i: Int, j: Int) -> Bool {
     and (j == count or i <= place(call, j))
 }
 
-proof fn sizes_of_args(call: Call, numbers: [u64], strings: [[u8]], i: Int, j: Int, cap: Int) {
+pub proof fn sizes_of_args(call: Call, numbers: [u64], strings: [[u8]], i: Int, j: Int, cap: Int) {
   require 0 <= i <= numbers.size <= 8, 0 <= j <= strings.size <= 3, cap >= 0
   require calls.suits(call, numbers.size, strings),
     every string in strings { string.size <= 1 << 48 }
@@ -185,4 +185,40 @@ proof fn arg_in_front(bytes: [u8], at: Int, end: Int, arg: Arg, rest: [Arg], cap
 
   prove ([arg] + rest)[1..] == rest
   prove bytes[at..end][packed_size(arg, cap)..] == bytes[at + packed_size(arg, cap)..end]
+}
+
+// The arguments and the room leave only one record.
+pub proof fn only_one_record(a: [u8], b: [u8], format_number: u32, args: [Arg], room: Int) {
+  require is_record_of(a, format_number, args), calls.is_largest_cap(a.load_le32(4), args, room)
+  require is_record_of(b, format_number, args), calls.is_largest_cap(b.load_le32(4), args, room)
+
+  claim a == b
+
+  spec cap = a.load_le32(4)
+  spec other = b.load_le32(4)
+  if cap < other { larger_cap(args, cap + 1, other) }
+  if other < cap { larger_cap(args, other + 1, cap) }
+  prove cap == other
+  same_args(a[8..], b[8..], args, cap)
+  prove a[..8] == b[..8]
+}
+
+proof fn larger_cap(args: [Arg], cap: Int, larger: Int) {
+  require cap <= larger
+
+  claim kept_size(args, cap) <= kept_size(args, larger)
+}
+
+proof fn same_args(a: [u8], b: [u8], args: [Arg], cap: u32) {
+  require are_args(a, args, cap), are_args(b, args, cap)
+  decreases args.size
+
+  claim a == b
+
+  if args.size > 0 {
+    spec size = packed_size(args[0], cap)
+    same_args(a[size..], b[size..], args[1..], cap)
+    prove a[..9] == b[..9]
+    prove a[..size] == b[..size]
+  }
 }
