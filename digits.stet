@@ -19,7 +19,6 @@ pub inline fn decimal_count(n: u64) -> Count {
 
   guess = ((n | 1).bit_width() * 1233) >> 12  // 1233 / 4096 is just under log10(2).
   count = guess + Int(n >= powers_of_ten[guess])
-  prove has_count(n, 10, count) by { cases guess }
   proof all_digits(n, 10, count)
   count
 }
@@ -30,7 +29,6 @@ pub inline fn hex_count(n: u64) -> Count {
   }
 
   count = (n.bit_width() + 3) / 4
-  prove has_count(n, 16, count) by { cases count }
   proof all_digits(n, 16, count)
   count
 }
@@ -39,7 +37,6 @@ pub inline fn octal_count(n: u64) -> Count {
   claim numeral(n, 8, false) == last_digits(n, 8, false, result)
 
   count = (n.bit_width() + 2) / 3
-  prove has_count(n, 8, count) by { cases count }
   proof all_digits(n, 8, count)
   count
 }
@@ -69,9 +66,7 @@ pub inline fn put_decimal(edit out: [u8], n: u64, count: Count) {
     if count >= 16 { last_eight_decimal(high, count - 8) }
   }
 
-  prove out[..count - 8] == last_digits(high, 10, false, count - 8) by { cases count >= 16 }
   put_last(edit out, count - 8, low, 8)
-  proof last_eight_decimal(n, count)
 }
 
 pub inline fn put_hex(edit out: [u8], n: u64, count: Count, is_upper: Bool) {
@@ -117,7 +112,6 @@ inline fn eight_digits(n: u64) -> u64 {
 
   high = u32(n) / 10_000
   low = u32(n) % 10_000
-  proof four_pairs(n)
   joined(pair(high / 100), pair(high % 100), pair(low / 100), pair(low % 100))
 }
 
@@ -165,6 +159,4 @@ inline fn put_last(edit out: [u8], at: Size, word: u64, count: Int) {
 
   moved = word >> ((64 - 8 * count) & 63)
   out.store_le64(at, moved)
-  prove every k in 0..8 { out[at + k] == byte_of(moved, k) }
-  prove every k in 0..count { byte_of(moved, k) == byte_of(word, 8 - count + k) } by { cases count }
 }

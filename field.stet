@@ -92,11 +92,6 @@ inline fn open(edit out: List<u8>, at: Size, style: Style, lead: Lead, size: Siz
   after = if style.padding == :spaces_after { padding } else { 0 }
   zeros = if (style.padding == :zeros) & lead.takes_zeros { padding - after } else { 0 }
   before = padding - after - zeros
-  prove lead.opening(size, style)
-      == repeated_byte(' ', before) + lead.bytes() + repeated_byte('0', zeros + lead.zeros) by {
-    unfold lead.opening(size, style)
-    cases style.padding
-  }
 
   make_room(edit out, at + unpadded + padding + slack)
   put_run(edit out, at, before, ' ')

@@ -29,7 +29,6 @@ pub inline fn fixed(edit out: List<u8>, at: Size, bits: u64, style: Style) -> Si
 
   claim appends(old out, at, floats.shown(bits, :fixed, style), out, result)
 
-  proof unfold floats.shown(bits, :fixed, style)
   number = short_fixed(bits, style) else return exactly(edit out, at, bits, :fixed, style)
   put(edit out, at, bits, number, style)
 }
@@ -45,7 +44,6 @@ pub fn rounded(edit out: List<u8>, at: Size, bits: u64, notation: Notation, styl
 
   claim appends(old out, at, floats.shown(bits, notation, style), out, result)
 
-  proof unfold floats.shown(bits, notation, style)
   number =
     short_rounded(bits, notation, style) else return exactly(edit out, at, bits, notation, style)
   put(edit out, at, bits, number, style)
@@ -91,7 +89,6 @@ inline fn put(edit out: List<u8>, at: Size, bits: u64, number: Short, style: Sty
 
   Short { n, places, exponent } = number
   unit = powers_of_ten[places]
-  prove unit == Int(10).power(places) by { cases places }
   (whole, fraction) = (n / unit, n % unit)
   count = whole_count(whole)
   number_size = count + Int((places > 0) | style.is_alternate) + places
@@ -101,9 +98,7 @@ inline fn put(edit out: List<u8>, at: Size, bits: u64, number: Short, style: Sty
     digits.put_decimal(edit body, whole, count)
     body[count] = '.'
     digits.put_decimal(edit body[count + 1..], fraction, places)
-    prove body[..number_size] == floats.with_point(number, style)
     if exponent is some(power) { put_exponent(edit body[number_size..], power, style) }
-    prove body[..size] == floats.with_point(number, style) + floats.exponent(exponent, style)
   })
 }
 
@@ -123,7 +118,6 @@ inline fn put_exponent(edit out: [u8], power: Power, style: Style) {
   out[1] = if power < 0 { '-' } else { '+' }
   out[2] = '0' + u8(power.abs() / 100)
   out.store_le16(2 + Int(power.abs() >= 100), digits.pair(power.abs() % 100))
-  proof unfold last_digits(power.abs(), 10, false, 3) 4
 }
 
 // Returns the number's first `count` digits, rounded, and the power of ten of the first.

@@ -32,17 +32,13 @@ pub fn of_bytes(bytes: [u8]) -> Text {
   claim result.bytes == listings.of_bytes(bytes), result.starts_with(mark)
 
   var out = "{mark}: damaged>"
-  for index, byte in bytes {
-    invariant out.bytes == listings.of_bytes(bytes[..index]), out.starts_with(mark)
-
-    out.add(" {byte.hex(2)}")
-  }
+  for byte in bytes { out.add(" {byte.hex(2)}") }
 
   out
 }
 
 fn describe(value: Value) -> Text {
-  claim result.bytes == listings.item(value) by { unfold listings.item(value) }
+  claim result.bytes == listings.item(value)
 
   match value {
     :signed(n) => "signed {n}"
@@ -69,7 +65,6 @@ fn cut_mark(cut: u64) -> Text {
   var out = List<u8>()
   end = field.string(edit out, 0, [], cut, Style {})
   prove out[..end] == fields.cut_mark(cut)
-  prove every byte in out[..end] { byte < 128 }
   out[..end].utf8_lossy()
 }
 
@@ -77,9 +72,7 @@ fn escaped(bytes: [u8]) -> Text {
   claim result.bytes == listings.escaped(bytes)
 
   var out = ""
-  for index, byte in bytes {
-    invariant out.bytes == listings.escaped(bytes[..index])
-
+  for byte in bytes {
     match byte {
       '"' | '\\' => out.add("\\{Char(byte)}")
       ' '..='~' => out.push_char(Char(byte))

@@ -55,7 +55,6 @@ fn read_names(list: [u8], count: Size) -> List<NamedValue>? {
     invariant bits.count_ones() < values.size or are_distinct(values)
 
     name = part.trim()
-    prove values.size < parts.size and name.bytes == parts[values.size].trim()
     if name.is_empty() { return none }
     proof one_more_bit(bits, bit_of(name.bytes))
     bits |= u64(1) << ((5 * name.size + 3 * Int(name[0]) + Int(name[name.size - 1])) % 64)
@@ -80,8 +79,6 @@ fn has_repeat(values: [NamedValue]) -> Bool {
   }
 
   for index, value in values {
-    invariant are_distinct(values[..index])
-
     if values[..index].any(earlier => earlier.name == value.name) { return true }
   }
 
@@ -119,7 +116,6 @@ pub inline fn Prepared.write(
   }
 
   proof sentence.run_is_the_sentence(@form.text, format.text, 0, logged, field.Style {})
-  proof unfold lines.is_line(:sentence, text[..size], packed.load_le32(0), @values, packed, format)
   size
 }
 

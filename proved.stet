@@ -73,7 +73,6 @@ pub fn short_call_is_pack(
 
   claim result
 
-  proof unfold calls.is_packed(buffer, after, size, call, numbers, strings)
   proof record.sizes_of_args(call, numbers, strings, 0, 0, 0)
   end = record.pack(edit buffer, u32.wrap(call), args) catch _ {
     return size == 0 and after == buffer
@@ -163,7 +162,6 @@ pub proof fn no_cut_is_hidden(packed: [u8], format: Format) {
     every each in line.values { has_mark(line.text, each.value) }
   }
 
-  unfold lines.is_line(line.outcome, line.text, line.format_number, line.values, packed, format)
   if line.outcome is :sentence and records.values_of(packed) is some(values) {
     prove every i in 0..values.size { has_mark(line.text, values[i]) } by {
       marked(pieces_of(format.text, 0), values, i)
@@ -187,40 +185,18 @@ proof fn marked(pieces: [Piece], values: [Value], i: Int) {
 
   if pieces[0].conversion is some(found) {
     spec stars = Int(found.has_star_width) + Int(found.has_star_precision)
-    spec own = sentences.conversion_needs(found)
-    prove own.size == stars + 1, needs_of(pieces) == own + needs_of(pieces[1..])
-    spec shown = sentences.field_of(found.letter, values[stars], sentences.starred(found, values))
-    spec rest = sentence_of(pieces[1..], values[stars + 1..])
-    prove sentence_of(pieces, values) == pieces[0].text + shown + rest
-    prove sentences.meets(values[i], needs_of(pieces)[i])
     if i > stars {
-      prove every k in 0..values.size - stars - 1 {
-        sentences.meets(values[stars + 1 + k], needs_of(pieces)[stars + 1 + k])
-      }
-
       marked(pieces[1..], values[stars + 1..], i - stars - 1)
-      still_marked(pieces[0].text + shown, rest, [], values[i])
     } else if values[i] is :string(kept) {
-      prove i == stars and found.letter == 's'
       marked_field(kept, sentences.starred(found, values))
-      still_marked(pieces[0].text, shown, rest, values[i])
     }
   } else {
     marked(pieces[1..], values, i)
-    still_marked(pieces[0].text, sentence_of(pieces[1..], values), [], values[i])
   }
-}
-
-proof fn still_marked(before: [u8], text: [u8], after: [u8], value: Value) {
-  require has_mark(text, value)
-
-  claim has_mark(before + text + after, value)
 }
 
 proof fn marked_field(kept: record.KeptString, style: Style) {
   claim has_mark(sentences.field_of('s', :string(kept), style), :string(kept))
 
   if kept.cut > 0 { same_numeral(kept.cut) }
-  prove has_mark(fields.cut_mark(kept.cut), :string(kept))
-  unfold sentences.field_of('s', :string(kept), style)
 }

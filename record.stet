@@ -239,7 +239,7 @@ pub fn unpack(bytes: [u8]) -> Unpacked? {
 // Returns the argument that `bytes` begins with, and how many bytes it takes.
 fn first_value(bytes: [u8], cap: u32) -> (Value, Size)? {
   claim if result is some((_, size)) { arg_size <= size <= bytes.size }
-  claim result == records.first(bytes, cap) by { unfold records.first(bytes, cap) }
+  claim result == records.first(bytes, cap)
   claim every arg: Arg {
     if begins_with_arg(bytes, arg, cap) {
       result is some((value, size)) and size == packed_size(arg, cap) and is_kept(value, arg, cap)

@@ -198,7 +198,6 @@ inline fn Cursor.integer(edit self, range: Range, edit values: [NamedValue]) -> 
       and result.is_negative == (number(value) < 0)
   }
 
-  proof unfold records.first(@args.rest, @args.cap)
   (tag, word) = @word()
   if not record.signed_tag <= tag <= record.unsigned_tag { fail :wrong_type(@index) }
 
@@ -225,7 +224,6 @@ inline fn Cursor.float_bits(edit self, edit values: [NamedValue]) -> u64 fails M
     (old self).first() is some(:float_bits(bits)) and result == bits
   }
 
-  proof unfold records.first(@args.rest, @args.cap)
   (tag, word) = @word()
   if tag != record.float_tag { fail :wrong_type(@index) }
   @set(edit values, :float_bits(word))
@@ -245,7 +243,6 @@ inline fn Cursor.pointer(edit self, edit values: [NamedValue]) -> u64 fails Mism
     (old self).first() is some(:pointer(address)) and result == address
   }
 
-  proof unfold records.first(@args.rest, @args.cap)
   (tag, word) = @word()
   if tag != record.pointer_tag { fail :wrong_type(@index) }
   @set(edit values, :pointer(word))
@@ -272,7 +269,6 @@ inline fn string(
       and appends(old out, at, written(:string, value, style), out, result)
   }
 
-  proof unfold records.first(next.args.rest, next.args.cap)
   (tag, word) = next.word()
   if tag != record.string_tag {
     if tag != record.null_string_tag or word != 0 { fail :wrong_type(next.index) }

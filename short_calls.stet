@@ -65,9 +65,7 @@ inline fn pack_short<n, s>(
 inline fn pack_slices(edit buffer: [u8], call: Call, numbers: [u64], strings: [[u8]]) -> Size {
   require numbers.size <= 8, strings.size <= 3
 
-  claim is_packed(old buffer, buffer, result, call, numbers, strings) by {
-    unfold is_packed(old buffer, buffer, result, call, numbers, strings)
-  }
+  claim is_packed(old buffer, buffer, result, call, numbers, strings)
 
   claim result <= buffer.size and buffer[result..] == (old buffer)[result..]
 
@@ -84,7 +82,6 @@ inline fn pack_slices(edit buffer: [u8], call: Call, numbers: [u64], strings: [[
   buffer.store_le32(4, cap)
   for i in 0..n {
     invariant buffer.load_le32(0) == u32.wrap(call) and buffer.load_le32(4) == cap
-    invariant buffer[end..] == (old buffer)[end..]
     invariant has_numbers(buffer, call, numbers, strings, i, cap)
 
     at = number_place(call, strings, i, cap)
@@ -96,7 +93,6 @@ inline fn pack_slices(edit buffer: [u8], call: Call, numbers: [u64], strings: [[
   for j in 0..s {
     invariant buffer.load_le32(0) == u32.wrap(call) and buffer.load_le32(4) == cap
     invariant buffer[end..] == (old buffer)[end..]
-    invariant has_numbers(buffer, call, numbers, strings, n, cap)
     invariant has_strings(buffer, call, strings, j, cap)
     invariant string_bytes == kept_before(strings, j, cap)
 
@@ -113,7 +109,6 @@ inline fn pack_slices(edit buffer: [u8], call: Call, numbers: [u64], strings: [[
     placed_args(buffer, call, numbers, strings, 0, 0, cap)
     sizes_of_args(call, numbers, strings, 0, 0, cap)
     sizes_of_args(call, numbers, strings, 0, 0, cap + 1)
-    prove buffer[..end][8..] == buffer[8..end]
   }
 
   needed + string_bytes
@@ -126,7 +121,6 @@ inline fn suits(call: Call, n: Int, strings: [[u8]]) -> Bool {
 
   var earliest = 0
   for j in 0..strings.size {
-    invariant calls.suits(call, n, strings[..j])
     invariant earliest == if j == 0 { 0 } else { place(call, j - 1) }
 
     if not earliest <= numbers_before(call, j) <= n { return false }
@@ -147,12 +141,8 @@ inline fn number_place(call: Call, strings: [[u8]], i: Int, cap: u32) -> Size {
 
   claim result == number_offset(call, strings, i, cap)
 
-  prove strings.size < 2 or place(call, 0) <= place(call, 1)
-  prove strings.size < 3 or place(call, 1) <= place(call, 2)
   var at = header_size + arg_size * i
   for j in 0..strings.size {
-    invariant at == offset(strings, i, strings_before(call, j, i), cap)
-
     at += if i >= numbers_before(call, j) { arg_size + min(strings[j].size, Int(cap)) } else { 0 }
   }
 

@@ -168,8 +168,6 @@ inline fn next_percent(text: [u8], from: Size) -> Size {
 
   var at = from
   while at + overhang <= text.size {
-    invariant from <= at and every i in from..min(at, text.size) { text[i] != '%' }
-
     block = text[at..at + overhang]
     found = masks.bitmask_x64(lane => block[lane] == '%')
     if found != 0 { return at + found.trailing_zeros() }
@@ -212,7 +210,6 @@ inline fn Reader.read_conversion(edit self) -> Conversion? {
     result is none
   }
 
-  proof unfold formats.conversion_at(@text, @at)
   spec flags = @text[@at..@text.skip(@at, formats.flag_bytes)]
   var style = @read_flags()
   spec width = formats.amount_at(@text, @at)
@@ -272,12 +269,7 @@ inline fn Reader.read_flags(edit self) -> Style {
   // Each flag is from ' ' to '0', and gets a bit by its distance from the first.
   var flags: u32 = 0
   while flag_bytes.has(@peek()) {
-    invariant start <= @at < @text.size
-    invariant @text.skip(@at, formats.flag_bytes) == @text.skip(start, formats.flag_bytes)
-    invariant has_flags(flags, @text[start..@at])
-
     proof one_more_flag(flags, @text[start..@at], @peek())
-    prove @text[start..@at + 1] == @text[start..@at] + [@peek()]
     flags |= flag_bit(@peek())
     @at += 1
   }
@@ -314,7 +306,6 @@ inline fn Reader.read_number(edit self) -> Int? {
     invariant 0 <= n <= max_c_int, n == value_of_digits(@text[start..@at], 10)
 
     n = 10 * n + Int(@peek() - '0')
-    prove @at < end, n == value_of_digits(@text[start..@at + 1], 10)
     proof valued_on(@text[start..end], 10, @at + 1 - start)
     if n > max_c_int { return none }
     @at += 1

@@ -14,10 +14,7 @@ proof fn all_digits(n: Int, radix: Radix, count: Int) {
   claim numeral(n, radix, false) == last_digits(n, radix, false, count)
   claim numeral(n, radix, true) == last_digits(n, radix, true, count)
 
-  if count > 0 {
-    prove has_count(n / radix, radix, count - 1) by { cases radix == 8, radix == 10 }
-    all_digits(n / radix, radix, count - 1)
-  }
+  if count > 0 { all_digits(n / radix, radix, count - 1) }
 }
 
 proof fn fewer_digits(n: Int, radix: Radix, is_upper: Bool, count: Int, all: Int) {
@@ -35,9 +32,6 @@ proof fn last_eight_decimal(n: Int, count: Int) {
 
   claim last_digits(n, 10, false, count)
     == last_digits(n / 100_000_000, 10, false, count - 8) + last_digits(n, 10, false, 8)
-
-  unfold last_digits(n, 10, false, count) 8
-  unfold last_digits(n, 10, false, 8) 9
 }
 
 proof fn last_eight_hex(n: Int, is_upper: Bool, count: Int) {
@@ -45,9 +39,6 @@ proof fn last_eight_hex(n: Int, is_upper: Bool, count: Int) {
 
   claim last_digits(n, 16, is_upper, count)
     == last_digits(n / 0x1_0000_0000, 16, is_upper, count - 8) + last_digits(n, 16, is_upper, 8)
-
-  unfold last_digits(n, 16, is_upper, count) 8
-  unfold last_digits(n, 16, is_upper, 8) 9
 }
 
 // The digits further up don't matter.
@@ -58,14 +49,7 @@ proof fn only_low_digits(n: Int, high: Int, radix: Radix, is_upper: Bool, count:
   claim last_digits(n + high * radix.power(count), radix, is_upper, count)
     == last_digits(n, radix, is_upper, count)
 
-  if count > 0 {
-    spec all = n + high * radix.power(count)
-    prove all / radix == n / radix + high * radix.power(count - 1) and all % radix == n % radix by {
-      cases radix == 8, radix == 10
-    }
-
-    only_low_digits(n / radix, high, radix, is_upper, count - 1)
-  }
+  if count > 0 { only_low_digits(n / radix, high, radix, is_upper, count - 1) }
 }
 
 // A word's bytes, as `store_le64` writes them.
@@ -85,38 +69,8 @@ spec fn bytes_of(word: u64) -> List<u8> {
   ]
 }
 
-proof fn last_pair(n: Int, count: Int) {
-  require n >= 0, count >= 2
-
-  claim last_digits(n, 10, false, count)
-    == last_digits(n / 100, 10, false, count - 2) + last_digits(n % 100, 10, false, 2)
-
-  unfold last_digits(n, 10, false, count) 2
-  unfold last_digits(n % 100, 10, false, 2) 3
-}
-
-proof fn four_pairs(n: Int) {
-  require 0 <= n < 100_000_000
-
-  spec high = n / 10_000
-  spec low = n % 10_000
-  claim last_digits(n, 10, false, 8)
-    == last_digits(high / 100, 10, false, 2)
-      + last_digits(high % 100, 10, false, 2)
-      + last_digits(low / 100, 10, false, 2)
-      + last_digits(low % 100, 10, false, 2)
-
-  last_pair(n, 8)
-  last_pair(n / 100, 6)
-  last_pair(high, 4)
-  prove n / 100 / 100 == high, n / 100 % 100 == low / 100, n % 100 == low % 100
-}
-
 proof fn eight_nibbles(n: u32, is_upper: Bool) {
   claim every k in 0..8 {
     last_digits(n, 16, is_upper, 8)[k] == digit((n >> (28 - 4 * k)) & 15, is_upper)
-  } by {
-    unfold last_digits(n, 16, is_upper, 8) 9
-    cases k
   }
 }

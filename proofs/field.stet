@@ -42,8 +42,4 @@ spec fn Lead.closing(self, size: Int, style: Style) -> Int {
 proof fn field_in_parts(lead: Lead, body: [u8], style: Style) {
   claim lead.field(body, style)
     == lead.opening(body.size, style) + body + repeated_byte(' ', lead.closing(body.size, style))
-
-  unfold lead.opening(body.size, style)
-  unfold fields.padded(lead.bytes(), repeated_byte('0', lead.zeros) + body, lead.takes_zeros, style)
-  cases style.padding
 }

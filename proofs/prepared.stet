@@ -28,10 +28,7 @@ spec fn are_distinct(values: [NamedValue]) -> Bool {
 proof fn one_more_bit(bits: u64, bit: Int) {
   require 0 <= bit < 64
 
-  claim (bits | (u64(1) << bit)).count_ones()
-      == bits.count_ones() + Int((bits >> bit) & 1 == 0) by {
-    cases bit
-  }
+  claim (bits | (u64(1) << bit)).count_ones() == bits.count_ones() + Int((bits >> bit) & 1 == 0)
 
   claim every k in 0..64 {
     (((bits | (u64(1) << bit)) >> k) & 1 == 1) == (k == bit or (bits >> k) & 1 == 1)

@@ -97,18 +97,6 @@ proof fn places_are_apart(call: Call, n: Int, strings: [[u8]], cap: u32) {
           or after <= number_offset(call, strings, i, cap)
       }
   }
-
-  prove every i in 0..n {
-    number_offset(call, strings, i, cap)
-      == offset(strings, i, strings_before(call, strings.size, i), cap)
-  }
-
-  prove every j in 0..strings.size {
-    string_offset(call, strings, j, cap) == offset(strings, place(call, j), j, cap)
-  }
-
-  prove strings.size < 2 or place(call, 0) <= place(call, 1)
-  prove strings.size < 3 or place(call, 1) <= place(call, 2)
 }
 
 // The first `i` numbers and the first `j` strings are the call's first arguments.
@@ -160,31 +148,12 @@ proof fn placed_args(
   spec at = offset(strings, i, j, cap)
   if j < strings.size and place(call, j) <= i {
     placed_args(bytes, call, numbers, strings, i, j + 1, cap)
-    prove string_offset(call, strings, j, cap) == at
     spec arg = calls.string_arg(call, j, strings[j])
     prove offset(strings, i, j + 1, cap) == at + packed_size(arg, cap)
     prove begins_with_arg(bytes[at..end], arg, cap)
-    arg_in_front(bytes, at, end, arg, calls.args_from(call, numbers, strings, i, j + 1), cap)
   } else if i < numbers.size {
     placed_args(bytes, call, numbers, strings, i + 1, j, cap)
-    prove strings.size < 2 or place(call, 0) <= place(call, 1)
-    prove strings.size < 3 or place(call, 1) <= place(call, 2)
-    prove strings_before(call, strings.size, i) == j by { cases j }
-    prove number_offset(call, strings, i, cap) == at
-    spec arg = calls.number_arg(call, i, numbers[i])
-    prove begins_with_arg(bytes[at..end], arg, cap)
-    arg_in_front(bytes, at, end, arg, calls.args_from(call, numbers, strings, i + 1, j), cap)
   }
-}
-
-proof fn arg_in_front(bytes: [u8], at: Int, end: Int, arg: Arg, rest: [Arg], cap: u32) {
-  require 0 <= at <= end <= bytes.size, begins_with_arg(bytes[at..end], arg, cap)
-  require are_args(bytes[at + packed_size(arg, cap)..end], rest, cap)
-
-  claim are_args(bytes[at..end], [arg] + rest, cap)
-
-  prove ([arg] + rest)[1..] == rest
-  prove bytes[at..end][packed_size(arg, cap)..] == bytes[at + packed_size(arg, cap)..end]
 }
 
 // The arguments and the room leave only one record.
@@ -195,18 +164,7 @@ pub proof fn only_one_record(a: [u8], b: [u8], format_number: u32, args: [Arg], 
   claim a == b
 
   spec cap = a.load_le32(4)
-  spec other = b.load_le32(4)
-  if cap < other { larger_cap(args, cap + 1, other) }
-  if other < cap { larger_cap(args, other + 1, cap) }
-  prove cap == other
   same_args(a[8..], b[8..], args, cap)
-  prove a[..8] == b[..8]
-}
-
-proof fn larger_cap(args: [Arg], cap: Int, larger: Int) {
-  require cap <= larger
-
-  claim kept_size(args, cap) <= kept_size(args, larger)
 }
 
 proof fn same_args(a: [u8], b: [u8], args: [Arg], cap: u32) {
@@ -218,7 +176,5 @@ proof fn same_args(a: [u8], b: [u8], args: [Arg], cap: u32) {
   if args.size > 0 {
     spec size = packed_size(args[0], cap)
     same_args(a[size..], b[size..], args[1..], cap)
-    prove a[..9] == b[..9]
-    prove a[..size] == b[..size]
   }
 }

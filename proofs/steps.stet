@@ -89,15 +89,12 @@ pub proof fn needs_are_the_formats(format: [u8], from: Int) {
   if percent == format.size { return }
   if formats.is_at(format, percent + 1, '%') {
     needs_are_the_formats(format, percent + 2)
-    prove steps_from(format, from)[1..] == steps_from(format, percent + 2)
-    prove pieces_of(format, from)[1..] == pieces_of(format, percent + 2)
     return
   }
 
   if formats.conversion_at(format, percent + 1) is some(found) {
     needs_are_the_formats(format, found.end)
     needs_of_conversion(from, percent - from, found, steps_from(format, found.end))
-    prove pieces_of(format, from)[1..] == pieces_of(format, found.end)
   }
 }
 
@@ -119,10 +116,7 @@ proof fn needs_of_conversion(start: Size, size: Size, found: formats.Conversion,
 proof fn needs_join(a: [Step], b: [Step]) {
   claim step_needs(a + b) == step_needs(a) + step_needs(b)
 
-  if a.size > 0 {
-    needs_join(a[1..], b)
-    prove (a + b)[1..] == a[1..] + b
-  }
+  if a.size > 0 { needs_join(a[1..], b) }
 }
 
 pub proof fn run_is_the_sentence(
@@ -140,28 +134,16 @@ pub proof fn run_is_the_sentence(
     == sentences.sentence_of(pieces_of(format, from), values)
 
   spec percent = from + format[from..].find_or_end('%')
-  spec steps = steps_from(format, from)
-  spec pieces = pieces_of(format, from)
   prove text[from..percent] == format[from..percent]
-  if percent == format.size {
-    unfold run(text, steps, values, starred) 2
-    return
-  }
+  if percent == format.size { return }
 
   if formats.is_at(format, percent + 1, '%') {
-    prove steps[1..] == steps_from(format, percent + 2),
-      pieces[1..] == pieces_of(format, percent + 2)
     run_is_the_sentence(text, format, percent + 2, values, starred)
-    prove text[from..percent + 1] == format[from..percent + 1]
-    unfold run(text, steps, values, starred)
     return
   }
 
   if formats.conversion_at(format, percent + 1) is some(found) {
     spec stars = Int(found.has_star_width) + Int(found.has_star_precision)
-    prove pieces[1..] == pieces_of(format, found.end),
-      sentences.conversion_needs(found).size == stars + 1
-    prove values.size == stars + 1 + sentences.needs_of(pieces[1..]).size
     spec next = if stars > 0 { sentences.starred(found, values) } else { starred }
     run_is_the_sentence(text, format, found.end, values[stars + 1..], next)
     run_of_conversion(
@@ -214,8 +196,6 @@ proof fn same_field(letter: formats.Letter, bits: Int, value: Value, style: Styl
   claim written(template.kind_for(letter, bits), value, style)
     == sentences.field_of(letter, value, style)
   claim template.kind_for(letter, bits) is not :width | :precision | :string_precision
-
-  unfold sentences.field_of(letter, value, style)
 }
 
 spec fn Integer.exact(self) -> Int {

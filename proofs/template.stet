@@ -95,35 +95,12 @@ proof fn overhang_is_ignored(text: [u8], format: [u8], at: Int) {
   same_run(text, format, at, formats.flag_bytes)
   spec width_at = format.skip(at, formats.flag_bytes)
   prove text[at..width_at] == format[at..width_at]
-  same_amount(text, format, width_at)
-  spec point = formats.amount_at(format, width_at).end
-  if point < format.size { same_amount(text, format, point + 1) }
-  prove formats.precision_at(text, point) == formats.precision_at(format, point)
-  spec modifier_at = formats.precision_at(format, point).end
-  same_run(text, format, modifier_at, formats.modifier_bytes)
-  spec letter_at = format.skip(modifier_at, formats.modifier_bytes)
-  prove text[modifier_at..letter_at] == format[modifier_at..letter_at]
-  unfold formats.conversion_at(text, at)
-  unfold formats.conversion_at(format, at)
-  cases letter_at == format.size
-}
-
-proof fn same_amount(text: [u8], format: [u8], at: Int) {
-  require is_padded(text, format), 0 <= at <= format.size
-
-  claim formats.amount_at(text, at) == formats.amount_at(format, at)
-
-  same_run(text, format, at, formats.digit_bytes)
-  spec end = format.skip(at, formats.digit_bytes)
-  prove text[at..end] == format[at..end]
 }
 
 proof fn same_run(text: [u8], format: [u8], at: Int, set: AsciiSet) {
   require is_padded(text, format), 0 <= at <= format.size, not set.has(0)
 
   claim text.skip(at, set) == format.skip(at, set)
-
-  skip_is(text, at, set, format.skip(at, set))
 }
 
 // `flags` has a bit for each of the flags in `bytes` that do something.
@@ -139,12 +116,6 @@ proof fn one_more_flag(flags: u32, bytes: [u8], flag: u8) {
   require has_flags(flags, bytes), flag_bytes.has(flag)
 
   claim has_flags(flags | flag_bit(flag), bytes + [flag])
-
-  prove every other: u8 {
-    if ' ' <= other <= '0' {
-      has(flags | flag_bit(flag), other) == (has(flags, other) or other == flag)
-    }
-  }
 }
 
 spec fn meaning_for(modifier: [u8], letter: u8) -> (FieldKind, Range)? {
@@ -173,20 +144,9 @@ proof fn longest_modifier(text: [u8], start: Int, at: Int, length: Length) {
   claim meaning(text[at], length) == meaning_for(text[start..end], text[end])
   claim if meaning(text[at], length) is not none { end == at }
 
-  prove every i in start..at { formats.modifier_bytes.has(text[i]) } by { cases length }
   prove at <= end < text.size
-  if formats.modifier_bytes.has(text[at]) {
-    prove at < end
-    prove formats.bits_of(text[start..end], text[end]) is none by { cases length }
-    prove meaning(text[at], length) is none
-  } else {
-    prove end == at
-    prove meaning(text[at], length) == meaning_for(text[start..at], text[at]) by { cases length }
-  }
 }
 
 proof fn meanings_are_right(letter: u8, length: Length) {
   claim meanings[Int(letter) * length_count + Int(length)] == meaning(letter, length)
-
-  cases length
 }
