@@ -35,6 +35,12 @@ static void arguments_are_evaluated_once(void) {
   CHECK(number == 1 && n == 2 && *text == 'b');
 }
 
+static void a_later_argument_may_fill_a_string(void) {
+  char name[16] = "ab";
+  EXPECT("conveyor 7, 10", "%s, %d", 0, name, sprintf(name, "conveyor %d", 7));
+  EXPECT("x7, 2", "%s, %d", 0, name, sprintf(name, "x%d", 7));
+}
+
 static void latin1_passes_through(void) { EXPECT("arr\xeat\xe9 \xe0", "arr\xeat\xe9 %s", 0, "\xe0"); }
 
 static void a_small_buffer_is_refused(void) {
@@ -98,6 +104,7 @@ static void a_line_outlives_its_record_and_table(void) {
 int main(void) {
   each_c_type_is_tagged();
   arguments_are_evaluated_once();
+  a_later_argument_may_fill_a_string();
   latin1_passes_through();
   a_small_buffer_is_refused();
   named_values_outlive_their_record();
