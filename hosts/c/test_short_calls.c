@@ -1,8 +1,9 @@
 // DEFERLOG_PACK has a route for each count of strings and numbers. This compares each with
-// deferlog_pack, byte for byte.
+// deferlog_pack, byte for byte. As with any function, what counts is what the strings hold once all of
+// the arguments have been evaluated.
 #include "check.h"
 
-// What the calls log. Each has a name of one letter, under which `args` has it too.
+// What the calls log. Each has a name of one letter, by which `arg_named` finds it.
 static long a, e;
 static unsigned long b, f;
 static double c, g;
@@ -13,13 +14,26 @@ static deferlog_Arg args[128];
 
 static deferlog_Arg any_number(uint8_t kind) { return (deferlog_Arg){.kind = kind, .unsigned_ = random_bits()}; }
 
-static const char *any_string(char name) {
-  static char text[201];
-  for (size_t i = 0; !text[199]; i++) text[i] = (char)(1 + random_below(255));
+// All of the strings are in here.
+static char text[201];
 
-  const char *string = random_below(10) ? text + 200 - random_below(random_below(2) ? 40 : 200) : NULL;
-  args[(int)name] = string ? deferlog_sized_string(string, strlen(string)) : (deferlog_Arg){.kind = deferlog_Arg_null_string};
-  return string;
+static const char *any_string(void) {
+  return random_below(10) ? text + 200 - random_below(random_below(2) ? 40 : 200) : NULL;
+}
+
+// Moves a zero byte, which makes some strings longer and others shorter.
+static void change_strings(void) {
+  static size_t zero_at;
+  if (zero_at < 200) text[zero_at] = (char)(1 + random_below(255));
+  zero_at = random_below(2) ? 200 : random_below(200);
+  text[zero_at] = 0;
+}
+
+static deferlog_Arg arg_named(char name) {
+  if (name < 's' || name > 'v') return args[(int)name];
+
+  const char *string = (const char *[]){s, t, u, v}[name - 's'];
+  return string ? deferlog_sized_string(string, strlen(string)) : (deferlog_Arg){.kind = deferlog_Arg_null_string};
 }
 
 static void choose_values(void) {
@@ -27,8 +41,8 @@ static void choose_values(void) {
   a = args['a'].signed_, e = args['e'].signed_, b = args['b'].unsigned_, f = args['f'].unsigned_;
   c = deferlog_double_of(args['c'].float_bits), g = deferlog_double_of(args['g'].float_bits);
   d = (void *)args['d'].pointer, h = (void *)args['h'].pointer;
-  s = any_string('s'), t = any_string('t'), u = any_string('u'), v = any_string('v');
-  x = args['x'] = args[(int)"abcdvvvv"[random_below(8)]];
+  s = any_string(), t = any_string(), u = any_string(), v = any_string();
+  x = args['x'] = arg_named("abcdvvvv"[random_below(8)]);
 }
 
 static uint8_t by_macro[400];
@@ -37,7 +51,7 @@ static uint8_t by_macro[400];
 static void compare(const char *call, size_t size, uint32_t n, deferlog_IntOrNoRoom got) {
   deferlog_Arg list[16];
   size_t count = 0;
-  for (const char *comma = call; (comma = strchr(comma + 1, ','));) list[count++] = args[(int)comma[2]];
+  for (const char *comma = call; (comma = strchr(comma + 1, ','));) list[count++] = arg_named(comma[2]);
 
   uint8_t by_function[sizeof by_macro];
   memset(by_function, 0xee, sizeof by_function);
@@ -49,7 +63,24 @@ static void compare(const char *call, size_t size, uint32_t n, deferlog_IntOrNoR
 
 #define TRY(...) (memset(by_macro, 0xee, sizeof by_macro), compare(#__VA_ARGS__, size, n, DEFERLOG_PACK(by_macro, size, __VA_ARGS__)))
 
+// From here on, evaluating any argument changes the strings.
+#define a (change_strings(), a)
+#define b (change_strings(), b)
+#define c (change_strings(), c)
+#define d (change_strings(), d)
+#define e (change_strings(), e)
+#define f (change_strings(), f)
+#define g (change_strings(), g)
+#define h (change_strings(), h)
+#define s (change_strings(), s)
+#define t (change_strings(), t)
+#define u (change_strings(), u)
+#define v (change_strings(), v)
+#define x (change_strings(), x)
+
 int main(void) {
+  for (size_t i = 0; i < 200; i++) text[i] = (char)(1 + random_below(255));
+
   for (int round = 0; round < 20000; round++) {
     choose_values();
     size_t size = random_below(sizeof by_macro + 1);
