@@ -46,11 +46,12 @@ static inline deferlog_Rendered deferlog_render_(deferlog_Bytes packed, deferlog
 #define DEFERLOG_INLINE_ static inline
 #endif
 
-// An argument, and whether its C type says that it's a number. A null string has no bytes.
-typedef struct { bool is_number; uint8_t kind; uint64_t word; deferlog_Bytes string; } deferlog_Typed_;
+// An argument, and whether its C type says that it's a number, or a string that ends at a zero byte.
+// A null string has no bytes.
+typedef struct { bool is_number, ends_at_zero; uint8_t kind; uint64_t word; deferlog_Bytes string; } deferlog_Typed_;
 
 DEFERLOG_INLINE_ deferlog_Typed_ deferlog_number_(uint8_t kind, uint64_t word) {
-  return (deferlog_Typed_){true, kind, word, {NULL, 0}};
+  return (deferlog_Typed_){true, false, kind, word, {NULL, 0}};
 }
 
 DEFERLOG_INLINE_ deferlog_Typed_ deferlog_signed_(int64_t n) { return deferlog_number_(deferlog_Arg_signed, (uint64_t)n); }
@@ -67,13 +68,20 @@ DEFERLOG_INLINE_ deferlog_Typed_ deferlog_pointer_(const volatile void *address)
 }
 
 DEFERLOG_INLINE_ deferlog_Typed_ deferlog_string_(const char *text) {
-  if (__builtin_expect(!text, 0)) return (deferlog_Typed_){false, deferlog_Arg_null_string, 0, {NULL, 0}};
-  return (deferlog_Typed_){false, deferlog_Arg_string, 0, {(const uint8_t *)text, strlen(text)}};
+  if (__builtin_expect(!text, 0)) return (deferlog_Typed_){false, false, deferlog_Arg_null_string, 0, {NULL, 0}};
+  return (deferlog_Typed_){false, true, deferlog_Arg_string, 0, {(const uint8_t *)text, 0}};
 }
 
 DEFERLOG_INLINE_ deferlog_Typed_ deferlog_same_(deferlog_Arg arg) {
-  if (arg.kind == deferlog_Arg_string) return (deferlog_Typed_){false, arg.kind, 0, arg.string};
-  return (deferlog_Typed_){false, arg.kind, arg.unsigned_, {NULL, 0}};
+  if (arg.kind == deferlog_Arg_string) return (deferlog_Typed_){false, false, arg.kind, 0, arg.string};
+  return (deferlog_Typed_){false, false, arg.kind, arg.unsigned_, {NULL, 0}};
+}
+
+// A string isn't measured until all of the arguments have been evaluated, since one may write to it.
+DEFERLOG_INLINE_ deferlog_Bytes deferlog_bytes_(const deferlog_Typed_ *typed) {
+  deferlog_Bytes bytes = typed->string;
+  if (typed->ends_at_zero) bytes.size = strlen((const char *)bytes.data);
+  return bytes;
 }
 
 #define DEFERLOG_FOR_EACH_(i, count) _Pragma("GCC unroll 16") for (size_t i = 0; i < (count); i++)
@@ -82,7 +90,7 @@ DEFERLOG_INLINE_ deferlog_IntOrNoRoom deferlog_pack_any_(deferlog_MutableBytes b
   deferlog_Arg args[16];
   DEFERLOG_FOR_EACH_(i, count) {
     args[i].kind = typed[i].kind;
-    if (typed[i].kind == deferlog_Arg_string) args[i].string = typed[i].string;
+    if (typed[i].kind == deferlog_Arg_string) args[i].string = deferlog_bytes_(&typed[i]);
     else args[i].unsigned_ = typed[i].word;
   }
   return deferlog_pack(buffer, number, (deferlog_ArgSlice){count ? args : NULL, count});
@@ -107,9 +115,9 @@ DEFERLOG_INLINE_ deferlog_Split_ deferlog_split_(uint32_t number, const deferlog
       numbers[numbers_before] = typed[i].word;
     } else if (v.strings < 3 && (is_null || typed[i].kind == deferlog_Arg_string)) {
       v.call |= numbers_before << (48 + 4 * v.strings) | is_null << (60 + v.strings);
-      if (v.strings == 0) v.s = typed[i].string;
-      if (v.strings == 1) v.t = typed[i].string;
-      if (v.strings == 2) v.u = typed[i].string;
+      if (v.strings == 0) v.s = deferlog_bytes_(&typed[i]);
+      if (v.strings == 1) v.t = deferlog_bytes_(&typed[i]);
+      if (v.strings == 2) v.u = deferlog_bytes_(&typed[i]);
       v.strings++;
     } else {
       v.is_short = false;
