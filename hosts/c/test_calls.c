@@ -41,6 +41,8 @@ static void a_later_argument_may_fill_a_string(void) {
   EXPECT("x7, 2", "%s, %d", 0, name, sprintf(name, "x%d", 7));
 }
 
+static void a_sized_string_may_be_null(void) { EXPECT("(null) 7", "%s %d", 0, deferlog_sized_string(NULL, 16), 7); }
+
 static void latin1_passes_through(void) { EXPECT("arr\xeat\xe9 \xe0", "arr\xeat\xe9 %s", 0, "\xe0"); }
 
 static void a_small_buffer_is_refused(void) {
@@ -105,6 +107,7 @@ int main(void) {
   each_c_type_is_tagged();
   arguments_are_evaluated_once();
   a_later_argument_may_fill_a_string();
+  a_sized_string_may_be_null();
   latin1_passes_through();
   a_small_buffer_is_refused();
   named_values_outlive_their_record();
