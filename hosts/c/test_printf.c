@@ -83,6 +83,31 @@ static void try_double(const Style *style, double x) {
   }
 }
 
+// A sized string stands in for any pointer that printf takes under %.*s, on each of the ways to pack.
+static void try_sized_string(const char *data, int size) {
+  char expected[256];
+  uint8_t record[512];
+  int width = (int)random_below(41) - 20, length = snprintf(expected, sizeof expected, "%*.*s", width, size, data);
+  deferlog_Arg string = deferlog_sized_string(data, (size_t)size);
+  deferlog_Arg args[] = {{deferlog_Arg_signed, {width}}, {deferlog_Arg_signed, {size}}, string};
+
+  compare("%*.*s", expected, length, record, DEFERLOG_PACK(record, sizeof record, 0, width, size, string));
+  compare("%s%s%s%*.*s", expected, length, record, DEFERLOG_PACK(record, sizeof record, 0, "", "", "", width, size, string));
+  compare("%*.*s", expected, length, record,
+          deferlog_pack((deferlog_MutableBytes){record, sizeof record}, 0, (deferlog_ArgSlice){args, COUNT(args)}));
+}
+
+// The bytes have no zero after them, and the sanitizer would report a search for one.
+static void try_sized_strings(void) {
+  for (int round = 0; round < 2000; round++) {
+    int size = (int)random_below(random_below(2) ? 10 : 200);
+    char *data = random_below(4) ? malloc((size_t)size) : NULL;
+    for (int i = 0; data && i < size; i++) data[i] = (char)(1 + random_below(255));
+    try_sized_string(data, size);
+    free(data);
+  }
+}
+
 static const uint64_t integers[] = {0, 1, 8, 128, 255, INT_MAX, 1u << 31, (1ull << 53) + 1, INT64_MAX, 1ull << 63, -42, -1};
 static const double doubles[] = {0.0, -0.0, 0.5, 1.5, -2.5, 0.1, 1e-5, 0.0001, 9.9999995, 99999.95, 999999.5, 1e21,
                                  DBL_MAX, DBL_MIN, DBL_TRUE_MIN, INFINITY, -INFINITY, NAN, -NAN};
@@ -125,5 +150,6 @@ int main(void) {
     try_double(&style, (double)random_below(2000000) / (double)(1 + random_below(2) * 999) / 8);
   }
 
+  try_sized_strings();
   printf("%ld sentences match printf's\n", compared);
 }
