@@ -37,6 +37,7 @@ SPEC.md is silent on these. Each says what the library does today.
 - Where C leaves the look open, it's glibc's: `(nil)`, `(null)`, `-nan`, and the digits of `%a`.
 - Rule 6 has two exceptions. A sized string is printed past any zero bytes in it. And `%#g` follows
   the C standard where glibc doesn't, so 999999.5 is `1.00000e+06` and not `1.e+06`.
+- A sized string whose pointer is null is a null string, unless its size is 0, when it's an empty one.
 - A raw listing is one line of ASCII. Its strings are quoted and escaped, and its floats have up to
   17 digits.
 - An argument that can't be packed exactly, such as a `long double` or an `__int128`, doesn't compile.

@@ -16,7 +16,9 @@
 #define DEFERLOG_FORMAT(text, names) {DEFERLOG_LITERAL_(text), DEFERLOG_LITERAL_(names)}
 
 // An argument for %s whose size is known. It needs no zero byte, and saves the time to find one.
+// A null pointer gives a null string, or an empty one if the size is 0.
 static inline deferlog_Arg deferlog_sized_string(const void *data, size_t size) {
+  if (__builtin_expect(!data && size, 0)) return (deferlog_Arg){.kind = deferlog_Arg_null_string};
   return (deferlog_Arg){.kind = deferlog_Arg_string, .string = {data, size}};
 }
 
