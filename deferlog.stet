@@ -8,6 +8,7 @@ import ./prepared { prepare, raw }
 import ./reader
 import ./record { Arg, NoRoom }
 import ./rendered { FormatFault, Rendered }
+import ./rules/calls
 import ./rules/lines
 
 // An entry in the table of formats. A format's number is its position there. `names` has a name for
@@ -19,6 +20,20 @@ pub data Format { text: [u8], names: [u8] }
 // size. If the record is too big for the buffer, its longest strings are shortened. It fails, and
 // writes nothing, if even empty strings wouldn't fit.
 export fn pack(edit buffer: [u8], format_number: u32, args: [Arg]) -> Size fails NoRoom {
+  spec needed = 8 + 9 * args.size
+  claim fails == (buffer.size < needed)
+  claim if fails no_room { no_room.needed == needed and buffer == old buffer }
+  claim if succeeds {
+    result <= buffer.size
+      and buffer[result..] == (old buffer)[result..]
+      and record.is_record_of(buffer[..result], format_number, args)
+      and calls.is_largest_cap(buffer.load_le32(4), args, buffer.size - needed)
+  }
+
+  claim if succeeds and needed + args.sum(arg => arg.string_size()) <= buffer.size {
+    buffer.load_le32(4) == 0xffff_ffff
+  }
+
   claim never panics
   claim never allocates
   claim never frees
@@ -48,7 +63,15 @@ export fn render(packed: [u8], formats: [Format]) -> Rendered {
 }
 
 // Returns the number of a record's format, unless it's too short to have one.
-export fn format_number_of(packed: [u8]) -> u32? { (try record.open(packed)).0 }
+export fn format_number_of(packed: [u8]) -> u32? {
+  claim if result is some(number) {
+    packed.size >= 8 and number == packed.load_le32(0)
+  } else {
+    packed.size < 8
+  }
+
+  (try record.open(packed)).0
+}
 
 // This is `render` for a caller that has looked up the record's format. If there isn't one, pass a
 // format with no text.

@@ -17,7 +17,7 @@ import ./rules/sentences { needs_of, sentence_of }
 pub fn comes_back(take buffer: List<u8>, format_number: u32, args: [Arg]) -> ProofOnly<Bool> {
   claim result
 
-  size = record.pack(edit buffer, format_number, args) catch _ {
+  size = deferlog.pack(edit buffer, format_number, args) catch _ {
     return proof_only(buffer.size < 8 + 9 * args.size)
   }
 
@@ -74,7 +74,7 @@ pub fn short_call_is_pack(
   claim result
 
   proof record.sizes_of_args(call, numbers, strings, 0, 0, 0)
-  end = record.pack(edit buffer, u32.wrap(call), args) catch _ {
+  end = deferlog.pack(edit buffer, u32.wrap(call), args) catch _ {
     return size == 0 and after == buffer
   }
 

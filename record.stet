@@ -60,7 +60,7 @@ const max_cap = 0xffff_ffff
 pub fn pack(edit buffer: [u8], format_number: u32, args: [Arg]) -> Size fails NoRoom {
   // Strings never make it fail, and it writes nothing but the record.
   claim fails == (buffer.size < 8 + 9 * args.size)
-  claim if fails { buffer == old buffer }
+  claim if fails no_room { no_room.needed == 8 + 9 * args.size and buffer == old buffer }
   claim if succeeds {
     result <= buffer.size and buffer[result..] == (old buffer)[result..]
   }
