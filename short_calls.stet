@@ -206,36 +206,54 @@ const no_strings: [[u8]; 0] = []
 
 export fn pack_0_0(edit to: [u8], call: Call) -> Size {
   claim is_packed(old to, to, result, call, [], [])
+  claim never allocates
+  claim never frees
+  claim terminates
 
   pack_short(edit to, call, no_numbers, no_strings)
 }
 
 export fn pack_0_1(edit to: [u8], call: Call, a: u64) -> Size {
   claim is_packed(old to, to, result, call, [a], [])
+  claim never allocates
+  claim never frees
+  claim terminates
 
   pack_short(edit to, call, [a], no_strings)
 }
 
 export fn pack_0_2(edit to: [u8], call: Call, a: u64, b: u64) -> Size {
   claim is_packed(old to, to, result, call, [a, b], [])
+  claim never allocates
+  claim never frees
+  claim terminates
 
   pack_short(edit to, call, [a, b], no_strings)
 }
 
 export fn pack_0_3(edit to: [u8], call: Call, a: u64, b: u64, c: u64) -> Size {
   claim is_packed(old to, to, result, call, [a, b, c], [])
+  claim never allocates
+  claim never frees
+  claim terminates
 
   pack_short(edit to, call, [a, b, c], no_strings)
 }
 
 export fn pack_0_4(edit to: [u8], call: Call, a: u64, b: u64, c: u64, d: u64) -> Size {
   claim is_packed(old to, to, result, call, [a, b, c, d], [])
+  claim never allocates
+  claim never frees
+  claim terminates
 
   pack_short(edit to, call, [a, b, c, d], no_strings)
 }
 
 export fn pack_0_5(edit to: [u8], call: Call, a: u64, b: u64, c: u64, d: u64, e: u64) -> Size {
   claim is_packed(old to, to, result, call, [a, b, c, d, e], [])
+  claim never allocates
+  claim never frees
+  claim terminates
 
   pack_short(edit to, call, [a, b, c, d, e], no_strings)
 }
@@ -251,6 +269,9 @@ export fn pack_0_6(
   f: u64,
 ) -> Size {
   claim is_packed(old to, to, result, call, [a, b, c, d, e, f], [])
+  claim never allocates
+  claim never frees
+  claim terminates
 
   pack_short(edit to, call, [a, b, c, d, e, f], no_strings)
 }
@@ -267,6 +288,9 @@ export fn pack_0_7(
   g: u64,
 ) -> Size {
   claim is_packed(old to, to, result, call, [a, b, c, d, e, f, g], [])
+  claim never allocates
+  claim never frees
+  claim terminates
 
   pack_short(edit to, call, [a, b, c, d, e, f, g], no_strings)
 }
@@ -284,36 +308,54 @@ export fn pack_0_8(
   h: u64,
 ) -> Size {
   claim is_packed(old to, to, result, call, [a, b, c, d, e, f, g, h], [])
+  claim never allocates
+  claim never frees
+  claim terminates
 
   pack_short(edit to, call, [a, b, c, d, e, f, g, h], no_strings)
 }
 
 export fn pack_1_0(edit to: [u8], call: Call, s: [u8]) -> Size {
   claim is_packed(old to, to, result, call, [], [s])
+  claim never allocates
+  claim never frees
+  claim terminates
 
   pack_short(edit to, call, no_numbers, [s])
 }
 
 export fn pack_1_1(edit to: [u8], call: Call, s: [u8], a: u64) -> Size {
   claim is_packed(old to, to, result, call, [a], [s])
+  claim never allocates
+  claim never frees
+  claim terminates
 
   pack_short(edit to, call, [a], [s])
 }
 
 export fn pack_1_2(edit to: [u8], call: Call, s: [u8], a: u64, b: u64) -> Size {
   claim is_packed(old to, to, result, call, [a, b], [s])
+  claim never allocates
+  claim never frees
+  claim terminates
 
   pack_short(edit to, call, [a, b], [s])
 }
 
 export fn pack_1_3(edit to: [u8], call: Call, s: [u8], a: u64, b: u64, c: u64) -> Size {
   claim is_packed(old to, to, result, call, [a, b, c], [s])
+  claim never allocates
+  claim never frees
+  claim terminates
 
   pack_short(edit to, call, [a, b, c], [s])
 }
 
 export fn pack_1_4(edit to: [u8], call: Call, s: [u8], a: u64, b: u64, c: u64, d: u64) -> Size {
   claim is_packed(old to, to, result, call, [a, b, c, d], [s])
+  claim never allocates
+  claim never frees
+  claim terminates
 
   pack_short(edit to, call, [a, b, c, d], [s])
 }
@@ -329,6 +371,9 @@ export fn pack_1_5(
   e: u64,
 ) -> Size {
   claim is_packed(old to, to, result, call, [a, b, c, d, e], [s])
+  claim never allocates
+  claim never frees
+  claim terminates
 
   pack_short(edit to, call, [a, b, c, d, e], [s])
 }
@@ -345,6 +390,9 @@ export fn pack_1_6(
   f: u64,
 ) -> Size {
   claim is_packed(old to, to, result, call, [a, b, c, d, e, f], [s])
+  claim never allocates
+  claim never frees
+  claim terminates
 
   pack_short(edit to, call, [a, b, c, d, e, f], [s])
 }
@@ -362,30 +410,45 @@ export fn pack_1_7(
   g: u64,
 ) -> Size {
   claim is_packed(old to, to, result, call, [a, b, c, d, e, f, g], [s])
+  claim never allocates
+  claim never frees
+  claim terminates
 
   pack_short(edit to, call, [a, b, c, d, e, f, g], [s])
 }
 
 export fn pack_2_0(edit to: [u8], call: Call, s: [u8], t: [u8]) -> Size {
   claim is_packed(old to, to, result, call, [], [s, t])
+  claim never allocates
+  claim never frees
+  claim terminates
 
   pack_short(edit to, call, no_numbers, [s, t])
 }
 
 export fn pack_2_1(edit to: [u8], call: Call, s: [u8], t: [u8], a: u64) -> Size {
   claim is_packed(old to, to, result, call, [a], [s, t])
+  claim never allocates
+  claim never frees
+  claim terminates
 
   pack_short(edit to, call, [a], [s, t])
 }
 
 export fn pack_2_2(edit to: [u8], call: Call, s: [u8], t: [u8], a: u64, b: u64) -> Size {
   claim is_packed(old to, to, result, call, [a, b], [s, t])
+  claim never allocates
+  claim never frees
+  claim terminates
 
   pack_short(edit to, call, [a, b], [s, t])
 }
 
 export fn pack_2_3(edit to: [u8], call: Call, s: [u8], t: [u8], a: u64, b: u64, c: u64) -> Size {
   claim is_packed(old to, to, result, call, [a, b, c], [s, t])
+  claim never allocates
+  claim never frees
+  claim terminates
 
   pack_short(edit to, call, [a, b, c], [s, t])
 }
@@ -401,6 +464,9 @@ export fn pack_2_4(
   d: u64,
 ) -> Size {
   claim is_packed(old to, to, result, call, [a, b, c, d], [s, t])
+  claim never allocates
+  claim never frees
+  claim terminates
 
   pack_short(edit to, call, [a, b, c, d], [s, t])
 }
@@ -417,6 +483,9 @@ export fn pack_2_5(
   e: u64,
 ) -> Size {
   claim is_packed(old to, to, result, call, [a, b, c, d, e], [s, t])
+  claim never allocates
+  claim never frees
+  claim terminates
 
   pack_short(edit to, call, [a, b, c, d, e], [s, t])
 }
@@ -434,24 +503,36 @@ export fn pack_2_6(
   f: u64,
 ) -> Size {
   claim is_packed(old to, to, result, call, [a, b, c, d, e, f], [s, t])
+  claim never allocates
+  claim never frees
+  claim terminates
 
   pack_short(edit to, call, [a, b, c, d, e, f], [s, t])
 }
 
 export fn pack_3_0(edit to: [u8], call: Call, s: [u8], t: [u8], u: [u8]) -> Size {
   claim is_packed(old to, to, result, call, [], [s, t, u])
+  claim never allocates
+  claim never frees
+  claim terminates
 
   pack_short(edit to, call, no_numbers, [s, t, u])
 }
 
 export fn pack_3_1(edit to: [u8], call: Call, s: [u8], t: [u8], u: [u8], a: u64) -> Size {
   claim is_packed(old to, to, result, call, [a], [s, t, u])
+  claim never allocates
+  claim never frees
+  claim terminates
 
   pack_short(edit to, call, [a], [s, t, u])
 }
 
 export fn pack_3_2(edit to: [u8], call: Call, s: [u8], t: [u8], u: [u8], a: u64, b: u64) -> Size {
   claim is_packed(old to, to, result, call, [a, b], [s, t, u])
+  claim never allocates
+  claim never frees
+  claim terminates
 
   pack_short(edit to, call, [a, b], [s, t, u])
 }
@@ -467,6 +548,9 @@ export fn pack_3_3(
   c: u64,
 ) -> Size {
   claim is_packed(old to, to, result, call, [a, b, c], [s, t, u])
+  claim never allocates
+  claim never frees
+  claim terminates
 
   pack_short(edit to, call, [a, b, c], [s, t, u])
 }
@@ -483,6 +567,9 @@ export fn pack_3_4(
   d: u64,
 ) -> Size {
   claim is_packed(old to, to, result, call, [a, b, c, d], [s, t, u])
+  claim never allocates
+  claim never frees
+  claim terminates
 
   pack_short(edit to, call, [a, b, c, d], [s, t, u])
 }
@@ -500,6 +587,9 @@ export fn pack_3_5(
   e: u64,
 ) -> Size {
   claim is_packed(old to, to, result, call, [a, b, c, d, e], [s, t, u])
+  claim never allocates
+  claim never frees
+  claim terminates
 
   pack_short(edit to, call, [a, b, c, d, e], [s, t, u])
 }

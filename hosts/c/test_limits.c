@@ -102,8 +102,9 @@ static void on_malloc(const volatile void *block, size_t size) { (void)block, (v
 static void on_free(const volatile void *block) { (void)block, heap_uses++; }
 
 static void *pack_first_record(void *unused) {
-  uint8_t record[40];
+  uint8_t record[40], long_record[50];
   int before = heap_uses;
+  CHECK(DEFERLOG_PACK(long_record, sizeof long_record, 0, "four", "strings", "go to", "deferlog_pack").kind == deferlog_IntOrNoRoom_ok);
   deferlog_IntOrNoRoom packed = DEFERLOG_PACK(record, sizeof record, 0, 1, 2.5, "too long to fit");
   CHECK(heap_uses == before);
 
