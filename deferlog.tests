@@ -22,6 +22,15 @@ test "the sentence shows where a string was shortened" {
   expect render(bytes, [entry("%s is %s (%d)")]).text == "/var/lib/[...17 bytes cut] is busy (16)"
 }
 
+test "a cut keeps each character that fits, and no part of another" (start: Str) {
+  text = start.first_bytes(40) + "é€🍁"
+  for room in 0..text.size {
+    kept = text.first_bytes(room)
+    rendered = render(packed(17 + room, 0, [:string(text.bytes)]), [entry("%s")])
+    expect rendered.text.starts_with("{kept}[...{text.size - kept.size} byte")
+  }
+}
+
 test "a record that disagrees is listed, with every value exact" {
   args: List<Arg> = [
     :signed(Int.min_value()),
