@@ -108,8 +108,7 @@ spec fn is_start(call: Call, count: Int, i: Int, j: Int) -> Bool {
 
 pub proof fn sizes_of_args(call: Call, numbers: [u64], strings: [[u8]], i: Int, j: Int, cap: Int) {
   require 0 <= i <= numbers.size <= 8, 0 <= j <= strings.size <= 3, cap >= 0
-  require calls.suits(call, numbers.size, strings),
-    every string in strings { string.size <= 1 << 48 }
+  require calls.suits(call, numbers.size, strings)
   decreases 11 - i - j
 
   spec args = calls.args_from(call, numbers, strings, i, j)
@@ -134,8 +133,7 @@ proof fn placed_args(
   cap: u32,
 ) {
   require 0 <= i <= numbers.size <= 8, is_start(call, strings.size, i, j)
-  require calls.suits(call, numbers.size, strings),
-    every string in strings { string.size <= 1 << 48 }
+  require calls.suits(call, numbers.size, strings)
   require has_numbers(bytes, call, numbers, strings, numbers.size, cap),
     has_strings(bytes, call, strings, strings.size, cap)
   require offset(strings, numbers.size, strings.size, cap) <= bytes.size

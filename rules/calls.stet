@@ -71,7 +71,7 @@ pub spec fn number_arg(call: u64, i: Int, word: u64) -> Arg {
 pub spec fn string_arg(call: u64, j: Int, bytes: [u8]) -> Arg {
   require 0 <= j < 3
 
-  if is_null(call, j) or bytes.size > 1 << 48 { :null_string } else { :string(bytes) }
+  if is_null(call, j) { :null_string } else { :string(bytes) }
 }
 
 // How many numbers come before string `j`.
