@@ -5,15 +5,32 @@ SPEC.md is silent on these. Each says what the library does today.
 
 - **Does `%x` agree with a negative number, or `%d` with one that needs 64 bits?** No. printf would
   show some other number than the one that was logged, so the record gets a raw listing, which has
-  the exact value. To log a signed number's bits, cast it to an unsigned type.
+  the exact value. To log a signed number's bits, cast it to an unsigned type. That goes for
+  `%02hhx` of a negative `char` too, though C defines it. The alternative is to wrap as printf does.
 - **Where do the values' names come from?** From a list beside each format in the table, so that the
   formats themselves stay plain printf.
 - **Is a string's cut shown if the precision, as in `%.3s`, would have hidden the lost bytes anyway?**
   Yes, always.
+- **Should a log call that's given impossible memory fail, and not abort?** The process aborts if a
+  string overlaps the buffer, or if a size is negative, as a failed `read`'s is. Stet's generated code
+  does that. The macro could test first, but its result would need a failure other than NoRoom.
+- **Should every `char *` be read to its zero byte?** It is, however small the buffer, so that a cut's
+  count is exact. So one with no zero can crash the call, even under `%.*s` or `%p`, where printf is
+  safe. Stopping at the buffer's size would bound the time and lose the count, and could still crash.
+  Only giving the macro the format would cure it.
+- **Is an `unsigned char *`, a `signed char *` or a `volatile char *` a string?** No, it's an address,
+  so `%s` gives a raw listing without the text. The alternative would call `strlen` on binary buffers
+  and device memory that are logged for `%p`.
+- **Should a record have a checksum?** It has none, so a changed bit can give a wrong sentence, and
+  8 bytes of zeros read as a call of format 0 with no arguments. Leaving entry 0 of the table empty
+  avoids the second. A checksum would cost time in the loop, and change the record's bytes.
+- **Should a sentence escape its strings?** It doesn't, as printf doesn't. So a logged string can begin
+  a new line, or imitate a listing or a cut's mark.
 
 ## What must always hold
 1. Logging never upsets my control loop. Packing doesn't allocate, crash or hang, and it writes only
-   inside the buffer that I gave it.
+   inside the buffer that I gave it. My part is to pass true sizes, to end each `char *` with a zero
+   byte, and to keep my strings out of that buffer.
 2. I get back what I logged. Only strings are ever shortened, and only when the record is too big.
 3. If a string was shortened, the text shows me where.
 4. Every 64-bit integer prints exactly.
@@ -35,8 +52,11 @@ SPEC.md is silent on these. Each says what the library does today.
   toward the precision.
 - Text is in the C locale, so the decimal mark is a point and the flag `'` does nothing.
 - Where C leaves the look open, it's glibc's: `(nil)`, `(null)`, `-nan`, and the digits of `%a`.
-- Rule 6 has two exceptions. A sized string is printed past any zero bytes in it. And `%#g` follows
-  the C standard where glibc doesn't, so 999999.5 is `1.00000e+06` and not `1.e+06`.
+- Rule 6 has three exceptions. A sized string or a format is printed past any zero bytes in it. A
+  double is rounded to the nearest, whatever `fesetround` has set. And `%#g` follows the C standard
+  where glibc doesn't, so 999999.5 is `1.00000e+06` and not `1.e+06`.
+- As with printf, a string is read only after all of the call's arguments have been evaluated.
+- A format's number is a `uint32_t`, so C keeps just the low 32 bits of a wider one.
 - A sized string whose pointer is null is a null string, unless its size is 0, when it's an empty one.
 - A raw listing is one line of ASCII. Its strings are quoted and escaped, and its floats have up to
   17 digits.

@@ -52,7 +52,8 @@ values too. out/deferlog.h documents each type and function.
 - `DEFERLOG_PACK` takes up to 16 arguments, and `deferlog_pack` takes an array of any length.
 - **The macro calls `strlen` on each `char *`,** since it doesn't see the format. For bytes that
   have no zero after them, even under `%.*s`, pass `deferlog_sized_string(data, size)`.
-- The buffer mustn't overlap the arguments or their strings. If it does, the process aborts.
+- The buffer mustn't overlap the arguments or their strings, and a size mustn't be negative, as a
+  failed `read`'s is. Otherwise the process aborts.
 - The macro is quickest with up to eight arguments and three strings, and with the optimizer on. It
   then calls one of the exports named `deferlog_pack_S_N`, which are only there for it.
 
@@ -102,7 +103,8 @@ hosts/c/bench.c repeats one call at a time. There, packing takes 2 to 30 ns, and
 
 ## What's proved
 rules/ says what the answers have to be, in functions that are only for claims. These are proved of
-the code that's in the built library. Running out of memory would still abort the process.
+the code that's in the built library, if C passes it true sizes and a buffer that overlaps nothing.
+Running out of memory would still abort the process.
 
 **Packing,** by `deferlog_pack` and by each export that the macro calls:
 - It never allocates, panics or loops forever, and changes no byte past the size that it returns.
@@ -110,8 +112,8 @@ the code that's in the built library. Running out of memory would still abort th
   refuses a `call` word that doesn't suit its values.
 - The record holds the format's number and every number, bit for bit and in order. A string is there
   as its start and an exact count of the rest. It's whole if the record fitted and it's under 4 GiB,
-  and otherwise the strings are cut to the largest length that fits, less any part of a character.
-  A reader gets all of that back.
+  and otherwise the strings are cut to the largest length that fits. A reader gets all of that back,
+  except that up to 3 more bytes of a cut string may count as cut.
 - Those exports leave just the bytes that `deferlog_pack` would for the same arguments.
 
 **Rendering,** by `deferlog_render`, `deferlog_render_by` and a `deferlog_Reader`, for any bytes and
@@ -140,7 +142,7 @@ any table, and whatever that reader rendered before:
 - The digits of a double, in the same two ways.
 - The wording of a listing's reason, that a listing is one line of ASCII, and that a cut doesn't split
   a character.
-- The C side: that the macro gives each argument its type and passes it to the right export, and that
-  `deferlog_render` in deferlog_macros.h picks the record's entry.
+- The C side: that the macro gives each argument its type and each string its size, and passes them to
+  the right export, and that `deferlog_render` in deferlog_macros.h picks the record's entry.
 - The macros and the generated C, under the address and undefined-behavior sanitizers, with damaged
   records, a 5 GB string, 100,000 arguments and several threads. test/hosts.sh runs these.
