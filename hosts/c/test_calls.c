@@ -1,13 +1,42 @@
 // Tests the macros, and what passes between C and the library.
+#include <sys/types.h>
+
 #include "check.h"
 
-#define EXPECT(expected, format, ...)                                                           \
-  do {                                                                                          \
-    uint8_t record[256];                                                                        \
-    deferlog_Rendered got = render_as(format, record, DEFERLOG_PACK(record, 256, __VA_ARGS__)); \
-    CHECK(has_text(&got, expected, sizeof(expected) - 1));                                      \
-    deferlog_drop_Rendered(&got);                                                               \
+// A reader has to give the same text as deferlog_render.
+static void expect_text(const char *expected, size_t size, const char *text, const void *record, deferlog_IntOrNoRoom packed) {
+  deferlog_Rendered got = render_as(text, record, packed);
+  CHECK(has_text(&got, expected, size));
+
+  deferlog_Format format = {.text = {(const uint8_t *)text, strlen(text)}};
+  deferlog_Reader reader;
+  deferlog_Reader_new((deferlog_FormatSlice){&format, 1}, &reader);
+  deferlog_Reader_render(&reader, (deferlog_Bytes){record, (size_t)packed.ok});
+  deferlog_Line line = deferlog_Reader_line(&reader);
+  CHECK(line.outcome.kind == got.outcome.kind && has_text(&got, (const char *)line.text.data, line.text.size));
+  deferlog_drop_Reader(&reader), deferlog_drop_Rendered(&got);
+}
+
+#define EXPECT(expected, format, ...)                                                                     \
+  do {                                                                                                    \
+    uint8_t record[256];                                                                                  \
+    expect_text(expected, sizeof(expected) - 1, format, record, DEFERLOG_PACK(record, 256, __VA_ARGS__)); \
   } while (0)
+
+// The call fails and leaves all of `array` as it was. A refusal is a failure that needs 0 bytes.
+#define EXPECT_NO_ROOM(size, array, call)                                                   \
+  do {                                                                                      \
+    uint8_t before[sizeof(array)];                                                          \
+    memcpy(before, array, sizeof before);                                                   \
+    deferlog_IntOrNoRoom failure = call;                                                    \
+    CHECK(failure.kind == deferlog_IntOrNoRoom_failed && failure.failed.needed == (size));  \
+    CHECK(memcmp(before, array, sizeof before) == 0);                                       \
+  } while (0)
+#define EXPECT_REFUSED(array, call) EXPECT_NO_ROOM(0, array, call)
+
+static deferlog_IntOrNoRoom pack_array(void *buffer, size_t size, const deferlog_Arg *args, size_t count) {
+  return deferlog_pack((deferlog_MutableBytes){buffer, size}, 0, (deferlog_ArgSlice){args, count});
+}
 
 static void each_c_type_is_tagged(void) {
   enum { idle, busy } state = busy;
@@ -45,10 +74,54 @@ static void a_sized_string_may_be_null(void) { EXPECT("(null) 7", "%s %d", 0, de
 
 static void latin1_passes_through(void) { EXPECT("arr\xeat\xe9 \xe0", "arr\xeat\xe9 %s", 0, "\xe0"); }
 
-static void a_small_buffer_is_refused(void) {
+static void a_small_buffer_has_no_room(void) {
   deferlog_IntOrNoRoom packed = DEFERLOG_PACK(NULL, 0, 0, 1, "text");
   CHECK(packed.kind == deferlog_IntOrNoRoom_failed);
   CHECK(packed.failed.needed == deferlog_header_size + 2 * deferlog_arg_size);
+}
+
+static void a_failed_read_is_a_null_string(void) {
+  uint8_t record[64];
+  char buf[] = "stale";
+  deferlog_IntOrNoRoom packed = DEFERLOG_PACK(record, sizeof record, 0, deferlog_sized_string(buf, (ssize_t)-1), 5);
+  CHECK(packed.ok == 26);
+  expect_text("got (null), errno 5", 19, "got %s, errno %d", record, packed);
+
+  deferlog_Rendered got = render_as("got %s, errno %d", record, packed);
+  CHECK(got.values.data[0].value.kind == deferlog_Value_null_string);
+  deferlog_drop_Rendered(&got);
+}
+
+static void a_buffer_of_negative_size_has_no_room(void) {
+  uint8_t record[64] = "untouched";
+  EXPECT_NO_ROOM(17, record, DEFERLOG_PACK(record, -8, 0, 1));
+  EXPECT_NO_ROOM(17, record, pack_array(record, -8, &(deferlog_Arg){deferlog_Arg_signed, {1}}, 1));
+}
+
+static void impossible_arguments_are_refused(void) {
+  uint8_t record[64] = "untouched";
+  deferlog_Arg args[] = {
+      {deferlog_Arg_string, .string = {(const uint8_t *)"belt", -1}},
+      {deferlog_Arg_string, .string = {NULL, 16}},
+      {deferlog_Arg_null_string + 1, {0}},
+  };
+  for (size_t i = 0; i < COUNT(args); i++) {
+    EXPECT_REFUSED(record, DEFERLOG_PACK(record, sizeof record, 0, args[i], 5));
+    EXPECT_REFUSED(record, pack_array(record, sizeof record, &args[i], 1));
+  }
+
+  EXPECT_REFUSED(record, pack_array(record, sizeof record, args, -1));
+  EXPECT_REFUSED(record, pack_array(record, sizeof record, NULL, 1));
+}
+
+// Only the start of each half is touched, and the larger thing comes second so that they're apart.
+static void a_size_is_negative_from_2_to_the_48(void) {
+  size_t largest = ((size_t)1 << 48) - 1;
+  uint8_t memory[128] = "";
+  CHECK(DEFERLOG_PACK(memory + 64, largest, 0, 1).ok == 17);
+  CHECK(DEFERLOG_PACK(memory, 64, 0, deferlog_sized_string(memory + 64, largest)).ok == 64);
+  EXPECT_NO_ROOM(17, memory, DEFERLOG_PACK(memory + 64, largest + 1, 0, 1));
+  EXPECT("(null)", "%s", 0, deferlog_sized_string(memory, largest + 1));
 }
 
 static void named_values_outlive_their_record(void) {
@@ -109,7 +182,11 @@ int main(void) {
   a_later_argument_may_fill_a_string();
   a_sized_string_may_be_null();
   latin1_passes_through();
-  a_small_buffer_is_refused();
+  a_small_buffer_has_no_room();
+  a_failed_read_is_a_null_string();
+  a_buffer_of_negative_size_has_no_room();
+  impossible_arguments_are_refused();
+  a_size_is_negative_from_2_to_the_48();
   named_values_outlive_their_record();
   the_macro_renders_as_the_function_does();
   a_line_outlives_its_record_and_table();
