@@ -11,9 +11,8 @@ SPEC.md is silent on these. Each says what the library does today.
   formats themselves stay plain printf.
 - **Is a string's cut shown if the precision, as in `%.3s`, would have hidden the lost bytes anyway?**
   Yes, always.
-- **Should a log call that's given impossible memory fail, and not abort?** The process aborts if a
-  string overlaps the buffer, or if a size is negative, as a failed `read`'s is. Stet's generated code
-  does that. The macro could test first, but its result would need a failure other than NoRoom.
+- **Is an array of negative size refused even if the buffer has no room?** Yes. Otherwise no room comes
+  first, but here there's no count of arguments from which to work out `needed`.
 - **Should every `char *` be read to its zero byte?** It is, however small the buffer, so that a cut's
   count is exact. So one with no zero can crash the call, even under `%.*s` or `%p`, where printf is
   safe. Stopping at the buffer's size would bound the time and lose the count, and could still crash.
@@ -29,8 +28,8 @@ SPEC.md is silent on these. Each says what the library does today.
 
 ## What must always hold
 1. Logging never upsets my control loop. Packing doesn't allocate, crash or hang, and it writes only
-   inside the buffer that I gave it. My part is to pass true sizes, to end each `char *` with a zero
-   byte, and to keep my strings out of that buffer.
+   inside the buffer that I gave it. My part is to end each `char *` with a zero byte, and to keep my
+   strings out of that buffer.
 2. I get back what I logged. Only strings are ever shortened, and only when the record is too big.
 3. If a string was shortened, the text shows me where.
 4. Every 64-bit integer prints exactly.
@@ -57,6 +56,7 @@ SPEC.md is silent on these. Each says what the library does today.
   where glibc doesn't, so 999999.5 is `1.00000e+06` and not `1.e+06`.
 - As with printf, a string is read only after all of the call's arguments have been evaluated.
 - A format's number is a `uint32_t`, so C keeps just the low 32 bits of a wider one.
+- A buffer whose pointer is null is refused, unless its size leaves no room.
 - A sized string whose pointer is null is a null string, unless its size is 0, when it's an empty one.
 - A raw listing is one line of ASCII. Its strings are quoted and escaped, and its floats have up to
   17 digits.

@@ -48,12 +48,20 @@ values too. out/deferlog.h documents each type and function.
 ## Packing
 - A record takes 8 bytes, 9 more for each argument, and its strings. The buffer's size is its bound.
 - If it's too big, the longest strings are cut to one length, the largest that fits. A UTF-8
-  character is never split. If even empty strings wouldn't fit, the call fails and writes nothing.
+  character is never split. If even empty strings wouldn't fit, the call fails for no room.
 - `DEFERLOG_PACK` takes up to 16 arguments, and `deferlog_pack` takes an array of any length.
 - **The macro calls `strlen` on each `char *`,** since it doesn't see the format. For bytes that
   have no zero after them, even under `%.*s`, pass `deferlog_sized_string(data, size)`.
-- The buffer mustn't overlap the arguments or their strings, and a size mustn't be negative, as a
-  failed `read`'s is. Otherwise the process aborts.
+- A sized string whose size is negative, as a failed `read`'s is, is logged as a null string. A buffer
+  whose size is negative has no room. Any size from 2^48 up counts as negative.
+- A call is *refused* if a `deferlog_Arg` or an array that you filled in has a negative size, a null
+  pointer with a size above 0, or an unknown `kind`.
+- A call that fails writes nothing, and its `kind` is `deferlog_IntOrNoRoom_failed`. If there's no room,
+  `failed.needed` is the smallest size that would do. After a refusal it's 0, which
+  `deferlog_is_refused(packed)` tests. If both apply, it's no room.
+- **Include deferlog_macros.h in each file that logs,** even by `deferlog_pack`. It makes those tests,
+  and with deferlog.h alone, such a call aborts the process.
+- The buffer mustn't overlap the arguments or their strings. Otherwise the process aborts.
 - The macro is quickest with up to eight arguments and three strings, and with the optimizer on. It
   then calls one of the exports named `deferlog_pack_S_N`, which are only there for it.
 

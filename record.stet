@@ -38,7 +38,7 @@ pub data KeptString { bytes: List<u8>, cut: u64 }
 pub data Unpacked { format_number: u32, values: List<Value> }
 
 // The buffer can't hold the record, even with its strings emptied. `needed` is the smallest size
-// that would do.
+// that would do. deferlog_macros.h also fails with this when it refuses a call, and then it's 0.
 pub data NoRoom { needed: Int }
 
 // What a record takes before its first argument.

@@ -15,11 +15,20 @@
 // An entry in a table of formats, from two string literals.
 #define DEFERLOG_FORMAT(text, names) {DEFERLOG_LITERAL_(text), DEFERLOG_LITERAL_(names)}
 
+// The library takes no size above this. A larger one counts as negative, as -1 is in a size_t.
+#define DEFERLOG_MAX_SIZE (((size_t)1 << 48) - 1)
+
 // An argument for %s whose size is known. It needs no zero byte, and saves the time to find one.
-// A null pointer gives a null string, or an empty one if the size is 0.
+// A negative size gives a null string. So does a null pointer, unless the size is 0.
 static inline deferlog_Arg deferlog_sized_string(const void *data, size_t size) {
-  if (__builtin_expect(!data && size, 0)) return (deferlog_Arg){.kind = deferlog_Arg_null_string};
+  if (__builtin_expect(size > DEFERLOG_MAX_SIZE || (!data && size), 0)) return (deferlog_Arg){.kind = deferlog_Arg_null_string};
   return (deferlog_Arg){.kind = deferlog_Arg_string, .string = {data, size}};
+}
+
+// Whether a log call failed for the memory that it was given, and not for lack of room. No size of
+// buffer would help, so its `failed.needed` is 0.
+static inline bool deferlog_is_refused(deferlog_IntOrNoRoom packed) {
+  return packed.kind == deferlog_IntOrNoRoom_failed && packed.failed.needed == 0;
 }
 
 // The double that a value's `float_bits` stand for.
@@ -47,6 +56,36 @@ static inline deferlog_Rendered deferlog_render_(deferlog_Bytes packed, deferlog
 #else
 #define DEFERLOG_INLINE_ static inline
 #endif
+
+// The functions in deferlog.h abort if they're given impossible memory, so a log call tests it first.
+DEFERLOG_INLINE_ deferlog_IntOrNoRoom deferlog_failure_(size_t needed) {
+  return (deferlog_IntOrNoRoom){deferlog_IntOrNoRoom_failed, {.failed = {(int64_t)needed}}};
+}
+
+DEFERLOG_INLINE_ bool deferlog_has_room_(deferlog_MutableBytes to, size_t needed) {
+  return __builtin_expect(needed <= to.size && to.size <= DEFERLOG_MAX_SIZE, 1);
+}
+
+DEFERLOG_INLINE_ bool deferlog_can_read_(deferlog_Bytes from) {
+  return __builtin_expect(from.size <= DEFERLOG_MAX_SIZE && (from.data || !from.size), 1);
+}
+
+static inline deferlog_IntOrNoRoom deferlog_pack_(deferlog_MutableBytes to, uint32_t number, deferlog_ArgSlice args) {
+  if (args.size > DEFERLOG_MAX_SIZE) return deferlog_failure_(0);
+
+  size_t needed = deferlog_header_size + deferlog_arg_size * args.size;
+  if (!deferlog_has_room_(to, needed)) return deferlog_failure_(needed);
+  if (!to.data || (!args.data && args.size)) return deferlog_failure_(0);
+  for (size_t i = 0; i < args.size; i++) {
+    const deferlog_Arg *arg = &args.data[i];
+    if (arg->kind > deferlog_Arg_null_string) return deferlog_failure_(0);
+    if (arg->kind == deferlog_Arg_string && !deferlog_can_read_(arg->string)) return deferlog_failure_(0);
+  }
+  return deferlog_pack(to, number, args);
+}
+
+// This has no parameters, so that it also covers a pointer to the function.
+#define deferlog_pack deferlog_pack_
 
 // An argument, and whether its C type says that it's a number, or a string that ends at a zero byte.
 // A null string has no bytes.
@@ -136,7 +175,9 @@ DEFERLOG_INLINE_ deferlog_Split_ deferlog_split_(uint32_t number, const deferlog
     uint64_t n[count + 1] = {0};                                                                     \
     deferlog_Split_ v = deferlog_split_(number, typed, count, n);                                    \
     if (!v.is_short) return deferlog_pack_any_(to, number, typed, count);                            \
-    if (to.size < needed) return (deferlog_IntOrNoRoom){deferlog_IntOrNoRoom_failed, {.failed = {needed}}}; \
+    if (!deferlog_has_room_(to, needed)) return deferlog_failure_(needed);                           \
+    if (!to.data || !deferlog_can_read_(v.s) || !deferlog_can_read_(v.t) || !deferlog_can_read_(v.u)) \
+      return deferlog_failure_(0);                                                                   \
     return (deferlog_IntOrNoRoom){deferlog_IntOrNoRoom_ok, {.ok = __VA_ARGS__}};                     \
   }
 #define DEFERLOG_LONG_(count)                                                                        \

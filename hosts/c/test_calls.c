@@ -30,6 +30,7 @@ static void expect_text(const char *expected, size_t size, const char *text, con
     memcpy(before, array, sizeof before);                                                   \
     deferlog_IntOrNoRoom failure = call;                                                    \
     CHECK(failure.kind == deferlog_IntOrNoRoom_failed && failure.failed.needed == (size));  \
+    CHECK(deferlog_is_refused(failure) == ((size) == 0));                                   \
     CHECK(memcmp(before, array, sizeof before) == 0);                                       \
   } while (0)
 #define EXPECT_REFUSED(array, call) EXPECT_NO_ROOM(0, array, call)
@@ -84,7 +85,7 @@ static void a_failed_read_is_a_null_string(void) {
   uint8_t record[64];
   char buf[] = "stale";
   deferlog_IntOrNoRoom packed = DEFERLOG_PACK(record, sizeof record, 0, deferlog_sized_string(buf, (ssize_t)-1), 5);
-  CHECK(packed.ok == 26);
+  CHECK(packed.ok == 26 && !deferlog_is_refused(packed));
   expect_text("got (null), errno 5", 19, "got %s, errno %d", record, packed);
 
   deferlog_Rendered got = render_as("got %s, errno %d", record, packed);
