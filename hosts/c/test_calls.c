@@ -125,6 +125,35 @@ static void a_size_is_negative_from_2_to_the_48(void) {
   EXPECT("(null)", "%s", 0, deferlog_sized_string(memory, largest + 1));
 }
 
+static void a_string_inside_the_buffer_is_refused(void) {
+  char slot[64] = "", large[256] = "";
+  strcpy(slot + 40, "belt"), strcpy(large + 40, "belt");
+  EXPECT_REFUSED(slot, DEFERLOG_PACK(slot, sizeof slot, 0, slot + 40));
+  EXPECT_REFUSED(large, DEFERLOG_PACK(large, sizeof large, 0, 1, 2, 3, 4, 5, 6, 7, 8, 9, 10, 11, large + 40));
+
+  strcpy(slot + 4, "belt");
+  EXPECT_NO_ROOM(17, slot, DEFERLOG_PACK(slot, 16, 0, slot + 4));
+}
+
+static void a_string_may_border_the_buffer_or_be_empty(void) {
+  char slot[64] = "";
+  strcpy(slot + 40, "belt");
+  deferlog_IntOrNoRoom packed = DEFERLOG_PACK(slot, 40, 0, slot + 40);
+  CHECK(packed.ok == 21);
+  expect_text("belt", 4, "%s", slot, packed);
+  expect_text("[]", 2, "[%s]", slot, DEFERLOG_PACK(slot, 40, 0, slot + 30));
+
+  // The string's zero byte is the buffer's first.
+  strcpy(slot, "belt");
+  expect_text("belt", 4, "%s", slot + 4, DEFERLOG_PACK(slot + 4, 60, 0, slot));
+}
+
+static void an_array_inside_the_buffer_is_refused(void) {
+  static deferlog_Arg args[4] = {[3] = {deferlog_Arg_signed, {7}}};
+  EXPECT_REFUSED(args, pack_array(args, sizeof args, &args[3], 1));
+  expect_text("7", 1, "%d", args, pack_array(args, 3 * sizeof *args, &args[3], 1));
+}
+
 static void named_values_outlive_their_record(void) {
   static const deferlog_Format formats[] = {[1] = DEFERLOG_FORMAT("%s %.0f", "part, volts")};
   CHECK(deferlog_find_fault(&formats[0]).value.kind == deferlog_FormatFault_missing);
@@ -188,6 +217,9 @@ int main(void) {
   a_buffer_of_negative_size_has_no_room();
   impossible_arguments_are_refused();
   a_size_is_negative_from_2_to_the_48();
+  a_string_inside_the_buffer_is_refused();
+  a_string_may_border_the_buffer_or_be_empty();
+  an_array_inside_the_buffer_is_refused();
   named_values_outlive_their_record();
   the_macro_renders_as_the_function_does();
   a_line_outlives_its_record_and_table();
