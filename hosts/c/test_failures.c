@@ -9,8 +9,8 @@ static deferlog_IntOrNoRoom proved_pack(deferlog_MutableBytes buffer, deferlog_A
 
 #include "check.h"
 
-// A call's buffer and strings are in `memory`, which begins each call as `before`.
-static struct { uint8_t bytes[1024]; } memory, before;
+// A call's buffer, strings and array are anywhere in `memory`, which holds `before` as it's made.
+static union { uint8_t bytes[1200]; deferlog_Arg args[50]; } memory, before, letters;
 static deferlog_MutableBytes buffer;
 static deferlog_Arg args[16];
 
@@ -20,11 +20,15 @@ static size_t any_negative_size(void) {
   return (size_t[]){-1, -1 - random_below(200), (size_t)1 << 48, (size_t)1 << (48 + random_below(16)), INT64_MAX}[random_below(5)];
 }
 
-static const uint8_t *any_start(void) { return memory.bytes + 512 + random_below(400); }
+// Where something of `size` bytes begins. It's often within a byte of bordering the buffer.
+static const uint8_t *any_start(size_t size) {
+  if (!buffer.data || (size | buffer.size) > 255 || !one_in(3)) return memory.bytes + random_below(1100);
+  return (one_in(2) ? buffer.data - size : buffer.data + buffer.size) + random_below(3) - 1;
+}
 
 static void begin_call(void) {
-  memory = before;
-  buffer.data = one_in(40) ? NULL : memory.bytes + random_below(200);
+  memory = before = letters;
+  buffer.data = one_in(40) ? NULL : memory.bytes + 200 + random_below(400);
   buffer.size = one_in(20) ? any_negative_size() : random_below(250);
 }
 
@@ -32,15 +36,15 @@ static void begin_call(void) {
 static int64_t n(int i) { return (args[i] = (deferlog_Arg){deferlog_Arg_signed, {(int64_t)random_bits()}}).signed_; }
 
 static const char *s(int i) {
-  const uint8_t *text = any_start();
+  const uint8_t *text = any_start(random_below(8));
   args[i] = (deferlog_Arg){deferlog_Arg_string, .string = {text, strlen((const char *)text)}};
   return (const char *)text;
 }
 
 static deferlog_Arg x(int i) {
   uint8_t kind = one_in(4) ? (uint8_t)random_below(one_in(4) ? 256 : 7) : deferlog_Arg_string;
-  deferlog_Bytes string = {one_in(20) ? NULL : any_start(), one_in(20) ? any_negative_size() : random_below(one_in(2) ? 3 : 40)};
-  return args[i] = (deferlog_Arg){kind, .string = string};
+  size_t size = one_in(20) ? any_negative_size() : random_below(one_in(2) ? 3 : 100);
+  return args[i] = (deferlog_Arg){kind, .string = {one_in(20) ? NULL : any_start(size), size}};
 }
 
 // ---- What has to happen. ----
@@ -49,16 +53,26 @@ typedef enum { PACKED, NO_ROOM, REFUSED } Verdict;
 
 static bool is_negative(size_t size) { return size >= 281474976710656; }
 
+static bool shares_a_byte_with_buffer(const void *start, size_t size) {
+  for (size_t i = 0; i < size; i++) {
+    const uint8_t *byte = (const uint8_t *)start + i;
+    if (buffer.data <= byte && byte < buffer.data + buffer.size) return true;
+  }
+  return false;
+}
+
 static Verdict verdict_on(deferlog_ArgSlice list) {
   if (is_negative(list.size)) return REFUSED;
   if (is_negative(buffer.size) || buffer.size < 8 + 9 * list.size) return NO_ROOM;
   if (buffer.data == NULL || (list.data == NULL && list.size > 0)) return REFUSED;
+  if (shares_a_byte_with_buffer(list.data, list.size * sizeof *list.data)) return REFUSED;
 
   for (size_t i = 0; i < list.size; i++) {
     deferlog_Arg arg = list.data[i];
     if (arg.kind > deferlog_Arg_null_string) return REFUSED;
     if (arg.kind != deferlog_Arg_string) continue;
     if (is_negative(arg.string.size) || (arg.string.data == NULL && arg.string.size > 0)) return REFUSED;
+    if (shares_a_byte_with_buffer(arg.string.data, arg.string.size)) return REFUSED;
   }
   return PACKED;
 }
@@ -86,7 +100,10 @@ static long by_macro[3], by_array[3];
 
 // A pointer to deferlog_pack has to be as safe as a call by its name.
 static void try_array(size_t count) {
-  deferlog_ArgSlice list = {one_in(20) ? NULL : args, one_in(20) ? any_negative_size() : count};
+  deferlog_Arg *array = memcpy(memory.args + random_below(COUNT(memory.args) - count), args, count * sizeof *args);
+  before = memory;
+
+  deferlog_ArgSlice list = {one_in(20) ? NULL : array, one_in(20) ? any_negative_size() : count};
   deferlog_IntOrNoRoom (*pack)(deferlog_MutableBytes, uint32_t, deferlog_ArgSlice) = deferlog_pack;
   by_array[judge(list, one_in(2) ? pack(buffer, 7, list) : deferlog_pack(buffer, 7, list))]++;
 }
@@ -100,7 +117,7 @@ static void try_array(size_t count) {
   } while (0)
 
 int main(void) {
-  for (size_t i = 0; i + 1 < sizeof before.bytes; i++) before.bytes[i] = one_in(10) ? 0 : (uint8_t)(1 + random_below(255));
+  for (size_t i = 0; i + 1 < sizeof letters; i++) letters.bytes[i] = one_in(10) ? 0 : (uint8_t)(1 + random_below(255));
 
   for (int round = 0; round < 20000; round++) {
     TRY(0, 7);
