@@ -28,8 +28,8 @@ SPEC.md is silent on these. Each says what the library does today.
 
 ## What must always hold
 1. Logging never upsets my control loop. Packing doesn't allocate, crash or hang, and it writes only
-   inside the buffer that I gave it. My part is to end each `char *` with a zero byte, and to keep my
-   strings out of that buffer.
+   inside the buffer that I gave it. A log call never ends my process, so long as the memory that I
+   point it at exists and each `char *` ends in a zero byte. A call that fails writes nothing.
 2. I get back what I logged. Only strings are ever shortened, and only when the record is too big.
 3. If a string was shortened, the text shows me where.
 4. Every 64-bit integer prints exactly.
@@ -56,6 +56,8 @@ SPEC.md is silent on these. Each says what the library does today.
   where glibc doesn't, so 999999.5 is `1.00000e+06` and not `1.e+06`.
 - As with printf, a string is read only after all of the call's arguments have been evaluated.
 - A format's number is a `uint32_t`, so C keeps just the low 32 bits of a wider one.
+- The zero byte that ends a `char *` is no part of its string, so it may be in the buffer, and be
+  written over.
 - A buffer whose pointer is null is refused, unless its size leaves no room.
 - A sized string whose pointer is null is a null string, unless its size is 0, when it's an empty one.
 - A raw listing is one line of ASCII. Its strings are quoted and escaped, and its floats have up to

@@ -54,14 +54,14 @@ values too. out/deferlog.h documents each type and function.
   have no zero after them, even under `%.*s`, pass `deferlog_sized_string(data, size)`.
 - A sized string whose size is negative, as a failed `read`'s is, is logged as a null string. A buffer
   whose size is negative has no room. Any size from 2^48 up counts as negative.
-- A call is *refused* if a `deferlog_Arg` or an array that you filled in has a negative size, a null
-  pointer with a size above 0, or an unknown `kind`.
+- A call is *refused* if a string or the array of arguments shares a byte with the buffer. So is one
+  with a `deferlog_Arg` or an array that you filled in with a negative size, a null pointer and a size
+  above 0, or an unknown `kind`.
 - A call that fails writes nothing, and its `kind` is `deferlog_IntOrNoRoom_failed`. If there's no room,
   `failed.needed` is the smallest size that would do. After a refusal it's 0, which
   `deferlog_is_refused(packed)` tests. If both apply, it's no room.
 - **Include deferlog_macros.h in each file that logs,** even by `deferlog_pack`. It makes those tests,
   and with deferlog.h alone, such a call aborts the process.
-- The buffer mustn't overlap the arguments or their strings. Otherwise the process aborts.
 - The macro is quickest with up to eight arguments and three strings, and with the optimizer on. It
   then calls one of the exports named `deferlog_pack_S_N`, which are only there for it.
 

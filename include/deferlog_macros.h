@@ -66,8 +66,15 @@ DEFERLOG_INLINE_ bool deferlog_has_room_(deferlog_MutableBytes to, size_t needed
   return __builtin_expect(needed <= to.size && to.size <= DEFERLOG_MAX_SIZE, 1);
 }
 
-DEFERLOG_INLINE_ bool deferlog_can_read_(deferlog_Bytes from) {
-  return __builtin_expect(from.size <= DEFERLOG_MAX_SIZE && (from.data || !from.size), 1);
+DEFERLOG_INLINE_ bool deferlog_is_possible_(const void *data, size_t size) {
+  return __builtin_expect(size <= DEFERLOG_MAX_SIZE && (data || !size), 1);
+}
+
+// Whether the bytes share one with `to`, which isn't empty. They do if its last byte is one of them,
+// or less than its size past their last. If it's before their first, the distance wraps.
+DEFERLOG_INLINE_ bool deferlog_overlaps_(deferlog_MutableBytes to, deferlog_Bytes bytes) {
+  size_t span = to.size - 1, distance = (uintptr_t)to.data + span - (uintptr_t)bytes.data;
+  return __builtin_expect(distance < span + bytes.size, 0) && bytes.size;
 }
 
 static inline deferlog_IntOrNoRoom deferlog_pack_(deferlog_MutableBytes to, uint32_t number, deferlog_ArgSlice args) {
@@ -75,11 +82,15 @@ static inline deferlog_IntOrNoRoom deferlog_pack_(deferlog_MutableBytes to, uint
 
   size_t needed = deferlog_header_size + deferlog_arg_size * args.size;
   if (!deferlog_has_room_(to, needed)) return deferlog_failure_(needed);
-  if (!to.data || (!args.data && args.size)) return deferlog_failure_(0);
+
+  deferlog_Bytes array = {(const uint8_t *)args.data, args.size * sizeof *args.data};
+  if (!to.data || !deferlog_is_possible_(args.data, args.size) || deferlog_overlaps_(to, array)) return deferlog_failure_(0);
   for (size_t i = 0; i < args.size; i++) {
-    const deferlog_Arg *arg = &args.data[i];
-    if (arg->kind > deferlog_Arg_null_string) return deferlog_failure_(0);
-    if (arg->kind == deferlog_Arg_string && !deferlog_can_read_(arg->string)) return deferlog_failure_(0);
+    if (args.data[i].kind > deferlog_Arg_null_string) return deferlog_failure_(0);
+    if (args.data[i].kind != deferlog_Arg_string) continue;
+
+    deferlog_Bytes string = args.data[i].string;
+    if (!deferlog_is_possible_(string.data, string.size) || deferlog_overlaps_(to, string)) return deferlog_failure_(0);
   }
   return deferlog_pack(to, number, args);
 }
@@ -144,17 +155,18 @@ DEFERLOG_ALWAYS_INLINE_(deferlog_pack_0_3) DEFERLOG_ALWAYS_INLINE_(deferlog_pack
 DEFERLOG_ALWAYS_INLINE_(deferlog_pack_0_6) DEFERLOG_ALWAYS_INLINE_(deferlog_pack_0_7) DEFERLOG_ALWAYS_INLINE_(deferlog_pack_0_8)
 
 // The arguments of an export in short_calls.stet, apart from the numbers. The strings aren't an array,
-// since gcc would keep that in memory.
+// since gcc would keep that in memory. A call with an impossible string is left to deferlog_pack.
 typedef struct { bool is_short; uint64_t call, strings; deferlog_Bytes s, t, u; } deferlog_Split_;
 
 DEFERLOG_INLINE_ deferlog_Split_ deferlog_split_(uint32_t number, const deferlog_Typed_ *typed, size_t count, uint64_t *numbers) {
   deferlog_Split_ v = {true, number, 0, {NULL, 0}, {NULL, 0}, {NULL, 0}};
   DEFERLOG_FOR_EACH_(i, count) {
     uint64_t numbers_before = i - v.strings, is_null = typed[i].kind == deferlog_Arg_null_string;
+    bool is_string = typed[i].kind == deferlog_Arg_string && deferlog_is_possible_(typed[i].string.data, typed[i].string.size);
     if (typed[i].is_number) {
       v.call |= (uint64_t)typed[i].kind << (32 + 2 * numbers_before);
       numbers[numbers_before] = typed[i].word;
-    } else if (v.strings < 3 && (is_null || typed[i].kind == deferlog_Arg_string)) {
+    } else if (v.strings < 3 && (is_null || is_string)) {
       v.call |= numbers_before << (48 + 4 * v.strings) | is_null << (60 + v.strings);
       if (v.strings == 0) v.s = deferlog_bytes_(&typed[i]);
       if (v.strings == 1) v.t = deferlog_bytes_(&typed[i]);
@@ -176,8 +188,8 @@ DEFERLOG_INLINE_ deferlog_Split_ deferlog_split_(uint32_t number, const deferlog
     deferlog_Split_ v = deferlog_split_(number, typed, count, n);                                    \
     if (!v.is_short) return deferlog_pack_any_(to, number, typed, count);                            \
     if (!deferlog_has_room_(to, needed)) return deferlog_failure_(needed);                           \
-    if (!to.data || !deferlog_can_read_(v.s) || !deferlog_can_read_(v.t) || !deferlog_can_read_(v.u)) \
-      return deferlog_failure_(0);                                                                   \
+    if (!to.data || deferlog_overlaps_(to, v.s) || deferlog_overlaps_(to, v.t) ||                    \
+        deferlog_overlaps_(to, v.u)) return deferlog_failure_(0);                                    \
     return (deferlog_IntOrNoRoom){deferlog_IntOrNoRoom_ok, {.ok = __VA_ARGS__}};                     \
   }
 #define DEFERLOG_LONG_(count)                                                                        \
