@@ -92,7 +92,12 @@ static inline deferlog_IntOrNoRoom deferlog_pack_(deferlog_MutableBytes to, uint
     deferlog_Bytes string = args.data[i].string;
     if (!deferlog_is_possible_(string.data, string.size) || deferlog_overlaps_(to, string)) return deferlog_failure_(0);
   }
-  return deferlog_pack(to, number, args);
+
+  // The deferlog_pack in deferlog.h would go through the arguments twice more, to make the same tests,
+  // and then call this. So the tests above are all that the proved code has for its assumptions.
+  deferlog_IntOrNoRoom packed;
+  deferlog_stet_x_pack(&packed, to.data, to.size, number, args.data, args.size);
+  return packed;
 }
 
 // This has no parameters, so that it also covers a pointer to the function.
