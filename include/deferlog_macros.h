@@ -153,11 +153,20 @@ DEFERLOG_INLINE_ deferlog_IntOrNoRoom deferlog_pack_any_(deferlog_MutableBytes b
   return deferlog_pack(buffer, number, (deferlog_ArgSlice){count ? args : NULL, count});
 }
 
-// These only pass their arguments on, but gcc would still leave them out of line in a large function.
+// gcc would leave these out of line in a large function. Inlined, they only pass their arguments on,
+// since it sees that their tests for overlap have been made already.
 #define DEFERLOG_ALWAYS_INLINE_(name) DEFERLOG_INLINE_ __typeof__(name) name;
+DEFERLOG_ALWAYS_INLINE_(deferlog_stet_overlap) DEFERLOG_ALWAYS_INLINE_(deferlog_stet_apart) DEFERLOG_ALWAYS_INLINE_(deferlog_stet_all_apart)
 DEFERLOG_ALWAYS_INLINE_(deferlog_pack_0_0) DEFERLOG_ALWAYS_INLINE_(deferlog_pack_0_1) DEFERLOG_ALWAYS_INLINE_(deferlog_pack_0_2)
 DEFERLOG_ALWAYS_INLINE_(deferlog_pack_0_3) DEFERLOG_ALWAYS_INLINE_(deferlog_pack_0_4) DEFERLOG_ALWAYS_INLINE_(deferlog_pack_0_5)
 DEFERLOG_ALWAYS_INLINE_(deferlog_pack_0_6) DEFERLOG_ALWAYS_INLINE_(deferlog_pack_0_7) DEFERLOG_ALWAYS_INLINE_(deferlog_pack_0_8)
+DEFERLOG_ALWAYS_INLINE_(deferlog_pack_1_0) DEFERLOG_ALWAYS_INLINE_(deferlog_pack_1_1) DEFERLOG_ALWAYS_INLINE_(deferlog_pack_1_2)
+DEFERLOG_ALWAYS_INLINE_(deferlog_pack_1_3) DEFERLOG_ALWAYS_INLINE_(deferlog_pack_1_4) DEFERLOG_ALWAYS_INLINE_(deferlog_pack_1_5)
+DEFERLOG_ALWAYS_INLINE_(deferlog_pack_1_6) DEFERLOG_ALWAYS_INLINE_(deferlog_pack_1_7) DEFERLOG_ALWAYS_INLINE_(deferlog_pack_2_0)
+DEFERLOG_ALWAYS_INLINE_(deferlog_pack_2_1) DEFERLOG_ALWAYS_INLINE_(deferlog_pack_2_2) DEFERLOG_ALWAYS_INLINE_(deferlog_pack_2_3)
+DEFERLOG_ALWAYS_INLINE_(deferlog_pack_2_4) DEFERLOG_ALWAYS_INLINE_(deferlog_pack_2_5) DEFERLOG_ALWAYS_INLINE_(deferlog_pack_2_6)
+DEFERLOG_ALWAYS_INLINE_(deferlog_pack_3_0) DEFERLOG_ALWAYS_INLINE_(deferlog_pack_3_1) DEFERLOG_ALWAYS_INLINE_(deferlog_pack_3_2)
+DEFERLOG_ALWAYS_INLINE_(deferlog_pack_3_3) DEFERLOG_ALWAYS_INLINE_(deferlog_pack_3_4) DEFERLOG_ALWAYS_INLINE_(deferlog_pack_3_5)
 
 // The arguments of an export in short_calls.stet, apart from the numbers. The strings aren't an array,
 // since gcc would keep that in memory. A call with an impossible string is left to deferlog_pack.
