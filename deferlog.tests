@@ -72,6 +72,23 @@ test "a damaged record is listed as bytes" {
   expect render([], []).text == "<raw record: damaged>"
 }
 
+test "memory that was never written is no event" {
+  formats = [entry("emergency stop released")]
+  rendered = render(List.filled(8, u8(0)), formats)
+  expect rendered.text == "<raw record: damaged> 00 00 00 00 00 00 00 00"
+  expect rendered.outcome == :damaged
+  expect rendered.format_number is none and rendered.values.is_empty()
+
+  expect packed(64, 0, []) == [0, 0, 0, 0, 0xff, 0xff, 0xff, 0xff]
+  expect render(packed(each(8, 64), 0, []), formats).text == "emergency stop released"
+}
+
+test "a record may begin with eight zero bytes" {
+  bytes = packed(17, 0, [:string("belt")])
+  expect bytes[..8].all(byte => byte == 0)
+  expect render(bytes, [entry("%s")]).text == "[...4 bytes cut]"
+}
+
 test "no part of a record makes a sentence" {
   bytes = packed(each(35, 40, 64), 0, [:string("spindle"), :signed(7), :string("stalled")])
   formats = [entry("%s %d %s")]

@@ -154,6 +154,14 @@ static void an_array_inside_the_buffer_is_refused(void) {
   expect_text("7", 1, "%d", args, pack_array(args, 3 * sizeof *args, &args[3], 1));
 }
 
+static void an_empty_slot_is_damaged(void) {
+  const char *format = "emergency stop released", listing[] = "<raw record: damaged> 00 00 00 00 00 00 00 00";
+  uint8_t slot[64] = {0};
+  expect_text(listing, sizeof listing - 1, format, slot, (deferlog_IntOrNoRoom){.ok = 8});
+  expect_text(format, strlen(format), format, slot, DEFERLOG_PACK(slot, sizeof slot, 0));
+  CHECK(memcmp(slot, "\0\0\0\0\xff\xff\xff\xff", 8) == 0);
+}
+
 static void named_values_outlive_their_record(void) {
   static const deferlog_Format formats[] = {[1] = DEFERLOG_FORMAT("%s %.0f", "part, volts")};
   CHECK(deferlog_find_fault(&formats[0]).value.kind == deferlog_FormatFault_missing);
@@ -220,6 +228,7 @@ int main(void) {
   a_string_inside_the_buffer_is_refused();
   a_string_may_border_the_buffer_or_be_empty();
   an_array_inside_the_buffer_is_refused();
+  an_empty_slot_is_damaged();
   named_values_outlive_their_record();
   the_macro_renders_as_the_function_does();
   a_line_outlives_its_record_and_table();
