@@ -3,6 +3,7 @@
 import ./deferlog { Format }
 import ./field { Style }
 import ./record { Arg, Value }
+import ./rendered { Rendered }
 import ./rules/calls
 import ./rules/fields
 import ./rules/formats { Piece, pieces_of }
@@ -86,6 +87,15 @@ pub fn short_call_is_pack(
     buffer.size - 8 - 9 * args.size,
   )
   size == end and after == buffer
+}
+
+// Memory that was never written is no event, whatever its size and its format. Each way to render
+// claims `is_line`, so this covers them all.
+pub proof fn zeros_are_damaged(line: Rendered, packed: [u8], format: Format) {
+  require every byte in packed { byte == 0 }
+  require lines.is_line(line.outcome, line.text, line.format_number, line.values, packed, format)
+
+  claim line.outcome is :damaged, line.format_number is none, line.values.size == 0
 }
 
 // With no flags, a 64-bit integer's sentence is what Stet's own library prints for it.
