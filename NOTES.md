@@ -20,9 +20,8 @@ SPEC.md is silent on these. Each says what the library does today.
 - **Is an `unsigned char *`, a `signed char *` or a `volatile char *` a string?** No, it's an address,
   so `%s` gives a raw listing without the text. The alternative would call `strlen` on binary buffers
   and device memory that are logged for `%p`.
-- **Should a record have a checksum?** It has none, so a changed bit can give a wrong sentence, and
-  8 bytes of zeros read as a call of format 0 with no arguments. Leaving entry 0 of the table empty
-  avoids the second. A checksum would cost time in the loop, and change the record's bytes.
+- **Should a record have a checksum?** It has none, so a changed bit can give a wrong sentence. A
+  checksum would cost time in the loop, and change the record's bytes.
 - **Should a sentence escape its strings?** It doesn't, as printf doesn't. So a logged string can begin
   a new line, or imitate a listing or a cut's mark.
 
@@ -41,6 +40,7 @@ SPEC.md is silent on these. Each says what the library does today.
 ## Other rules
 - An entry with no text counts as a missing format, so that a gap in the table can't hide a record.
 - The reader has to pass just the record's bytes. Bytes left over after it give a raw listing.
+- `deferlog_format_number_of` doesn't look for damage, so it gives 0 for eight zero bytes.
 - A `deferlog_Reader` keeps its own copy of the table, so it doesn't see later changes to it. Before
   its first record, its line is the listing of an empty one.
 - The names are optional. If they're given, each argument needs its own, including one for a `*`, or

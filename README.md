@@ -88,7 +88,8 @@ anything but a string, can be up to 65,535. There's no `%n`, `%m`, `%1$d`, `%Lf`
 `deferlog_find_fault` checks a format before any record needs it.
 
 If a record disagrees with its format, or the format is faulty or missing, the text is a raw
-listing, and the result's `outcome` says why. A damaged record is listed in hex.
+listing, and the result's `outcome` says why. A damaged record is listed in hex. Zero bytes of
+any length are one, so a slot that was never written doesn't read as format 0.
 ```text
 <raw record, format 3: argument 2 has the wrong type> signed 2, float 104.5
 <raw record: damaged> 00 00 00 00 ff ff ff ff 01 ff
@@ -131,6 +132,7 @@ any table, and whatever that reader rendered before:
   values as the format takes, each of the right type and range. That includes reading the format and
   its names. Otherwise `outcome` has the right reason, and the text begins with `<raw record`.
   `deferlog_find_fault` finds just the same faults.
+- Zero bytes of any length are a damaged record, with no number and no values.
 - The values are the record's, in order and under the right names.
 - A sentence is the format's plain text with each conversion's field in its place, and nothing else.
   An integer's, a character's, a pointer's and a string's field are known byte for byte, for any

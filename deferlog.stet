@@ -70,7 +70,7 @@ export fn format_number_of(packed: [u8]) -> u32? {
     packed.size < 8
   }
 
-  (try record.open(packed)).0
+  if packed.size < record.header_size { none } else { packed.load_le32(0) }
 }
 
 // This is `render` for a caller that has looked up the record's format. If there isn't one, pass a

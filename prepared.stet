@@ -98,7 +98,7 @@ pub inline fn Prepared.write(
   format: ProofOnly<Format>,
 ) -> Size fails Obstacle {
   proved require @is_for(format),
-    packed.size >= 8,
+    records.has_header(packed),
     args.rest == packed[8..],
     args.cap == packed.load_le32(4)
 

@@ -198,6 +198,12 @@ fn Arg.tag_and_word(self) -> (u8, u64) {
   }
 }
 
+// Eight zero bytes alone are memory that was never written. `pack` never makes them, since a record
+// with no strings has the largest cap.
+inline fn has_header(bytes: [u8]) -> Bool {
+  bytes.size >= header_size and (bytes.load_le64(0) != 0 or bytes.size > header_size)
+}
+
 // Returns none unless `bytes` is a header and then whole arguments, with nothing after them.
 pub fn unpack(bytes: [u8]) -> Unpacked? {
   claim terminates
@@ -213,7 +219,7 @@ pub fn unpack(bytes: [u8]) -> Unpacked? {
     }
   }
 
-  if bytes.size < header_size { return none }
+  if not has_header(bytes) { return none }
 
   cap = bytes.load_le32(4)
   var values = List<Value>(), rest = bytes[header_size..]
@@ -272,7 +278,7 @@ pub type Arguments { pub readonly rest: [u8], pub readonly cap: u32 }
 
 // Returns a record's format number and its arguments, if it has a header.
 pub inline fn open(bytes: [u8]) -> (u32, Arguments)? {
-  if bytes.size < header_size { return none }
+  if not has_header(bytes) { return none }
   (bytes.load_le32(0), Arguments { rest: bytes[header_size..], cap: bytes.load_le32(4) })
 }
 
@@ -322,7 +328,7 @@ pub spec fn are_kept(values: [Value], args: [Arg], cap: Int) -> Bool {
 }
 
 pub spec fn is_record_of(bytes: [u8], format_number: u32, args: [Arg]) -> Bool {
-  bytes.size >= 8
+  records.has_header(bytes)
     and bytes.load_le32(0) == format_number
     and are_args(bytes[8..], args, bytes.load_le32(4))
 }

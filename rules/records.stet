@@ -4,8 +4,13 @@ import ../record { KeptString, Value }
 
 // It's none if the record is damaged.
 pub spec fn values_of(packed: [u8]) -> List<Value>? {
-  if packed.size < 8 or not is_whole(packed[8..], packed.load_le32(4)) { return none }
+  if not has_header(packed) or not is_whole(packed[8..], packed.load_le32(4)) { return none }
   values_in(packed[8..], packed.load_le32(4))
+}
+
+// Format 0 and a cap of 0, with nothing after them, are memory that was never written.
+pub spec fn has_header(packed: [u8]) -> Bool {
+  packed.size > 8 or (packed.size == 8 and (packed.load_le32(0) != 0 or packed.load_le32(4) != 0))
 }
 
 // The bytes are whole arguments, with nothing after them.
