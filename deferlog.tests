@@ -17,6 +17,25 @@ test "a record is rendered by the format that has its number" {
   expect rendered.text == "axis x  at -0042, 2.5e-01 off, tick 18446744073709551615"
 }
 
+test "a negative number in hex or octal shows its bits, and keeps its value" {
+  bytes = packed(64, 0, [:signed(-2_147_483_647), :signed(-23), :signed(-23)])
+  rendered = render(bytes, [entry("reg %08x, byte %02hhx, wide %02x")])
+  expect rendered.text == "reg 80000001, byte e9, wide ffffffe9"
+  expect rendered.values.map(named => named.value)
+    == [:signed(-2_147_483_647), :signed(-23), :signed(-23)]
+
+  edges = packed(64, 0, [:signed(-2), :signed(Int.min_value()), :signed(-1), :signed(-128)])
+  expect render(edges, [entry("%#hx %llX %#o [%+6.3hhx]")]).text
+    == "0xfffe 8000000000000000 037777777777 [   080]"
+}
+
+test "a number that would lose bits or change its sign is listed" {
+  (format, n) =
+    each(("%hhx", -129), ("%x", -2_147_483_649), ("%hhx", 256), ("%u", -1), ("%d", 3_000_000_000))
+  expect render(packed(64, 0, [:signed(n)]), [entry(format)]).text
+    == "<raw record, format 0: argument 1 is out of range> signed {n}"
+}
+
 test "the sentence shows where a string was shortened" {
   bytes = packed(48, 0, [:string("/var/lib/recipes/maple.cfg"), :string("busy"), :signed(16)])
   expect render(bytes, [entry("%s is %s (%d)")]).text == "/var/lib/[...17 bytes cut] is busy (16)"

@@ -162,6 +162,12 @@ static void an_empty_slot_is_damaged(void) {
   CHECK(memcmp(slot, "\0\0\0\0\xff\xff\xff\xff", 8) == 0);
 }
 
+static void a_register_may_have_its_top_bit_set(void) {
+  EXPECT("reg 80000001, byte e9, wide ffffffe9", "reg %08x, byte %02hhx, wide %02x", 0, (int32_t)0x80000001, (signed char)-23, (signed char)-23);
+  EXPECT("0xfffe 8000000000000000 037777777777 [   080]", "%#hx %llX %#o [%+6.3hhx]", 0, -2, INT64_MIN, -1, -128);
+  EXPECT("<raw record, format 0: argument 1 is out of range> signed -129", "%hhx", 0, -129);
+}
+
 static void named_values_outlive_their_record(void) {
   static const deferlog_Format formats[] = {[1] = DEFERLOG_FORMAT("%s %.0f", "part, volts")};
   CHECK(deferlog_find_fault(&formats[0]).value.kind == deferlog_FormatFault_missing);
@@ -229,6 +235,7 @@ int main(void) {
   a_string_may_border_the_buffer_or_be_empty();
   an_array_inside_the_buffer_is_refused();
   an_empty_slot_is_damaged();
+  a_register_may_have_its_top_bit_set();
   named_values_outlive_their_record();
   the_macro_renders_as_the_function_does();
   a_line_outlives_its_record_and_table();
