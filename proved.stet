@@ -165,6 +165,39 @@ proof fn same_numeral(n: Int) {
   if n >= 10 { same_numeral(n / 10) }
 }
 
+// `o`, `x` and `X` take just the integers that come back from a C type of their size, signed or
+// not, so no bit is ever missing. In any style, they show what the unsigned type holds.
+pub proof fn no_bit_is_missing(found: formats.Conversion, value: Value) {
+  require found.letter is 'o' | 'x' | 'X', not found.has_star_width, not found.has_star_precision
+  require value is :signed(_) | :unsigned(_)
+
+  spec n = sentences.number(value)
+  spec held = as_c_types(n, found.bits)
+  spec is_taken = sentences.meets(value, sentences.letter_need(found.letter, found.bits))
+  claim is_taken == (n == held.unsigned or n == held.signed)
+  claim if is_taken {
+    sentence_of([Piece { text: [], conversion: found }], [value])
+      == if found.letter == 'o' {
+        fields.octal(held.unsigned, found.style)
+      } else {
+        fields.hex(held.unsigned, found.style)
+      }
+  }
+}
+
+spec data Held { unsigned: Int, signed: Int }
+
+// What a cast to each type of that size gives. It's by Stet's own conversions, as a check on
+// rules/.
+spec fn as_c_types(n: Int, bits: formats.Bits) -> Held {
+  match bits {
+    8 => Held { unsigned: Int(u8.wrap(n)), signed: Int(i8.wrap(n)) }
+    16 => Held { unsigned: Int(u16.wrap(n)), signed: Int(i16.wrap(n)) }
+    32 => Held { unsigned: Int(u32.wrap(n)), signed: Int(i32.wrap(n)) }
+    else => Held { unsigned: Int(u64.wrap(n)), signed: Int.wrap(u64.wrap(n)) }
+  }
+}
+
 // No width or precision, however it's given, can hide that a string was cut.
 pub proof fn no_cut_is_hidden(packed: [u8], format: Format) {
   spec line = deferlog.render_by(packed, format)

@@ -51,6 +51,15 @@ static void try_integer(const Style *style, uint64_t n) {
   TRY(style, "zu", n);
   TRY(style, "jx", n);
   TRY(style, "lX", n);
+  TRY(style, "hhx", (signed char)n);
+  TRY(style, "hho", (signed char)n);
+  TRY(style, "hX", (short)n);
+  TRY(style, "ho", (short)n);
+  TRY(style, "x", (int)n);
+  TRY(style, "x", (signed char)n);
+  TRY(style, "o", (int)n);
+  TRY(style, "llx", (long long)n);
+  TRY(style, "to", (long)n);
   TRY(style, "c", (char)n);
   TRY(style, "p", (void *)n);
 }
@@ -108,7 +117,7 @@ static void try_sized_strings(void) {
   }
 }
 
-static const uint64_t integers[] = {0, 1, 8, 128, 255, INT_MAX, 1u << 31, (1ull << 53) + 1, INT64_MAX, 1ull << 63, -42, -1};
+static const uint64_t integers[] = {0, 1, 8, 128, 255, 1u << 15, INT_MAX, 1u << 31, (1ull << 53) + 1, INT64_MAX, 1ull << 63, -42, -1};
 static const double doubles[] = {0.0, -0.0, 0.5, 1.5, -2.5, 0.1, 1e-5, 0.0001, 9.9999995, 99999.95, 999999.5, 1e21,
                                  DBL_MAX, DBL_MIN, DBL_TRUE_MIN, INFINITY, -INFINITY, NAN, -NAN};
 static const char *const strings[] = {"", "a", "100%s", "Trois-Rivières", NULL};
