@@ -3,10 +3,6 @@
 ## Open questions
 SPEC.md is silent on these. Each says what the library does today.
 
-- **Does `%x` agree with a negative number, or `%d` with one that needs 64 bits?** No. printf would
-  show some other number than the one that was logged, so the record gets a raw listing, which has
-  the exact value. To log a signed number's bits, cast it to an unsigned type. That goes for
-  `%02hhx` of a negative `char` too, though C defines it. The alternative is to wrap as printf does.
 - **Where do the values' names come from?** From a list beside each format in the table, so that the
   formats themselves stay plain printf.
 - **Is a string's cut shown if the precision, as in `%.3s`, would have hidden the lost bytes anyway?**
@@ -31,7 +27,7 @@ SPEC.md is silent on these. Each says what the library does today.
    point it at exists and each `char *` ends in a zero byte. A call that fails writes nothing.
 2. I get back what I logged. Only strings are ever shortened, and only when the record is too big.
 3. If a string was shortened, the text shows me where.
-4. Every 64-bit integer prints exactly.
+4. Every 64-bit integer prints exactly. A number in a sentence never has bits missing.
 5. I never read a guessed sentence. A record that disagrees with its format comes back as a marked
    raw listing.
 6. A sentence with whole strings is what printf would have printed.

@@ -77,7 +77,8 @@ There are two ways to render, and they give the same text and values.
 
 | Conversion | Its argument |
 |-|-|
-| `d i o u x X`, with `hh h l ll j z t` | An integer whose value fits the C type that's named, so `%x` refuses -1 |
+| `d i u`, with `hh h l ll j z t` | An integer whose value fits the C type that's named, so `%u` takes no -1 |
+| `o x X`, with the same | An integer that fits the signed or the unsigned type of that size. A negative one shows its two's complement, so `%hhx` of -23 is `e9`, and its value is still -23 |
 | `f F e E g G a A`, with or without `l` | A float or a double |
 | `c` | An integer from -128 to 255 |
 | `s` | A string, or a `char *` that's null |
@@ -137,10 +138,12 @@ any table, and whatever that reader rendered before:
 - A sentence is the format's plain text with each conversion's field in its place, and nothing else.
   An integer's, a character's, a pointer's and a string's field are known byte for byte, for any
   flags, width and precision.
-- So an integer has its sign and its exact digits, which padding never cuts. A string that was cut
-  has its mark right after what's shown of it, with the exact count of the bytes that were lost.
-  As a check on rules/, `%lld` and `%llu` are proved to print what Stet's own library does, and no
-  format at all can hide a mark.
+- So an integer has its sign and its exact digits, or in hex and octal those of its two's complement,
+  and padding never cuts them. A string that was cut has its mark right after what's shown of it,
+  with the exact count of the bytes that were lost.
+- As a check on rules/, `%lld` and `%llu` are proved to print what Stet's own library does, and no
+  format at all can hide a mark. `o`, `x` and `X` take just the integers that lose no bit in a cast
+  to one of the types of their size, and show what the cast to the unsigned one gives.
 - A raw listing has each value in order, with exact integers and the same marks. A damaged record's has
   each of its bytes. Hex digits there come from Stet's own library.
 - A double's field depends only on its bits and its conversion, and is signed and padded rightly.

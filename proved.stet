@@ -147,7 +147,7 @@ proof fn one_conversion(packed: [u8], value: Value, text: [u8], letter: u8) {
   }
 
   unfold sentence_of(pieces, [value]) 3
-  unfold sentences.field_of(letter, value, Style {})
+  unfold sentences.field_of(letter, 64, value, Style {})
 }
 
 proof fn plain_decimal(n: Int) {
@@ -231,15 +231,15 @@ proof fn marked(pieces: [Piece], values: [Value], i: Int) {
     if i > stars {
       marked(pieces[1..], values[stars + 1..], i - stars - 1)
     } else if values[i] is :string(kept) {
-      marked_field(kept, sentences.starred(found, values))
+      marked_field(kept, found.bits, sentences.starred(found, values))
     }
   } else {
     marked(pieces[1..], values, i)
   }
 }
 
-proof fn marked_field(kept: record.KeptString, style: Style) {
-  claim has_mark(sentences.field_of('s', :string(kept), style), :string(kept))
+proof fn marked_field(kept: record.KeptString, bits: formats.Bits, style: Style) {
+  claim has_mark(sentences.field_of('s', bits, :string(kept), style), :string(kept))
 
   if kept.cut > 0 { same_numeral(kept.cut) }
 }

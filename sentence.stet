@@ -118,7 +118,7 @@ inline fn take_step(
   }
 
   claim if succeeds and template.takes_arg(step.kind) and (old next).first() is some(value) {
-    appends(old out, at, written(step.kind, value, used), out, result)
+    appends(old out, at, written(step.kind, step.range, value, used), out, result)
       and starred == starred_after(step.kind, value, used, old starred)
   }
 
@@ -126,8 +126,9 @@ inline fn take_step(
   match step.kind {
     :decimal => decimal(edit out, at, next.integer(step.range, edit values), style)
     :long_decimal => decimal(edit out, at, next.integer(step.range, edit values), style)
-    :hex => field.hex(edit out, at, next.integer(step.range, edit values).magnitude, style)
-    :octal => field.octal(edit out, at, next.integer(step.range, edit values).magnitude, style)
+    :hex => field.hex(edit out, at, next.integer(step.range, edit values).bits(step.range), style)
+    :octal =>
+      field.octal(edit out, at, next.integer(step.range, edit values).bits(step.range), style)
     :char => char(edit out, at, next.integer(step.range, edit values), style)
     :pointer => field.pointer(edit out, at, next.pointer(edit values), style)
     :string => string(edit out, at, edit next, edit values, style)
@@ -179,6 +180,15 @@ inline fn Cursor.set(edit self, edit values: [NamedValue], take value: Value) {
 }
 
 data Integer { is_negative: Bool, magnitude: u64 }
+
+// Its two's complement at the range's size. The mask only drops copies of the sign.
+inline fn Integer.bits(self, range: Range) -> u64 {
+  proved require template.has_fit_range(:hex, range), -Int(range.below) <= @exact() <= range.above
+
+  claim result == wrapped(@exact(), range)
+
+  (if @is_negative { 0 -% @magnitude } else { @magnitude }) & range.above
+}
 
 // Either sort of integer will do for any integer conversion, since C promotes a uint8_t to an int,
 // and a literal is one too. It's the value that has to fit.
@@ -266,7 +276,7 @@ inline fn string(
   claim if succeeds { next.has_read(old next, values, old values) }
   claim if succeeds {
     (old next).first() is some(value)
-      and appends(old out, at, written(:string, value, style), out, result)
+      and appends(old out, at, written(:string, :int, value, style), out, result)
   }
 
   (tag, word) = next.word()

@@ -10,7 +10,8 @@ import ./tables { tabulate }
 const max_c_int = 0x7fff_ffff
 
 // The integers that a step takes, as how far they may be below zero and above it. For any other,
-// printf would show a number that wasn't logged. C's char may be signed or not.
+// printf would show a number that wasn't logged. An `any_` range has both types of its size. That's
+// for hex and octal, which show a negative number's bits, and for C's char, which may be either.
 pub table Range  | below: u64 | above: u64 {
   signed_char    | 1 << 7     | (1 << 7) - 1
   short          | 1 << 15    | (1 << 15) - 1
@@ -20,7 +21,10 @@ pub table Range  | below: u64 | above: u64 {
   unsigned_short | 0          | 0xffff
   unsigned_int   | 0          | 0xffff_ffff
   unsigned_long  | 0          | 0xffff_ffff_ffff_ffff
-  char           | 128        | 255
+  any_char       | 1 << 7     | 0xff
+  any_short      | 1 << 15    | 0xffff
+  any_int        | 1 << 31    | 0xffff_ffff
+  any_long       | 1 << 63    | 0xffff_ffff_ffff_ffff
   width          | max_width  | max_width
   precision      | 1 << 31    | max_width
 }
@@ -72,9 +76,9 @@ pub spec fn Template.is_for(self, format: [u8]) -> Bool {
   format.is_prefix_of(@text) and @steps == steps_from(format, 0)
 }
 
-// Hex and octal have no sign.
+// Hex and octal use the top of their range as a mask.
 pub spec fn has_fit_range(kind: Kind, range: Range) -> Bool {
-  kind is not :hex | :octal or range.below == 0
+  kind is not :hex | :octal or range is :any_char | :any_short | :any_int | :any_long
 }
 
 pub spec fn takes_arg(kind: Kind) -> Bool { kind is not :percent | :end }
@@ -198,6 +202,9 @@ inline fn Reader.skip(edit self, byte: u8) -> Bool {
   is_next
 }
 
+// These never show a sign.
+const unsigned_letters = ascii_set("ouxX")
+
 // Reads what follows a `%`.
 inline fn Reader.read_conversion(edit self) -> Conversion? {
   proved require @at < @text.size, @text[@text.size - 1] == 0
@@ -233,7 +240,7 @@ inline fn Reader.read_conversion(edit self) -> Conversion? {
 
   @at += 1
   style.is_upper = letter < 'a'
-  style.sign = if range.below == 0 { 0 } else { style.sign }  // An unsigned number never has one.
+  style.sign = if unsigned_letters.has(letter) { 0 } else { style.sign }
   prove style == formats.style_of(flags, style.width, style.precision, letter)
   Conversion { kind, range, style, has_star_width, has_star_precision }
 }
@@ -346,9 +353,9 @@ table meaning(letter: u8, length: Length) -> (FieldKind, Range)? {
   'd' or 'i' | _                   => (:decimal, signed_range(length))
   'u'        | :long or :long_long => (:long_decimal, :unsigned_long)
   'u'        | _                   => (:decimal, unsigned_range(length))
-  'x' or 'X' | _                   => (:hex, unsigned_range(length))
-  'o'        | _                   => (:octal, unsigned_range(length))
-  'c'        | :int                => (:char, :char)
+  'x' or 'X' | _                   => (:hex, any_range(length))
+  'o'        | _                   => (:octal, any_range(length))
+  'c'        | :int                => (:char, :any_char)
   'p'        | :int                => (:pointer, :int)
   's'        | :int                => (:string, :int)
   'f' or 'F' | :int or :long       => (:fixed, :int)
@@ -370,4 +377,11 @@ table unsigned_range(length: Length) -> Range {
   :short              => :unsigned_short
   :int                => :unsigned_int
   :long or :long_long => :unsigned_long
+}
+
+table any_range(length: Length) -> Range {
+  :char               => :any_char
+  :short              => :any_short
+  :int                => :any_int
+  :long or :long_long => :any_long
 }

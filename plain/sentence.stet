@@ -72,7 +72,8 @@ fn range_of(role: Role) -> (i128, i128)? {
     :width => (-max_width, max_width)
     :precision(most) => (-(1 << 31), most)
     :field(:signed(length), _) => (-(1 << (length.bits - 1)), (1 << (length.bits - 1)) - 1)
-    :field(:unsigned(length, _), _) => (0, (1 << length.bits) - 1)
+    :field(:unsigned(length, :decimal), _) => (0, (1 << length.bits) - 1)
+    :field(:unsigned(length, _), _) => (-(1 << (length.bits - 1)), (1 << length.bits) - 1)
     :field(:char, _) => (-128, 255)  // C's char may be signed or not.
     :field(:float(_) | :string | :pointer, _) => none
   }
@@ -106,16 +107,24 @@ fn Stars.applied_to(self, written: Style) -> Style {
 fn field_of(kind: Kind, value: Value, style: Style) -> Field {
   proved require agrees(:field(kind, Style {}), value)
 
-  // The number that's shown is the one that was logged.
+  // The number that's shown is the one that was logged, or in hex and octal, its two's complement.
   claim if kind is :signed(_) | :unsigned(_, _) {
     spec radix = if kind is :unsigned(_, base) { base.radix } else { 10 }
-    spec n = logged(value)
+    spec n = if kind is :unsigned(length, base) and base != :decimal and logged(value) < 0 {
+      logged(value) + (1 << length.bits)
+    } else {
+      logged(value)
+    }
+
     field.spells(result.body, radix, max(n, -n)) and (result.sign == "-") == (n < 0)
   }
 
   match (kind, value) {
     (:signed(_), _) => field.signed(Int(integer(value)), style)
-    (:unsigned(_, base), _) => field.unsigned(u64(integer(value)), base, style)
+    (:unsigned(length, base), _) => {
+      n = integer(value)
+      field.unsigned(u64(if n < 0 { n + (i128(1) << length.bits) } else { n }), base, style)
+    }
     (:char, _) => Field { body: [u8.wrap(integer(value))] }
     (:float(letter), :float_bits(bits)) => field.float(bits, letter, style)
     (:string, :string(kept)) => field.string(kept, style)
@@ -139,10 +148,15 @@ spec fn agrees(role: Role, value: Value) -> Bool {
     :field(:signed(:short), _) => is_between(value, -0x8000, 0x7fff)
     :field(:signed(:int), _) => is_between(value, -0x8000_0000, 0x7fff_ffff)
     :field(:signed(:long), _) => is_between(value, -0x8000_0000_0000_0000, 0x7fff_ffff_ffff_ffff)
-    :field(:unsigned(:char, _), _) => is_between(value, 0, 0xff)
-    :field(:unsigned(:short, _), _) => is_between(value, 0, 0xffff)
-    :field(:unsigned(:int, _), _) => is_between(value, 0, 0xffff_ffff)
-    :field(:unsigned(:long, _), _) => is_between(value, 0, 0xffff_ffff_ffff_ffff)
+    :field(:unsigned(:char, :decimal), _) => is_between(value, 0, 0xff)
+    :field(:unsigned(:short, :decimal), _) => is_between(value, 0, 0xffff)
+    :field(:unsigned(:int, :decimal), _) => is_between(value, 0, 0xffff_ffff)
+    :field(:unsigned(:long, :decimal), _) => is_between(value, 0, 0xffff_ffff_ffff_ffff)
+    :field(:unsigned(:char, _), _) => is_between(value, -0x80, 0xff)
+    :field(:unsigned(:short, _), _) => is_between(value, -0x8000, 0xffff)
+    :field(:unsigned(:int, _), _) => is_between(value, -0x8000_0000, 0xffff_ffff)
+    :field(:unsigned(:long, _), _) =>
+      is_between(value, -0x8000_0000_0000_0000, 0xffff_ffff_ffff_ffff)
     :field(:char, _) => is_between(value, -0x80, 0xff)
     :field(:float(_), _) => value is :float_bits(_)
     :field(:string, _) => value is :string(_) | :null_string

@@ -76,6 +76,20 @@ test "an integer prints exactly up to the ends of its C type, and is refused pas
   }
 }
 
+test "hex and octal take both types of their size, and nothing past them" {
+  (format, low, high, lowest, highest): (Str, i128, i128, Str, Str) = each(
+    ("%hhx", -128, 255, "80", "ff"),
+    ("%ho", -32_768, 65_535, "100000", "177777"),
+    ("%X", -2_147_483_648, 4_294_967_295, "80000000", "FFFFFFFF"),
+    ("%lx", -(1 << 63), (1 << 64) - 1, "8000000000000000", "ffffffffffffffff"),
+  )
+  for value in values_of(low) { expect written(format, [value]) == lowest }
+  for value in values_of(high) + values_of(-1) { expect written(format, [value]) == highest }
+  for value in values_of(low - 1) + values_of(high + 1) {
+    expect written(format, [value]) fails Mismatch.out_of_range(0)
+  }
+}
+
 test "a char is one byte" {
   expect written("%c", [:signed(each(-128, 255))]) succeeds
   expect written("%c", [:signed(each(-129, 256))]) fails Mismatch.out_of_range(0)

@@ -27,13 +27,17 @@ pub spec fn step_needs(steps: [Step]) -> List<Need> {
   }
 }
 
+spec fn wrapped(n: Int, range: Range) -> Int {
+  if n < 0 { n + range.above + 1 } else { n }
+}
+
 // What a step that takes an argument writes after its plain text.
-spec fn written(kind: Kind, value: Value, style: Style) -> List<u8> {
+spec fn written(kind: Kind, range: Range, value: Value, style: Style) -> List<u8> {
   bits: u64 = if value is :float_bits(all) { all } else { 0 }
   match kind {
     :decimal | :long_decimal => fields.decimal(number(value), style)
-    :hex => fields.hex(number(value), style)
-    :octal => fields.octal(number(value), style)
+    :hex => fields.hex(wrapped(number(value), range), style)
+    :octal => fields.octal(wrapped(number(value), range), style)
     :char => fields.char(number(value), style)
     :pointer => fields.pointer(number(value), style)
     :string => if value is :string(kept) {
@@ -75,7 +79,7 @@ pub spec fn run(text: [u8], steps: [Step], values: [Value], starred: Style) -> L
   if values.size == 0 { return [] }
   style = if step.follows_star { starred } else { step.style }
   plain_text(text, step)
-    + written(step.kind, values[0], style)
+    + written(step.kind, step.range, values[0], style)
     + run(text, steps[1..], values[1..], starred_after(step.kind, values[0], style, starred))
 }
 
@@ -176,7 +180,7 @@ proof fn run_of_conversion(
   spec style = sentences.starred(found, values)
   claim run(text, steps, values, starred)
     == text[start..start + size]
-      + sentences.field_of(found.letter, values[stars], style)
+      + sentences.field_of(found.letter, found.bits, values[stars], style)
       + run(text, rest, values[stars + 1..], if stars > 0 { style } else { starred })
 
   same_field(found.letter, found.bits, values[stars], style)
@@ -192,9 +196,9 @@ proof fn run_of_conversion(
   cases found.has_star_width, found.has_star_precision
 }
 
-proof fn same_field(letter: formats.Letter, bits: Int, value: Value, style: Style) {
-  claim written(template.kind_for(letter, bits), value, style)
-    == sentences.field_of(letter, value, style)
+proof fn same_field(letter: formats.Letter, bits: formats.Bits, value: Value, style: Style) {
+  claim written(template.kind_for(letter, bits), template.range_for(letter, bits), value, style)
+    == sentences.field_of(letter, bits, value, style)
   claim template.kind_for(letter, bits) is not :width | :precision | :string_precision
 }
 

@@ -72,11 +72,14 @@ pub spec fn range_for(letter: u8, bits: Int) -> Range {
     ('d' | 'i', 8) => :signed_char
     ('d' | 'i', 16) => :short
     ('d' | 'i', 64) => :long
-    ('o' | 'u' | 'x' | 'X', 8) => :unsigned_char
-    ('o' | 'u' | 'x' | 'X', 16) => :unsigned_short
-    ('o' | 'u' | 'x' | 'X', 32) => :unsigned_int
-    ('o' | 'u' | 'x' | 'X', 64) => :unsigned_long
-    ('c', _) => :char
+    ('u', 8) => :unsigned_char
+    ('u', 16) => :unsigned_short
+    ('u', 32) => :unsigned_int
+    ('u', 64) => :unsigned_long
+    ('o' | 'x' | 'X', 8) | ('c', _) => :any_char
+    ('o' | 'x' | 'X', 16) => :any_short
+    ('o' | 'x' | 'X', 32) => :any_int
+    ('o' | 'x' | 'X', 64) => :any_long
     else => :int
   }
 }

@@ -31,7 +31,8 @@ pub spec fn conversion_needs(conversion: Conversion) -> List<Need> {
 pub spec fn letter_need(letter: u8, bits: formats.Bits) -> Need {
   match letter {
     'd' | 'i' => :integer(-(1 << (bits - 1)), (1 << (bits - 1)) - 1)
-    'o' | 'u' | 'x' | 'X' => :integer(0, (1 << bits) - 1)
+    'u' => :integer(0, (1 << bits) - 1)
+    'o' | 'x' | 'X' => :integer(-(1 << (bits - 1)), (1 << bits) - 1)
     'c' => :integer(-128, 255)
     's' => :string
     'p' => :pointer
@@ -95,7 +96,7 @@ pub spec fn sentence_of(pieces: [Piece], values: [Value]) -> List<u8> {
   stars = Int(conversion.has_star_width) + Int(conversion.has_star_precision)
   if values.size <= stars { return [] }
   piece.text
-    + field_of(conversion.letter, values[stars], starred(conversion, values))
+    + field_of(conversion.letter, conversion.bits, values[stars], starred(conversion, values))
     + sentence_of(pieces[1..], values[stars + 1..])
 }
 
@@ -127,14 +128,19 @@ pub spec fn with_precision(style: Style, n: Int) -> Style {
   if 0 <= n <= 0x7fff_ffff { Style { ..style, precision: i32(n) } } else { style }
 }
 
-pub spec fn field_of(letter: u8, value: Value, style: Style) -> List<u8> {
+// A negative number stands for its two's complement.
+pub spec fn as_unsigned(n: Int, size: formats.Bits) -> Int {
+  if n < 0 { n + (1 << size) } else { n }
+}
+
+pub spec fn field_of(letter: u8, size: formats.Bits, value: Value, style: Style) -> List<u8> {
   opaque
 
   bits: u64 = if value is :float_bits(all) { all } else { 0 }
   match letter {
     'd' | 'i' | 'u' => fields.decimal(number(value), style)
-    'o' => fields.octal(number(value), style)
-    'x' | 'X' => fields.hex(number(value), style)
+    'o' => fields.octal(as_unsigned(number(value), size), style)
+    'x' | 'X' => fields.hex(as_unsigned(number(value), size), style)
     'c' => fields.char(number(value), style)
     'p' => fields.pointer(number(value), style)
     's' => if value is :string(kept) {
