@@ -1,25 +1,10 @@
 # Notes
 
 ## Open questions
-SPEC.md is silent on these. Each says what the library does today.
+SPEC.md is silent on this. It says what the library does today.
 
-- **Where do the values' names come from?** From a list beside each format in the table, so that the
-  formats themselves stay plain printf.
-- **Is a string's cut shown if the precision, as in `%.3s`, would have hidden the lost bytes anyway?**
-  Yes, always.
 - **Is an array of negative size refused even if the buffer has no room?** Yes. Otherwise no room comes
   first, but here there's no count of arguments from which to work out `needed`.
-- **Should every `char *` be read to its zero byte?** It is, however small the buffer, so that a cut's
-  count is exact. So one with no zero can crash the call, even under `%.*s` or `%p`, where printf is
-  safe. Stopping at the buffer's size would bound the time and lose the count, and could still crash.
-  Only giving the macro the format would cure it.
-- **Is an `unsigned char *`, a `signed char *` or a `volatile char *` a string?** No, it's an address,
-  so `%s` gives a raw listing without the text. The alternative would call `strlen` on binary buffers
-  and device memory that are logged for `%p`.
-- **Should a record have a checksum?** It has none, so a changed bit can give a wrong sentence. A
-  checksum would cost time in the loop, and change the record's bytes.
-- **Should a sentence escape its strings?** It doesn't, as printf doesn't. So a logged string can begin
-  a new line, or imitate a listing or a cut's mark.
 
 ## What must always hold
 1. Logging never upsets my control loop. Packing doesn't allocate, crash or hang, and it writes only
@@ -39,10 +24,12 @@ SPEC.md is silent on these. Each says what the library does today.
 - `deferlog_format_number_of` doesn't look for damage, so it gives 0 for eight zero bytes.
 - A `deferlog_Reader` keeps its own copy of the table, so it doesn't see later changes to it. Before
   its first record, its line is the listing of an empty one.
+- The values' names come from the list beside each format, so the formats stay plain printf.
 - The names are optional. If they're given, each argument needs its own, including one for a `*`, or
   the format is faulty. Spaces around a name are dropped.
 - In a raw listing, and for a format with no names, the values are named arg1, arg2 and so on.
 - A value is what was logged, whatever the format's precision shows of it.
+- A cut is always marked, even if the precision, as in `%.3s`, would have hidden the lost bytes.
 - Widths and precisions count bytes, as printf's do. A cut's mark counts toward the width, and not
   toward the precision.
 - Text is in the C locale, so the decimal mark is a point and the flag `'` does nothing.

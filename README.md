@@ -52,6 +52,9 @@ values too. out/deferlog.h documents each type and function.
 - `DEFERLOG_PACK` takes up to 16 arguments, and `deferlog_pack` takes an array of any length.
 - **The macro calls `strlen` on each `char *`,** since it doesn't see the format. For bytes that
   have no zero after them, even under `%.*s`, pass `deferlog_sized_string(data, size)`.
+- An `unsigned char *`, a `signed char *` or a `volatile char *` is an address, so under `%s` it gives
+  a raw listing. To log the text at an `unsigned char *p`, pass `(const char *)p` if it ends in a zero
+  byte, or else `deferlog_sized_string(p, size)`.
 - A sized string whose size is negative, as a failed `read`'s is, is logged as a null string. A buffer
   whose size is negative has no room. Any size from 2^48 up counts as negative.
 - A call is *refused* if a string or the array of arguments shares a byte with the buffer. So is one
@@ -95,9 +98,9 @@ any length are one, so a slot that was never written doesn't read as format 0.
 <raw record, format 3: argument 2 has the wrong type> signed 2, float 104.5
 <raw record: damaged> 00 00 00 00 ff ff ff ff 01 ff
 ```
-A sentence has its strings' bytes as they were logged, so a string could imitate a listing or a
-cut's mark. A program should go by `outcome`, and by each string value's `cut`. Records have no
-checksum, so a changed bit in a number isn't noticed.
+A sentence has its strings' bytes as they were logged, so a string could begin a new line, or imitate
+a listing or a cut's mark. A program should go by `outcome`, and by each string value's `cut`.
+Records have no checksum, so a changed bit in a number isn't noticed.
 
 ## Speed
 hosts/c/load.c logs calls of 300 formats in mixed order into a ring, and renders them. test/hosts.sh
@@ -114,12 +117,12 @@ hosts/c/bench.c repeats one call at a time. There, packing takes 2 to 30 ns, and
 ## What's proved
 rules/ says what the answers have to be, in functions that are only for claims. These are proved of
 the code that's in the built library, if C passes it true sizes and a buffer that overlaps nothing.
-Running out of memory would still abort the process.
+The C that turns away other log calls is only tested. Running out of memory would still abort the process.
 
 **Packing,** by `deferlog_pack` and by each export that the macro calls:
 - It never allocates, panics or loops forever, and changes no byte past the size that it returns.
-- It fails only if empty strings wouldn't fit, and then changes nothing. A `deferlog_pack_S_N` also
-  refuses a `call` word that doesn't suit its values.
+- Once that C has let a call through, it fails only if empty strings wouldn't fit, and then changes
+  nothing. A `deferlog_pack_S_N` also turns down a `call` word that doesn't suit its values.
 - The record holds the format's number and every number, bit for bit and in order. A string is there
   as its start and an exact count of the rest. It's whole if the record fitted and it's under 4 GiB,
   and otherwise the strings are cut to the largest length that fits. A reader gets all of that back,
@@ -150,12 +153,15 @@ any table, and whatever that reader rendered before:
   **Its digits are only tested.**
 
 ## What's only tested
-- That rules/ says what printf does. Half a million sentences are compared with glibc's snprintf, and
+- That rules/ says what printf does. 750,000 sentences are compared with glibc's snprintf, and
   generated formats and records with the slow renderer in plain/, which isn't in the built library.
 - The digits of a double, in the same two ways.
 - The wording of a listing's reason, that a listing is one line of ASCII, and that a cut doesn't split
   a character.
 - The C side: that the macro gives each argument its type and each string its size, and passes them to
   the right export, and that `deferlog_render` in deferlog_macros.h picks the record's entry.
+- That a log call with a negative size, a null pointer, an unknown `kind` or an overlap returns the
+  right failure and writes nothing, and that no other is refused. 480,000 drawn calls are each judged
+  by a plain version of those rules.
 - The macros and the generated C, under the address and undefined-behavior sanitizers, with damaged
   records, a 5 GB string, 100,000 arguments and several threads. test/hosts.sh runs these.

@@ -58,6 +58,13 @@ static void each_c_type_is_tagged(void) {
   EXPECT("123456789abcdef10", "%x%x%x%x%x%x%x%x%x%x%x%x%x%x%x%x", 0, 1, 2, 3, 4, 5, 6, 7, 8, 9, 10, 11, 12, 13, 14, 15, 16);
 }
 
+static void only_a_plain_char_pointer_is_a_string(void) {
+  unsigned char p[] = "belt";
+  EXPECT("0x10 0x20 0x30", "%p %p %p", 0, (unsigned char *)16, (signed char *)32, (volatile char *)48);
+  EXPECT("<raw record, format 0: argument 1 has the wrong type> pointer 0x10", "%s", 0, (unsigned char *)16);
+  EXPECT("belt be", "%s %s", 0, (const char *)p, deferlog_sized_string(p, 2));
+}
+
 static void arguments_are_evaluated_once(void) {
   int number = 0, n = 1;
   const char *text = "ab";
@@ -222,6 +229,7 @@ static void a_line_outlives_its_record_and_table(void) {
 
 int main(void) {
   each_c_type_is_tagged();
+  only_a_plain_char_pointer_is_a_string();
   arguments_are_evaluated_once();
   a_later_argument_may_fill_a_string();
   a_sized_string_may_be_null();
