@@ -117,7 +117,8 @@ hosts/c/bench.c repeats one call at a time. There, packing takes 2 to 30 ns, and
 ## What's proved
 rules/ says what the answers have to be, in functions that are only for claims. These are proved of
 the code that's in the built library, if C passes it true sizes and a buffer that overlaps nothing.
-The C that turns away other log calls is only tested. Running out of memory would still abort the process.
+The C that turns away other log calls is only tested. Running out of memory would still abort the
+process.
 
 **Packing,** by `deferlog_pack` and by each export that the macro calls:
 - It never allocates, panics or loops forever, and changes no byte past the size that it returns.

@@ -90,7 +90,7 @@ pub fn pack(edit buffer: [u8], format_number: u32, args: [Arg]) -> Size fails No
   var at = header_size
   for index, arg in args {
     invariant at == header_size + arg_size * index + kept_size(args[..index], cap)
-    invariant buffer[at..] == (old buffer)[at..]
+    invariant buffer[at..] == (old buffer)[at..]  // Nothing past the record has been touched.
     invariant buffer.load_le32(0) == format_number and buffer.load_le32(4) == cap
     invariant are_args(buffer[header_size..at], args[..index], cap)
 

@@ -76,7 +76,6 @@ inline fn pack_slices(edit buffer: [u8], call: Call, numbers: [u64], strings: [[
   sizes = [size_at(strings, 0), size_at(strings, 1), size_at(strings, 2)]
   cap = cap_for_few(sizes, s, buffer.size - needed)
   spec end = offset(strings, n, s, cap)
-  prove end <= buffer.size
   proof places_are_apart(call, n, strings, cap)
   buffer.store_le32(0, u32.wrap(call))
   buffer.store_le32(4, cap)

@@ -217,7 +217,6 @@ inline fn Reader.read_conversion(edit self) -> Conversion? {
     result is none
   }
 
-  spec flags = @text[@at..@text.skip(@at, formats.flag_bytes)]
   var style = @read_flags()
   spec width = formats.amount_at(@text, @at)
   has_star_width = @skip('*')
@@ -241,7 +240,6 @@ inline fn Reader.read_conversion(edit self) -> Conversion? {
   @at += 1
   style.is_upper = letter < 'a'
   style.sign = if unsigned_letters.has(letter) { 0 } else { style.sign }
-  prove style == formats.style_of(flags, style.width, style.precision, letter)
   Conversion { kind, range, style, has_star_width, has_star_precision }
 }
 

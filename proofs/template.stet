@@ -96,8 +96,6 @@ proof fn overhang_is_ignored(text: [u8], format: [u8], at: Int) {
   claim formats.conversion_at(text, at) == formats.conversion_at(format, at)
 
   same_run(text, format, at, formats.flag_bytes)
-  spec width_at = format.skip(at, formats.flag_bytes)
-  prove text[at..width_at] == format[at..width_at]
 }
 
 proof fn same_run(text: [u8], format: [u8], at: Int, set: AsciiSet) {
