@@ -1,10 +1,7 @@
 # Notes
 
 ## Open questions
-SPEC.md is silent on this. It says what the library does today.
-
-- **Is an array of negative size refused even if the buffer has no room?** Yes. Otherwise no room comes
-  first, but here there's no count of arguments from which to work out `needed`.
+There are none.
 
 ## What must always hold
 1. Logging never upsets my control loop. Packing doesn't allocate, crash or hang, and it writes only
@@ -16,7 +13,14 @@ SPEC.md is silent on this. It says what the library does today.
 5. I never read a guessed sentence. A record that disagrees with its format comes back as a marked
    raw listing.
 6. A sentence with whole strings is what printf would have printed.
-7. No record and no format, however broken, crashes my reader.
+7. No record, format or trace, however broken, crashes or hangs my reader.
+8. A trace never shows an event that I didn't save, or a record under a table that isn't its own.
+9. Damage costs me only the pieces that it touches, and I'm shown where it is.
+10. I can save from a crash handler. Saving allocates nothing, and never ends my process, so long as
+    the memory that I point it at exists. A save that fails writes nothing.
+11. Equal tables, records and stamps give equal bytes, and later versions read today's traces.
+12. Reading a trace takes time in proportion to the trace and the text given. Its memory grows only
+    with the distinct tables and the largest item.
 
 ## Other rules
 - An entry with no text counts as a missing format, so that a gap in the table can't hide a record.
@@ -48,3 +52,15 @@ SPEC.md is silent on this. It says what the library does today.
 - An argument that can't be packed exactly, such as a `long double` or an `__int128`, doesn't compile.
 - A record keeps at most 4 GiB less a byte of any one string, however large the buffer. The rest is
   marked as cut.
+- An array of negative size is refused even if the buffer has no room, since there's no `needed` to
+  give. So is a save whose size can't be worked out: that of a record, a table, a text or a list of
+  names of negative size, or of a table whose own pointer is null.
+- A piece that would take 2^48 bytes or more is refused, since no buffer would do.
+- Tables are compared byte for byte. So they differ even by a space around a name, or by a gap at
+  the end.
+- A piece whose checksum is right, but whose kind is unknown or whose body doesn't suit its kind, is
+  damage.
+- A table that comes only after an entry doesn't count for it.
+- A trace can't show that whole pieces were removed, repeated or put in another order.
+- The viewer prints a sentence's bytes as they are, even a newline. It also exits with 2 if it isn't
+  given just one file, or can't write its output.
