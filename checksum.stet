@@ -37,3 +37,9 @@ proof fn low_byte_is_enough(register: u64, byte: u8) {
   claim crc.crc64_shifts(register ^ u64(byte), 8)
     == crc.crc64_shifts(u64(u8.wrap(register) ^ byte), 8) ^ (register >> 8) by bits
 }
+
+pub proof fn joins(first: [u8], second: [u8]) {
+  claim crc.crc64_of(crc.crc64_of(0, first), second) == crc.crc64_of(0, first + second)
+
+  if second.size > 0 { joins(first, second[..second.size - 1]) }
+}

@@ -10,6 +10,7 @@ import ./record { Arg, NoRoom }
 import ./rendered { FormatFault, Rendered }
 import ./rules/calls
 import ./rules/lines
+import ./saving
 
 // An entry in the table of formats. A format's number is its position there. `names` has a name for
 // each argument, including those for a `*`, with commas between them. If it's empty, the names are
