@@ -25,8 +25,8 @@ static inline deferlog_Arg deferlog_sized_string(const void *data, size_t size) 
   return (deferlog_Arg){.kind = deferlog_Arg_string, .string = {data, size}};
 }
 
-// Whether a log call failed for the memory that it was given, and not for lack of room. No size of
-// buffer would help, so its `failed.needed` is 0.
+// Whether a log call or a save failed for the memory that it was given, and not for lack of room. No
+// size of buffer would help, so its `failed.needed` is 0.
 static inline bool deferlog_is_refused(deferlog_IntOrNoRoom packed) {
   return packed.kind == deferlog_IntOrNoRoom_failed && packed.failed.needed == 0;
 }
@@ -102,6 +102,55 @@ static inline deferlog_IntOrNoRoom deferlog_pack_(deferlog_MutableBytes to, uint
 
 // This has no parameters, so that it also covers a pointer to the function.
 #define deferlog_pack deferlog_pack_
+
+// A save makes the same tests. No room comes before a refusal, so it first gets the piece's size by
+// saving into an empty buffer, which reads only sizes. That's 0 if no buffer would do.
+static inline deferlog_IntOrNoRoom deferlog_save_entry_(deferlog_MutableBytes to, uint64_t table_id, deferlog_Bytes packed, uint64_t stamp) {
+  if (packed.size > DEFERLOG_MAX_SIZE) return deferlog_failure_(0);
+
+  size_t needed = (size_t)deferlog_save_entry((deferlog_MutableBytes){NULL, 0}, table_id, packed, stamp).failed.needed;
+  if (!needed || !deferlog_has_room_(to, needed)) return deferlog_failure_(needed);
+  if (!to.data || !deferlog_is_possible_(packed.data, packed.size) || deferlog_overlaps_(to, packed)) return deferlog_failure_(0);
+  return deferlog_save_entry(to, table_id, packed, stamp);
+}
+#define deferlog_save_entry deferlog_save_entry_
+
+static inline bool deferlog_has_sizes_(deferlog_FormatSlice formats) {
+  if (!deferlog_is_possible_(formats.data, formats.size)) return false;
+  for (size_t i = 0; i < formats.size; i++) {
+    if (formats.data[i].text.size > DEFERLOG_MAX_SIZE || formats.data[i].names.size > DEFERLOG_MAX_SIZE) return false;
+  }
+  return true;
+}
+
+static inline bool deferlog_has_pointers_(deferlog_FormatSlice formats) {
+  for (size_t i = 0; i < formats.size; i++) {
+    deferlog_Bytes text = formats.data[i].text, names = formats.data[i].names;
+    if (!deferlog_is_possible_(text.data, text.size) || !deferlog_is_possible_(names.data, names.size)) return false;
+  }
+  return true;
+}
+
+static inline deferlog_IntOrNoRoom deferlog_save_table_(deferlog_MutableBytes to, deferlog_FormatSlice formats) {
+  if (!deferlog_has_sizes_(formats)) return deferlog_failure_(0);
+
+  size_t needed = (size_t)deferlog_save_table((deferlog_MutableBytes){NULL, 0}, formats).failed.needed;
+  if (!needed || !deferlog_has_room_(to, needed)) return deferlog_failure_(needed);
+
+  deferlog_Bytes array = {(const uint8_t *)formats.data, formats.size * sizeof *formats.data};
+  if (!to.data || !deferlog_has_pointers_(formats) || deferlog_overlaps_(to, array)) return deferlog_failure_(0);
+  for (size_t i = 0; i < formats.size; i++) {
+    if (deferlog_overlaps_(to, formats.data[i].text) || deferlog_overlaps_(to, formats.data[i].names)) return deferlog_failure_(0);
+  }
+  return deferlog_save_table(to, formats);
+}
+#define deferlog_save_table deferlog_save_table_
+
+static inline deferlog_U64OrNone deferlog_table_id_(deferlog_FormatSlice formats) {
+  if (!deferlog_has_sizes_(formats) || !deferlog_has_pointers_(formats)) return (deferlog_U64OrNone){false, 0};
+  return deferlog_table_id(formats);
+}
+#define deferlog_table_id deferlog_table_id_
 
 // An argument, and whether its C type says that it's a number, or a string that ends at a zero byte.
 // A null string has no bytes.
