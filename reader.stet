@@ -1,5 +1,7 @@
 // Renders many records against one table, which is only read and checked once.
 
+part lean_reader
+
 import ./deferlog { Format }
 import ./prepared { Obstacle, Prepared, raw }
 import ./record

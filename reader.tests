@@ -20,6 +20,19 @@ test "a reader gives what the plain version does, whatever it rendered before" (
   }
 }
 
+test "a lean reader does too, whether or not it has forgotten its last line" (count: u8) {
+  all = List.filled_by(4, number => samples.any_sample(u32(number)))
+  formats = all.map(sample => sample.format())
+  var reader = LeanReader.new(formats)
+  for _ in 0..=count % 32 {
+    var packed = copy all[Sim.below(all.size)].packed
+    if Sim.below(3) == 0 and not packed.is_empty() { packed[0] = u8(Sim.below(all.size + 1)) }
+    reader.render(packed)
+    expect_same(reader.line(), plain.render(packed, formats))
+    if Sim.below(2) == 0 { reader.forget() }
+  }
+}
+
 test "nothing of an earlier string shows in a later one" {
   formats = [Format { text: "[%-6s]".bytes, names: "part".bytes }]
   var reader = Reader.new(formats)

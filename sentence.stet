@@ -338,3 +338,60 @@ fn with_precision(style: Style, n: Integer) -> Style {
 
   if n.is_negative { style } else { Style { ..style, precision: i32(n.magnitude) } }
 }
+
+// The steps that take an argument, which are all that `find_mismatch` needs of a template.
+pub fn arg_steps(form: Template) -> List<Step> {
+  claim are_arg_steps(result, step_needs(form.steps))
+
+  var steps = List<Step>()
+  steps.reserve_exact(form.arg_count)
+  for done, step in form.steps {
+    invariant are_arg_steps(steps, step_needs(form.steps[..done]))
+
+    proof needs_join(form.steps[..done], [step])
+    if step.kind is not :percent | :end { steps.push(step) }
+  }
+
+  steps
+}
+
+// Returns why values would make no sentence. Unlike `write`, it takes no longer for a longer text.
+pub fn find_mismatch(steps: [Step], values: [Value], needs: ProofOnly<List<Need>>) -> Mismatch? {
+  proved require are_arg_steps(steps, needs)
+
+  claim if result is some(mismatch) {
+    sentences.is_reason(mismatch, values, needs)
+  } else {
+    sentences.agree(values, needs)
+  }
+
+  if values.size < steps.size { return :too_few_arguments }
+  if values.size > steps.size { return :too_many_arguments }
+
+  for index, step in steps {
+    invariant sentences.first_meet(values, needs, index)
+
+    match (step.kind, values[index]) {
+      (:pointer, :pointer(_)) | (:string, :string(_) | :null_string) => {}
+      (:fixed | :exponent | :general | :hex_float, :float_bits(_)) => {}
+      (:pointer | :string | :fixed | :exponent | :general | :hex_float, _) =>
+        return :wrong_type(index)
+      (_, :signed(n)) => if not takes_integer(step, i128(n)) { return :out_of_range(index) }
+      (_, :unsigned(n)) => if not takes_integer(step, i128(n)) { return :out_of_range(index) }
+      else => return :wrong_type(index)
+    }
+  }
+
+  none
+}
+
+fn takes_integer(step: Step, n: i128) -> Bool {
+  range: Range = match step.kind {
+    :width => :width
+    :precision => :precision
+    :string_precision => :int
+    else => step.range
+  }
+
+  -i128(range.below) <= n <= i128(range.above)
+}

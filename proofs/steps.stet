@@ -27,6 +27,10 @@ pub spec fn step_needs(steps: [Step]) -> List<Need> {
   }
 }
 
+pub spec fn are_arg_steps(steps: [Step], needs: [Need]) -> Bool {
+  steps.size == needs.size and every i in 0..steps.size { need_of(steps[i]) == needs[i] }
+}
+
 spec fn wrapped(n: Int, range: Range) -> Int {
   if n < 0 { n + range.above + 1 } else { n }
 }

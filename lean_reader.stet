@@ -1,0 +1,98 @@
+// A reader for tables and records that may be hostile, as a trace's are. A Reader is quicker, but
+// it may write a long text before it finds a mismatch, and it keeps each format's longest strings.
+// This one's time is in proportion to the record and the line, and it can give the line's memory
+// back.
+
+part of reader
+
+import ./rules/formats { pieces_of }
+import ./rules/records
+import ./rules/sentences { Need }
+import ./sentence
+import ./template { Step }
+
+pub type LeanReader { reader: Reader, arg_steps: List<List<Step>> }
+  claim @arg_steps.size == @reader.table().size
+  claim every i in 0..@arg_steps.size { are_steps_for(@arg_steps[i], @reader.table()[i]) }
+
+spec fn needs_of(format: Format) -> List<Need> {
+  sentences.needs_of(pieces_of(format.text, 0) catch _ { [] })
+}
+
+spec fn are_steps_for(steps: [Step], format: Format) -> Bool {
+  not lines.is_usable(format) or sentence.are_arg_steps(steps, needs_of(format))
+}
+
+pub spec fn LeanReader.table(self) -> List<Format> { @reader.table() }
+
+pub fn LeanReader.new(formats: [Format]) -> LeanReader {
+  claim result.table() == formats
+
+  reader = Reader.new(formats)
+  var arg_steps = List<List<Step>>()
+  for number, entry in reader.entries {
+    invariant arg_steps.size == number
+    invariant every i in 0..number { are_steps_for(arg_steps[i], formats[i]) }
+
+    if entry is :usable(ready) {
+      proof sentence.needs_are_the_formats(formats[number].text, 0)
+      arg_steps.push(sentence.arg_steps(ready.form))
+    } else {
+      arg_steps.push([])
+    }
+  }
+
+  LeanReader { reader, arg_steps }
+}
+
+pub fn LeanReader.render(edit self, packed: [u8]) {
+  claim @table() == (old self).table()
+  claim lines.is_line(
+    @line().outcome,
+    @line().text,
+    @line().format_number,
+    @line().values,
+    packed,
+    lines.format_of(packed, @table()),
+  )
+
+  if @find_obstacle(packed) is some(obstacle) {
+    @reader.listing = raw(packed, obstacle)
+  } else {
+    @reader.render(packed)
+  }
+}
+
+// It's none only for a record that makes a sentence, so no text is ever written in vain.
+fn LeanReader.find_obstacle(self, packed: [u8]) -> Obstacle? {
+  spec format = lines.format_of(packed, @table())
+  claim if result is some(obstacle) {
+    prepared.is_obstacle(obstacle, packed, format)
+  } else {
+    lines.is_usable(format)
+      and records.values_of(packed) is some(values)
+      and sentences.agree(values, needs_of(format))
+  }
+
+  unpacked = record.unpack(packed) else return :no_header
+  entry = @reader.entries.get(unpacked.format_number) else return :bad_format(:missing)
+  if entry is :faulty(fault) { return :bad_format(fault) }
+
+  steps = @arg_steps[unpacked.format_number]
+  mismatch = try sentence.find_mismatch(steps, unpacked.values, proof_only(needs_of(format)))
+  :stopped(mismatch, steps.size)
+}
+
+pub fn LeanReader.line(self) -> Line { @reader.line() }
+
+// Frees the memory of the last line, which then means nothing.
+pub fn LeanReader.forget(edit self) {
+  claim @table() == (old self).table()
+
+  if @reader.listing is none and edit @reader.entries[@reader.format_number] is :usable(ready) {
+    for edit named in ready.values { named.value = :null_string }
+  }
+
+  @reader.listing = raw([], :no_header)
+  @reader.text = []
+}
