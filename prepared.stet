@@ -151,6 +151,16 @@ pub fn raw(packed: [u8], obstacle: Obstacle) -> Rendered {
   }
 }
 
+// Returns the raw listing of a record whose table isn't in its trace.
+pub fn without_table(packed: [u8]) -> Rendered {
+  claim lines.is_line_without_table(
+    result.outcome, result.text, result.format_number, result.values, packed,
+  )
+
+  unpacked = record.unpack(packed) else return raw(packed, :no_header)
+  listed(unpacked, :no_table, "table not in trace")
+}
+
 fn listed(unpacked: Unpacked, outcome: Outcome, reason: Str) -> Rendered {
   Rendered {
     outcome,

@@ -32,8 +32,9 @@ FormatFault is Shown {
   }
 }
 
-// Whether the text is a sentence, or else why it's a raw listing.
-pub type Outcome = sentence | mismatch(Mismatch) | bad_format(FormatFault) | damaged
+// Whether the text is a sentence, or else why it's a raw listing. `no_table` is only for an entry
+// of a trace, whose table doesn't come before it.
+pub type Outcome = sentence | mismatch(Mismatch) | bad_format(FormatFault) | damaged | no_table
 
 pub data NamedValue { name: Text, value: Value }
 

@@ -39,8 +39,27 @@ pub spec fn is_line(
     :bad_format(fault) => has_fault(format, fault)
       and text == listings.of_values(packed.load_le32(0), fault.text().bytes, logged)
       and has_names(values, [])
-    :damaged => false
+    :damaged | :no_table => false
   }
+}
+
+// The same for a record whose table isn't known. A damaged one reads as it does under any format.
+pub spec fn is_line_without_table(
+  outcome: Outcome,
+  text: [u8],
+  format_number: u32?,
+  values: [NamedValue],
+  packed: [u8],
+) -> Bool {
+  logged = records.values_of(packed)
+    else return is_line(outcome, text, format_number, values, packed, format_of(packed, []))
+
+  outcome is :no_table
+    and text == listings.of_values(packed.load_le32(0), "table not in trace".bytes, logged)
+    and format_number == some(packed.load_le32(0))
+    and values.size == logged.size
+    and (every i in 0..values.size { values[i].value == logged[i] })
+    and has_names(values, [])
 }
 
 // The format that has a record's number. One with no text stands for a missing one.
