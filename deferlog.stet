@@ -3,6 +3,7 @@
 must only panic explicitly
 
 import ./field
+import ./intact
 import ./plain/plain
 import ./prepared { prepare, raw }
 import ./reader

@@ -33,3 +33,10 @@ pub spec fn has_body(piece: [u8], body: [u8]) -> Bool {
 pub spec fn is_piece_of(bytes: [u8], kind: u8, body: [u8]) -> Bool {
   is_piece(bytes) and bytes[1] == kind and has_body(bytes, body)
 }
+
+pub spec fn body_of(piece: [u8]) -> List<u8> {
+  require size_for(body_size(piece.size)) == piece.size >= 13
+
+  size = body_size(piece.size)
+  List.filled_by(size, i => piece[2 + i] -% piece[2 + size + i / 100])
+}

@@ -39,3 +39,31 @@ pub spec fn is_saved(before: [u8], after: [u8], size: Int, kind: u8, body: [u8])
     and pieces.is_piece_of(after[..size], kind, body)
     and after[size..] == before[size..]
 }
+
+// The formats in a table's body. It's none if the body is anything but whole formats.
+pub spec fn formats_of(body: [u8]) -> List<Format>? {
+  decreases body.size
+
+  claim if result is some(formats) { 16 * formats.size <= body.size <= 1 << 48 }
+
+  if body.size == 0 { return some([]) }
+  if not 16 <= body.size <= 1 << 48 { return none }
+
+  text_end = 16 + Int(body.load_le64(0))
+  end = text_end + Int(body.load_le64(8))
+  if end > body.size { return none }
+  [Format { text: body[16..text_end], names: body[text_end..end] }] + try formats_of(body[end..])
+}
+
+// A piece whose checksum is right, and whose body suits its kind.
+pub spec fn is_intact(bytes: [u8]) -> Bool {
+  pieces.is_piece(bytes) and match bytes[1] {
+    'T' => formats_of(pieces.body_of(bytes)) is not none
+    'E' => pieces.body_of(bytes).size >= 16
+    else => false
+  }
+}
+
+pub spec fn has_intact_piece_at(trace: [u8], at: Int) -> Bool {
+  0 <= at and any end in at..=trace.size { is_intact(trace[at..end]) }
+}
