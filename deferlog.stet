@@ -3,7 +3,6 @@
 must only panic explicitly
 
 import ./field
-import ./intact
 import ./plain/plain
 import ./prepared { prepare, raw }
 import ./reader
@@ -12,6 +11,7 @@ import ./rendered { FormatFault, Rendered }
 import ./rules/calls
 import ./rules/lines
 import ./saving
+import ./trace_reader
 
 // An entry in the table of formats. A format's number is its position there. `names` has a name for
 // each argument, including those for a `*`, with commas between them. If it's empty, the names are

@@ -132,16 +132,18 @@ export fn Reader.line(self) -> Line {
   claim result.outcome is :sentence or result.text.starts_with("<raw record")
   claim never panics
 
-  if @listing is some(listed) {
-    return Line {
-      outcome: listed.outcome,
-      text: listed.text,
-      format_number: listed.format_number,
-      values: listed.values,
-    }
-  }
+  if @listing is some(listed) { return line_of(listed) }
 
   :usable(ready) = @entries[@format_number] else panic("it made a sentence")
   text = @text[..@size]
   Line { outcome: :sentence, text, format_number: @format_number, values: ready.values }
+}
+
+pub inline fn line_of(whole: Rendered) -> Line {
+  Line {
+    outcome: whole.outcome,
+    text: whole.text,
+    format_number: whole.format_number,
+    values: whole.values,
+  }
 }

@@ -1,0 +1,128 @@
+// Reads a trace's items in order, from its bytes alone.
+
+import ./checksum
+import ./deferlog { Format }
+import ./intact
+import ./prepared
+import ./reader { LeanReader, Line }
+import ./rendered { Rendered }
+import ./rules/items
+import ./saving
+
+// An item that's lent by a trace reader. It lasts until that reader moves on or is dropped.
+pub data TraceItem { offset: Size, size: Size, content: TraceContent }
+
+// Damage is a run of bytes that belong to no intact piece, and it has a text that says where.
+pub type TraceContent = table | entry(TraceEntry) | damage([u8])
+
+pub data TraceEntry { stamp: u64, line: Line }
+
+// A place in one trace, and the tables that came before it. It's for one thread at a time.
+pub type TraceReader {
+  tables: Map<u64, LeanReader>,
+  offset: Size = 0,
+  end: Size = 0,
+  found: Found = :nothing,
+}
+  claim @offset <= @end
+  claim if @found is :entry(_, id) { @tables.has(id) }
+
+// An `entry` has its stamp, and the id of the table that holds its line. An `orphan` has no table.
+type Found = nothing | table | entry(u64, u64) | orphan(u64, Rendered) | damage(List<u8>)
+
+// Where the next item begins.
+pub spec fn TraceReader.position(self) -> Int { @end }
+
+// The table that has this id, if it has been read.
+pub spec fn TraceReader.table(self, id: u64) -> List<Format>? {
+  if @tables.get(id) is some(known) { known.table() } else { none }
+}
+
+export fn TraceReader.new() -> TraceReader {
+  claim result.position() == 0, result.item() is none
+  claim every id: u64 { result.table(id) is none }
+  claim never panics
+
+  TraceReader { tables: Map<u64, LeanReader>() }
+}
+
+// Moves on to the next item, for `item` to give, or returns false if the trace has no more. Pass
+// the whole trace, and the same one each time.
+export fn TraceReader.next(edit self, trace: [u8]) -> Bool {
+  spec before = (old self).position()
+  claim result == (before < trace.size), result == (@item() is not none)
+  claim if @item() is some(item) {
+    item.offset == before and @position() == before + item.size and items.is_item(item, trace)
+  } else {
+    @position() == before
+  }
+
+  // An entry is read under the table that has its id.
+  claim if @item() is some(item) and item.content is :entry(entry) {
+    items.is_entry(entry, items.body(item, trace), @table(items.body(item, trace).load_le64(0)))
+  }
+
+  // A table is known from its first intact copy on, and in no other way.
+  claim every id: u64 {
+    @table(id) == ((old self).table(id) else items.table_in(@item(), trace, id))
+  }
+
+  claim never panics
+  claim terminates
+
+  if @found is :entry(_, id) { @tables[id].forget() }
+  (@offset, @found) = (@end, :nothing)
+  if @offset >= trace.size { return false }
+
+  if intact.piece_at(trace, @offset) is some((piece, end)) {
+    @end = end
+    @found = if piece.kind == saving.table_kind {
+      add_table(edit @tables, piece.body)
+    } else {
+      read_entry(edit @tables, piece.body)
+    }
+  } else {
+    @end = intact.next_offset(trace, @offset)
+    @found = :damage(damage_text(@end - @offset, @offset))
+  }
+
+  true
+}
+
+fn damage_text(size: Size, offset: Size) -> List<u8> {
+  claim result == items.damage_text(size, offset)
+
+  bytes = if size == 1 { "1 byte" } else { "{size} bytes" }
+  "<damaged trace: {bytes} at offset {offset}>".into_bytes()
+}
+
+fn add_table(edit tables: Map<u64, LeanReader>, body: [u8]) -> Found {
+  id = checksum.add(0, body)
+  if not tables.has(id) {
+    tables[id] = LeanReader.new(intact.formats_in(body) else panic("it's intact"))
+  }
+
+  :table
+}
+
+fn read_entry(edit tables: Map<u64, LeanReader>, body: [u8]) -> Found {
+  (id, stamp, packed) = (body.load_le64(0), body.load_le64(8), body[saving.two_words..])
+  edit table = tables.get(id) else return :orphan(stamp, prepared.without_table(packed))
+  table.render(packed)
+  :entry(stamp, id)
+}
+
+// Returns the item that `next` last moved to. It's none before the first, and after the last.
+export fn TraceReader.item(self) -> TraceItem? {
+  claim never panics
+
+  content: TraceContent = match @found {
+    :nothing => return none
+    :table => :table
+    :entry(stamp, id) => :entry(TraceEntry { stamp, line: @tables[id].line() })
+    :orphan(stamp, listed) => :entry(TraceEntry { stamp, line: reader.line_of(listed) })
+    :damage(text) => :damage(text)
+  }
+
+  TraceItem { offset: @offset, size: @end - @offset, content }
+}

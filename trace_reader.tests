@@ -1,0 +1,164 @@
+import codec
+import ./brakes { brake, engaged, entry_piece, format, released, stalled, started, table_piece }
+import ./record { KeptString }
+import ./rendered { NamedValue }
+
+// An item's size, and "table" or what the viewer would print for it.
+type Seen = (Size, Text)
+
+fn read_all(trace: [u8]) -> List<Seen> {
+  var reader = TraceReader.new(), seen = List<Seen>(), offset = 0
+  while reader.next(trace) {
+    item = reader.item() else panic("there's an item")
+    expect item.offset == offset
+    offset += item.size
+    text: Text = match item.content {
+      :table => "table"
+      :entry(entry) => "{entry.stamp} {entry.line.text.utf8_lossy()}"
+      :damage(text) => "- {text.utf8_lossy()}"
+    }
+
+    seen.push((item.size, text))
+  }
+
+  expect offset == trace.size and reader.item() is none and not reader.next(trace)
+  seen
+}
+
+fn texts(trace: [u8]) -> List<Text> { read_all(trace).map(seen => seen.1) }
+
+fn last_line(trace: [u8]) -> Rendered {
+  var reader = TraceReader.new()
+  for _ in read_all(trace) { _ = reader.next(trace) }
+  :entry(TraceEntry { line, .. }) = reader.item()?.content else panic("it ends with an entry")
+  Rendered {
+    outcome: line.outcome,
+    text: line.text,
+    format_number: line.format_number,
+    values: line.values,
+  }
+}
+
+fn damage(size: Size, offset: Size) -> Text {
+  "- <damaged trace: {size.with_noun("byte", "bytes").replace(",", "")} at offset {offset}>"
+}
+
+fn table_a() -> List<u8> { table_piece(engaged()) }
+fn brake_released() -> List<u8> { entry_piece(released(), brakes.brake_record(), 1500) }
+
+const stalled_text = "18446744073709551615 "
+  + "left conv[...9 bytes cut] stalled at +12.50 mm, tick 18446744073709551615"
+
+const brake_listing = "1500 <raw record, format 1: table not in trace> signed 2"
+
+test "a table and three entries are four items" {
+  pieces = [table_a(), started(), brake(), stalled()]
+  trace = pieces.join([])
+  expect texts(trace) == ["table", "0 started", "1500 brake 2 engaged", stalled_text]
+  expect read_all(trace).map(seen => seen.0) == pieces.map(piece => piece.size)
+
+  line = last_line(table_a() + brake())
+  expect line.outcome == :sentence and line.format_number == some(1)
+  expect line.values == [NamedValue { name: "axis", value: :signed(2) }]
+
+  part = last_line(trace).values[0]
+  expect part.name == "part"
+    and part.value == :string(KeptString { bytes: "left conv".bytes, cut: 9 })
+}
+
+expect read_all([]).is_empty() and TraceReader.new().item() is none
+
+test "the first version's bytes still read" {
+  trace = codec.from_hex(brakes.first_table_hex + brakes.first_entry_hex) else panic("it's hex")
+  expect texts(trace) == ["table", "1500 brake 2 engaged"]
+}
+
+test "the entries of two builds may be interleaved" {
+  trace = table_a() + brake() + table_piece(released()) + brake_released() + brake()
+  expect texts(trace)
+    == ["table", "1500 brake 2 engaged", "table", "1500 brake 2 released", "1500 brake 2 engaged"]
+}
+
+test "another table doesn't count for an entry, and nor does a later copy of its own" {
+  other = table_piece(
+    if each(true, false) { released() } else { brakes.brake_table("brake %d engaged", "wheel") }
+  )
+  expect texts(other + brake() + table_a() + brake())
+    == ["table", brake_listing, "table", "1500 brake 2 engaged"]
+
+  line = last_line(other + brake())
+  expect line.outcome == :no_table
+    and line.values == [NamedValue { name: "arg1", value: :signed(2) }]
+}
+
+test "any change to a byte of an entry costs just that entry" {
+  (before, after, at) = (table_a() + started(), stalled(), each(0..brake().size))
+  var changed = brake()
+  expected = ["table", "0 started", damage(changed.size, before.size), stalled_text]
+  for _ in 0..255 {
+    changed[at] = changed[at] +% 1
+    expect texts(before + changed + after) == expected
+  }
+}
+
+test "any change to a byte of a table leaves its entries as listings" {
+  (after, at) = (started() + brake() + stalled(), each(0..table_a().size))
+  var changed = table_a()
+  expected = [
+    damage(changed.size, 0),
+    "0 <raw record, format 0: table not in trace>",
+    brake_listing,
+    "18446744073709551615 <raw record, format 2: table not in trace> "
+      + "string \"left conv\"[...9 bytes cut], float 12.5, unsigned 18446744073709551615",
+  ]
+  for _ in 0..255 {
+    changed[at] = changed[at] +% 1
+    expect texts(changed + after) == expected
+  }
+}
+
+test "the next build may append to a piece that the power cut short" {
+  (before, size) = (table_a() + started(), each(1..stalled().size))
+  expect texts(before + stalled()[..size] + table_piece(released()) + brake_released())
+    == ["table", "0 started", damage(size, before.size), "table", "1500 brake 2 released"]
+}
+
+expect texts(List.filled(4096, u8(0)) + table_a() + started())
+  == ["- <damaged trace: 4096 bytes at offset 0>", "table", "0 started"]
+
+expect texts(table_a() + [0xfc]) == ["table", "- <damaged trace: 1 byte at offset 137>"]
+
+fn holding_brake() -> List<u8> {
+  entry_piece(engaged(), brakes.stalled_record(256, brake()), 7)
+}
+
+test "a string that holds a piece comes back as a string" {
+  trace = table_a() + holding_brake()
+  expect read_all(trace).size == 2
+  expect last_line(trace).values[0].value == :string(KeptString { bytes: brake(), cut: 0 })
+}
+
+test "it's no piece even if its entry has lost its start or its end" {
+  whole = holding_brake()
+  size = each(1..whole.size)
+  part = if each(true, false) { whole.first_items(size) } else { whole.last_items(size) }
+  expect texts(table_a() + part) == ["table", damage(size, table_a().size)]
+}
+
+test "a gap, a faulty format and a damaged record are no damage to the trace" {
+  formats = [format(""), format("%n")]
+  damaged = entry_piece(formats, [1, 0, 0], 3)
+  trace = damaged
+    + table_piece(formats)
+    + entry_piece(formats, brakes.started_record(), 1)
+    + entry_piece(formats, brakes.brake_record(), 2)
+    + damaged
+  expect texts(trace) == [
+    "3 <raw record: damaged> 01 00 00",
+    "table",
+    "1 <raw record, format 0: no such format>",
+    "2 <raw record, format 1: bad conversion at offset 0> signed 2",
+    "3 <raw record: damaged> 01 00 00",
+  ]
+  expect last_line(damaged).outcome == :damaged
+}
