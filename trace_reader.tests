@@ -1,7 +1,10 @@
 import codec
+import sim
 import ./brakes { brake, engaged, entry_piece, format, released, stalled, started, table_piece }
+import ./plain/plain
 import ./record { KeptString }
 import ./rendered { NamedValue }
+import ./samples { Sample }
 
 // An item's size, and "table" or what the viewer would print for it.
 type Seen = (Size, Text)
@@ -161,4 +164,85 @@ test "a gap, a faulty format and a damaged record are no damage to the trace" {
     "3 <raw record: damaged> 01 00 00",
   ]
   expect last_line(damaged).outcome == :damaged
+}
+
+// ---- A model that knows nothing of the layout. A piece is intact if its bytes are all there. ----
+
+// A piece, and the build that saved it. An entry has a stamp and a record.
+data Saved { bytes: List<u8>, build: List<Sample>, entry: (u64, List<u8>)? }
+
+fn formats_of(build: [Sample]) -> List<Format> { build.map(sample => sample.format()) }
+
+// The builds share most of their formats, and some records hold an earlier piece as a string.
+fn any_pieces() -> List<Saved> {
+  var build = List.filled_by(3, number => samples.any_sample(u32(number))), saved = List<Saved>()
+  for _ in 0..3 {
+    changed = Sim.below(3)
+    build[changed] = samples.any_sample(u32(changed))
+    saved.push(Saved { bytes: table_piece(formats_of(build)), build, entry: none })
+
+    holder = brakes.packed(4000, 0, [:string(saved[Sim.below(saved.size)].bytes)])
+    for packed in build.map(sample => sample.packed) + [holder] {
+      stamp = u64(Sim.below(1 << 32)) << Sim.below(33)
+      bytes = entry_piece(formats_of(build), packed, stamp)
+      saved.push(Saved { bytes, build, entry: (stamp, packed) })
+    }
+  }
+
+  saved
+}
+
+fn harm(edit trace: List<u8>) {
+  from = Sim.below(trace.size + 1)
+  to = min(from + 1 + Sim.below(sim.one_of([1, 20, 300])), trace.size)
+  replacement: List<u8> = match Sim.below(6) {
+    0 => []
+    1 => List.filled(to - from, u8(sim.one_of([0, 0xfc, 0xfd, 0xff])))
+    2 => trace[from..to].map(byte => byte ^ (u8(1) << Sim.below(8)))
+    3 => trace[from..to] + trace[from..to]
+    4 => trace[from..to].reversed()
+    else => copy trace[Sim.below(trace.size + 1)..].first_items(to - from)
+  }
+
+  trace = trace[..from] + replacement + trace[to..]
+}
+
+fn expected_items(trace: [u8], saved: [Saved]) -> List<Seen> {
+  var seen = List<Seen>(), tables = List<List<Format>>(), at: Size = 0
+  while at < trace.size {
+    rest = trace[at..]
+    piece = saved.first_where(each => rest.starts_with(each.bytes)) else {
+      size = saved.filter_map(each => rest.find_bytes(each.bytes)).min() else rest.size
+      seen.push((size, damage(size, at)))
+      at += size
+      continue
+    }
+
+    formats = formats_of(piece.build)
+    if piece.entry is some((stamp, packed)) {
+      text = if tables.has(formats) {
+        plain.render(packed, formats).text.utf8_lossy()
+      } else {
+        listing = plain.render(packed, []).text.utf8_lossy()
+        listing.replace(": no such format>", ": table not in trace>")
+      }
+
+      seen.push((piece.bytes.size, "{stamp} {text}"))
+    } else {
+      tables.push(formats)
+      seen.push((piece.bytes.size, "table"))
+    }
+
+    at += piece.bytes.size
+  }
+
+  seen
+}
+
+test "damage costs just the pieces that it touches, and nothing else is shown" (count: u8) {
+  saved = any_pieces()
+  var trace = List<u8>()
+  for _ in 0..count % 32 { trace.extend(saved[Sim.below(saved.size)].bytes) }
+  for _ in 0..Sim.below(8) { harm(edit trace) }
+  expect read_all(trace) == expected_items(trace, saved)
 }
