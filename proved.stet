@@ -1,5 +1,7 @@
 // Laws that involve several calls, and harms that rules/ mustn't allow.
 
+part proved_traces
+
 import ./deferlog { Format }
 import ./field { Style }
 import ./record { Arg, Value }
