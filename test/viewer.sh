@@ -1,0 +1,64 @@
+#!/bin/sh
+set -eu
+# Builds the viewer, and checks what it prints for traces that C has saved.
+
+work=$(mktemp -d)
+trap 'rm -rf "$work"' EXIT
+stet build --lib c deferlog.stet -o "$work/c"
+for program in view save_pieces; do
+  cc -std=c11 -O2 -Wall -Wextra -Werror -I"$work/c" -Iinclude -fsanitize=address,undefined \
+    -fno-sanitize-recover=all "hosts/c/$program.c" "$work/c/libdeferlog.a" -pthread -lm -o "$work/$program"
+done
+cd "$work"
+
+# Takes the exit code and the lines that the file `trace` has to give, whether or not it's piped.
+shows() {
+  expected=$1
+  shift
+  for line in "$@"; do printf '%b\n' "$line"; done > expected
+  for path in trace /dev/stdin; do
+    code=0
+    cat trace | ./view $path > out 2> errors || code=$?
+    diff expected out
+    diff /dev/null errors
+    [ "$code" = "$expected" ] || { echo "it exited with $code after: $*"; exit 1; }
+  done
+}
+
+./save_pieces A E1 E2 E3 > trace
+shows 0 '0\tstarted' '1500\tbrake 2 engaged' \
+  '18446744073709551615\tleft conv[...9 bytes cut] stalled at +12.50 mm, tick 18446744073709551615'
+
+: > trace
+shows 0
+
+./save_pieces A E2 B F2 E2 > trace
+shows 0 '1500\tbrake 2 engaged' '1500\tbrake 2 released' '1500\tbrake 2 engaged'
+
+./save_pieces B E2 A E2 > trace
+shows 1 '1500\t<raw record, format 1: table not in trace> signed 2' '1500\tbrake 2 engaged'
+
+{ head -c 4096 /dev/zero; ./save_pieces A E1; } > trace
+shows 1 '-\t<damaged trace: 4096 bytes at offset 0>' '0\tstarted'
+
+{ ./save_pieces A E1; ./save_pieces E3 | head -c 1; ./save_pieces B F2; } > trace
+shows 1 '0\tstarted' '-\t<damaged trace: 1 byte at offset 175>' '1500\tbrake 2 released'
+
+./save_pieces damaged C gap faulty damaged > trace
+shows 0 '3\t<raw record: damaged> 01 00 00' '1\t<raw record, format 0: no such format>' \
+  '2\t<raw record, format 1: bad conversion at offset 0> signed 2' '3\t<raw record: damaged> 01 00 00'
+
+# Takes the start of the message, where to print, and the viewer's arguments.
+fails() {
+  message=$1 out=$2 code=0
+  shift 2
+  ./view "$@" > "$out" 2> errors || code=$?
+  [ "$code" = 2 ] && [ ! -s "$out" ] && grep -q "^$message" errors ||
+    { echo "view $* exited with $code"; cat errors; exit 1; }
+}
+
+fails "view: can't read missing: " out missing
+fails "view: can't read c: " out c
+fails "usage: " out
+fails "usage: " out trace trace
+fails "view: can't print " /dev/full trace
