@@ -16,6 +16,10 @@ done
 cc $flags -O0 hosts/c/test_short_calls.c dist/c/libdeferlog.a -pthread -lm -o dist/unoptimized
 dist/unoptimized
 
+# This one is timed, so it has no sanitizer.
+cc $flags hosts/c/large_traces.c dist/c/libdeferlog.a -pthread -lm -o dist/large_traces
+dist/large_traces
+
 # An argument that can't be packed exactly doesn't compile, even with warnings off.
 compiles() {
   printf '#include "deferlog_macros.h"\nvoid f(void *b, %s x) { DEFERLOG_PACK(b, 99, 0, x); }\n' "$1" |

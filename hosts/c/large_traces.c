@@ -1,0 +1,175 @@
+// Reads large and hostile traces, with 10 seconds for each 100 MB, and watches the reader's memory.
+#include <time.h>
+
+#include "check.h"
+
+// How many bytes the library holds. Each block has its size in front of it.
+static size_t held;
+
+static void *resize(void *block, size_t size) {
+  size_t *front = block ? (size_t *)block - 2 : NULL;
+  held += size - (front ? *front : 0);
+  CHECK(front = realloc(front, 2 * sizeof *front + size));
+  *front = size;
+  return front + 2;
+}
+
+static void *allocate(size_t size) { return resize(NULL, size); }
+static void *allocate_zeros(size_t size) { return memset(allocate(size), 0, size); }
+
+static void release(void *block) {
+  if (!block) return;
+  held -= ((size_t *)block)[-2];
+  free((size_t *)block - 2);
+}
+
+enum { MB = 1000000 };
+static uint8_t trace[400 * MB], record[2 * MB];
+static char text[2 * MB];
+static size_t trace_size;
+
+static deferlog_MutableBytes trace_end(void) { return (deferlog_MutableBytes){trace + trace_size, sizeof trace - trace_size}; }
+
+static uint64_t add_table(const deferlog_Format *formats, size_t count) {
+  deferlog_IntOrNoRoom saved = deferlog_save_table(trace_end(), (deferlog_FormatSlice){formats, count});
+  CHECK(saved.kind == deferlog_IntOrNoRoom_ok);
+  trace_size += (size_t)saved.ok;
+  return deferlog_table_id((deferlog_FormatSlice){formats, count}).value;
+}
+
+static void add_entry(uint64_t table_id, deferlog_IntOrNoRoom packed, uint64_t stamp) {
+  CHECK(packed.kind == deferlog_IntOrNoRoom_ok);
+  deferlog_IntOrNoRoom saved = deferlog_save_entry(trace_end(), table_id, (deferlog_Bytes){record, (size_t)packed.ok}, stamp);
+  CHECK(saved.kind == deferlog_IntOrNoRoom_ok);
+  trace_size += (size_t)saved.ok;
+}
+
+// Repeats the trace's bytes from `start` on, until it has this size.
+static void repeat(size_t start, size_t size) {
+  CHECK(size <= sizeof trace);
+  for (size_t period = trace_size - start; trace_size < size; trace_size++) trace[trace_size] = trace[trace_size - period];
+}
+
+// `held` is the reader's memory at the last item, and `held_at_mark` at the one that ends at `mark`.
+typedef struct { size_t tables, sentences, listings, damaged, stamps, held, held_at_mark; } Tally;
+
+// It leaves the trace empty.
+static Tally read_trace(size_t mark) {
+  Tally tally = {0};
+  size_t offset = 0;
+  clock_t start = clock();
+  deferlog_TraceReader reader;
+  deferlog_TraceReader_new(&reader);
+  while (deferlog_TraceReader_next(&reader, (deferlog_Bytes){trace, trace_size})) {
+    deferlog_TraceItem item = deferlog_TraceReader_item(&reader).value;
+    CHECK((size_t)item.offset == offset);
+    offset += (size_t)item.size;
+    tally.tables += item.content.kind == deferlog_TraceContent_table;
+    tally.damaged += item.content.kind == deferlog_TraceContent_damage;
+    if (item.content.kind == deferlog_TraceContent_entry) {
+      ++*(item.content.entry.line.outcome.kind == deferlog_Outcome_sentence ? &tally.sentences : &tally.listings);
+      tally.stamps += item.content.entry.stamp;
+    }
+    if (offset == mark) tally.held_at_mark = held;
+    if (offset == trace_size) tally.held = held;
+  }
+
+  deferlog_drop_TraceReader(&reader);
+  CHECK(offset == trace_size && held == 0);
+
+  double seconds = (double)(clock() - start) / CLOCKS_PER_SEC;
+  printf("%zu bytes in %.2f s, with %zu held at the end\n", trace_size, seconds, tally.held);
+  CHECK(seconds < 10 * (1 + trace_size / (101 * MB)));
+  trace_size = 0;
+  return tally;
+}
+
+static void check_is_one_damage(void) {
+  Tally tally = read_trace(0);
+  CHECK(tally.damaged == 1 && tally.tables + tally.sentences + tally.listings == 0 && tally.held < 1000);
+}
+
+static void a_table_and_its_entries_5000_times(void) {
+  static deferlog_Format formats[300];
+  for (size_t i = 0; i < COUNT(formats); i++) {
+    int size = sprintf(text + 50 * i, "axis %zu: %%s at %%d", i);
+    formats[i] = (deferlog_Format){{(uint8_t *)text + 50 * i, (size_t)size}, DEFERLOG_LITERAL_("part, step")};
+  }
+  uint64_t id = add_table(formats, COUNT(formats));
+  for (int i = 0; i < 1000; i++) add_entry(id, DEFERLOG_PACK(record, 64, i % 300, &"conveyor"[i % 8], i), (uint64_t)i);
+
+  size_t once = trace_size;
+  repeat(0, 5000 * once);
+  Tally tally = read_trace(10 * once);
+  CHECK(tally.tables == 5000 && tally.sentences == 5000 * 1000 && tally.listings + tally.damaged == 0);
+  CHECK(tally.stamps == (size_t)5000 * 499500 && 0 < tally.held && tally.held <= tally.held_at_mark);
+}
+
+static void a_hundred_mb_of_damage(void) {
+  for (; trace_size < 100 * MB; trace_size++) trace[trace_size] = (uint8_t)(random_bits() >> 24);
+  check_is_one_damage();
+
+  add_entry(7, DEFERLOG_PACK(record, 44, 2, "left conveyor belt", 12.5, UINT64_MAX), UINT64_MAX);
+  trace_size -= 20;
+  repeat(0, 100 * MB);
+  check_is_one_damage();
+
+  // Every byte begins a piece, and all of them end at the last byte.
+  memset(trace, 0xfc, trace_size = 100 * MB);
+  trace[trace_size - 1] = 0xfd;
+  check_is_one_damage();
+
+  // This is one piece, but for its checksum.
+  memset(trace + 1, 'E', (trace_size = 100 * MB) - 2);
+  check_is_one_damage();
+}
+
+// Each entry is small and gives little text, so the size of its format mustn't count.
+static void short_lines_of_long_formats(void) {
+  memset(text, '%', MB);
+  memcpy(text + MB, "%d", 2);
+  memset(text + MB + 2, 'n', MB - 2);
+  deferlog_Format formats[] = {
+    {.text = {(uint8_t *)text, MB + 2}},
+    {.text = {(uint8_t *)text + MB, 2}, .names = {(uint8_t *)text + MB + 2, MB - 2}},
+  };
+  uint64_t id = add_table(formats, COUNT(formats));
+  for (int i = 0; i < 100000; i++) {
+    add_entry(id, DEFERLOG_PACK(record, 64, 0, 2.5), 0);
+    add_entry(id, DEFERLOG_PACK(record, 64, 0, 1, 2), 0);
+    add_entry(id, DEFERLOG_PACK(record, 64, 1, 1), 0);
+  }
+  Tally tally = read_trace(0);
+  CHECK(tally.listings == 200000 && tally.sentences == 100000);
+}
+
+static void a_long_string_for_each_format_of_each_table(void) {
+  static deferlog_Format formats[10];
+  memset(text, 'x', MB);
+  for (size_t count = 1; count <= COUNT(formats); count++) {
+    formats[count - 1] = (deferlog_Format)DEFERLOG_FORMAT("%s", "");
+    uint64_t id = add_table(formats, count);
+    for (size_t i = 0; i < count; i++) add_entry(id, DEFERLOG_PACK(record, sizeof record, i, deferlog_sized_string(text, MB)), 0);
+  }
+  add_table(formats, 1);
+  Tally tally = read_trace(0);
+  CHECK(tally.sentences == 55 && tally.held < MB / 10);
+}
+
+static void a_hundred_thousand_tables(void) {
+  for (int i = 0; i < 100000; i++) {
+    deferlog_Format format = {.text = {(uint8_t *)text, (size_t)sprintf(text, "build %d", i)}};
+    add_entry(add_table(&format, 1), DEFERLOG_PACK(record, 64, 0), 0);
+  }
+  CHECK(read_trace(0).sentences == 100000);
+}
+
+int main(void) {
+  static const deferlog_Allocator counting = {allocate, allocate_zeros, resize, release};
+  deferlog_use_allocator(&counting);
+  a_table_and_its_entries_5000_times();
+  a_hundred_mb_of_damage();
+  short_lines_of_long_formats();
+  a_long_string_for_each_format_of_each_table();
+  a_hundred_thousand_tables();
+}
