@@ -1,8 +1,9 @@
 # deferlog
 A C library for logging from control loops on 64-bit Linux. A log call only packs a format's number
 and its raw arguments into a small record. Later, a reader gives the library that record and the
-table of printf-style formats, and gets back text and named values. Your program keeps the clocks
-and the ring buffers. The library has no global state, so any thread may call it.
+table of printf-style formats, and gets back text and named values. Records can also be saved in a
+[trace](#traces), which needs nothing else to be read. Your program keeps the clocks, the ring buffers
+and the files. The library has no global state, so any thread may call it.
 
 ```c
 #include <stdio.h>
@@ -100,7 +101,90 @@ any length are one, so a slot that was never written doesn't read as format 0.
 ```
 A sentence has its strings' bytes as they were logged, so a string could begin a new line, or imitate
 a listing or a cut's mark. A program should go by `outcome`, and by each string value's `cut`.
-Records have no checksum, so a changed bit in a number isn't noticed.
+A bare record has no checksum, so a changed bit in a number isn't noticed. In a trace, it is.
+
+## Traces
+A trace is pieces, end to end. A *table piece* holds a table of formats, and an *entry* holds a record,
+a stamp that you choose, and the id of its table. With `formats`, `record` and `packed` from above:
+```c
+  // Once, since it reads the whole table:
+  deferlog_FormatSlice table = {formats, 1};
+  uint64_t id = deferlog_table_id(table).value;
+
+  // To save, even in a crash handler:
+  uint8_t trace[256];
+  deferlog_IntOrNoRoom saved = deferlog_save_table((deferlog_MutableBytes){trace, sizeof trace}, table);
+  if (saved.kind != deferlog_IntOrNoRoom_ok) return 1;
+  size_t size = (size_t)saved.ok;
+
+  deferlog_MutableBytes rest = {trace + size, sizeof trace - size};
+  saved = deferlog_save_entry(rest, id, (deferlog_Bytes){record, (size_t)packed.ok}, 1500);
+  if (saved.kind != deferlog_IntOrNoRoom_ok) return 1;
+  size += (size_t)saved.ok;
+
+  // Weeks later, in any build:
+  deferlog_TraceReader items;
+  deferlog_TraceReader_new(&items);
+  while (deferlog_TraceReader_next(&items, (deferlog_Bytes){trace, size})) {
+    deferlog_TraceItem item = deferlog_TraceReader_item(&items).value;
+    if (item.content.kind != deferlog_TraceContent_entry) continue;
+    deferlog_Bytes text = item.content.entry.line.text;
+    printf("%.*s\n", (int)text.size, text.data);
+  }
+  deferlog_drop_TraceReader(&items);
+```
+
+**Saving**
+- An entry takes at most 32 bytes more than its record, and one more for each 100 of the record's. To
+  learn a piece's exact size, save it into an empty buffer, and read `failed.needed`.
+- A save allocates nothing, and its own frames take under 1 KB of stack. Link with `-Wl,-z,now`, so
+  that the first call doesn't use more to look up `memcpy`.
+- It fails as a log call does, and writes nothing: for no room, or refused for an impossible size or
+  pointer, or because the record or the table shares a byte with the buffer. `deferlog_table_id` gives
+  none for a table that no buffer could take. **Include deferlog_macros.h in each file that saves,**
+  or such a call aborts the process.
+
+**Reading**
+- Pass the whole trace to each `deferlog_TraceReader_next`. A reader is for one trace, and for one
+  thread at a time. It only lends its item, until it moves on or is dropped.
+- An item is a table, an entry or damage. It has its offset and size, and every byte is in just one.
+- An entry has its stamp, and the line that its record has under its own table, if an intact copy of
+  that came anywhere earlier. So traces may be joined or interleaved, and a table repeated. Otherwise
+  it's a raw listing whose `outcome` is `no_table`.
+- Each run of bytes that belongs to no intact piece is one item of damage.
+- **Damage, or another table, may pass for the real thing by chance, about once in four billion times
+  at most.** The checksum and the id each have 64 bits, so for random changes it's nearer once in 2^64.
+  Neither stops someone who forges a trace on purpose.
+
+hosts/c/view.c builds as app.c does, and `view FILE` prints a trace. It exits with 1 after damage or
+`no_table`, with 2 and a message if it can't read the file, and otherwise with 0.
+```text
+1500	brake 2 engaged
+-	<damaged trace: 37 bytes at offset 4096>
+1620	<raw record, format 1: table not in trace> signed 2
+```
+
+### The layout
+Later versions have to read this. A piece whose body has n bytes takes 13 + n + ⌈n / 100⌉.
+
+| Bytes | What they are |
+|-|-|
+| 1 | The start marker, `FC` |
+| 1 | The kind, which is `T` for a table or `E` for an entry |
+| n | The body, in blocks of 100 bytes. Each byte has its block's key added to it, modulo 256 |
+| ⌈n / 100⌉ | Each block's key. It's the smallest even number above 0 that makes no byte a marker |
+| 10 | The CRC-64/XZ of all the bytes above, 7 bits to a byte, the lowest first |
+| 1 | The end marker, `FD` |
+
+No marker is inside a piece, so the next one can be found from anywhere, and a logged string is never
+taken for one. A *word* below is 8 bytes, and all numbers are little-endian.
+- **A table's body** has, for each format in order, a word for its text's size, a word for its names'
+  size, its text and its names. Its **id** is the CRC-64/XZ of that body, without the keys added.
+- **An entry's body** is a word for its table's id, a word for the stamp, and the record.
+- **A record** has 4 bytes for its format's number, and 4 for the cap. Then each argument has a tag
+  byte and a word: 1 and a signed integer, 2 and an unsigned one, 3 and a double's bits, 4 and an
+  address, 5 and a string's whole size, or 6 and 0 for a null string. A string's bytes follow its
+  word, but no more of them than the cap.
 
 ## Speed
 hosts/c/load.c logs calls of 300 formats in mixed order into a ring, and renders them. test/hosts.sh
@@ -114,10 +198,12 @@ builds it as dist/load. It gave these times on one shared x86-64 machine:
 
 hosts/c/bench.c repeats one call at a time. There, packing takes 2 to 30 ns, and snprintf 50 to 500.
 
+A trace of 5 million entries, in 370 MB, is read in about 3 s, and 100 MB of damage in under 1 s.
+
 ## What's proved
 rules/ says what the answers have to be, in functions that are only for claims. These are proved of
 the code that's in the built library, if C passes it true sizes and a buffer that overlaps nothing.
-The C that turns away other log calls is only tested. Running out of memory would still abort the
+The C that turns away other log calls and saves is only tested. Running out of memory would still abort the
 process.
 
 **Packing,** by `deferlog_pack` and by each export that the macro calls:
@@ -153,6 +239,26 @@ any table, and whatever that reader rendered before:
 - A double's field depends only on its bits and its conversion, and is signed and padded rightly.
   **Its digits are only tested.**
 
+**Saving,** by `deferlog_save_table` and `deferlog_save_entry`:
+- It never allocates, panics or loops forever, and changes no byte past the size that it returns. Nor
+  does `deferlog_table_id` allocate, panic or loop forever, and it gives the id that the layout does.
+- It fails just when the piece doesn't fit, and then changes nothing and gives the piece's exact size,
+  or 0 if that's 2^48 or more. An entry is within the size that's given above.
+- The piece has its markers, its checksum and its body as in the layout. Which keys it picks is only
+  tested.
+
+**Reading a trace,** for any bytes:
+- Each step ends, and doesn't panic. Each item begins where the last one ended, up to the trace's end.
+- A table or an entry is a piece whose checksum is right. Damage runs just up to the next such piece,
+  and its text has its size and offset.
+- So a saved piece is an item, whatever lies before or after it. A table comes back with all of its
+  formats, and an entry with its stamp, its record and its table's id.
+- An entry's line is what rendering gives under the first earlier table that has that id. If there's
+  none, it's the `no_table` listing, or that of a damaged record. That other tables have other ids is
+  a matter of chance, and so is noticing damage to several bytes.
+- No part of a piece is a piece, whatever was logged in it. Nor is a piece with one byte changed, or a
+  run of zeros.
+
 ## What's only tested
 - That rules/ says what printf does. 750,000 sentences are compared with glibc's snprintf, and
   generated formats and records with the slow renderer in plain/, which isn't in the built library.
@@ -166,3 +272,10 @@ any table, and whatever that reader rendered before:
   by a plain version of those rules.
 - The macros and the generated C, under the address and undefined-behavior sanitizers, with damaged
   records, a 5 GB string, 100,000 arguments and several threads. test/hosts.sh runs these.
+- That a save with an impossible size or pointer, or an overlap, returns the right failure and writes
+  nothing, in 200,000 drawn calls. And that saving works in crash handlers, on small stacks.
+- That equal tables, records and stamps give equal bytes, and that those are the layout's. One table and
+  one entry are compared with bytes that a separate program worked out.
+- That a damaged trace shows only what was saved, under its own table. Generated traces of several
+  builds are damaged in six ways, and compared with a model that knows nothing of the layout.
+- A trace reader's time and memory, by hosts/c/large_traces.c, and the viewer, by test/viewer.sh.
