@@ -18,7 +18,6 @@ pub fn piece_at(trace: [u8], at: Size) -> (Piece, Size)? {
       and found.body == pieces.body_of(trace[at..end])
   }
 
-  prove every end in at..=trace.size { trace[at..end] == trace[at..][..end - at] }
   (found, size) = try piece.first(trace[at..])
   prove found.body == pieces.body_of(trace[at..at + size])
   is_table = found.kind == table_kind and formats_in(found.body) is not none

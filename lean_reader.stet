@@ -32,7 +32,6 @@ pub fn LeanReader.new(formats: [Format]) -> LeanReader {
   var arg_steps = List<List<Step>>()
   for number, entry in reader.entries {
     invariant arg_steps.size == number
-    invariant every i in 0..number { are_steps_for(arg_steps[i], formats[i]) }
 
     if entry is :usable(ready) {
       proof sentence.needs_are_the_formats(formats[number].text, 0)

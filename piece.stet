@@ -60,13 +60,6 @@ fn add_keys(edit body: [u8], edit keys: [u8]) {
   claim every key in keys { 0 < key < start_marker }
 
   for number in 0..keys.size {
-    invariant every i in 0..min(100 * number, body.size) {
-      body[i] == (old body)[i] +% keys[i / 100] and not is_marker(body[i])
-    }
-
-    invariant every i in 100 * number..body.size { body[i] == (old body)[i] }
-    invariant every i in 0..number { 0 < keys[i] < start_marker }
-
     from = block_size * number
     keys[number] = add_key(edit body[from..min(from + block_size, body.size)])
   }

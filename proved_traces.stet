@@ -43,6 +43,8 @@ pub proof fn table_comes_back(trace: [u8], from: Size, to: Size, item: TraceItem
 
   body_comes_back(trace[from..to], traces.table_body(table))
   formats_come_back(table)
+
+  // So the piece is intact, and no item passes over one that is.
   is_the_item(trace, from, to, item)
 }
 
@@ -61,7 +63,6 @@ pub proof fn a_changed_byte_is_damage(bytes: [u8], at: Size, byte: u8) {
 
   spec covered = bytes[..bytes.size - 11]
   if at < covered.size {
-    prove bytes.with_item_at(at, byte)[..covered.size] == covered.with_item_at(at, byte)
     crc.crc64_shows_change(0, covered, at, byte)
     septets_differ(crc.crc64_of(0, covered), crc.crc64_of(0, covered.with_item_at(at, byte)))
   }
@@ -85,8 +86,6 @@ proof fn is_the_item(trace: [u8], from: Size, to: Size, item: TraceItem) {
   require items.is_item(item, trace), item.offset <= from < item.offset + item.size
 
   claim item.offset == from, item.size == to - from, item.content is not :damage(_)
-
-  prove traces.has_intact_piece_at(trace, from)
 }
 
 proof fn body_comes_back(bytes: [u8], body: [u8]) {

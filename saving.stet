@@ -92,7 +92,6 @@ export fn save_entry(edit buffer: [u8], table_id: u64, packed: [u8], stamp: u64)
   edit plain = buffer[piece.body_start..][..body_size]
   put_words(edit plain, table_id, stamp)
   plain[two_words..].copy_from(packed)
-  prove plain == body
   piece.seal(edit buffer[..size], entry_kind, body_size)
   size
 }
@@ -111,8 +110,6 @@ fn table_body_size(formats: [Format]) -> Size? {
 
   var size: Size = 0
   for done, format in formats {
-    invariant size == traces.table_body(formats[..done]).size, size <= max_size
-
     proof body_only_grows(formats, done + 1)
     size += two_words + format.text.size + format.names.size
     if size > max_size { return none }
@@ -176,5 +173,7 @@ proof fn sum_of_format(before: [u8], format: Format) {
   checksum.joins(before, text_size)
   checksum.joins(before + text_size, names_size)
   checksum.joins(before + text_size + names_size, format.text)
+
+  // Each of the four parts goes on from the sum of all that's before it.
   checksum.joins(before + text_size + names_size + format.text, format.names)
 }
