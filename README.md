@@ -203,8 +203,8 @@ A trace of 5 million entries, in 370 MB, is read in about 3 s, and 100 MB of dam
 ## What's proved
 rules/ says what the answers have to be, in functions that are only for claims. These are proved of
 the code that's in the built library, if C passes it true sizes and a buffer that overlaps nothing.
-The C that turns away other log calls and saves is only tested. Running out of memory would still abort the
-process.
+The C that turns away other log calls and saves is only tested. Running out of memory would still
+abort the process.
 
 **Packing,** by `deferlog_pack` and by each export that the macro calls:
 - It never allocates, panics or loops forever, and changes no byte past the size that it returns.
@@ -249,8 +249,8 @@ any table, and whatever that reader rendered before:
 
 **Reading a trace,** for any bytes:
 - Each step ends, and doesn't panic. Each item begins where the last one ended, up to the trace's end.
-- A table or an entry is a piece whose checksum is right. Damage runs just up to the next such piece,
-  and its text has its size and offset.
+- A table or an entry is a piece whose checksum is right, and whose body suits its kind. Damage runs
+  just up to the next such piece, and its text has its size and offset.
 - So a saved piece is an item, whatever lies before or after it. A table comes back with all of its
   formats, and an entry with its stamp, its record and its table's id.
 - An entry's line is what rendering gives under the first earlier table that has that id. If there's
