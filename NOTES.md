@@ -1,18 +1,26 @@
 # Notes
 
 ## Open questions
-There are none.
+- **May a limit cut a line in the middle of a number?** The limit is to keep as much of the start as it
+  can, but `tick 1844[...line cut]` shows a number that wasn't logged, against rule 4. So today it
+  may not: a number that doesn't fit goes whole, and the line is that much shorter.
+- **Or in the middle of a shortened string's mark?** Today it may not, since half of a mark reads as
+  more of the string, or has the wrong count, against rule 3. The line's mark then stands just where
+  the string was shortened. A string's mark that's further on goes with the rest of the line, as no
+  limit could hold them all, and the value's `cut` still has its count.
 
 ## What must always hold
 1. Logging never upsets my control loop. Packing doesn't allocate, crash or hang, and it writes only
    inside the buffer that I gave it. A log call never ends my process, so long as the memory that I
    point it at exists and each `char *` ends in a zero byte. A call that fails writes nothing.
-2. I get back what I logged. Only strings are ever shortened, and only when the record is too big.
-3. If a string was shortened, the text shows me where.
+2. I get back what I logged. Of the values, only strings are ever shortened, and only when the record
+   is too big.
+3. If a string was shortened, the text shows me where. If my limit ends the line by then, it's the
+   line's mark that shows it.
 4. Every 64-bit integer prints exactly. A number in a sentence never has bits missing.
 5. I never read a guessed sentence. A record that disagrees with its format comes back as a marked
    raw listing.
-6. A sentence with whole strings is what printf would have printed.
+6. A sentence with whole strings is what printf would have printed, up to any cut by my limit.
 7. No record, format or trace, however broken, crashes or hangs my reader.
 8. A trace never shows an event that I didn't save, or a record under a table that isn't its own.
 9. Damage costs me only the pieces that it touches, and I'm shown where it is.
@@ -21,6 +29,8 @@ There are none.
 11. Equal tables, records and stamps give equal bytes, and later versions read today's traces.
 12. Reading a trace takes time in proportion to the trace and the text given. Its memory grows only
     with the distinct tables and the largest item.
+13. No text is longer than my limit, and one that the limit shortened says so.
+14. A limit never changes a text that fits, or any named value.
 
 ## Other rules
 - An entry with no text counts as a missing format, so that a gap in the table can't hide a record.
@@ -62,5 +72,13 @@ There are none.
   damage.
 - A table that comes only after an entry doesn't count for it.
 - A trace can't show that whole pieces were removed, repeated or put in another order.
+- The numbers that a limit keeps whole are the logged integers, floats and pointers, in a sentence or
+  a raw listing, with any sign, prefix and zeros. It may cut the spaces around one, and any other
+  digits: those of a format's text, a string, a listing's reason or a damaged record's bytes.
+- Bytes that aren't valid UTF-8 are no character, so a limit may cut between any of them.
+- Setting or removing a limit leaves the line or the item that the reader already has as it is.
+- The text of a trace's damage always fits the smallest limit, so it's never shortened.
+- The viewer's N may begin with zeros. It takes `--limit` only once, and only as its first argument,
+  so a file of that name has to be given as `./--limit`.
 - The viewer prints a sentence's bytes as they are, even a newline. It also exits with 2 if it isn't
   given just one file, or can't write its output.
