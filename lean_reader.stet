@@ -56,7 +56,7 @@ pub fn LeanReader.render(edit self, packed: [u8]) {
   )
 
   if @find_obstacle(packed) is some(obstacle) {
-    @reader.listing = raw(packed, obstacle)
+    @reader.list(packed, obstacle)
   } else {
     @reader.render(packed)
   }

@@ -4,9 +4,11 @@
 import ./field { Style }
 import ./float
 import ./record { Unpacked, Value }
+import ./rendered { Rendered }
 import ./rules/fields
 import ./rules/floats
 import ./rules/listings
+import ./shortening { Limit }
 
 // Every listing begins with this.
 const mark = "<raw record"
@@ -35,6 +37,16 @@ pub fn of_bytes(bytes: [u8]) -> Text {
   for byte in bytes { out.add(" {byte.hex(2)}") }
 
   out
+}
+
+// Returns the listing within any limit, and whether it had to be shortened.
+pub fn within(take listed: Rendered, limit: Limit?) -> (Rendered, Bool) {
+  most = limit else return (listed, false)
+  if listed.text.size <= most { return (listed, false) }
+
+  size = shortening.put_mark(edit listed.text, shortening.room_in(most))
+  listed.text.truncate(size)
+  (listed, true)
 }
 
 fn describe(value: Value) -> Text {

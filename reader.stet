@@ -3,17 +3,27 @@
 part lean_reader
 
 import ./deferlog { Format }
+import ./listing
 import ./prepared { Obstacle, Prepared, raw }
 import ./record
 import ./rendered { FormatFault, NamedValue, Outcome, Rendered }
 import ./rules/lines
+import ./shortening { Limit }
 
 // A Rendered that's lent by a reader. It lasts until that reader renders again or is dropped.
-pub data Line { outcome: Outcome, text: [u8], format_number: u32?, values: [NamedValue] }
+// `is_shortened` says whether the reader's limit took the end of the text.
+pub data Line {
+  outcome: Outcome,
+  text: [u8],
+  format_number: u32?,
+  values: [NamedValue],
+  is_shortened: Bool,
+}
 
 // A copy of a table of formats, and the memory for its lines. It's for one thread at a time.
 pub type Reader {
   entries: List<Entry>,
+  limit: Limit? = none,
 
   // If the last record got no listing, its sentence is the first `size` bytes of `text`, and its
   // values are in the entry that has its number.
@@ -21,6 +31,7 @@ pub type Reader {
   text: List<u8> = [],
   size: Size = 0,
   format_number: u32 = 0,
+  is_shortened: Bool = false,
 
   // The table, for the proofs alone.
   formats: ProofOnly<List<Format>>,
@@ -71,8 +82,19 @@ fn entry_of(format: Format) -> Entry {
   :usable(ready)
 }
 
-// Renders a record as `render` would by the reader's table, for `line` to give. Once the reader's
-// memory has grown to suit the records, the usual sentence allocates nothing.
+// Keeps each text within this many bytes, from the next record on. If that's under `min_limit`, it
+// returns false and changes nothing.
+export fn Reader.set_limit(edit self, limit: Int) -> Bool {
+  @limit = Limit.of(limit) else return false
+  true
+}
+
+// Gives whole texts from the next record on, as a new reader does.
+export fn Reader.remove_limit(edit self) { @limit = none }
+
+// Renders a record as `render` would by the reader's table, but within any limit, for `line` to
+// give. Once the reader's memory has grown to suit the records, the usual sentence allocates
+// nothing.
 export fn Reader.render(edit self, packed: [u8]) {
   // The line is the right one for this record, whatever it rendered before.
   claim @table() == (old self).table()
@@ -93,11 +115,20 @@ export fn Reader.render(edit self, packed: [u8]) {
     packed,
     @formats,
   ) catch obstacle {
-    @listing = raw(packed, obstacle)
+    @list(packed, obstacle)
     return
   }
 
   if @listing is not none { @listing = none }
+  @is_shortened = false
+  if @limit is some(limit) and @size > limit {
+    @size = shortening.put_mark(edit @text, shortening.room_in(limit))
+    @is_shortened = true
+  }
+}
+
+fn Reader.list(edit self, packed: [u8], obstacle: Obstacle) {
+  (@listing, @is_shortened) = listing.within(raw(packed, obstacle), @limit)
 }
 
 // Returns the record's format number, and the size of its sentence.
@@ -132,18 +163,25 @@ export fn Reader.line(self) -> Line {
   claim result.outcome is :sentence or result.text.starts_with("<raw record")
   claim never panics
 
-  if @listing is some(listed) { return line_of(listed) }
+  if @listing is some(listed) { return line_of(listed, @is_shortened) }
 
   :usable(ready) = @entries[@format_number] else panic("it made a sentence")
   text = @text[..@size]
-  Line { outcome: :sentence, text, format_number: @format_number, values: ready.values }
+  Line {
+    outcome: :sentence,
+    text,
+    format_number: @format_number,
+    values: ready.values,
+    is_shortened: @is_shortened,
+  }
 }
 
-pub inline fn line_of(whole: Rendered) -> Line {
+pub inline fn line_of(listed: Rendered, is_shortened: Bool) -> Line {
   Line {
-    outcome: whole.outcome,
-    text: whole.text,
-    format_number: whole.format_number,
-    values: whole.values,
+    outcome: listed.outcome,
+    text: listed.text,
+    format_number: listed.format_number,
+    values: listed.values,
+    is_shortened,
   }
 }

@@ -120,7 +120,7 @@ export fn TraceReader.item(self) -> TraceItem? {
     :nothing => return none
     :table => :table
     :entry(stamp, id) => :entry(TraceEntry { stamp, line: @tables[id].line() })
-    :orphan(stamp, listed) => :entry(TraceEntry { stamp, line: reader.line_of(listed) })
+    :orphan(stamp, listed) => :entry(TraceEntry { stamp, line: reader.line_of(listed, false) })
     :damage(text) => :damage(text)
   }
 
