@@ -44,9 +44,26 @@ pub fn within(take listed: Rendered, limit: Limit?) -> (Rendered, Bool) {
   most = limit else return (listed, false)
   if listed.text.size <= most { return (listed, false) }
 
-  size = shortening.put_mark(edit listed.text, shortening.room_in(most))
+  room = shortening.room_in(most)
+  size = shortening.put_mark(edit listed.text, room - setback(listed, room))
   listed.text.truncate(size)
   (listed, true)
+}
+
+// Returns how much earlier than `at` a cut has to be. The values are found from the text's end.
+fn setback(listed: Rendered, at: Size) -> Size {
+  var end: Int = listed.text.size
+  for named in reverse listed.values {
+    item = describe(named.value)
+    start = end - item.size
+    if start <= at {
+      return shortening.setback(item.bytes, named.value, at - start)
+    }
+
+    end = start - ", ".size
+  }
+
+  0
 }
 
 fn describe(value: Value) -> Text {

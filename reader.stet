@@ -8,6 +8,7 @@ import ./prepared { Obstacle, Prepared, raw }
 import ./record
 import ./rendered { FormatFault, NamedValue, Outcome, Rendered }
 import ./rules/lines
+import ./sentence
 import ./shortening { Limit }
 
 // A Rendered that's lent by a reader. It lasts until that reader renders again or is dropped.
@@ -121,10 +122,17 @@ export fn Reader.render(edit self, packed: [u8]) {
 
   if @listing is not none { @listing = none }
   @is_shortened = false
-  if @limit is some(limit) and @size > limit {
-    @size = shortening.put_mark(edit @text, shortening.room_in(limit))
-    @is_shortened = true
-  }
+  if @limit is some(limit) and @size > limit { @write_within(packed, limit) }
+}
+
+// Writes the sentence of a record whose values are set. It's apart from the usual way, so that only
+// a line that may be shortened pays for finding where its numbers are.
+fn Reader.write_within(edit self, packed: [u8], limit: Limit) {
+  (number, args) = record.open(packed) else panic("it makes a sentence")
+  :usable(ready) = edit @entries[number] else panic("it makes a sentence")
+  (@size, @is_shortened) =
+    sentence.write_within(ready.form, args, edit ready.values, edit @text, limit)
+  (@format_number, @listing) = (number, none)
 }
 
 fn Reader.list(edit self, packed: [u8], obstacle: Obstacle) {

@@ -1,10 +1,18 @@
 import sim
+import ./plain/limits
 import ./plain/plain
 import ./samples
 
 fn expect_same(line: Line, expected: Rendered) {
   expect line.outcome == expected.outcome and line.format_number == expected.format_number
   expect line.text == expected.text and line.values == expected.values
+  expect not line.is_shortened
+}
+
+fn expect_within(line: Line, whole: Rendered, formats: [Format], limit: Int) {
+  expect line.outcome == whole.outcome and line.format_number == whole.format_number
+  expect line.text == limits.text_within(whole, formats, limit) and line.values == whole.values
+  expect line.text.size <= limit and line.is_shortened == (whole.text.size > limit)
 }
 
 // A format also gets the other formats' records, so that its values are left half set.
@@ -30,6 +38,20 @@ test "a lean reader does too, whether or not it has forgotten its last line" (co
     reader.render(packed)
     expect_same(reader.line(), plain.render(packed, formats))
     if Sim.below(2) == 0 { reader.forget() }
+  }
+}
+
+test "a reader with a limit gives what the plain version does" (count: u8) {
+  all = List.filled_by(4, number => samples.any_sample(u32(number)))
+  formats = all.map(sample => sample.format())
+  var reader = Reader.new(formats)
+  for _ in 0..=count % 32 {
+    packed = all[Sim.below(all.size)].packed
+    whole = plain.render(packed, formats)
+    limit = samples.any_limit(whole.text.size)
+    expect reader.set_limit(limit)
+    reader.render(packed)
+    expect_within(reader.line(), whole, formats, limit)
   }
 }
 

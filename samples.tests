@@ -103,3 +103,8 @@ pub fn any_sample(format_number: u32) -> Sample {
   if one_in(30) { packed.truncate(Sim.below(packed.size)) }
   Sample { text, names: if one_in(4) { "" } else { names.join(",") }, packed }
 }
+
+// It's mostly under the text's size, and often just around it.
+pub fn any_limit(size: Size) -> Int {
+  max(if one_in(4) { size - 2 + Sim.below(4) } else { Sim.below(size + 1) }, 64)
+}

@@ -11,6 +11,7 @@ import ./rules/floats
 import ./rules/formats { pieces_of }
 import ./rules/records
 import ./rules/sentences { Need, number }
+import ./shortening { Limit }
 import ./template { Kind, Range, Step, Template, overhang, steps_from }
 
 // Sets each of `values`, writes the sentence at the start of `out`, and returns its size. It stops
@@ -87,6 +88,35 @@ pub fn write(
 
   if not next.args.is_empty() { fail :too_many_arguments }
   at
+}
+
+// Writes the sentence within a limit, and returns its size and whether it was shortened. It's for
+// arguments that are known to agree, since it stops at the first step that passes the limit.
+pub fn write_within(
+  form: Template,
+  take args: Arguments,
+  edit values: [NamedValue],
+  edit out: List<u8>,
+  limit: Limit,
+) -> (Size, Bool) {
+  proved require values.size == form.arg_count
+
+  room = shortening.room_in(limit)
+  var at: Size = 0, next = Cursor { args }, starred = Style {}, kept = room
+  for step in form.steps {
+    start = put_plain_text(edit out, at, form.text, step)
+    at = take_step(edit out, start, step, edit next, edit values, edit starred) catch _ {
+      panic("they agree")
+    }
+
+    if at > start {
+      kept -= shortening.setback(out[start..at], values[next.index - 1].value, room - start)
+    }
+
+    if at > limit { return (shortening.put_mark(edit out, kept), true) }
+  }
+
+  (at, false)
 }
 
 // Nothing but the one `match` branches on what a step is, since each such branch is often a miss.

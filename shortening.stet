@@ -1,5 +1,7 @@
 // Shortens a text that's over a reader's limit.
 
+import ./record { Value }
+
 // The smallest limit that a reader takes, in bytes.
 export const min_limit = 64
 
@@ -9,6 +11,21 @@ const mark = "[...line cut]"
 
 // How much of a text fits in front of the mark.
 pub fn room_in(limit: Limit) -> Int { limit - mark.size }
+
+// A number is never split, and nor is a string's mark. `field` ends with this value, apart from any
+// spaces. If a cut at `at` would split it, this returns how many bytes earlier the cut has to be.
+pub fn setback(field: [u8], value: Value, at: Int) -> Size {
+  if not 0 < at < field.size { return 0 }
+
+  shown = field.trim_end_chars(" ")
+  start = match value {
+    :string(kept) if kept.cut > 0 => shown.find_last('[') else panic("it has a mark")
+    :string(_) | :null_string => return 0
+    else => if shown.find_last(' ') is some(space) { space + 1 } else { 0 }
+  }
+
+  if start < at < shown.size { at - start } else { 0 }
+}
 
 // Writes the mark at `at`, or else over the character that's there, and returns where it ends.
 pub fn put_mark(edit text: [u8], at: Size) -> Size {

@@ -1,7 +1,7 @@
-import ./brakes { packed }
+import ./brakes { format, packed }
 import ./conveyor { cannot_open, long_path, watchdog }
 import ./reader { Reader }
-import ./record { KeptString, Value }
+import ./record { Arg, KeptString, Value }
 import ./rendered { NamedValue }
 
 fn limited_to(limit: Int) -> Reader {
@@ -113,4 +113,69 @@ test "a change of limit waits for the next record" {
   limited.render(packed(256, 0, []))
   limited.remove_limit()
   expect limited.line().text.size == 64 and limited.line().is_shortened
+}
+
+// ---- What's never split ----
+
+// The part of a line that's kept, when the limit leaves room for this many bytes after 60 dots.
+fn kept_of(conversion: Str, bytes: [u8], room: Int) -> Text {
+  dots = ".".repeat(60)
+  text = dots + conversion + dots
+  var limited = Reader.new([format(text)])
+  expect limited.set_limit(60 + room + 13)
+  limited.render(bytes)
+  expect limited.line().outcome == :sentence and limited.line().is_shortened
+  limited.line().text.utf8_lossy().trim_prefix(dots).trim_suffix("[...line cut]")
+}
+
+test "a number is shown whole or not at all" {
+  cases: List<(Text, Arg, Text)> = [
+    ("%llu", :unsigned(u64.max_value()), "18446744073709551615"),
+    ("%d", :signed(-1250), "-1250"),
+    ("%06d", :signed(12), "000012"),
+    ("%#x", :signed(-23), "0xffffffe9"),
+    ("%o", :signed(64), "100"),
+    ("%p", :pointer(0x7f00), "0x7f00"),
+    ("%+.2f", :float_bits(F64(12.5).bits()), "+12.50"),
+    ("%g", :float_bits(F64(1.5e-10).bits()), "1.5e-10"),
+  ]
+  for (conversion, arg, shown) in cases {
+    bytes = packed(256, 0, [arg])
+    for room in 0..shown.size { expect kept_of(conversion, bytes, room) == "" }
+    expect kept_of(conversion, bytes, shown.size) == shown
+  }
+}
+
+test "the spaces around a number may be cut, and so may digits that aren't a logged number" {
+  bytes = packed(256, 0, [:signed(123)])
+  expect kept_of("%6d", bytes, 2) == "  " and kept_of("%6d", bytes, 5) == "   "
+  expect kept_of("%-6d", bytes, 2) == "" and kept_of("%-6d", bytes, 4) == "123 "
+  expect kept_of("456%d", bytes, 2) == "45" and kept_of("456%d", bytes, 5) == "456"
+  expect kept_of("%d456", bytes, 4) == "1234"
+  expect kept_of("%s", packed(256, 0, [:string("123")]), 2) == "12"
+  expect kept_of("%d%d", packed(256, 0, [:signed(12), :signed(34)]), 3) == "12"
+}
+
+test "a number that's longer than the limit leaves just the mark" {
+  var limited = Reader.new([format("%0100d")])
+  expect limited.set_limit(64)
+  expect_shortened(edit limited, packed(256, 0, [:signed(7)]), "")
+}
+
+test "a string's mark is shown whole, or the line's takes its place" {
+  (conversion, bytes) = (each("%s", "%-40s"), packed(21, 0, [:string("[1] left conveyor belt")]))
+  expect kept_of(conversion, bytes, 2) == "[1"
+  for room in 4..21 { expect kept_of(conversion, bytes, room) == "[1] " }
+  expect kept_of(conversion, bytes, 21) == "[1] [...18 bytes cut]"
+}
+
+test "a raw listing's numbers aren't split either" {
+  bytes = packed(256, 1, [:unsigned(u64.max_value()), :signed(1), :string(long_path)])
+  start = "<raw record, format 1: too many arguments> unsigned "
+  var limited = limited_to(64)
+  expect_shortened(edit limited, bytes, start[..51])
+  expect limited.set_limit(each(65..85))
+  expect_shortened(edit limited, bytes, start)
+  expect limited.set_limit(85)
+  expect_shortened(edit limited, bytes, start + "18446744073709551615")
 }
