@@ -44,7 +44,7 @@ pub fn LeanReader.new(formats: [Format]) -> LeanReader {
   LeanReader { reader, arg_steps }
 }
 
-pub fn LeanReader.render(edit self, packed: [u8]) {
+pub fn LeanReader.render(edit self, packed: [u8], limit: Limit?) {
   claim @table() == (old self).table()
   claim lines.is_line(
     @line().outcome,
@@ -55,6 +55,7 @@ pub fn LeanReader.render(edit self, packed: [u8]) {
     lines.format_of(packed, @table()),
   )
 
+  @reader.limit = limit
   if @find_obstacle(packed) is some(obstacle) {
     @reader.list(packed, obstacle)
   } else {

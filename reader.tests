@@ -35,16 +35,16 @@ test "a lean reader does too, whether or not it has forgotten its last line" (co
   for _ in 0..=count % 32 {
     var packed = copy all[Sim.below(all.size)].packed
     if Sim.below(3) == 0 and not packed.is_empty() { packed[0] = u8(Sim.below(all.size + 1)) }
-    reader.render(packed)
+    reader.render(packed, none)
     expect_same(reader.line(), plain.render(packed, formats))
     if Sim.below(2) == 0 { reader.forget() }
   }
 }
 
-test "a reader with a limit gives what the plain version does" (count: u8) {
+test "either reader, with a limit, gives what the plain version does" (count: u8) {
   all = List.filled_by(4, number => samples.any_sample(u32(number)))
   formats = all.map(sample => sample.format())
-  var reader = Reader.new(formats)
+  var reader = Reader.new(formats), lean = LeanReader.new(formats)
   for _ in 0..=count % 32 {
     packed = all[Sim.below(all.size)].packed
     whole = plain.render(packed, formats)
@@ -52,6 +52,9 @@ test "a reader with a limit gives what the plain version does" (count: u8) {
     expect reader.set_limit(limit)
     reader.render(packed)
     expect_within(reader.line(), whole, formats, limit)
+    lean.render(packed, Limit.of(limit))
+    expect_within(lean.line(), whole, formats, limit)
+    if Sim.below(2) == 0 { lean.forget() }
   }
 }
 

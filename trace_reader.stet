@@ -3,11 +3,13 @@
 import ./checksum
 import ./deferlog { Format }
 import ./intact
+import ./listing
 import ./prepared
 import ./reader { LeanReader, Line }
 import ./rendered { Rendered }
 import ./rules/items
 import ./saving
+import ./shortening { Limit }
 
 // An item that's lent by a trace reader. It lasts until that reader moves on or is dropped.
 pub data TraceItem { offset: Size, size: Size, content: TraceContent }
@@ -20,6 +22,7 @@ pub data TraceEntry { stamp: u64, line: Line }
 // A place in one trace, and the tables that came before it. It's for one thread at a time.
 pub type TraceReader {
   tables: Map<u64, LeanReader>,
+  limit: Limit? = none,
   offset: Size = 0,
   end: Size = 0,
   found: Found = :nothing,
@@ -27,8 +30,9 @@ pub type TraceReader {
   claim @offset <= @end
   claim if @found is :entry(_, id) { @tables.has(id) }
 
-// An `entry` has its stamp, and the id of the table that holds its line. An `orphan` has no table.
-type Found = nothing | table | entry(u64, u64) | orphan(u64, Rendered) | damage(List<u8>)
+// An `entry` has its stamp, and the id of the table that holds its line. An `orphan` has no table,
+// so it has its own listing, and whether that was shortened.
+type Found = nothing | table | entry(u64, u64) | orphan(u64, Rendered, Bool) | damage(List<u8>)
 
 // Where the next item begins.
 pub spec fn TraceReader.position(self) -> Int { @end }
@@ -45,6 +49,16 @@ export fn TraceReader.new() -> TraceReader {
 
   TraceReader { tables: Map<u64, LeanReader>() }
 }
+
+// Keeps each text within this many bytes, from the next item on. If that's under `min_limit`, it
+// returns false and changes nothing.
+export fn TraceReader.set_limit(edit self, limit: Int) -> Bool {
+  @limit = Limit.of(limit) else return false
+  true
+}
+
+// Gives whole texts from the next item on, as a new reader does.
+export fn TraceReader.remove_limit(edit self) { @limit = none }
 
 // Moves on to the next item, for `item` to give, or returns false if the trace has no more. Pass
 // the whole trace, and the same one each time.
@@ -79,7 +93,7 @@ export fn TraceReader.next(edit self, trace: [u8]) -> Bool {
     @found = if piece.kind == saving.table_kind {
       add_table(edit @tables, piece.body)
     } else {
-      read_entry(edit @tables, piece.body)
+      read_entry(edit @tables, piece.body, @limit)
     }
   } else {
     @end = intact.next_offset(trace, @offset)
@@ -105,10 +119,14 @@ fn add_table(edit tables: Map<u64, LeanReader>, body: [u8]) -> Found {
   :table
 }
 
-fn read_entry(edit tables: Map<u64, LeanReader>, body: [u8]) -> Found {
+fn read_entry(edit tables: Map<u64, LeanReader>, body: [u8], limit: Limit?) -> Found {
   (id, stamp, packed) = (body.load_le64(0), body.load_le64(8), body[saving.two_words..])
-  edit table = tables.get(id) else return :orphan(stamp, prepared.without_table(packed))
-  table.render(packed)
+  edit table = tables.get(id) else {
+    (listed, is_shortened) = listing.within(prepared.without_table(packed), limit)
+    return :orphan(stamp, listed, is_shortened)
+  }
+
+  table.render(packed, limit)
   :entry(stamp, id)
 }
 
@@ -120,7 +138,8 @@ export fn TraceReader.item(self) -> TraceItem? {
     :nothing => return none
     :table => :table
     :entry(stamp, id) => :entry(TraceEntry { stamp, line: @tables[id].line() })
-    :orphan(stamp, listed) => :entry(TraceEntry { stamp, line: reader.line_of(listed, false) })
+    :orphan(stamp, listed, is_shortened) =>
+      :entry(TraceEntry { stamp, line: reader.line_of(listed, is_shortened) })
     :damage(text) => :damage(text)
   }
 

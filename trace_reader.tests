@@ -1,6 +1,7 @@
 import codec
 import sim
 import ./brakes { brake, engaged, entry_piece, format, released, stalled, started, table_piece }
+import ./conveyor { cannot_open, long_path }
 import ./plain/plain
 import ./record { KeptString }
 import ./rendered { NamedValue }
@@ -165,6 +166,62 @@ test "a gap, a faulty format and a damaged record are no damage to the trace" {
   ]
   expect last_line(damaged).outcome == :damaged
 }
+
+// ---- With a limit ----
+
+fn cannot_open_entry() -> List<u8> {
+  entry_piece(conveyor.formats(), cannot_open(long_path), 1500)
+}
+
+fn TraceReader.line(self) -> Line {
+  :entry(entry) = @item()?.content else panic("it's at an entry")
+  entry.line
+}
+
+test "a limit changes nothing of a trace's items but an entry's text" {
+  trace = List.filled(4096, u8(0)) + table_piece(conveyor.formats()) + cannot_open_entry()
+  var whole = TraceReader.new(), limited = TraceReader.new()
+  expect limited.set_limit(64)
+  for _ in 0..2 {
+    expect whole.next(trace) and limited.next(trace) and limited.item() == whole.item()
+  }
+
+  expect whole.next(trace) and limited.next(trace) and not whole.line().is_shortened
+  text = "axis 7: cannot open /var/lib/conveyor/calibration/l[...line cut]".bytes
+  line = Line { ..whole.line(), text, is_shortened: true }
+  item = whole.item() else panic("there's an item")
+  expect limited.item()
+    == some(TraceItem { ..item, content: :entry(TraceEntry { stamp: 1500, line }) })
+  expect not limited.next(trace)
+}
+
+test "an entry without its table is shortened too" {
+  var limited = TraceReader.new()
+  expect limited.set_limit(70) and limited.next(cannot_open_entry())
+  expect limited.line().text
+    == "<raw record, format 1: table not in trace> signed 7, stri[...line cut]".bytes
+  expect limited.line().is_shortened and limited.line().outcome == :no_table
+  expect limited.line().values == last_line(cannot_open_entry()).values
+}
+
+test "a limit may be set, refused or removed between items, with or without their table" {
+  table = table_piece(if each(true, false) { conveyor.formats() } else { engaged() })
+  trace = table + cannot_open_entry().repeat(5)
+  whole = last_line(trace).text
+  var limited = TraceReader.new()
+  expect limited.next(trace) and not limited.set_limit(63) and limited.next(trace)
+  expect limited.set_limit(70) and limited.line().text == whole and not limited.line().is_shortened
+
+  for limit in [63, 0, -1] {
+    expect not limited.set_limit(limit) and limited.next(trace) and limited.line().text.size == 70
+  }
+
+  limited.remove_limit()
+  expect limited.line().text.size == 70 and limited.line().is_shortened
+  expect limited.next(trace) and limited.line().text == whole and not limited.line().is_shortened
+}
+
+expect damage_text((1 << 48) - 1, (1 << 48) - 1).size == shortening.min_limit
 
 // ---- A model that knows nothing of the layout. A piece is intact if its bytes are all there. ----
 
