@@ -1,10 +1,11 @@
 // A reader for tables and records that may be hostile, as a trace's are. A Reader is quicker, but
 // it may write a long text before it finds a mismatch, and it keeps each format's longest strings.
-// This one's time is in proportion to the record and the line, and it can give the line's memory
-// back.
+// This one's time is in proportion to the record and the line, even a shortened one, and it can
+// give the line's memory back.
 
 part of reader
 
+import ./record { Unpacked }
 import ./rules/formats { pieces_of }
 import ./rules/records
 import ./rules/sentences { Need }
@@ -56,31 +57,42 @@ pub fn LeanReader.render(edit self, packed: [u8], limit: Limit?) {
   )
 
   @reader.limit = limit
-  if @find_obstacle(packed) is some(obstacle) {
+  unpacked = @check(packed) catch obstacle {
     @reader.list(packed, obstacle)
-  } else {
-    @reader.render(packed)
+    return
   }
+
+  most = limit else {
+    @reader.render(packed)
+    return
+  }
+
+  // The text may stop short of some arguments, so their values are set here.
+  :usable(ready) = edit @reader.entries[unpacked.format_number] else panic("it was checked")
+  for index, value in unpacked.values { ready.values[index].value = value }
+  @reader.write_within(packed, most)
 }
 
-// It's none only for a record that makes a sentence, so no text is ever written in vain.
-fn LeanReader.find_obstacle(self, packed: [u8]) -> Obstacle? {
+// It succeeds only for a record that makes a sentence, so no text is ever written in vain.
+fn LeanReader.check(self, packed: [u8]) -> Unpacked fails Obstacle {
   spec format = lines.format_of(packed, @table())
-  claim if result is some(obstacle) {
-    prepared.is_obstacle(obstacle, packed, format)
-  } else {
+  claim if fails obstacle { prepared.is_obstacle(obstacle, packed, format) }
+  claim if succeeds {
     lines.is_usable(format)
       and records.values_of(packed) is some(values)
       and sentences.agree(values, needs_of(format))
+      and result.values == values
+      and result.format_number == packed.load_le32(0)
   }
 
-  unpacked = record.unpack(packed) else return :no_header
-  entry = @reader.entries.get(unpacked.format_number) else return :bad_format(:missing)
-  if entry is :faulty(fault) { return :bad_format(fault) }
+  unpacked = record.unpack(packed) else fail :no_header
+  entry = @reader.entries.get(unpacked.format_number) else fail :bad_format(:missing)
+  if entry is :faulty(fault) { fail :bad_format(fault) }
 
   steps = @arg_steps[unpacked.format_number]
-  mismatch = try sentence.find_mismatch(steps, unpacked.values, proof_only(needs_of(format)))
-  :stopped(mismatch, steps.size)
+  mismatch = sentence.find_mismatch(steps, unpacked.values, proof_only(needs_of(format)))
+    else return unpacked
+  fail :stopped(mismatch, steps.size)
 }
 
 pub fn LeanReader.line(self) -> Line { @reader.line() }

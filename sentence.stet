@@ -91,7 +91,8 @@ pub fn write(
 }
 
 // Writes the sentence within a limit, and returns its size and whether it was shortened. It's for
-// arguments that are known to agree, since it stops at the first step that passes the limit.
+// arguments that are known to agree, since it stops at the limit, or after the field that passes
+// it.
 pub fn write_within(
   form: Template,
   take args: Arguments,
@@ -104,6 +105,11 @@ pub fn write_within(
   room = shortening.room_in(limit)
   var at: Size = 0, next = Cursor { args }, starred = Style {}, kept = room
   for step in form.steps {
+    if step.size > limit - at {
+      _ = put_plain_text(edit out, at, form.text, Step { ..step, size: limit - at })
+      return (shortening.put_mark(edit out, kept), true)
+    }
+
     start = put_plain_text(edit out, at, form.text, step)
     at = take_step(edit out, start, step, edit next, edit values, edit starred) catch _ {
       panic("they agree")

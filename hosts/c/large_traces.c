@@ -23,7 +23,7 @@ static void release(void *block) {
   free((size_t *)block - 2);
 }
 
-enum { MB = 1000000 };
+enum { MB = 1000000, NO_LIMIT = 0 };
 static uint8_t trace[400 * MB], record[2 * MB];
 static char text[2 * MB];
 static size_t trace_size;
@@ -51,15 +51,16 @@ static void repeat(size_t start, size_t size) {
 }
 
 // `held` is the reader's memory at the last item, and `held_at_mark` at the one that ends at `mark`.
-typedef struct { size_t tables, sentences, listings, damaged, stamps, held, held_at_mark; } Tally;
+typedef struct { size_t tables, sentences, listings, shortened, damaged, stamps, held, held_at_mark; } Tally;
 
 // It leaves the trace empty.
-static Tally read_trace(size_t mark) {
+static Tally read_trace(size_t mark, size_t limit) {
   Tally tally = {0};
   size_t offset = 0;
   clock_t start = clock();
   deferlog_TraceReader reader;
   deferlog_TraceReader_new(&reader);
+  if (limit != NO_LIMIT) CHECK(deferlog_TraceReader_set_limit(&reader, (int64_t)limit));
   while (deferlog_TraceReader_next(&reader, (deferlog_Bytes){trace, trace_size})) {
     deferlog_TraceItem item = deferlog_TraceReader_item(&reader).value;
     CHECK((size_t)item.offset == offset);
@@ -68,6 +69,8 @@ static Tally read_trace(size_t mark) {
     tally.damaged += item.content.kind == deferlog_TraceContent_damage;
     if (item.content.kind == deferlog_TraceContent_entry) {
       ++*(item.content.entry.line.outcome.kind == deferlog_Outcome_sentence ? &tally.sentences : &tally.listings);
+      CHECK(limit == NO_LIMIT || item.content.entry.line.text.size <= limit);
+      tally.shortened += item.content.entry.line.is_shortened;
       tally.stamps += item.content.entry.stamp;
     }
     if (offset == mark) tally.held_at_mark = held;
@@ -85,7 +88,7 @@ static Tally read_trace(size_t mark) {
 }
 
 static void check_is_one_damage(void) {
-  Tally tally = read_trace(0);
+  Tally tally = read_trace(0, NO_LIMIT);
   CHECK(tally.damaged == 1 && tally.tables + tally.sentences + tally.listings == 0 && tally.held < 1000);
 }
 
@@ -100,7 +103,7 @@ static void a_table_and_its_entries_5000_times(void) {
 
   size_t once = trace_size;
   repeat(0, 5000 * once);
-  Tally tally = read_trace(10 * once);
+  Tally tally = read_trace(10 * once, NO_LIMIT);
   CHECK(tally.tables == 5000 && tally.sentences == 5000 * 1000 && tally.listings + tally.damaged == 0);
   CHECK(tally.stamps == (size_t)5000 * 499500 && 0 < tally.held && tally.held <= tally.held_at_mark);
 }
@@ -139,8 +142,33 @@ static void short_lines_of_long_formats(void) {
     add_entry(id, DEFERLOG_PACK(record, 64, 0, 1, 2), 0);
     add_entry(id, DEFERLOG_PACK(record, 64, 1, 1), 0);
   }
-  Tally tally = read_trace(0);
+  Tally tally = read_trace(0, NO_LIMIT);
   CHECK(tally.listings == 200000 && tally.sentences == 100000);
+}
+
+// Nor must the text that a limit takes away, be it plain text, `%%` or fields.
+static void shortened_lines_of_long_sentences(void) {
+  enum { FIELDS = 1000 };
+  static char fields[8 * FIELDS + 1];
+  static deferlog_Arg args[FIELDS];
+  for (size_t i = 0; i < FIELDS; i++) {
+    strcpy(fields + 8 * i, "%.65535f");
+    args[i] = (deferlog_Arg){.kind = deferlog_Arg_float_bits};
+  }
+  memset(text, 'x', MB);
+  memset(text + MB, '%', MB);
+  deferlog_Format formats[] = {
+    {.text = {(uint8_t *)text + MB, MB}},
+    {.text = {(uint8_t *)fields, 8 * FIELDS}},
+    {.text = {(uint8_t *)text, MB}},
+  };
+  uint64_t id = add_table(formats, COUNT(formats));
+  deferlog_MutableBytes to = {record, sizeof record};
+  for (int i = 0; i < 100000; i++) add_entry(id, DEFERLOG_PACK(record, 64, 0), 0);
+  for (int i = 0; i < 1000; i++) add_entry(id, deferlog_pack(to, 1, (deferlog_ArgSlice){args, FIELDS}), 0);
+  for (int i = 0; i < 1000000; i++) add_entry(id, DEFERLOG_PACK(record, 64, 2), 0);
+  Tally tally = read_trace(0, 64);
+  CHECK(tally.sentences == 1101000 && tally.shortened == tally.sentences);
 }
 
 static void a_long_string_for_each_format_of_each_table(void) {
@@ -152,7 +180,7 @@ static void a_long_string_for_each_format_of_each_table(void) {
     for (size_t i = 0; i < count; i++) add_entry(id, DEFERLOG_PACK(record, sizeof record, i, deferlog_sized_string(text, MB)), 0);
   }
   add_table(formats, 1);
-  Tally tally = read_trace(0);
+  Tally tally = read_trace(0, NO_LIMIT);
   CHECK(tally.sentences == 55 && tally.held < MB / 10);
 }
 
@@ -161,7 +189,7 @@ static void a_hundred_thousand_tables(void) {
     deferlog_Format format = {.text = {(uint8_t *)text, (size_t)sprintf(text, "build %d", i)}};
     add_entry(add_table(&format, 1), DEFERLOG_PACK(record, 64, 0), 0);
   }
-  CHECK(read_trace(0).sentences == 100000);
+  CHECK(read_trace(0, NO_LIMIT).sentences == 100000);
 }
 
 int main(void) {
@@ -170,6 +198,7 @@ int main(void) {
   a_table_and_its_entries_5000_times();
   a_hundred_mb_of_damage();
   short_lines_of_long_formats();
+  shortened_lines_of_long_sentences();
   a_long_string_for_each_format_of_each_table();
   a_hundred_thousand_tables();
 }
