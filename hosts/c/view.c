@@ -1,5 +1,6 @@
 // Prints a trace file, with a line for each entry and for each run of damage. It exits with 1 after
-// damage or an entry without its table, with 2 if it can't read or print, and otherwise with 0.
+// damage or an entry without its table, with 2 if its arguments are wrong or it can't read or print,
+// and otherwise with 0.
 #define _DEFAULT_SOURCE
 #include <errno.h>
 #include <inttypes.h>
@@ -14,6 +15,7 @@
 #include "deferlog.h"
 
 enum { WHOLE, INCOMPLETE, FAILED };
+enum { MAX_LIMIT = 1000000000 };
 
 static _Noreturn void fail(const char *action, const char *object) {
   fprintf(stderr, "view: can't %s %s: %s\n", action, object, strerror(errno));
@@ -53,16 +55,30 @@ static void print_line(deferlog_Bytes text) {
   putchar('\n');
 }
 
+// strtoll alone would take spaces and a sign. It gives 0 for no digits, and its largest for too many.
+static bool set_limit(deferlog_TraceReader *reader, const char *digits) {
+  if (digits[strspn(digits, "0123456789")] != '\0') return false;
+  long long limit = strtoll(digits, NULL, 10);
+  return limit <= MAX_LIMIT && deferlog_TraceReader_set_limit(reader, limit);
+}
+
 int main(int count, char **args) {
-  if (count != 2) {
-    fprintf(stderr, "usage: view TRACE_FILE\n");
+  bool has_limit = count > 1 && strcmp(args[1], "--limit") == 0;
+  if (count != (has_limit ? 4 : 2)) {
+    fprintf(stderr, "usage: view [--limit N] TRACE_FILE\n");
     return FAILED;
   }
 
-  deferlog_Bytes trace = load(args[1]);
-  int code = WHOLE;
   deferlog_TraceReader reader;
   deferlog_TraceReader_new(&reader);
+  if (has_limit && !set_limit(&reader, args[2])) {
+    fprintf(stderr, "view: the limit has to be a number from %d to %d\n", deferlog_min_limit, MAX_LIMIT);
+    deferlog_drop_TraceReader(&reader);
+    return FAILED;
+  }
+
+  deferlog_Bytes trace = load(args[count - 1]);
+  int code = WHOLE;
   while (deferlog_TraceReader_next(&reader, trace)) {
     deferlog_TraceContent content = deferlog_TraceReader_item(&reader).value.content;
     if (content.kind == deferlog_TraceContent_entry) {
