@@ -63,6 +63,7 @@ pub fn LeanReader.render(edit self, packed: [u8], limit: Limit?) {
   }
 
   most = limit else {
+    _ = take unpacked  // Rendering is quicker if it can reuse this memory.
     @reader.render(packed)
     return
   }
