@@ -227,6 +227,30 @@ static void a_line_outlives_its_record_and_table(void) {
   deferlog_drop_Reader(&reader);
 }
 
+static void a_limit_is_set_refused_and_removed(void) {
+  static const deferlog_Format format = DEFERLOG_FORMAT("axis %d: cannot open %s", "axis, path");
+  static const char cut[] = "axis 7: cannot open /var/lib/conveyor/calibration/left/en[...line cut]";
+  uint8_t record[256];
+  deferlog_IntOrNoRoom packed = DEFERLOG_PACK(record, sizeof record, 0, 7, "/var/lib/conveyor/calibration/left/encoder-offsets.table");
+  deferlog_Reader reader;
+  deferlog_Reader_new((deferlog_FormatSlice){&format, 1}, &reader);
+  CHECK(deferlog_Reader_set_limit(&reader, 70));
+
+  static const int64_t refused[] = {deferlog_min_limit - 1, 0, -1, INT64_MIN};
+  for (size_t i = 0; i < COUNT(refused); i++) {
+    CHECK(!deferlog_Reader_set_limit(&reader, refused[i]));
+    deferlog_Reader_render(&reader, (deferlog_Bytes){record, (size_t)packed.ok});
+    deferlog_Line line = deferlog_Reader_line(&reader);
+    CHECK(line.is_shortened && line.text.size == 70 && memcmp(line.text.data, cut, 70) == 0);
+    CHECK(line.values.data[1].value.string.bytes.size == 56 && line.values.data[1].value.string.cut == 0);
+  }
+
+  deferlog_Reader_remove_limit(&reader);
+  deferlog_Reader_render(&reader, (deferlog_Bytes){record, (size_t)packed.ok});
+  CHECK(!deferlog_Reader_line(&reader).is_shortened && deferlog_Reader_line(&reader).text.size == 76);
+  deferlog_drop_Reader(&reader);
+}
+
 int main(void) {
   each_c_type_is_tagged();
   only_a_plain_char_pointer_is_a_string();
@@ -247,4 +271,5 @@ int main(void) {
   named_values_outlive_their_record();
   the_macro_renders_as_the_function_does();
   a_line_outlives_its_record_and_table();
+  a_limit_is_set_refused_and_removed();
 }

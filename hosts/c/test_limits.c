@@ -136,9 +136,25 @@ static void a_reader_stops_using_the_heap(void) {
   deferlog_drop_Reader(&reader);
 }
 
+static void so_does_one_that_shortens_its_lines(void) {
+  static const deferlog_Format formats[] = {DEFERLOG_FORMAT("%-45s at %8.3f, tick %020d", "part, mm, tick")};
+  deferlog_Reader reader;
+  deferlog_Reader_new((deferlog_FormatSlice){formats, 1}, &reader);
+  for (int i = 0; i < 1000; i++) {
+    uint8_t record[60];
+    size_t size = (size_t)DEFERLOG_PACK(record, sizeof record, 0, "belt", i / 7.0, i).ok;
+    int before = heap_uses;
+    CHECK(deferlog_Reader_set_limit(&reader, 64 + i % 20));
+    deferlog_Reader_render(&reader, (deferlog_Bytes){record, size});
+    CHECK(deferlog_Reader_line(&reader).is_shortened && (heap_uses > before) == (i == 0));
+  }
+  deferlog_drop_Reader(&reader);
+}
+
 int main(void) {
   the_first_call_leaves_the_heap_alone();
   a_reader_stops_using_the_heap();
+  so_does_one_that_shortens_its_lines();
   a_string_of_over_4_gib();
   a_hundred_thousand_strings();
   damaged_records_and_formats();
