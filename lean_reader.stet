@@ -5,7 +5,7 @@
 
 part of reader
 
-import ./record { Unpacked }
+import ./record { Unpacked, Value }
 import ./rules/formats { pieces_of }
 import ./rules/records
 import ./rules/sentences { Need }
@@ -47,14 +47,7 @@ pub fn LeanReader.new(formats: [Format]) -> LeanReader {
 
 pub fn LeanReader.render(edit self, packed: [u8], limit: Limit?) {
   claim @table() == (old self).table()
-  claim lines.is_line(
-    @line().outcome,
-    @line().text,
-    @line().format_number,
-    @line().values,
-    packed,
-    lines.format_of(packed, @table()),
-  )
+  claim limits.is_line(@line(), packed, lines.format_of(packed, @table()), limit)
 
   @reader.limit = limit
   unpacked = @check(packed) catch obstacle {
@@ -70,8 +63,18 @@ pub fn LeanReader.render(edit self, packed: [u8], limit: Limit?) {
 
   // The text may stop short of some arguments, so their values are set here.
   :usable(ready) = edit @reader.entries[unpacked.format_number] else panic("it was checked")
-  for index, value in unpacked.values { ready.values[index].value = value }
+  proof sentence.needs_are_the_formats(lines.format_of(packed, @table()).text, 0)
+  set_values(edit ready.values, unpacked.values)
   @reader.write_within(packed, most)
+}
+
+fn set_values(edit named: [NamedValue], values: [Value]) {
+  proved require named.size == values.size
+
+  claim sentence.has_same_names(named, old named)
+  claim every i in 0..named.size { named[i].value == values[i] }
+
+  for index, value in values { named[index].value = value }
 }
 
 // It succeeds only for a record that makes a sentence, so no text is ever written in vain.

@@ -4,9 +4,10 @@
 import ./field { Style }
 import ./float
 import ./record { Unpacked, Value }
-import ./rendered { Rendered }
+import ./rendered { NamedValue, Rendered }
 import ./rules/fields
 import ./rules/floats
+import ./rules/limits
 import ./rules/listings
 import ./shortening { Limit }
 
@@ -31,7 +32,7 @@ pub fn of_values(unpacked: Unpacked, reason: Str) -> Text {
 
 // Nothing in a damaged record can be trusted, not even its format's number.
 pub fn of_bytes(bytes: [u8]) -> Text {
-  claim result.bytes == listings.of_bytes(bytes), result.starts_with(mark)
+  claim result.bytes == listings.of_bytes(bytes), result.starts_with(mark), result.size >= 20
 
   var out = "{mark}: damaged>"
   for byte in bytes { out.add(" {byte.hex(2)}") }
@@ -41,6 +42,22 @@ pub fn of_bytes(bytes: [u8]) -> Text {
 
 // Returns the listing within any limit, and whether it had to be shortened.
 pub fn within(take listed: Rendered, limit: Limit?) -> (Rendered, Bool) {
+  proved require has_header(listed)
+
+  spec whole = (old listed).text
+  claim result.0.outcome == (old listed).outcome,
+    result.0.format_number == (old listed).format_number
+  claim result.0.values == (old listed).values, result.0.text.starts_with(mark)
+  claim if limit is some(most) and whole.size > most {
+    result.1
+      and result.0.text == limits.cut_at(
+        whole,
+        most - 13 - limits.listing_setback((old listed).values, whole.size, most - 13),
+      )
+  } else {
+    not result.1 and result.0.text == whole
+  }
+
   most = limit else return (listed, false)
   if listed.text.size <= most { return (listed, false) }
 
@@ -52,8 +69,16 @@ pub fn within(take listed: Rendered, limit: Limit?) -> (Rendered, Bool) {
 
 // Returns how much earlier than `at` a cut has to be. The values are found from the text's end.
 fn setback(listed: Rendered, at: Size) -> Size {
+  proved require has_header(listed), at >= 20
+
+  claim result == limits.listing_setback(listed.values, listed.text.size, at), result <= at - 20
+
   var end: Int = listed.text.size
-  for named in reverse listed.values {
+  for index, named in reverse listed.values {
+    invariant limits.listing_setback(listed.values[..index], end, at)
+      == limits.listing_setback(listed.values, listed.text.size, at)
+    invariant index == 0 or end >= 20 + items_size(listed.values[..index])
+
     item = describe(named.value)
     start = end - item.size
     if start <= at {
@@ -110,4 +135,28 @@ fn escaped(bytes: [u8]) -> Text {
   }
 
   out
+}
+
+// ---- The rest is only for the proofs. ----
+
+// No value is in the first 20 bytes, so no limit can take the mark of a listing.
+pub spec fn has_header(listed: Rendered) -> Bool {
+  listed.text.starts_with(mark) and listed.text.size >= 20 + items_size(listed.values)
+}
+
+spec fn items_size(values: [NamedValue]) -> Int {
+  claim result >= 0
+
+  last = values.last() else return 0
+  items_size(values[..values.size - 1]) + min(values.size, 2) + listings.item(last.value).size
+}
+
+pub proof fn items_have_their_size(named: [NamedValue], values: [Value]) {
+  require named.size == values.size, every i in 0..named.size { named[i].value == values[i] }
+
+  claim items_size(named) == listings.items(values).size
+
+  if named.size > 0 {
+    items_have_their_size(named[..named.size - 1], values[..values.size - 1])
+  }
 }

@@ -122,7 +122,9 @@ pub inline fn Prepared.write(
 // Returns a record's raw listing. Damage is the first reason to give, and a wrong number of
 // arguments comes before anything that's wrong with one of them.
 pub fn raw(packed: [u8], obstacle: Obstacle) -> Rendered {
-  claim result.outcome is not :sentence, result.text.starts_with("<raw record")
+  claim result.outcome is not :sentence,
+    result.text.starts_with("<raw record"),
+    listing.has_header(result)
   claim every format: Format {
     if is_obstacle(obstacle, packed, format) {
       lines.is_line(
@@ -156,12 +158,17 @@ pub fn without_table(packed: [u8]) -> Rendered {
   claim lines.is_line_without_table(
     result.outcome, result.text, result.format_number, result.values, packed,
   )
+  claim listing.has_header(result)
 
   unpacked = record.unpack(packed) else return raw(packed, :no_header)
   listed(unpacked, :no_table, "table not in trace")
 }
 
 fn listed(unpacked: Unpacked, outcome: Outcome, reason: Str) -> Rendered {
+  claim listing.has_header(result) by {
+    listing.items_have_their_size(result.values, unpacked.values)
+  }
+
   Rendered {
     outcome,
     text: listing.of_values(unpacked, reason).into_bytes(),

@@ -3,10 +3,12 @@
 part lean_reader
 
 import ./deferlog { Format }
+import ./field { Style }
 import ./listing
 import ./prepared { Obstacle, Prepared, raw }
 import ./record
 import ./rendered { FormatFault, NamedValue, Outcome, Rendered }
+import ./rules/limits
 import ./rules/lines
 import ./sentence
 import ./shortening { Limit }
@@ -62,9 +64,11 @@ spec fn Entry.is_for(self, format: Format) -> Bool {
 // The table that it was made from.
 pub spec fn Reader.table(self) -> List<Format> { @formats }
 
+pub spec fn Reader.line_limit(self) -> Int? { @limit }
+
 // The table needn't outlive the reader. A faulty format only affects its own records.
 export fn Reader.new(formats: [Format]) -> Reader {
-  claim result.table() == formats
+  claim result.table() == formats, result.line_limit() is none
   claim never panics
   claim terminates
 
@@ -86,27 +90,30 @@ fn entry_of(format: Format) -> Entry {
 // Keeps each text within this many bytes, from the next record on. If that's under `min_limit`, it
 // returns false and changes nothing.
 export fn Reader.set_limit(edit self, limit: Int) -> Bool {
+  claim result == (limit >= 64)
+  claim @line_limit() == if result { some(limit) } else { (old self).line_limit() }
+  claim @table() == (old self).table(), @line() == (old self).line()
+  claim never panics
+
   @limit = Limit.of(limit) else return false
   true
 }
 
 // Gives whole texts from the next record on, as a new reader does.
-export fn Reader.remove_limit(edit self) { @limit = none }
+export fn Reader.remove_limit(edit self) {
+  claim @line_limit() is none, @table() == (old self).table(), @line() == (old self).line()
+  claim never panics
+
+  @limit = none
+}
 
 // Renders a record as `render` would by the reader's table, but within any limit, for `line` to
 // give. Once the reader's memory has grown to suit the records, the usual sentence allocates
 // nothing.
 export fn Reader.render(edit self, packed: [u8]) {
   // The line is the right one for this record, whatever it rendered before.
-  claim @table() == (old self).table()
-  claim lines.is_line(
-    @line().outcome,
-    @line().text,
-    @line().format_number,
-    @line().values,
-    packed,
-    lines.format_of(packed, @table()),
-  )
+  claim @table() == (old self).table(), @line_limit() == (old self).line_limit()
+  claim limits.is_line(@line(), packed, lines.format_of(packed, @table()), @line_limit())
   claim never panics
   claim terminates
 
@@ -128,14 +135,47 @@ export fn Reader.render(edit self, packed: [u8]) {
 // Writes the sentence of a record whose values are set. It's apart from the usual way, so that only
 // a line that may be shortened pays for finding where its numbers are.
 fn Reader.write_within(edit self, packed: [u8], limit: Limit) {
+  proved require @has_values_of(packed)
+
+  spec format = lines.format_of(packed, (old self).table())
+  claim @table() == (old self).table(), @limit == old @limit
+  claim limits.is_line(@line(), packed, format, limit)
+
   (number, args) = record.open(packed) else panic("it makes a sentence")
   :usable(ready) = edit @entries[number] else panic("it makes a sentence")
+  spec logged = records.values_in(args.rest, args.cap)
+  proof sentence.needs_are_the_formats(format.text, 0)
+  proof sentence.run_is_the_sentence(ready.form.text, format.text, 0, logged, Style {})
+  proof sentence.setback_is_the_sentences(
+    ready.form.text,
+    format.text,
+    0,
+    logged,
+    Style {},
+    limit - 13,
+  )
   (@size, @is_shortened) =
     sentence.write_within(ready.form, args, edit ready.values, edit @text, limit)
   (@format_number, @listing) = (number, none)
 }
 
+// The record makes a sentence, and its format's entry has its values.
+spec fn Reader.has_values_of(self, packed: [u8]) -> Bool {
+  logged = records.values_of(packed) else return false
+  format = lines.format_of(packed, @table())
+  lines.is_usable(format)
+    and sentences.agree(logged, needs_of(format))
+    and @entries.get(packed.load_le32(0)) is some(:usable(ready))
+    and ready.values.size == logged.size
+    and every i in 0..logged.size { ready.values[i].value == logged[i] }
+}
+
 fn Reader.list(edit self, packed: [u8], obstacle: Obstacle) {
+  proved require prepared.is_obstacle(obstacle, packed, lines.format_of(packed, @table()))
+
+  claim @table() == (old self).table(), @limit == old @limit
+  claim limits.is_line(@line(), packed, lines.format_of(packed, @table()), @limit)
+
   (@listing, @is_shortened) = listing.within(raw(packed, obstacle), @limit)
 }
 

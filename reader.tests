@@ -1,5 +1,5 @@
 import sim
-import ./plain/limits
+import ./plain/limits as plain_limits
 import ./plain/plain
 import ./samples
 
@@ -11,7 +11,8 @@ fn expect_same(line: Line, expected: Rendered) {
 
 fn expect_within(line: Line, whole: Rendered, formats: [Format], limit: Int) {
   expect line.outcome == whole.outcome and line.format_number == whole.format_number
-  expect line.text == limits.text_within(whole, formats, limit) and line.values == whole.values
+  expect line.text == plain_limits.text_within(whole, formats, limit)
+    and line.values == whole.values
   expect line.text.size <= limit and line.is_shortened == (whole.text.size > limit)
 }
 

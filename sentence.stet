@@ -9,6 +9,7 @@ import ./rendered { Mismatch, NamedValue }
 import ./rules/fields
 import ./rules/floats
 import ./rules/formats { pieces_of }
+import ./rules/limits
 import ./rules/records
 import ./rules/sentences { Need, number }
 import ./shortening { Limit }
@@ -100,11 +101,45 @@ pub fn write_within(
   edit out: List<u8>,
   limit: Limit,
 ) -> (Size, Bool) {
+  spec all = records.values_in((old args).rest, (old args).cap)
+  spec needs = step_needs(form.steps)
+  spec whole = run(form.text, form.steps, all, Style {})
+  spec setback = run_setback(form.text, form.steps, all, Style {}, limit - 13)
+
   proved require values.size == form.arg_count
+  proved require sentences.agree(records.values_in(args.rest, args.cap), step_needs(form.steps))
+  proved require every i in 0..values.size {
+    values[i].value == records.values_in(args.rest, args.cap)[i]
+  }
+
+  claim result.0 <= out.size, result.1 == (whole.size > limit)
+  claim out[..result.0] == if result.1 { limits.cut_at(whole, limit - 13 - setback) } else { whole }
+  claim has_same_names(values, old values), every i in 0..values.size { values[i].value == all[i] }
 
   room = shortening.room_in(limit)
   var at: Size = 0, next = Cursor { args }, starred = Style {}, kept = room
-  for step in form.steps {
+  for done, step in form.steps {
+    invariant next.index <= needs.size and step_needs(form.steps[done..]) == needs[next.index..]
+    invariant records.values_in(next.args.rest, next.args.cap) == all[next.index..]
+    invariant has_same_names(values, old values)
+    invariant every i in 0..values.size { values[i].value == all[i] }
+    invariant at <= limit, at <= out.size
+    invariant out[..at] + run(form.text, form.steps[done..], all[next.index..], starred) == whole
+    invariant room
+        - kept
+        + run_setback(form.text, form.steps[done..], all[next.index..], starred, room - at)
+      == setback
+    invariant 0 <= kept <= room, kept == room or at > room
+
+    proof unfold run(form.text, form.steps[done..], all[next.index..], starred)
+    proof unfold run_setback(form.text, form.steps[done..], all[next.index..], starred, room - at)
+    prove form.steps[done..][1..] == form.steps[done + 1..]
+    prove if template.takes_arg(step.kind) {
+      next.index < needs.size
+        and needs[next.index] == need_of(step)
+        and next.first() == some(all[next.index])
+    }
+
     if step.size > limit - at {
       _ = put_plain_text(edit out, at, form.text, Step { ..step, size: limit - at })
       return (shortening.put_mark(edit out, kept), true)
@@ -116,6 +151,9 @@ pub fn write_within(
     }
 
     if at > start {
+      spec style = if step.follows_star { starred } else { step.style }
+      prove out[start..at] == written(step.kind, step.range, all[next.index - 1], style)
+      proof mark_is_written(step, all[next.index - 1], style)
       kept -= shortening.setback(out[start..at], values[next.index - 1].value, room - start)
     }
 

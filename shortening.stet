@@ -1,6 +1,7 @@
 // Shortens a text that's over a reader's limit.
 
 import ./record { Value }
+import ./rules/limits
 
 // The smallest limit that a reader takes, in bytes.
 export const min_limit = 64
@@ -15,6 +16,13 @@ pub fn room_in(limit: Limit) -> Int { limit - mark.size }
 // A number is never split, and nor is a string's mark. `field` ends with this value, apart from any
 // spaces. If a cut at `at` would split it, this returns how many bytes earlier the cut has to be.
 pub fn setback(field: [u8], value: Value, at: Int) -> Size {
+  proved require value is not :string(_)
+    or (value is :string(kept) and kept.cut == 0)
+    or field.has('[')
+
+  claim result == limits.field_setback(field, value, at)
+
+  proof unfold limits.field_setback(field, value, at)
   if not 0 < at < field.size { return 0 }
 
   shown = field.trim_end_chars(" ")
@@ -29,7 +37,9 @@ pub fn setback(field: [u8], value: Value, at: Int) -> Size {
 
 // Writes the mark at `at`, or else over the character that's there, and returns where it ends.
 pub fn put_mark(edit text: [u8], at: Size) -> Size {
-  require at + mark.size <= text.size
+  proved require at + mark.size <= text.size
+
+  claim result <= at + mark.size, text[..result] == limits.cut_at(old text, at)
 
   kept = char_start(text, at)
   text[kept..kept + mark.size].copy_from(mark)

@@ -37,13 +37,15 @@ type Found = nothing | table | entry(u64, u64) | orphan(u64, Rendered, Bool) | d
 // Where the next item begins.
 pub spec fn TraceReader.position(self) -> Int { @end }
 
+pub spec fn TraceReader.line_limit(self) -> Int? { @limit }
+
 // The table that has this id, if it has been read.
 pub spec fn TraceReader.table(self, id: u64) -> List<Format>? {
   if @tables.get(id) is some(known) { known.table() } else { none }
 }
 
 export fn TraceReader.new() -> TraceReader {
-  claim result.position() == 0, result.item() is none
+  claim result.position() == 0, result.item() is none, result.line_limit() is none
   claim every id: u64 { result.table(id) is none }
   claim never panics
 
@@ -53,12 +55,22 @@ export fn TraceReader.new() -> TraceReader {
 // Keeps each text within this many bytes, from the next item on. If that's under `min_limit`, it
 // returns false and changes nothing.
 export fn TraceReader.set_limit(edit self, limit: Int) -> Bool {
+  claim result == (limit >= 64)
+  claim @line_limit() == if result { some(limit) } else { (old self).line_limit() }
+  claim identical(self, TraceReader { ..old self, limit: @limit })
+  claim never panics
+
   @limit = Limit.of(limit) else return false
   true
 }
 
 // Gives whole texts from the next item on, as a new reader does.
-export fn TraceReader.remove_limit(edit self) { @limit = none }
+export fn TraceReader.remove_limit(edit self) {
+  claim identical(self, TraceReader { ..old self, limit: none })
+  claim never panics
+
+  @limit = none
+}
 
 // Moves on to the next item, for `item` to give, or returns false if the trace has no more. Pass
 // the whole trace, and the same one each time.
@@ -71,10 +83,19 @@ export fn TraceReader.next(edit self, trace: [u8]) -> Bool {
     @position() == before
   }
 
-  // An entry is read under the table that has its id.
+  // An entry is read under the table that has its id, and within any limit.
+  claim @line_limit() == (old self).line_limit()
   claim if @item() is some(item) and item.content is :entry(entry) {
-    items.is_entry(entry, items.body(item, trace), @table(items.body(item, trace).load_le64(0)))
+    items.is_entry(
+      entry,
+      items.body(item, trace),
+      @table(items.body(item, trace).load_le64(0)),
+      @line_limit(),
+    )
   }
+
+  // Damage has a text too, which fits any limit.
+  claim if @item() is some(item) and item.content is :damage(text) { text.size <= 64 }
 
   // A table is known from its first intact copy on, and in no other way.
   claim every id: u64 {
@@ -105,6 +126,7 @@ export fn TraceReader.next(edit self, trace: [u8]) -> Bool {
 
 fn damage_text(size: Size, offset: Size) -> List<u8> {
   claim result == items.damage_text(size, offset)
+  claim if size <= 1 << 48 and offset <= 1 << 48 { result.size <= 64 }
 
   bytes = if size == 1 { "1 byte" } else { "{size} bytes" }
   "<damaged trace: {bytes} at offset {offset}>".into_bytes()

@@ -87,6 +87,35 @@ pub spec fn run(text: [u8], steps: [Step], values: [Value], starred: Style) -> L
     + run(text, steps[1..], values[1..], starred_after(step.kind, values[0], style, starred))
 }
 
+// How much earlier than `at` a cut of what `run` writes has to be.
+pub spec fn run_setback(
+  text: [u8],
+  steps: [Step],
+  values: [Value],
+  starred: Style,
+  at: Int,
+) -> Int {
+  opaque
+
+  decreases steps.size
+
+  claim 0 <= result <= max(at, 0)
+
+  if steps.size == 0 { return 0 }
+  step = steps[0]
+  inside = at - plain_text(text, step).size
+  if not template.takes_arg(step.kind) {
+    return run_setback(text, steps[1..], values, starred, inside)
+  }
+
+  if values.size == 0 { return 0 }
+  style = if step.follows_star { starred } else { step.style }
+  shown = written(step.kind, step.range, values[0], style)
+  next = starred_after(step.kind, values[0], style, starred)
+  limits.field_setback(shown, values[0], inside)
+    + run_setback(text, steps[1..], values[1..], next, inside - shown.size)
+}
+
 pub proof fn needs_are_the_formats(format: [u8], from: Int) {
   require 0 <= from <= format.size <= 1 << 48, pieces_of(format, from) succeeds
   decreases format.size - from
@@ -200,10 +229,126 @@ proof fn run_of_conversion(
   cases found.has_star_width, found.has_star_precision
 }
 
+pub proof fn setback_is_the_sentences(
+  text: [u8],
+  format: [u8],
+  from: Int,
+  values: [Value],
+  starred: Style,
+  at: Int,
+) {
+  require 0 <= from <= format.size <= 1 << 48, pieces_of(format, from) succeeds
+  require format.is_prefix_of(text), values.size == sentences.needs_of(pieces_of(format, from)).size
+  decreases format.size - from
+
+  claim run_setback(text, steps_from(format, from), values, starred, at)
+    == limits.sentence_setback(pieces_of(format, from), values, at)
+
+  spec percent = from + format[from..].find_or_end('%')
+  if percent == format.size { return }
+
+  if formats.is_at(format, percent + 1, '%') {
+    setback_is_the_sentences(text, format, percent + 2, values, starred, at - (percent + 1 - from))
+    return
+  }
+
+  if formats.conversion_at(format, percent + 1) is some(found) {
+    spec stars = Int(found.has_star_width) + Int(found.has_star_precision)
+    spec style = sentences.starred(found, values)
+    spec size =
+      percent - from + sentences.field_of(found.letter, found.bits, values[stars], style).size
+    setback_is_the_sentences(
+      text,
+      format,
+      found.end,
+      values[stars + 1..],
+      if stars > 0 { style } else { starred },
+      at - size,
+    )
+    setback_of_conversion(
+      text,
+      from,
+      percent - from,
+      found,
+      steps_from(format, found.end),
+      values,
+      starred,
+      at,
+    )
+  }
+}
+
+proof fn setback_of_conversion(
+  text: [u8],
+  start: Size,
+  size: Size,
+  found: formats.Conversion,
+  rest: [Step],
+  values: [Value],
+  starred: Style,
+  at: Int,
+) {
+  spec stars = Int(found.has_star_width) + Int(found.has_star_precision)
+
+  require start + size <= text.size,
+    values.size > Int(found.has_star_width) + Int(found.has_star_precision)
+
+  spec steps = template.steps_of(start, size, template.conversion_for(found)) + rest
+  spec style = sentences.starred(found, values)
+  spec shown = sentences.field_of(found.letter, found.bits, values[stars], style)
+  claim run_setback(text, steps, values, starred, at)
+    == limits.field_setback(shown, values[stars], at - size) + run_setback(
+      text,
+      rest,
+      values[stars + 1..],
+      if stars > 0 { style } else { starred },
+      at - size - shown.size,
+    )
+
+  same_field(found.letter, found.bits, values[stars], style)
+  prove steps[stars + 1..] == rest
+  unfold template.steps_of(start, size, template.conversion_for(found))
+  unfold run_setback(text, steps, values, starred, at)
+  if stars == 1 {
+    unfold run_setback(text, steps[1..], values[1..], style, at - size)
+  }
+
+  if stars == 2 {
+    unfold run_setback(
+      text,
+      steps[1..],
+      values[1..],
+      sentences.with_width(found.style, number(values[0])),
+      at - size,
+    )
+    unfold run_setback(text, steps[2..], values[2..], style, at - size)
+  }
+
+  cases found.has_star_width, found.has_star_precision
+}
+
 proof fn same_field(letter: formats.Letter, bits: formats.Bits, value: Value, style: Style) {
   claim written(template.kind_for(letter, bits), template.range_for(letter, bits), value, style)
     == sentences.field_of(letter, bits, value, style)
   claim template.kind_for(letter, bits) is not :width | :precision | :string_precision
+}
+
+proof fn mark_is_written(step: Step, value: Value, style: Style) {
+  require sentences.meets(value, need_of(step))
+
+  claim if value is :string(kept) and kept.cut > 0 {
+    written(step.kind, step.range, value, style).has('[')
+  }
+
+  if value is :string(kept) {
+    spec shown = if 0 <= style.precision < kept.bytes.size {
+      kept.bytes[..Int(style.precision)]
+    } else {
+      kept.bytes
+    }
+
+    unfold fields.padded([], shown + fields.cut_mark(kept.cut), false, style)
+  }
 }
 
 spec fn Integer.exact(self) -> Int {
@@ -241,7 +386,7 @@ spec fn Cursor.has_read(
     and @index <= values.size
     and has_same_names(values, old_values)
     and values[before.index].value == value
-    and every i in 0..before.index { values[i].value == old_values[i].value }
+    and every i in 0..values.size { i == before.index or values[i].value == old_values[i].value }
 }
 
 pub spec fn has_same_names(a: [NamedValue], b: [NamedValue]) -> Bool {

@@ -3,6 +3,7 @@
 import crc
 import ../deferlog { Format }
 import ../trace_reader { TraceEntry, TraceItem }
+import ./limits
 import ./lines
 import ./pieces
 import ./traces { has_intact_piece_at, is_intact }
@@ -39,15 +40,12 @@ pub spec fn body(item: TraceItem, trace: [u8]) -> List<u8> {
 }
 
 // `table` is the one that has the id in the entry's body, if that has come before it.
-pub spec fn is_entry(entry: TraceEntry, body: [u8], table: List<Format>?) -> Bool {
+pub spec fn is_entry(entry: TraceEntry, body: [u8], table: List<Format>?, limit: Int?) -> Bool {
   if body.size < 16 or entry.stamp != body.load_le64(8) { return false }
 
   (line, packed) = (entry.line, body[16..])
-  formats = table else return lines.is_line_without_table(
-    line.outcome, line.text, line.format_number, line.values, packed,
-  )
-  format = lines.format_of(packed, formats)
-  lines.is_line(line.outcome, line.text, line.format_number, line.values, packed, format)
+  formats = table else return limits.is_line_without_table(line, packed, limit)
+  limits.is_line(line, packed, lines.format_of(packed, formats), limit)
 }
 
 // The item's formats, if it's a table that has this id.
