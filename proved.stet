@@ -1,6 +1,6 @@
 // Laws that involve several calls, and harms that rules/ mustn't allow.
 
-part proved_traces
+part proved_limits, proved_traces
 
 import ./deferlog { Format }
 import ./field { Style }

@@ -91,12 +91,12 @@ pub spec fn sentence_setback(pieces: [Piece], values: [Value], at: Int) -> Int {
 
 // The last value's item reaches `end`, and there are two bytes between items.
 pub spec fn listing_setback(values: [NamedValue], end: Int, at: Int) -> Int {
-  claim result >= 0
+  claim 0 <= result <= max(at, 0)
 
   last = values.last() else return 0
   item = listings.item(last.value)
   start = end - item.size
-  if start <= at { return field_setback(item, last.value, at - start) }
+  if 0 <= start <= at { return field_setback(item, last.value, at - start) }
   listing_setback(values[..values.size - 1], start - 2, at)
 }
 
