@@ -75,8 +75,6 @@ fn setback(listed: Rendered, at: Size) -> Size {
 
   var end: Int = listed.text.size
   for index, named in reverse listed.values {
-    invariant limits.listing_setback(listed.values[..index], end, at)
-      == limits.listing_setback(listed.values, listed.text.size, at)
     invariant index == 0 or end >= 20 + items_size(listed.values[..index])
 
     item = describe(named.value)

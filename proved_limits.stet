@@ -65,15 +65,6 @@ pub proof fn no_integer_is_split(
   claim if 0 <= at <= field.size {
     (every i in 0..kept { field[i] == ' ' }) or every i in kept..field.size { field[i] == ' ' }
   }
-
-  spec least = if style.precision < 0 { 1 } else { Int(style.precision) }
-  unfold fields.padded(
-    lead,
-    repeated_byte('0', max(least - digits.size, zeros)) + digits,
-    style.precision < 0,
-    style,
-  )
-  unfold limits.field_setback(field, value, at)
 }
 
 // A cut inside a string's mark moves to just where the string was shortened.

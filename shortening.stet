@@ -22,7 +22,6 @@ pub fn setback(field: [u8], value: Value, at: Int) -> Size {
 
   claim result == limits.field_setback(field, value, at)
 
-  proof unfold limits.field_setback(field, value, at)
   if not 0 < at < field.size { return 0 }
 
   shown = field.trim_end_chars(" ")

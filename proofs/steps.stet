@@ -339,16 +339,6 @@ proof fn mark_is_written(step: Step, value: Value, style: Style) {
   claim if value is :string(kept) and kept.cut > 0 {
     written(step.kind, step.range, value, style).has('[')
   }
-
-  if value is :string(kept) {
-    spec shown = if 0 <= style.precision < kept.bytes.size {
-      kept.bytes[..Int(style.precision)]
-    } else {
-      kept.bytes
-    }
-
-    unfold fields.padded([], shown + fields.cut_mark(kept.cut), false, style)
-  }
 }
 
 spec fn Integer.exact(self) -> Int {
