@@ -1,5 +1,6 @@
 // Writes any double at any precision, from all of its digits. The text has no sign and no "0x".
 
+import hint
 import ./digits
 import ./field { Style }
 
@@ -17,6 +18,7 @@ pub inline fn precision_of(style: Style) -> Int {
 }
 
 pub fn text(bits: u64, notation: Notation, style: Style) -> List<u8> {
+  hint.no_inline()  // With this inside its caller, the usual sentence takes 2% more instructions.
   lower = lower_text(bits, notation, style)
   if style.is_upper { lower.upper_ascii() } else { lower }
 }
@@ -128,7 +130,11 @@ fn Expansion.put_places(self, edit out: List<u8>, from: Position, count: Int, st
   require 0 <= count < 1 << 33
 
   if count > 0 or style.is_alternate { out.push('.') }
-  for at in from..from + count { out.push(@digit(at)) }
+
+  // The zeros after the last digit are added at once, since a limit may hide thousands of them.
+  before_zeros = (@digits.size - from).clamp(0, count)
+  for at in from..from + before_zeros { out.push(@digit(at)) }
+  out.grow_by(count - before_zeros, '0')
 }
 
 fn Expansion.fixed(self, places: Int, style: Style) -> List<u8> {

@@ -24,7 +24,7 @@ pub fn setback(field: [u8], value: Value, at: Int) -> Size {
 
   if not 0 < at < field.size { return 0 }
 
-  shown = field.trim_end_chars(" ")
+  shown = without_padding(field)
   start = match value {
     :string(kept) if kept.cut > 0 => shown.find_last('[') else panic("it has a mark")
     :string(_) | :null_string => return 0
@@ -32,6 +32,17 @@ pub fn setback(field: [u8], value: Value, at: Int) -> Size {
   }
 
   if start < at < shown.size { at - start } else { 0 }
+}
+
+const padding_block = " ".repeat(64)
+
+// A width can add 65,535 spaces that are never shown, so most of them are passed in blocks.
+fn without_padding(field: [u8]) -> [u8] {
+  claim result == field.trim_end_chars(" ")
+
+  var rest = field
+  while rest.strip_suffix(padding_block) is some(shorter) { rest = shorter }
+  rest.trim_end_chars(" ")
 }
 
 // Writes the mark at `at`, or else over the character that's there, and returns where it ends.

@@ -150,6 +150,7 @@ test "the spaces around a number may be cut, and so may digits that aren't a log
   bytes = packed(256, 0, [:signed(123)])
   expect kept_of("%6d", bytes, 2) == "  " and kept_of("%6d", bytes, 5) == "   "
   expect kept_of("%-6d", bytes, 2) == "" and kept_of("%-6d", bytes, 4) == "123 "
+  expect kept_of("%-200d", bytes, 2) == "" and kept_of("%-200d", bytes, 4) == "123 "
   expect kept_of("456%d", bytes, 2) == "45" and kept_of("456%d", bytes, 5) == "456"
   expect kept_of("%d456", bytes, 4) == "1234"
   expect kept_of("%s", packed(256, 0, [:string("123")]), 2) == "12"

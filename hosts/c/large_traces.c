@@ -171,6 +171,17 @@ static void shortened_lines_of_long_sentences(void) {
   CHECK(tally.sentences == 1101000 && tally.shortened == tally.sentences);
 }
 
+// The field that passes the limit is written whole, so even the widest has to be quick.
+static void shortened_lines_of_wide_fields(void) {
+  static const deferlog_Format formats[] = {DEFERLOG_FORMAT("%-65535d", ""), DEFERLOG_FORMAT("%.65535F", "")};
+  uint64_t id = add_table(formats, COUNT(formats));
+  for (int i = 0; i < 75000; i++) {
+    add_entry(id, DEFERLOG_PACK(record, 64, 0, i), 0);
+    add_entry(id, DEFERLOG_PACK(record, 64, 1, 2.5), 0);
+  }
+  CHECK(read_trace(0, 64).shortened == 150000);
+}
+
 static void a_long_string_for_each_format_of_each_table(void) {
   static deferlog_Format formats[10];
   memset(text, 'x', MB);
@@ -199,6 +210,7 @@ int main(void) {
   a_hundred_mb_of_damage();
   short_lines_of_long_formats();
   shortened_lines_of_long_sentences();
+  shortened_lines_of_wide_fields();
   a_long_string_for_each_format_of_each_table();
   a_hundred_thousand_tables();
 }
