@@ -70,7 +70,8 @@ values too. out/deferlog.h documents each type and function.
   then calls one of the exports named `deferlog_pack_S_N`, which are only there for it.
 
 ## Rendering
-There are two ways to render, and they give the same text and values.
+There are two ways to render, and they give the same text and values, unless you set a
+[limit](#limiting-a-lines-length).
 - **A `deferlog_Reader`** copies and checks the table once, and reuses its memory, so it's the one for
   many records. It only lends its line, until it renders again or is dropped. It's for one thread at
   a time. It takes about 700 bytes for a usual format, and keeps room for the longest sentence and
@@ -102,6 +103,27 @@ any length are one, so a slot that was never written doesn't read as format 0.
 A sentence has its strings' bytes as they were logged, so a string could begin a new line, or imitate
 a listing or a cut's mark. A program should go by `outcome`, and by each string value's `cut`.
 A bare record has no checksum, so a changed bit in a number isn't noticed. In a trace, it is.
+
+## Limiting a line's length
+A `deferlog_Reader` or a `deferlog_TraceReader` can keep each text within a number of bytes.
+```c
+  if (!deferlog_Reader_set_limit(&reader, 64)) return 1;
+  deferlog_Reader_render(&reader, (deferlog_Bytes){record, (size_t)packed.ok});
+  if (deferlog_Reader_line(&reader).is_shortened) puts("there was more");
+  deferlog_Reader_remove_limit(&reader);
+```
+```text
+axis 7: cannot open /var/lib/conveyor/calibration/l[...line cut]
+```
+- A new reader has no limit. Setting or removing one applies from the next record or item on. A trace
+  reader has `deferlog_TraceReader_set_limit` and `deferlog_TraceReader_remove_limit`.
+- A limit under 64, which is `deferlog_min_limit`, is refused. The call returns false, and the reader
+  keeps the limit that it had.
+- A sentence or a raw listing that's too long loses its end to `[...line cut]`, which counts toward
+  the limit. A string could imitate that, so a program should go by the line's `is_shortened`.
+- It keeps as much of its start as it can without splitting a UTF-8 character, **a logged number or a
+  shortened string's mark.** So you may see `tick [...line cut]`, but never `tick 1844[...line cut]`.
+- Nothing but the text changes. The values are all there, even those that the text no longer shows.
 
 ## Traces
 A trace is pieces, end to end. A *table piece* holds a table of formats, and an *entry* holds a record,
@@ -156,8 +178,10 @@ a stamp that you choose, and the id of its table. With `formats`, `record` and `
   at most.** The checksum and the id each have 64 bits, so for random changes it's nearer once in 2^64.
   Neither stops someone who forges a trace on purpose.
 
-hosts/c/view.c builds as app.c does, and `view FILE` prints a trace. It exits with 1 after damage or
-`no_table`, with 2 and a message if it can't read the file, and otherwise with 0.
+hosts/c/view.c builds as app.c does, and `view [--limit N] FILE` prints a trace. N is decimal digits,
+from 64 to 1000000000, and limits each text, not counting its stamp, tab or newline. It exits with 1
+after damage or `no_table`, with 2 and a message if N is wrong or it can't read the file, and otherwise
+with 0.
 ```text
 1500	brake 2 engaged
 -	<damaged trace: 37 bytes at offset 4096>
@@ -216,8 +240,8 @@ abort the process.
   except that up to 3 more bytes of a cut string may count as cut.
 - Those exports leave just the bytes that `deferlog_pack` would for the same arguments.
 
-**Rendering,** by `deferlog_render`, `deferlog_render_by` and a `deferlog_Reader`, for any bytes and
-any table, and whatever that reader rendered before:
+**Rendering,** by `deferlog_render`, `deferlog_render_by` and a `deferlog_Reader` with no limit, for
+any bytes and any table, and whatever that reader rendered before:
 - It ends, and doesn't panic.
 - There's a sentence just when the record is undamaged, its format has no fault, and it has as many
   values as the format takes, each of the right type and range. That includes reading the format and
@@ -239,6 +263,18 @@ any table, and whatever that reader rendered before:
 - A double's field depends only on its bits and its conversion, and is signed and padded rightly.
   **Its digits are only tested.**
 
+**A limit,** on either reader, for any record and any table:
+- It's refused just when it's under 64. Setting or removing it changes nothing else, and reading doesn't
+  change it. Reading still ends, and doesn't panic.
+- No text is longer than the limit, not even that of a trace's damage.
+- A line has the outcome, the number and the values that it has with no limit, and the same text if that
+  fits. Otherwise it has the start of that text and the mark, and just then is `is_shortened` true.
+- The cut leaves just room for the mark, unless it moves back to the start of a number, a string's mark
+  or a character. rules/ takes a number to be the last word of its field.
+- As a check on rules/, no valid character is split, an integer's field in any style keeps all of its
+  digits or none, and a string's mark is kept whole or not at all. That the last word is all of a
+  double, or of a number in a raw listing, is only tested.
+
 **Saving,** by `deferlog_save_table` and `deferlog_save_entry`:
 - It never allocates, panics or loops forever, and changes no byte past the size that it returns. Nor
   does `deferlog_table_id` allocate, panic or loop forever, and it gives the id that the layout does.
@@ -253,9 +289,9 @@ any table, and whatever that reader rendered before:
   just up to the next such piece, and its text has its size and offset.
 - So a saved piece is an item, whatever lies before or after it. A table comes back with all of its
   formats, and an entry with its stamp, its record and its table's id.
-- An entry's line is what rendering gives under the first earlier table that has that id. If there's
-  none, it's the `no_table` listing, or that of a damaged record. That other tables have other ids is
-  a matter of chance, and so is noticing damage to several bytes.
+- An entry's line is what rendering gives under the first earlier table that has that id, within any
+  limit. If there's none, it's the `no_table` listing, or that of a damaged record. That other tables
+  have other ids is a matter of chance, and so is noticing damage to several bytes.
 - No part of a piece is a piece, whatever was logged in it. Nor is a piece with one byte changed, or a
   run of zeros.
 
@@ -263,8 +299,10 @@ any table, and whatever that reader rendered before:
 - That rules/ says what printf does. 750,000 sentences are compared with glibc's snprintf, and
   generated formats and records with the slow renderer in plain/, which isn't in the built library.
 - The digits of a double, in the same two ways.
-- The wording of a listing's reason, that a listing is one line of ASCII, and that a cut doesn't split
-  a character.
+- The wording of a listing's reason, that a listing is one line of ASCII, and that a string's cut
+  doesn't split a character.
+- That a limit keeps as much as it can. Generated lines are compared with a plain version that lists
+  each character, number and mark, and tries each size in turn.
 - The C side: that the macro gives each argument its type and each string its size, and passes them to
   the right export, and that `deferlog_render` in deferlog_macros.h picks the record's entry.
 - That a log call with a negative size, a null pointer, an unknown `kind` or an overlap returns the
@@ -278,4 +316,5 @@ any table, and whatever that reader rendered before:
   one entry are compared with bytes that a separate program worked out.
 - That a damaged trace shows only what was saved, under its own table. Generated traces of several
   builds are damaged in six ways, and compared with a model that knows nothing of the layout.
-- A trace reader's time and memory, by hosts/c/large_traces.c, and the viewer, by test/viewer.sh.
+- A trace reader's time and memory, with and without a limit, by hosts/c/large_traces.c, and the
+  viewer, by test/viewer.sh.
