@@ -1,6 +1,5 @@
 // Writes any double at any precision, from all of its digits. The text has no sign and no "0x".
 
-import hint
 import ./digits
 import ./field { Style }
 
@@ -18,7 +17,6 @@ pub inline fn precision_of(style: Style) -> Int {
 }
 
 pub fn text(bits: u64, notation: Notation, style: Style) -> List<u8> {
-  hint.no_inline()  // With this inside its caller, the usual sentence takes 2% more instructions.
   lower = lower_text(bits, notation, style)
   if style.is_upper { lower.upper_ascii() } else { lower }
 }
@@ -125,8 +123,9 @@ fn Expansion.rounded(self, count: Int) -> Expansion {
 // There are zeros without end on both sides of the digits.
 fn Expansion.digit(self, at: Int) -> u8 { @digits.get(at) else '0' }
 
-// Appends the point, and `count` digits that begin with the one at `from`.
-fn Expansion.put_places(self, edit out: List<u8>, from: Position, count: Int, style: Style) {
+// Appends the point, and `count` digits that begin with the one at `from`. Unless it's inline, the
+// compiler arranges its callers so that the usual sentence takes 2% more instructions.
+inline fn Expansion.put_places(self, edit out: List<u8>, from: Position, count: Int, style: Style) {
   require 0 <= count < 1 << 33
 
   if count > 0 or style.is_alternate { out.push('.') }
