@@ -225,43 +225,51 @@ hosts/c/bench.c repeats one call at a time. There, packing takes 2 to 30 ns, and
 A trace of 5 million entries, in 370 MB, is read in about 3 s, and 100 MB of damage in under 1 s.
 
 ## What's proved
-rules/ says what the answers have to be, in functions that are only for claims. These are proved of
-the code that's in the built library, if C passes it true sizes and a buffer that overlaps nothing.
-The C that turns away other log calls and saves is only tested. Running out of memory would still
-abort the process.
+The list below is proved of the code in the built library. Its exact wording is in rules/. All of it
+has these gaps:
+- **No C is proved.** The macros, their tests that refuse a log call or a save, and the viewer are only
+  tested. So is that a sentence is what printf would print.
+- **The proofs assume true sizes, and a buffer that overlaps nothing.** Nothing refuses a negative size
+  that you give to a reader or to `deferlog_render`, so it aborts the process.
+- **They assume that nothing changes a call's bytes while it runs.** So copy a record or a trace that's
+  still being written, and read the copy. The viewer doesn't, and if its file is being written over, it
+  can print an event that was never saved (REVIEWS.md).
+- **They don't limit time or memory.** Running out of memory aborts the process, and a forged trace of
+  a few megabytes can ask for a line of many gigabytes, unless the trace reader has a limit.
 
 **Packing,** by `deferlog_pack` and by each export that the macro calls:
 - It never allocates, panics or loops forever, and changes no byte past the size that it returns.
-- Once that C has let a call through, it fails only if empty strings wouldn't fit, and then changes
-  nothing. A `deferlog_pack_S_N` also turns down a `call` word that doesn't suit its values.
-- The record holds the format's number and every number, bit for bit and in order. A string is there
-  as its start and an exact count of the rest. It's whole if the record fitted and it's under 4 GiB,
-  and otherwise the strings are cut to the largest length that fits. A reader gets all of that back,
-  except that up to 3 more bytes of a cut string may count as cut.
-- Those exports leave just the bytes that `deferlog_pack` would for the same arguments.
+- A call that isn't refused fails only if even empty strings wouldn't fit, and then changes nothing.
+- The record holds the format's number and every number, bit for bit and in order.
+- If the record fits, each string under 4 GiB is whole. Otherwise the strings are cut to the largest
+  length that fits, and each has an exact count of the bytes that it lost.
+- A reader gets all of that back, except that a cut string may lose up to 3 more bytes, which are
+  counted too.
+- The macro's exports write the same bytes as `deferlog_pack` does for the same arguments. They fail if
+  the macro describes those in a way that can't be right.
 
 **Rendering,** by `deferlog_render`, `deferlog_render_by` and a `deferlog_Reader` with no limit, for
 any bytes and any table, and whatever that reader rendered before:
 - It ends, and doesn't panic.
 - There's a sentence just when the record is undamaged, its format has no fault, and it has as many
-  values as the format takes, each of the right type and range. That includes reading the format and
-  its names. Otherwise `outcome` has the right reason, and the text begins with `<raw record`.
-  `deferlog_find_fault` finds just the same faults.
+  values as the format takes, each of the right type and range. Otherwise `outcome` has the right
+  reason, and the text begins with `<raw record`. `deferlog_find_fault` finds just the same faults.
 - Zero bytes of any length are a damaged record, with no number and no values.
 - The values are the record's, in order and under the right names.
 - A sentence is the format's plain text with each conversion's field in its place, and nothing else.
-  An integer's, a character's, a pointer's and a string's field are known byte for byte, for any
-  flags, width and precision.
+  The field of an integer, a character, a pointer or a string is byte for byte what rules/ says, for
+  any flags, width and precision.
 - So an integer has its sign and its exact digits, or in hex and octal those of its two's complement,
   and padding never cuts them. A string that was cut has its mark right after what's shown of it,
   with the exact count of the bytes that were lost.
-- As a check on rules/, `%lld` and `%llu` are proved to print what Stet's own library does, and no
-  format at all can hide a mark. `o`, `x` and `X` take just the integers that lose no bit in a cast
-  to one of the types of their size, and show what the cast to the unsigned one gives.
-- A raw listing has each value in order, with exact integers and the same marks. A damaged record's has
-  each of its bytes. Hex digits there come from Stet's own library.
-- A double's field depends only on its bits and its conversion, and is signed and padded rightly.
-  **Its digits are only tested.**
+- No format can hide that mark. `%lld` and `%llu` print what Stet's own library does.
+- `o`, `x` and `X` take just the integers that fit the signed or the unsigned type of their size, and
+  show what a cast to the unsigned one gives.
+- A raw listing has each value in order, with exact integers and the same marks. A damaged record's
+  listing has each of its bytes.
+- A double's value comes back bit for bit, and its field has the right sign and padding. **The rest of
+  its text is only tested,** in a sentence or a listing: the digits, where the point is, the exponent,
+  `inf` and `nan`.
 
 **A limit,** on either reader, for any record and any table:
 - It's refused just when it's under 64. Setting or removing it changes nothing else, and reading doesn't
@@ -270,18 +278,18 @@ any bytes and any table, and whatever that reader rendered before:
 - A line has the outcome, the number and the values that it has with no limit, and the same text if that
   fits. Otherwise it has the start of that text and the mark, and just then is `is_shortened` true.
 - The cut leaves just room for the mark, unless it moves back to the start of a number, a string's mark
-  or a character. rules/ takes a number to be the last word of its field.
-- As a check on rules/, no valid character is split, an integer's field in any style keeps all of its
-  digits or none, and a string's mark is kept whole or not at all. That the last word is all of a
-  double, or of a number in a raw listing, is only tested.
+  or a character.
+- It never splits a valid character, a string's mark or a sentence's integer. That it never splits a
+  double, or a number in a raw listing, is only tested.
 
 **Saving,** by `deferlog_save_table` and `deferlog_save_entry`:
-- It never allocates, panics or loops forever, and changes no byte past the size that it returns. Nor
-  does `deferlog_table_id` allocate, panic or loop forever, and it gives the id that the layout does.
+- It never allocates, panics or loops forever, and changes no byte past the size that it returns.
 - It fails just when the piece doesn't fit, and then changes nothing and gives the piece's exact size,
-  or 0 if that's 2^48 or more. An entry is within the size that's given above.
+  or 0 if that's 2^48 or more. An entry is no larger than [Traces](#traces) says.
 - The piece has its markers, its checksum and its body as in the layout. Which keys it picks is only
   tested.
+- `deferlog_table_id` gives the id that the layout describes, and never allocates, panics or loops
+  forever.
 
 **Reading a trace,** for any bytes:
 - Each step ends, and doesn't panic. Each item begins where the last one ended, up to the trace's end.
@@ -290,15 +298,15 @@ any bytes and any table, and whatever that reader rendered before:
 - So a saved piece is an item, whatever lies before or after it. A table comes back with all of its
   formats, and an entry with its stamp, its record and its table's id.
 - An entry's line is what rendering gives under the first earlier table that has that id, within any
-  limit. If there's none, it's the `no_table` listing, or that of a damaged record. That other tables
-  have other ids is a matter of chance, and so is noticing damage to several bytes.
-- No part of a piece is a piece, whatever was logged in it. Nor is a piece with one byte changed, or a
-  run of zeros.
+  limit. If there's no such table, it's the `no_table` listing, or that of a damaged record.
+- No part of an intact piece is taken for a piece, whatever was logged in it. Nor is a run of zeros, or
+  a piece with one byte changed. Noticing damage to several bytes is left to the checksum's odds, and
+  so is that different tables have different ids.
 
 ## What's only tested
 - That rules/ says what printf does. 750,000 sentences are compared with glibc's snprintf, and
   generated formats and records with the slow renderer in plain/, which isn't in the built library.
-- The digits of a double, in the same two ways.
+- The text of a double, in the same two ways.
 - The wording of a listing's reason, that a listing is one line of ASCII, and that a string's cut
   doesn't split a character.
 - That a limit keeps as much as it can. Generated lines are compared with a plain version that lists
