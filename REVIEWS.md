@@ -92,3 +92,96 @@ All but the first are gaps that README.md or NOTES.md names. I saw each of them.
 - Traces that a separate program wrote from README.md's layout: 3,000 damaged ones of two builds, an
   empty one, one twice over, one inside another's string, and a table that comes late.
 - The viewer with a link, a pipe, a folder, a full disk, its own output and odd values of `--limit`.
+
+## 2027-01-07, of e0ec70f
+A second review of the same code, again with a release build. It looked at what the first didn't: the
+system around the library, output that fails for a while, the tables' ids, and how time grows. There
+are two more bugs. Both are minor, since each has a message and a failing exit code. The two above are
+still open.
+
+### Bug 3. After a failed write, the viewer goes on, and prints lines that were never saved
+**Input.** t.trace is a table and 100,000 entries. As in bug 1, entry i has the stamp i and the text
+`tick i, again i`, but nothing changes the file. The output is a slow pipe that another program has
+left non-blocking:
+```sh
+python3 -c 'import os; os.set_blocking(1, False); os.execv("./view", ["view", "t.trace"])' |
+  python3 -c 'import os, time
+while b := os.read(0, 4096): os.write(1, b); time.sleep(.001)' > out.txt
+grep -vP '^(\d+)\ttick \1, again \1$' out.txt
+```
+**The right answer** is all of the lines, or else the start of them and then the message and exit code
+2, which is how `cat` fails there. "A number in a sentence never has bits missing" (rule 4), and "a
+trace never shows an event that I didn't save" (rule 8).
+
+**What it did.** In each of six runs it printed about 8,000 of the lines, from all over the trace, with
+nothing to mark the gaps. About 40 were broken, and most of those looked like whole lines with a wrong
+number. The message and exit code 2 came only at the end.
+```text
+11092	tick 11092, again 11092
+11093	tick 1109
+13422	tick 13422, again 13422
+```
+It's the same for an ordinary file that's full for a moment. I gave the output a size limit of 1 MiB,
+and lifted it after half a second. Of 5 million lines, a million were missing from the middle, and one
+was `36063	tick 36063tick 1063884, again 1063884`.
+
+### Bug 4. A trace with nine tables aborts the reader, on a system that has no `getrandom`
+That's a kernel before 3.17, or a sandbox that denies the call.
+
+**Input.** A good trace has nine different tables, `build 0` to `build 8`, with an entry under each. I
+ran the viewer under a seccomp filter that gives ENOSYS for `getrandom`. Linking it with this is a
+quicker way to see the same:
+```c
+#include <errno.h>
+#include <stddef.h>
+int getentropy(void *bytes, size_t size) { errno = ENOSYS; return -1; }
+```
+**The right answer** is nine lines and exit code 0. No trace may crash the reader (rule 7). README.md
+asks only for 64-bit Linux, and says that the program keeps the clocks and the files, and that the
+library has no global state. Nothing says that it needs random bytes from the system.
+
+**What it did.** It printed `deferlog: Entropy` and aborted, with none of the lines in its output file.
+With eight tables it's fine, so a user's own tests would hardly show it. `deferlog_Reader_new` aborts
+in the same way for a format with 17 names, and not for one with 16.
+
+### For the owner to decide
+These follow the five above. I saw each of them.
+
+6. **Is the id strong enough for a table of over 32 KB?** README.md gives once in four billion "at
+   most". But if two builds swap two formats of one length that begin 32,767 bytes apart, the ids were
+   equal in 28 of 6 million drawn pairs of texts, or about once in 200,000. At 32,766 bytes it was none
+   in 3 million. One such table is `"brake 80425 engaged "`, a format of 32,715 `x`, and
+   `"valve 43839 released"`, with no names. It and its reverse both have the id `10b08b0ee664b993`. In a
+   trace with both, the valve's entry printed as the brake's, with exit code 0. I chose that distance,
+   and it's rare enough that README.md's odds may well hold overall, so I don't call it a bug.
+7. **Should a trace reader be able to follow a trace that grows?** I gave it a trace that ended 20 bytes
+   into an entry, and then the finished trace. That entry became two items of damage, and was never
+   given. deferlog.h says to pass the same trace each time, but README.md's "Reading" only says to pass
+   the whole trace.
+8. **Should a reader take a record that it has lent?** A gateway logs another node's record as a string,
+   and the reader's program passes that value straight back to `deferlog_Reader_render`. With
+   `from %s: %s` for both, `from a rather long name of a node: stop` came out as the sentence
+   `from e of a nodeng name of a node: stop`. The loan ends when the reader renders again, so the
+   mistake is the caller's, but nothing refuses it, as a log call refuses an overlap.
+9. **Should the viewer hold all of a piped trace?** `cat big.trace | view /dev/stdin` took 275 MB for
+   280 MB of small entries under one table, as it would from `zcat`. Rule 12 says that memory grows
+   only with the distinct tables and the largest item. A named file is mapped instead.
+10. **Is the macro's time to compile acceptable?** With gcc 12 and `-O2 -g`, 2,000 log calls in small
+    functions took 35 s, where the same calls of snprintf took 3 s. With 1,000 calls of up to eight
+    arguments in one function, `-O2` took 71 s. At `-O0` that's under 2 s.
+
+### What I tried, and found nothing wrong with
+- Threads: 2,000 new processes in which three trace readers start at once, a reader that's passed to a
+  new thread for each item, one that goes on after `fork`, and results that are dropped by another
+  thread than made them. 12,000 short threads left no memory behind.
+- Linking: static, static PIE, LTO, the thread sanitizer, calls from constructors and destructors, and
+  a plug-in that's loaded twice. Packing and saving there call no `malloc`, even on a new thread. They
+  leave `errno` alone. `-fpack-struct` doesn't compile, which is safe.
+- About 1.5 million drawn calls with each string, buffer, record, format and trace next to a page that
+  can't be read. They had every conversion but `%#g`, with `*` for the width and the precision, and the
+  1.1 million with room to spare were compared with snprintf. The three ways of rendering agreed, even
+  after their inputs were wiped.
+- Time, with 100,000 and 400,000 arguments: names, wide fields, subnormals, a mismatch in the last
+  argument, and many strings that tie for the cut, each with and without a limit. It grew about in
+  proportion.
+- The viewer on a file of 5 GB whose only entry is at the end.
