@@ -1,4 +1,5 @@
-"""Writes traces from README.md's layout, without the library, and runs the viewer."""
+"""Writes traces from README.md's layout, without the library."""
+import functools
 import struct
 
 DAMAGE = rb"-\t<damaged trace: [1-9]\d* bytes? at offset \d+>"
@@ -47,3 +48,11 @@ class Table:
     def entry(self, stamp, *values):
         start = struct.pack("<QQII", self.id, stamp, 0, 2**32 - 1)
         return piece(b"E", start + b"".join(map(argument, values)))
+
+
+@functools.cache
+def ticks():
+    """Returns a trace of 100,000 entries, and its lines."""
+    table = Table(b"tick %llu, again %llu")
+    trace = table.piece + b"".join(table.entry(i, i, i) for i in range(100_000))
+    return trace, b"".join(b"%d\ttick %d, again %d\n" % (i, i, i) for i in range(100_000))
