@@ -167,8 +167,11 @@ a stamp that you choose, and the id of its table. With `formats`, `record` and `
   or such a call aborts the process.
 
 **Reading**
-- Pass the whole trace to each `deferlog_TraceReader_next`. A reader is for one trace, and for one
-  thread at a time. It only lends its item, until it moves on or is dropped.
+- Pass the whole trace to each `deferlog_TraceReader_next`, and don't let its bytes change. A reader is
+  for one trace, and for one thread at a time. It only lends its item, until it moves on or is dropped.
+- Or read a trace in parts that split no piece, and call `deferlog_TraceReader_start_part` before each.
+  The reader keeps its tables and its limit, but offsets and runs of damage begin again in each part.
+  `deferlog_add_to_checksum` helps to find out whether a long stretch is a piece, without holding it.
 - An item is a table, an entry or damage. It has its offset and size, and every byte is in just one.
 - An entry has its stamp, and the line that its record has under its own table, if an intact copy of
   that came anywhere earlier. So traces may be joined or interleaved, and a table repeated. Otherwise
@@ -302,6 +305,8 @@ any bytes and any table, and whatever that reader rendered before:
 - No part of an intact piece is taken for a piece, whatever was logged in it. Nor is a run of zeros, or
   a piece with one byte changed. Noticing damage to several bytes is left to the checksum's odds, and
   so is that different tables have different ids.
+- Starting a part keeps the tables and the limit, and all of this then holds of that part.
+  `deferlog_add_to_checksum` gives the layout's checksum.
 
 ## What's only tested
 - That rules/ says what printf does. 750,000 sentences are compared with glibc's snprintf, and

@@ -33,6 +33,17 @@ pub fn add(sum: u64, bytes: [u8]) -> u64 {
   ~register
 }
 
+// Returns the checksum that a trace's pieces use, so that a long piece can be checked without
+// holding all of it. `sum` is the checksum of the bytes before these, or 0 if there are none. It
+// takes about 5 KB of stack.
+export fn add_to_checksum(sum: u64, bytes: [u8]) -> u64 {
+  claim result == crc.crc64_of(sum, bytes)
+  claim never panics
+  claim terminates
+
+  crc.crc64(sum, bytes)
+}
+
 proof fn low_byte_is_enough(register: u64, byte: u8) {
   claim crc.crc64_shifts(register ^ u64(byte), 8)
     == crc.crc64_shifts(u64(u8.wrap(register) ^ byte), 8) ^ (register >> 8) by bits

@@ -72,8 +72,20 @@ export fn TraceReader.remove_limit(edit self) {
   @limit = none
 }
 
+// Goes on to another part of the trace, for a caller that doesn't hold all of it at once. It keeps
+// the tables and the limit. The next item is that part's first, and offsets count from there.
+export fn TraceReader.start_part(edit self) {
+  claim @position() == 0, @item() is none, @line_limit() == (old self).line_limit()
+  claim every id: u64 { @table(id) == (old self).table(id) }
+  claim never panics
+
+  if @found is :entry(_, id) { @tables[id].forget() }
+  (@offset, @end, @found) = (0, 0, :nothing)
+}
+
 // Moves on to the next item, for `item` to give, or returns false if the trace has no more. Pass
-// the whole trace, and the same one each time.
+// the whole trace, and the same one each time, or the same part since `start_part`. Its bytes
+// mustn't change meanwhile.
 export fn TraceReader.next(edit self, trace: [u8]) -> Bool {
   spec before = (old self).position()
   claim result == (before < trace.size), result == (@item() is not none)

@@ -221,6 +221,20 @@ test "a limit may be set, refused or removed between items, with or without thei
   expect limited.next(trace) and limited.line().text == whole and not limited.line().is_shortened
 }
 
+test "a new part is read from its start, with the earlier tables and the limit" {
+  (first, second) = (table_piece(conveyor.formats()) + brake(), cannot_open_entry())
+  var reader = TraceReader.new()
+  expect reader.set_limit(64)
+  for _ in 0..each(1, 2, 3) { _ = reader.next(first) }
+
+  reader.start_part()
+  expect reader.item() is none and reader.next(second)
+  expect reader.item()?.offset == some(0) and reader.item()?.size == some(second.size)
+  expect reader.line().text
+    == "axis 7: cannot open /var/lib/conveyor/calibration/l[...line cut]".bytes
+  expect not reader.next(second)
+}
+
 expect damage_text((1 << 48) - 1, (1 << 48) - 1).size == shortening.min_limit
 
 // ---- A model that knows nothing of the layout. A piece is intact if its bytes are all there. ----
