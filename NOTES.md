@@ -31,6 +31,8 @@
     with the distinct tables and the largest item.
 13. No text is longer than my limit, and one that the limit shortened says so.
 14. A limit never changes a text that fits, or any named value.
+15. Each whole line from the viewer is one entry that I saved, or one report of damage, whatever was
+    logged and whatever happens to its file or its output.
 
 ## Other rules
 - An entry with no text counts as a missing format, so that a gap in the table can't hide a record.
@@ -82,3 +84,6 @@
   so a file of that name has to be given as `./--limit`.
 - The viewer prints a sentence's bytes as they are, even a newline. It also exits with 2 if it isn't
   given just one file, or can't write its output.
+- The viewer reads as many bytes as its file had at the start. It stops as soon as it finds the file
+  shorter than that, even if some entries are left before the cut. A file that has grown back by then
+  counts as written over.

@@ -190,6 +190,9 @@ with 0.
 -	<damaged trace: 37 bytes at offset 4096>
 1620	<raw record, format 1: table not in trace> signed 2
 ```
+- **Its file may be written over while it's read.** An entry that's half written over is damage.
+- If the file shrinks, the viewer ends on a whole line, gives its message and exits with 2.
+- A named file needn't fit in memory, since it's copied a megabyte or a piece at a time. A pipe is held whole.
 
 ### The layout
 Later versions have to read this. A piece whose body has n bytes takes 13 + n + ⌈n / 100⌉.
@@ -235,8 +238,7 @@ has these gaps:
 - **The proofs assume true sizes, and a buffer that overlaps nothing.** Nothing refuses a negative size
   that you give to a reader or to `deferlog_render`, so it aborts the process.
 - **They assume that nothing changes a call's bytes while it runs.** So copy a record or a trace that's
-  still being written, and read the copy. The viewer doesn't, and if its file is being written over, it
-  can print an event that was never saved (REVIEWS.md).
+  still being written, and read the copy, as the viewer does.
 - **They don't limit time or memory.** Running out of memory aborts the process, and a forged trace of
   a few megabytes can ask for a line of many gigabytes, unless the trace reader has a limit.
 

@@ -1,14 +1,12 @@
 // Prints a trace file, with a line for each entry and for each run of damage. It exits with 1 after
 // damage or an entry without its table, with 2 if its arguments are wrong or it can't read or print,
 // and otherwise with 0.
-#define _DEFAULT_SOURCE
+#define _GNU_SOURCE 1
 #include <errno.h>
 #include <inttypes.h>
-#include <signal.h>
 #include <stdio.h>
 #include <stdlib.h>
 #include <string.h>
-#include <sys/mman.h>
 #include <sys/stat.h>
 #include <unistd.h>
 
@@ -17,43 +15,158 @@
 enum { WHOLE, INCOMPLETE, FAILED };
 enum { MAX_LIMIT = 1000000000 };
 
-static _Noreturn void fail(const char *action, const char *object) {
-  fprintf(stderr, "view: can't %s %s: %s\n", action, object, strerror(errno));
+// How much of a file is copied at a time. Tests also build the viewer with a small one.
+#ifndef WINDOW_SIZE
+#define WINDOW_SIZE (1 << 20)
+#endif
+
+// These are from README.md's layout.
+enum { START_MARKER = 0xfc, END_MARKER = 0xfd, CHECKSUM_SIZE = 10 };
+
+static _Noreturn void fail(const char *action, const char *object, const char *reason) {
+  fprintf(stderr, "view: can't %s %s: %s\n", action, object, reason);
   exit(FAILED);
 }
 
-// A mapped file raises SIGBUS if its disk fails, or if it shrinks.
-static void fail_in_mapped_file(int signal_number) {
-  static const char message[] = "view: can't read the rest of the file\n";
-  (void)signal_number;
-  (void)!write(STDERR_FILENO, message, sizeof message - 1);
-  _exit(FAILED);
-}
+// ---- Reading ----
 
-// A file is mapped if it can be, so that it needn't fit in memory. A pipe can't be.
-static deferlog_Bytes load(const char *path) {
+// The library looks at a byte more than once, and the file may be written over meanwhile. So the
+// library is only given `copy`, which lasts until the next read. `size` is the file's at the start.
+typedef struct { const char *path; FILE *stream; size_t size; uint8_t *copy; size_t room; } File;
+
+static _Noreturn void fail_to_read(const File *file) { fail("read", file->path, strerror(errno)); }
+
+// It's 0 for anything but an ordinary file, such as a pipe.
+static size_t size_now(const File *file) {
   struct stat status;
-  FILE *file = fopen(path, "rb");
-  if (!file || fstat(fileno(file), &status) != 0) fail("read", path);
-
-  signal(SIGBUS, fail_in_mapped_file);
-  void *mapped = mmap(NULL, (size_t)status.st_size, PROT_READ, MAP_PRIVATE, fileno(file), 0);
-  if (mapped != MAP_FAILED) return (deferlog_Bytes){mapped, (size_t)status.st_size};
-
-  static uint8_t *bytes;
-  size_t size = 0;
-  for (size_t room = 4096; !feof(file); room *= 2) {
-    if (!(bytes = realloc(bytes, room))) fail("read", path);
-    size += fread(bytes + size, 1, room - size, file);
-    if (ferror(file)) fail("read", path);
-  }
-  return (deferlog_Bytes){bytes, size};
+  if (fstat(fileno(file->stream), &status) != 0) fail_to_read(file);
+  return S_ISREG(status.st_mode) ? (size_t)status.st_size : 0;
 }
+
+static void make_room(File *file, size_t room) {
+  if (room > file->room && !(file->copy = realloc(file->copy, file->room = room))) fail_to_read(file);
+}
+
+static deferlog_Bytes read_all(File *file) {
+  size_t size = 0;
+  for (size_t room = 4096; !feof(file->stream); room *= 2) {
+    make_room(file, room);
+    size += fread(file->copy + size, 1, room - size, file->stream);
+    if (ferror(file->stream)) fail_to_read(file);
+  }
+  return (deferlog_Bytes){file->copy, size};
+}
+
+static deferlog_Bytes read_range(File *file, size_t from, size_t to) {
+  make_room(file, to - from);
+  for (size_t at = from; at < to;) {
+    ssize_t count = pread(fileno(file->stream), file->copy + (at - from), to - at, (off_t)at);
+    if (count < 0) fail_to_read(file);
+
+    // Once a file has been cut, even a full read may give zeros or another trace.
+    if (count == 0 || size_now(file) < file->size) fail("read", file->path, "it has shrunk");
+    at += (size_t)count;
+  }
+  return (deferlog_Bytes){file->copy, to - from};
+}
+
+// Reads as much of a range's start as fits in a window.
+static deferlog_Bytes read_window(File *file, size_t from, size_t to) {
+  return read_range(file, from, to - from > WINDOW_SIZE ? from + WINDOW_SIZE : to);
+}
+
+// Returns where the end marker of the piece at `start` is, or 0 if it has none.
+static size_t find_end_marker(File *file, size_t start) {
+  for (size_t at = start + 1; at < file->size; at += WINDOW_SIZE) {
+    deferlog_Bytes window = read_window(file, at, file->size);
+    const uint8_t *end = memchr(window.data, END_MARKER, window.size);
+    size_t before = end ? (size_t)(end - window.data) : window.size;
+    if (memchr(window.data, START_MARKER, before)) return 0;
+    if (end) return at + before;
+  }
+  return 0;
+}
+
+// Returns whether a range is followed by its checksum.
+static bool has_checksum(File *file, size_t from, size_t to) {
+  uint64_t sum = 0;
+  for (size_t at = from; at < to; at += WINDOW_SIZE) sum = deferlog_add_to_checksum(sum, read_window(file, at, to));
+
+  deferlog_Bytes saved = read_range(file, to, to + CHECKSUM_SIZE);
+  for (int i = 0; i < CHECKSUM_SIZE; i++) {
+    if (saved.data[i] != (sum >> 7 * i & 0x7f)) return false;
+  }
+  return true;
+}
+
+// Reads the part of the file that begins at `start`. It isn't empty, and it splits no piece.
+static deferlog_Bytes read_part(File *file, size_t start) {
+  deferlog_Bytes window = read_window(file, start, file->size);
+  const uint8_t *last = memrchr(window.data, START_MARKER, window.size);
+  if (!last) return window;
+
+  size_t before = (size_t)(last - window.data);
+  if (start + window.size == file->size || memchr(last, END_MARKER, window.size - before)) return window;
+  if (before > 0) return (deferlog_Bytes){window.data, before};
+
+  // Damage can look like a piece of any length, so a long one is only held if its checksum is right.
+  size_t end = find_end_marker(file, start);
+  bool is_piece = end > start + CHECKSUM_SIZE && has_checksum(file, start, end - CHECKSUM_SIZE);
+  return is_piece ? read_range(file, start, end + 1) : read_window(file, start, file->size);
+}
+
+// ---- Printing ----
 
 static void print_line(deferlog_Bytes text) {
   if (text.size) fwrite(text.data, 1, text.size, stdout);
   putchar('\n');
 }
+
+// `offset` is where the next item begins. The `damaged` bytes before it haven't been reported yet,
+// since their run may go on in the next part.
+typedef struct { deferlog_TraceReader reader; size_t offset, damaged; int code; } View;
+
+static void report_damage(View *view) {
+  size_t size = view->damaged;
+  if (size == 0) return;
+  printf("-\t<damaged trace: %zu byte%s at offset %zu>\n", size, size == 1 ? "" : "s", view->offset - size);
+  view->damaged = 0;
+  view->code = INCOMPLETE;
+}
+
+static void print_part(View *view, deferlog_Bytes part) {
+  deferlog_TraceReader_start_part(&view->reader);
+  while (deferlog_TraceReader_next(&view->reader, part)) {
+    deferlog_TraceItem item = deferlog_TraceReader_item(&view->reader).value;
+    if (item.content.kind == deferlog_TraceContent_damage) {
+      view->damaged += (size_t)item.size;
+    } else {
+      report_damage(view);
+    }
+
+    if (item.content.kind == deferlog_TraceContent_entry) {
+      printf("%" PRIu64 "\t", item.content.entry.stamp);
+      print_line(item.content.entry.line.text);
+      if (item.content.entry.line.outcome.kind == deferlog_Outcome_no_table) view->code = INCOMPLETE;
+    }
+    view->offset += (size_t)item.size;
+  }
+}
+
+// A file is read in parts, so that it needn't fit in memory. A pipe can't be read again, so it's one part.
+static void print_file(View *view, const char *path) {
+  File file = {.path = path, .stream = fopen(path, "rb")};
+  if (!file.stream) fail_to_read(&file);
+
+  file.size = size_now(&file);
+  if (file.size == 0) print_part(view, read_all(&file));
+  while (view->offset < file.size) print_part(view, read_part(&file, view->offset));
+  report_damage(view);
+  free(file.copy);
+  fclose(file.stream);
+}
+
+// ---- The command ----
 
 // strtoll alone would take spaces and a sign. It gives 0 for no digits, and its largest for too many.
 static bool set_limit(deferlog_TraceReader *reader, const char *digits) {
@@ -69,30 +182,16 @@ int main(int count, char **args) {
     return FAILED;
   }
 
-  deferlog_TraceReader reader;
-  deferlog_TraceReader_new(&reader);
-  if (has_limit && !set_limit(&reader, args[2])) {
+  View view = {.code = WHOLE};
+  deferlog_TraceReader_new(&view.reader);
+  if (has_limit && !set_limit(&view.reader, args[2])) {
     fprintf(stderr, "view: the limit has to be a number from %d to %d\n", deferlog_min_limit, MAX_LIMIT);
-    deferlog_drop_TraceReader(&reader);
+    deferlog_drop_TraceReader(&view.reader);
     return FAILED;
   }
 
-  deferlog_Bytes trace = load(args[count - 1]);
-  int code = WHOLE;
-  while (deferlog_TraceReader_next(&reader, trace)) {
-    deferlog_TraceContent content = deferlog_TraceReader_item(&reader).value.content;
-    if (content.kind == deferlog_TraceContent_entry) {
-      printf("%" PRIu64 "\t", content.entry.stamp);
-      print_line(content.entry.line.text);
-      if (content.entry.line.outcome.kind == deferlog_Outcome_no_table) code = INCOMPLETE;
-    } else if (content.kind == deferlog_TraceContent_damage) {
-      printf("-\t");
-      print_line(content.damage);
-      code = INCOMPLETE;
-    }
-  }
-
-  deferlog_drop_TraceReader(&reader);
-  if (fflush(stdout) != 0 || ferror(stdout)) fail("print", "the trace");
-  return code;
+  print_file(&view, args[count - 1]);
+  deferlog_drop_TraceReader(&view.reader);
+  if (fflush(stdout) != 0 || ferror(stdout)) fail("print", "the trace", strerror(errno));
+  return view.code;
 }

@@ -78,8 +78,8 @@ class OverwrittenFiles(unittest.TestCase):
             traces = [draw_trace(draw, each, right_lines) for each in (shapes, shapes, shapes, shapes[::-1])]
             seen = set()
             with self.subTest(seed=seed), being_written_over("mixed", traces):
-                for _ in range(150):
-                    run = subprocess.run(["./view", "mixed"], capture_output=True)
+                for viewer in ["./view"] * 150 + ["./view_by_64"] * 15:
+                    run = subprocess.run([viewer, "mixed"], capture_output=True)
                     *lines, rest = run.stdout.split(b"\n")
                     seen.update(lines)
                     is_incomplete = b"-\t" in run.stdout or b"table not in trace" in run.stdout
