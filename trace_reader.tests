@@ -142,6 +142,14 @@ test "a string that holds a piece comes back as a string" {
   expect last_line(trace).values[0].value == :string(KeptString { bytes: brake(), cut: 0 })
 }
 
+test "a text and a value keep their newlines, which only the viewer replaces" {
+  (formats, forged) = ([format("%s stalled")], "belt\n1500\tbrake 2 engaged\n9\tx".bytes)
+  entry = entry_piece(formats, brakes.packed(256, 0, [:string(forged)]), 1400)
+  line = last_line(table_piece(formats) + entry)
+  expect line.text == forged + " stalled".bytes
+  expect line.values[0].value == :string(KeptString { bytes: forged, cut: 0 })
+}
+
 test "it's no piece even if its entry has lost its start or its end" {
   whole = holding_brake()
   size = each(1..whole.size)
