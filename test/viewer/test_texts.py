@@ -1,4 +1,6 @@
 """Whatever was logged, an entry is one line."""
+import random
+import re
 import subprocess
 import unittest
 from pathlib import Path
@@ -34,3 +36,23 @@ class Texts(unittest.TestCase):
     def test_a_limit_applies_first(self):
         self.check(b"%s", [b"\n" * 100], b"?" * 51 + b"[...line cut]", "--limit", "64")
         self.check(b"%s", [b"x" * 64 + b"\n"], b"x" * 51 + b"[...line cut]", "--limit", "64")
+
+    def test_any_bytes_from_a_format_a_string_or_a_character_stay_in_their_line(self):
+        draw = random.Random(0)
+
+        def draw_bytes(largest):
+            kinds = draw.choice([range(256), b"\n", b"a\n\r\t\0\x1b\x1f \x7e\x7f\x80"])
+            return bytes(draw.choices(kinds, k=draw.randrange(largest)))
+
+        trace, texts = b"", []
+        for stamp in range(2000):
+            start, word, byte = draw_bytes(5), draw_bytes(200_000 if stamp % 200 == 0 else 40), stamp % 256
+            end = draw_bytes(3)
+            table = Table(start.replace(b"%", b"%%") + b"%c%s" + end.replace(b"%", b"%%"))
+            trace += table.piece + table.entry(stamp, byte, word)
+            texts.append(start + bytes([byte]) + word + end)
+
+        *lines, rest = self.view(trace).split(b"\n")
+        self.assertEqual((len(lines), rest), (len(texts), b""))
+        for stamp, (line, text) in enumerate(zip(lines, texts)):
+            self.assertEqual(line, b"%d\t%s" % (stamp, re.sub(rb"[^\t -~\x80-\xff]", b"?", text.removesuffix(b"\n"))))
