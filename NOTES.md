@@ -20,7 +20,8 @@
 4. Every 64-bit integer prints exactly. A number in a sentence never has bits missing.
 5. I never read a guessed sentence. A record that disagrees with its format comes back as a marked
    raw listing.
-6. A sentence with whole strings is what printf would have printed, up to any cut by my limit.
+6. A sentence with whole strings is what printf would have printed, up to any cut by my limit. Only
+   the viewer changes its control bytes, for the sake of rule 15.
 7. No record, format or trace, however broken, crashes or hangs my reader.
 8. A trace never shows an event that I didn't save, or a record under a table that isn't its own.
 9. Damage costs me only the pieces that it touches, and I'm shown where it is.
@@ -82,8 +83,7 @@
 - The text of a trace's damage always fits the smallest limit, so it's never shortened.
 - The viewer's N may begin with zeros. It takes `--limit` only once, and only as its first argument,
   so a file of that name has to be given as `./--limit`.
-- The viewer prints a sentence's bytes as they are, even a newline. It also exits with 2 if it isn't
-  given just one file, or can't write its output.
+- The viewer also exits with 2 if it isn't given just one file, or can't write its output.
 - The viewer reads as many bytes as its file had at the start. It stops as soon as it finds the file
   shorter than that, even if some entries are left before the cut. A file that has grown back by then
   counts as written over.

@@ -190,6 +190,8 @@ with 0.
 -	<damaged trace: 37 bytes at offset 4096>
 1620	<raw record, format 1: table not in trace> signed 2
 ```
+- **Each entry is one line.** After any limit, the viewer drops one newline that ends a text, and prints
+  `?` for each other byte from 0 to 31, except a tab, and for 127. All other bytes stay as they are.
 - **Its file may be written over while it's read.** An entry that's half written over is damage.
 - If the file shrinks, the viewer ends on a whole line, gives its message and exits with 2.
 - A named file needn't fit in memory, since it's copied a megabyte or a piece at a time. A pipe is held whole.

@@ -117,8 +117,14 @@ static deferlog_Bytes read_part(File *file, size_t start) {
 
 // ---- Printing ----
 
-static void print_line(deferlog_Bytes text) {
-  if (text.size) fwrite(text.data, 1, text.size, stdout);
+// A control byte could begin another line, or work a terminal.
+static uint8_t shown(uint8_t byte) { return (byte < ' ' && byte != '\t') || byte == 127 ? '?' : byte; }
+
+// `label` is an entry's stamp, or a dash for damage.
+static void print_line(const char *label, deferlog_Bytes text) {
+  if (text.size > 0 && text.data[text.size - 1] == '\n') text.size--;
+  printf("%s\t", label);
+  for (size_t i = 0; i < text.size; i++) putchar_unlocked(shown(text.data[i]));
   putchar('\n');
 }
 
@@ -129,7 +135,10 @@ typedef struct { deferlog_TraceReader reader; size_t offset, damaged; int code; 
 static void report_damage(View *view) {
   size_t size = view->damaged;
   if (size == 0) return;
-  printf("-\t<damaged trace: %zu byte%s at offset %zu>\n", size, size == 1 ? "" : "s", view->offset - size);
+
+  char text[80];
+  sprintf(text, "<damaged trace: %zu byte%s at offset %zu>", size, size == 1 ? "" : "s", view->offset - size);
+  print_line("-", (deferlog_Bytes){(uint8_t *)text, strlen(text)});
   view->damaged = 0;
   view->code = INCOMPLETE;
 }
@@ -145,8 +154,9 @@ static void print_part(View *view, deferlog_Bytes part) {
     }
 
     if (item.content.kind == deferlog_TraceContent_entry) {
-      printf("%" PRIu64 "\t", item.content.entry.stamp);
-      print_line(item.content.entry.line.text);
+      char stamp[21];
+      sprintf(stamp, "%" PRIu64, item.content.entry.stamp);
+      print_line(stamp, item.content.entry.line.text);
       if (item.content.entry.line.outcome.kind == deferlog_Outcome_no_table) view->code = INCOMPLETE;
     }
     view->offset += (size_t)item.size;
