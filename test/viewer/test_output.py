@@ -1,14 +1,48 @@
 """The viewer's output is slow, or fails."""
+import contextlib
 import os
+import random
 import resource
+import socket
 import subprocess
 import time
+import tty
 import unittest
 from pathlib import Path
 
-from traces import ticks
+from traces import Table, ticks
 
 MESSAGE = rb"\Aview: can't print the trace: .*\n\Z"
+
+
+def draw_trace(draw):
+    """Returns a trace and its lines, which may be longer than any buffer."""
+    table = Table(b"%*llu%*llu")
+    widths = [draw.randrange(draw.choice([10, 300, 65_536])) for _ in range(draw.randrange(1, 100))]
+    trace = table.piece + b"".join(table.entry(i, width, i, width, 7) for i, width in enumerate(widths))
+    return trace, b"".join(b"%d\t%*d%*d\n" % (i, width, i, width, 7) for i, width in enumerate(widths))
+
+
+def open_socket():
+    return [end.detach() for end in socket.socketpair()]
+
+
+def open_terminal():
+    source, sink = os.openpty()
+    tty.setraw(sink)
+    return source, sink
+
+
+def read_slowly(source, draw):
+    out = bytearray()
+    time.sleep(0.05)
+
+    # A terminal ends with an error.
+    with open(source, "rb", buffering=0) as stream, contextlib.suppress(OSError):
+        while some := stream.read(draw.randrange(1, 50_000)):
+            out += some
+            time.sleep(draw.choice([0, 0, 0.001]))
+    return out
 
 
 class Output(unittest.TestCase):
@@ -56,3 +90,39 @@ class Output(unittest.TestCase):
             viewer.stdout.close()
             self.assertRegex(viewer.stderr.read(), MESSAGE)
         self.assertEqual(viewer.returncode, 2)
+
+    def test_any_slow_output_gets_every_line(self):
+        for seed in range(30):
+            draw = random.Random(seed)
+            trace, lines = draw_trace(draw)
+            Path("drawn").write_bytes(trace)
+            source, sink = draw.choice([os.pipe, open_socket, open_terminal])()
+            os.set_blocking(sink, draw.random() < 0.2)
+            with self.subTest(seed=seed):
+                with subprocess.Popen([draw.choice(["./view", "./view_by_64"]), "drawn"], stdout=sink) as viewer:
+                    os.close(sink)
+                    out = read_slowly(source, draw)
+                self.assertEqual((out == lines, viewer.returncode), (True, 0))
+
+    def test_a_file_that_fills_anywhere_has_all_the_lines_or_their_start_and_a_message(self):
+        for seed in range(30):
+            draw = random.Random(seed)
+            trace, lines = draw_trace(draw)
+            Path("drawn").write_bytes(trace)
+            limit = draw.choice([0, draw.randrange(len(lines)), len(lines) - 1, len(lines)])
+            with self.subTest(seed=seed), open("out", "wb") as out:
+                run = subprocess.run(
+                    ["./view", "drawn"], stdout=out, stderr=subprocess.PIPE,
+                    preexec_fn=lambda: resource.setrlimit(resource.RLIMIT_FSIZE, (limit, limit)),
+                )
+                self.assertTrue(Path("out").read_bytes() == lines[:limit])
+                self.assertEqual(run.returncode, 0 if limit == len(lines) else 2)
+                self.assertRegex(run.stderr, rb"\A\Z" if limit == len(lines) else MESSAGE)
+
+    def test_a_message_waits_for_a_full_pipe_too(self):
+        source, sink = os.pipe()
+        os.set_blocking(sink, False)
+        filled = os.write(sink, bytes(1 << 22))
+        with subprocess.Popen(["./view", "missing"], stderr=sink):
+            os.close(sink)
+            self.assertRegex(read_slowly(source, random.Random(0))[filled:], rb"\Aview: can't read missing: .*\n\Z")
