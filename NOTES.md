@@ -34,6 +34,7 @@
 14. A limit never changes a text that fits, or any named value.
 15. Each whole line from the viewer is one entry that I saved, or one report of damage, whatever was
     logged and whatever happens to its file or its output.
+16. The viewer's output never skips lines without saying so.
 
 ## Other rules
 - An entry with no text counts as a missing format, so that a gap in the table can't hide a record.
@@ -83,7 +84,9 @@
 - The text of a trace's damage always fits the smallest limit, so it's never shortened.
 - The viewer's N may begin with zeros. It takes `--limit` only once, and only as its first argument,
   so a file of that name has to be given as `./--limit`.
-- The viewer also exits with 2 if it isn't given just one file, or can't write its output.
+- The viewer also exits with 2 if it isn't given just one file.
+- A pipe that its reader has closed, as in `view FILE | head`, is a failed write like any other. So the
+  viewer gives its message and exits with 2, and isn't ended by SIGPIPE.
 - The viewer reads as many bytes as its file had at the start. It stops as soon as it finds the file
   shorter than that, even if some entries are left before the cut. A file that has grown back by then
   counts as written over.

@@ -194,6 +194,8 @@ with 0.
   `?` for each other byte from 0 to 31, except a tab, and for 127. All other bytes stay as they are.
 - **Its file may be written over while it's read.** An entry that's half written over is damage.
 - If the file shrinks, the viewer ends on a whole line, gives its message and exits with 2.
+- It waits for an output that's only full. After any other failed write, it writes nothing more, gives its
+  message and exits with 2. That may leave a last line with no newline, and **such a line isn't whole.**
 - A named file needn't fit in memory, since it's copied a megabyte or a piece at a time. A pipe is held whole.
 
 ### The layout

@@ -3,10 +3,12 @@
 // and otherwise with 0.
 #define _GNU_SOURCE 1
 #include <errno.h>
-#include <inttypes.h>
+#include <poll.h>
+#include <signal.h>
 #include <stdio.h>
 #include <stdlib.h>
 #include <string.h>
+#include <sys/param.h>
 #include <sys/stat.h>
 #include <unistd.h>
 
@@ -23,9 +25,71 @@ enum { MAX_LIMIT = 1000000000 };
 // These are from README.md's layout.
 enum { START_MARKER = 0xfc, END_MARKER = 0xfd, CHECKSUM_SIZE = 10 };
 
+// ---- Writing ----
+
+// It waits for an output that's only full, where stdio would drop the bytes and go on.
+static bool write_all(int descriptor, const void *bytes, size_t size) {
+  for (size_t done = 0; done < size;) {
+    ssize_t count = write(descriptor, (const uint8_t *)bytes + done, size - done);
+    if (count >= 0) {
+      done += (size_t)count;
+    } else if (errno != EAGAIN || poll(&(struct pollfd){.fd = descriptor, .events = POLLOUT}, 1, -1) < 0) {
+      return false;
+    }
+  }
+  return true;
+}
+
 static _Noreturn void fail(const char *action, const char *object, const char *reason) {
-  fprintf(stderr, "view: can't %s %s: %s\n", action, object, reason);
+  const char *words[] = {"view: can't ", action, " ", object, ": ", reason, "\n"};
+  for (size_t i = 0; i < sizeof words / sizeof *words; i++) write_all(STDERR_FILENO, words[i], strlen(words[i]));
   exit(FAILED);
+}
+
+// A text is cleaned in whole blocks, which compile to vector code. The last may run past its end.
+enum { OUTPUT_SIZE = 1 << 16, BLOCK_SIZE = 16 };
+typedef struct { size_t size; uint8_t bytes[OUTPUT_SIZE + BLOCK_SIZE]; } Output;
+
+static void flush(Output *out) {
+  if (!write_all(STDOUT_FILENO, out->bytes, out->size)) fail("print", "the trace", strerror(errno));
+  out->size = 0;
+}
+
+// A control byte could begin another line, or work a terminal.
+static void clean(uint8_t block[BLOCK_SIZE]) {
+  for (int i = 0; i < BLOCK_SIZE; i++) {
+    bool is_control = ((block[i] < ' ') & (block[i] != '\t')) | (block[i] == 127);
+    block[i] = is_control ? '?' : block[i];
+  }
+}
+
+static void put_clean(Output *out, const void *text, size_t size) {
+  for (size_t done = 0, count; done < size; done += count) {
+    if (out->size == OUTPUT_SIZE) flush(out);
+    uint8_t *to = out->bytes + out->size;
+    count = MIN(size - done, OUTPUT_SIZE - out->size);
+    memcpy(to, (const uint8_t *)text + done, count);
+    for (size_t at = 0; at < count; at += BLOCK_SIZE) clean(to + at);
+    out->size += count;
+  }
+}
+
+static void put_byte(Output *out, uint8_t byte) {
+  if (out->size == OUTPUT_SIZE) flush(out);
+  out->bytes[out->size++] = byte;
+}
+
+static void put_number(Output *out, uint64_t number) {
+  if (number >= 10) put_number(out, number / 10);
+  put_byte(out, (uint8_t)('0' + number % 10));
+}
+
+// Ends a line that has its stamp, or its dash for damage.
+static void end_line(Output *out, deferlog_Bytes text) {
+  bool has_newline = text.size > 0 && text.data[text.size - 1] == '\n';
+  put_byte(out, '\t');
+  put_clean(out, text.data, text.size - has_newline);
+  put_byte(out, '\n');
 }
 
 // ---- Reading ----
@@ -72,7 +136,7 @@ static deferlog_Bytes read_range(File *file, size_t from, size_t to) {
 
 // Reads as much of a range's start as fits in a window.
 static deferlog_Bytes read_window(File *file, size_t from, size_t to) {
-  return read_range(file, from, to - from > WINDOW_SIZE ? from + WINDOW_SIZE : to);
+  return read_range(file, from, MIN(from + WINDOW_SIZE, to));
 }
 
 // Returns where the end marker of the piece at `start` is, or 0 if it has none.
@@ -117,20 +181,9 @@ static deferlog_Bytes read_part(File *file, size_t start) {
 
 // ---- Printing ----
 
-// A control byte could begin another line, or work a terminal.
-static uint8_t shown(uint8_t byte) { return (byte < ' ' && byte != '\t') || byte == 127 ? '?' : byte; }
-
-// `label` is an entry's stamp, or a dash for damage.
-static void print_line(const char *label, deferlog_Bytes text) {
-  if (text.size > 0 && text.data[text.size - 1] == '\n') text.size--;
-  printf("%s\t", label);
-  for (size_t i = 0; i < text.size; i++) putchar_unlocked(shown(text.data[i]));
-  putchar('\n');
-}
-
 // `offset` is where the next item begins. The `damaged` bytes before it haven't been reported yet,
 // since their run may go on in the next part.
-typedef struct { deferlog_TraceReader reader; size_t offset, damaged; int code; } View;
+typedef struct { deferlog_TraceReader reader; size_t offset, damaged; int code; Output out; } View;
 
 static void report_damage(View *view) {
   size_t size = view->damaged;
@@ -138,7 +191,8 @@ static void report_damage(View *view) {
 
   char text[80];
   sprintf(text, "<damaged trace: %zu byte%s at offset %zu>", size, size == 1 ? "" : "s", view->offset - size);
-  print_line("-", (deferlog_Bytes){(uint8_t *)text, strlen(text)});
+  put_byte(&view->out, '-');
+  end_line(&view->out, (deferlog_Bytes){(uint8_t *)text, strlen(text)});
   view->damaged = 0;
   view->code = INCOMPLETE;
 }
@@ -154,13 +208,15 @@ static void print_part(View *view, deferlog_Bytes part) {
     }
 
     if (item.content.kind == deferlog_TraceContent_entry) {
-      char stamp[21];
-      sprintf(stamp, "%" PRIu64, item.content.entry.stamp);
-      print_line(stamp, item.content.entry.line.text);
+      put_number(&view->out, item.content.entry.stamp);
+      end_line(&view->out, item.content.entry.line.text);
       if (item.content.entry.line.outcome.kind == deferlog_Outcome_no_table) view->code = INCOMPLETE;
     }
     view->offset += (size_t)item.size;
   }
+
+  // If the next read fails, the output then ends on a whole line.
+  flush(&view->out);
 }
 
 // A file is read in parts, so that it needn't fit in memory. A pipe can't be read again, so it's one part.
@@ -172,6 +228,7 @@ static void print_file(View *view, const char *path) {
   if (file.size == 0) print_part(view, read_all(&file));
   while (view->offset < file.size) print_part(view, read_part(&file, view->offset));
   report_damage(view);
+  flush(&view->out);
   free(file.copy);
   fclose(file.stream);
 }
@@ -200,8 +257,11 @@ int main(int count, char **args) {
     return FAILED;
   }
 
+  // A failed write would otherwise end the process with no message.
+  signal(SIGPIPE, SIG_IGN);
+  signal(SIGXFSZ, SIG_IGN);
+
   print_file(&view, args[count - 1]);
   deferlog_drop_TraceReader(&view.reader);
-  if (fflush(stdout) != 0 || ferror(stdout)) fail("print", "the trace", strerror(errno));
   return view.code;
 }
