@@ -8,7 +8,7 @@ flags="-std=c11 -O2 -Wall -Wextra -Werror -Idist/c -Iinclude"
 for source in hosts/c/test_*.c; do
   program="dist/$(basename "$source" .c)"
   cc $flags -fsanitize=address,undefined -fno-sanitize-recover=all \
-    "$source" dist/c/deferlog_rt.c dist/c/libdeferlog.a -pthread -lm -o "$program"
+    "$source" hosts/c/no_random_bytes.c dist/c/deferlog_rt.c dist/c/libdeferlog.a -pthread -lm -o "$program"
   "$program"
 done
 
