@@ -5,6 +5,13 @@ set -eu
 stet build --lib c deferlog.stet -o dist/c
 flags="-std=c11 -O2 -Wall -Wextra -Werror -Idist/c -Iinclude"
 
+# The library needs no random bytes. Stet's runtime draws them for the key of a Map's or a Set's hash,
+# so no code at all may ask for that key. The first line shows that it still has this name.
+nm dist/c/libdeferlog.a | grep -q ' T deferlog_stet_seed$'
+if nm -A -u dist/c/libdeferlog.a | grep -v ':runtime.o:' | grep -E 'stet_seed|entropy|random'; then
+  echo "the library can ask for random bytes"; exit 1
+fi
+
 for source in hosts/c/test_*.c; do
   program="dist/$(basename "$source" .c)"
   cc $flags -fsanitize=address,undefined -fno-sanitize-recover=all \
