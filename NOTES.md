@@ -35,6 +35,7 @@
 15. Each whole line from the viewer is one entry that I saved, or one report of damage, whatever was
     logged and whatever happens to its file or its output.
 16. The viewer's output never skips lines without saying so.
+17. The library needs no random bytes from the system.
 
 ## Other rules
 - An entry with no text counts as a missing format, so that a gap in the table can't hide a record.

@@ -3,7 +3,7 @@ A C library for logging from control loops on 64-bit Linux. A log call only pack
 and its raw arguments into a small record. Later, a reader gives the library that record and the
 table of printf-style formats, and gets back text and named values. Records can also be saved in a
 [trace](#traces), which needs nothing else to be read. Your program keeps the clocks, the ring buffers
-and the files. The library has no global state, so any thread may call it.
+and the files. The library has no global state, so any thread may call it. It needs no random bytes.
 
 ```c
 #include <stdio.h>

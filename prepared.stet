@@ -70,12 +70,14 @@ fn read_names(list: [u8], count: Size) -> List<NamedValue>? {
 
 fn unset(take name: Text) -> NamedValue { NamedValue { name, value: :null_string } }
 
-// Comparing every pair is quicker than hashing, unless there are many.
+// Comparing every pair is quicker than sorting, unless there are many. A Set needs random bytes.
 fn has_repeat(values: [NamedValue]) -> Bool {
   claim result == not are_distinct(values)
 
   if values.size > 16 {
-    return Set.of(values.map(value => value.name)).size < values.size
+    var names = values.map(value => value.name[..])
+    names.sort()
+    return any i in 1..names.size { names[i - 1] == names[i] }
   }
 
   for index, value in values {

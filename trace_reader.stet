@@ -2,6 +2,7 @@
 
 import ./checksum
 import ./deferlog { Format }
+import ./id_tree { IdTree }
 import ./intact
 import ./listing
 import ./prepared
@@ -21,18 +22,22 @@ pub data TraceEntry { stamp: u64, line: Line }
 
 // A place in one trace, and the tables that came before it. It's for one thread at a time.
 pub type TraceReader {
-  tables: Map<u64, LeanReader>,
+  tables: Tables,
   limit: Limit? = none,
   offset: Size = 0,
   end: Size = 0,
   found: Found = :nothing,
 }
   claim @offset <= @end
-  claim if @found is :entry(_, id) { @tables.has(id) }
+  claim if @found is :entry(_, number) { number < @tables.readers.size }
 
-// An `entry` has its stamp, and the id of the table that holds its line. An `orphan` has no table,
-// so it has its own listing, and whether that was shortened.
-type Found = nothing | table | entry(u64, u64) | orphan(u64, Rendered, Bool) | damage(List<u8>)
+// Each table's reader is at the number that its id has.
+type Tables { ids: IdTree, readers: List<LeanReader> = [] }
+  claim @ids.count() == @readers.size
+
+// An `entry` has its stamp, and the number of the table that holds its line. An `orphan` has no
+// table, so it has its own listing, and whether that was shortened.
+type Found = nothing | table | entry(u64, Size) | orphan(u64, Rendered, Bool) | damage(List<u8>)
 
 // Where the next item begins.
 pub spec fn TraceReader.position(self) -> Int { @end }
@@ -41,7 +46,7 @@ pub spec fn TraceReader.line_limit(self) -> Int? { @limit }
 
 // The table that has this id, if it has been read.
 pub spec fn TraceReader.table(self, id: u64) -> List<Format>? {
-  if @tables.get(id) is some(known) { known.table() } else { none }
+  if @tables.ids.number(id) is some(number) { @tables.readers[number].table() } else { none }
 }
 
 export fn TraceReader.new() -> TraceReader {
@@ -49,7 +54,7 @@ export fn TraceReader.new() -> TraceReader {
   claim every id: u64 { result.table(id) is none }
   claim never panics
 
-  TraceReader { tables: Map<u64, LeanReader>() }
+  TraceReader { tables: Tables { ids: IdTree.new() } }
 }
 
 // Keeps each text within this many bytes, from the next item on. If that's under `min_limit`, it
@@ -79,7 +84,7 @@ export fn TraceReader.start_part(edit self) {
   claim every id: u64 { @table(id) == (old self).table(id) }
   claim never panics
 
-  if @found is :entry(_, id) { @tables[id].forget() }
+  if @found is :entry(_, number) { @tables.readers[number].forget() }
   (@offset, @end, @found) = (0, 0, :nothing)
 }
 
@@ -117,7 +122,7 @@ export fn TraceReader.next(edit self, trace: [u8]) -> Bool {
   claim never panics
   claim terminates
 
-  if @found is :entry(_, id) { @tables[id].forget() }
+  if @found is :entry(_, number) { @tables.readers[number].forget() }
   (@offset, @found) = (@end, :nothing)
   if @offset >= trace.size { return false }
 
@@ -144,24 +149,25 @@ fn damage_text(size: Size, offset: Size) -> List<u8> {
   "<damaged trace: {bytes} at offset {offset}>".into_bytes()
 }
 
-fn add_table(edit tables: Map<u64, LeanReader>, body: [u8]) -> Found {
+fn add_table(edit tables: Tables, body: [u8]) -> Found {
   id = checksum.add(0, body)
-  if not tables.has(id) {
-    tables[id] = LeanReader.new(intact.formats_in(body) else panic("it's intact"))
+  if tables.ids.find(id) is none {
+    tables.readers.push(LeanReader.new(intact.formats_in(body) else panic("it's intact")))
+    tables.ids.add(id)
   }
 
   :table
 }
 
-fn read_entry(edit tables: Map<u64, LeanReader>, body: [u8], limit: Limit?) -> Found {
+fn read_entry(edit tables: Tables, body: [u8], limit: Limit?) -> Found {
   (id, stamp, packed) = (body.load_le64(0), body.load_le64(8), body[saving.two_words..])
-  edit table = tables.get(id) else {
+  number = tables.ids.find(id) else {
     (listed, is_shortened) = listing.within(prepared.without_table(packed), limit)
     return :orphan(stamp, listed, is_shortened)
   }
 
-  table.render(packed, limit)
-  :entry(stamp, id)
+  tables.readers[number].render(packed, limit)
+  :entry(stamp, number)
 }
 
 // Returns the item that `next` last moved to. It's none before the first, and after the last.
@@ -171,7 +177,7 @@ export fn TraceReader.item(self) -> TraceItem? {
   content: TraceContent = match @found {
     :nothing => return none
     :table => :table
-    :entry(stamp, id) => :entry(TraceEntry { stamp, line: @tables[id].line() })
+    :entry(stamp, number) => :entry(TraceEntry { stamp, line: @tables.readers[number].line() })
     :orphan(stamp, listed, is_shortened) =>
       :entry(TraceEntry { stamp, line: reader.line_of(listed, is_shortened) })
     :damage(text) => :damage(text)
