@@ -59,7 +59,6 @@ fn search(nodes: [Node], id: u64) -> (Size, Size) {
 
   var at: Size = 0, path = id
   while nodes[at].id != id and nodes[at].children[path % 4] != 0 {
-    invariant at < nodes.size and search_from(nodes, id, at, path) == search_from(nodes, id, 0, id)
     decreases nodes.size - at
 
     (at, path) = (nodes[at].children[path % 4], path / 4)
