@@ -107,6 +107,14 @@ static size_t size_now(const File *file) {
   return S_ISREG(status.st_mode) ? (size_t)status.st_size : 0;
 }
 
+// It's 0 if that isn't known. A file in /sys, say, always claims more bytes than it has.
+static size_t size_at_start(const File *file) {
+  size_t size = size_now(file);
+  uint8_t last;
+  bool lacks_last = size > 0 && pread(fileno(file->stream), &last, 1, (off_t)size - 1) == 0;
+  return lacks_last && size_now(file) == size ? 0 : size;
+}
+
 static void make_room(File *file, size_t room) {
   if (room > file->room && !(file->copy = realloc(file->copy, file->room = room))) fail_to_read(file);
 }
@@ -224,7 +232,7 @@ static void print_file(View *view, const char *path) {
   File file = {.path = path, .stream = fopen(path, "rb")};
   if (!file.stream) fail_to_read(&file);
 
-  file.size = size_now(&file);
+  file.size = size_at_start(&file);
   if (file.size == 0) print_part(view, read_all(&file));
   while (view->offset < file.size) print_part(view, read_part(&file, view->offset));
   report_damage(view);

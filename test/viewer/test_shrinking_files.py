@@ -30,6 +30,12 @@ class ShrinkingFiles(unittest.TestCase):
             with self.subTest(size=size):
                 self.check_cut(*ticks(), size)
 
+    def test_a_file_that_only_claims_another_size_has_not_shrunk(self):
+        for path in filter(Path.exists, map(Path, ["/proc/version", "/sys/devices/system/cpu/possible"])):
+            run = subprocess.run(["./view", path], capture_output=True)
+            line = b"-\t<damaged trace: %d bytes at offset 0>\n" % len(path.read_bytes())
+            self.assertEqual((run.stdout, run.stderr, run.returncode), (line, b"", 1))
+
     def test_a_cut_anywhere_gives_the_first_lines_whole_and_no_damage(self):
         table = Table(b"%s, %*llu")
         for seed in range(8):
