@@ -1,13 +1,7 @@
 # Notes
 
 ## Open questions
-- **May a limit cut a line in the middle of a number?** The limit is to keep as much of the start as it
-  can, but `tick 1844[...line cut]` shows a number that wasn't logged, against rule 4. So today it
-  may not: a number that doesn't fit goes whole, and the line is that much shorter.
-- **Or in the middle of a shortened string's mark?** Today it may not, since half of a mark reads as
-  more of the string, or has the wrong count, against rule 3. The line's mark then stands just where
-  the string was shortened. A string's mark that's further on goes with the rest of the line, as no
-  limit could hold them all, and the value's `cut` still has its count.
+None.
 
 ## What must always hold
 1. Logging never upsets my control loop. Packing doesn't allocate, crash or hang, and it writes only
@@ -80,6 +74,9 @@
 - The numbers that a limit keeps whole are the logged integers, floats and pointers, in a sentence or
   a raw listing, with any sign, prefix and zeros. It may cut the spaces around one, and any other
   digits: those of a format's text, a string, a listing's reason or a damaged record's bytes.
+- A limit never cuts inside a shortened string's mark. If that doesn't fit, the line's mark stands just
+  where the string was shortened. A string's mark that's further on goes with the rest of the line, and
+  the value's `cut` still has its count.
 - Bytes that aren't valid UTF-8 are no character, so a limit may cut between any of them.
 - Setting or removing a limit leaves the line or the item that the reader already has as it is.
 - The text of a trace's damage always fits the smallest limit, so it's never shortened.

@@ -335,5 +335,9 @@ any bytes and any table, and whatever that reader rendered before:
   one entry are compared with bytes that a separate program worked out.
 - That a damaged trace shows only what was saved, under its own table. Generated traces of several
   builds are damaged in six ways, and compared with a model that knows nothing of the layout.
-- A trace reader's time and memory, with and without a limit, by hosts/c/large_traces.c, and the
-  viewer, by test/viewer.sh.
+- A trace reader's time and memory, with and without a limit, by hosts/c/large_traces.c.
+- That the library needs no random bytes. test/hosts.sh checks that none of its code can ask for them, and
+  most of the C tests run where they're refused.
+- All of the viewer, including where it divides a file into parts, by test/viewer.sh and
+  test/viewer_faults.sh. The second draws texts, damage, files that are written over or cut, and outputs
+  that are slow or fill up, and prints a file of 1 GB.

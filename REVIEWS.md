@@ -1,4 +1,6 @@
 # Reviews
+Bugs 1 to 4 below have since been mended, and a string can no longer forge a line of the viewer's
+(question 2). The owner has settled the other questions as built.
 
 ## 2027-01-07, of ddd8a3c
 I tried a release build through C callers and the viewer. There are two bugs, both in the viewer, and
