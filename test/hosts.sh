@@ -5,10 +5,9 @@ set -eu
 stet build --lib c deferlog.stet -o dist/c
 flags="-std=c11 -O2 -Wall -Wextra -Werror -Idist/c -Iinclude"
 
-# The library needs no random bytes. Stet's runtime draws them for the key of a Map's or a Set's hash,
-# so no code at all may ask for that key. The first line shows that it still has this name.
-nm dist/c/libdeferlog.a | grep -q ' T deferlog_stet_seed$'
-if nm -A -u dist/c/libdeferlog.a | grep -v ':runtime.o:' | grep -E 'stet_seed|entropy|random'; then
+# The library needs no random bytes. It imports a way to get them if any of its code has a Map or a Set.
+imports=$(nm -u dist/c/libdeferlog.a)
+if echo "$imports" | grep -E 'stet_seed|entropy|rand'; then
   echo "the library can ask for random bytes"; exit 1
 fi
 
