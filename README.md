@@ -221,7 +221,7 @@ taken for one. A *word* below is 8 bytes, and all numbers are little-endian.
   word, but no more of them than the cap.
 
 ## Speed
-hosts/c/load.c logs calls of 300 formats in mixed order into a ring, and renders them. test/hosts.sh
+test/speed/load.c logs calls of 300 formats in mixed order into a ring, and renders them. test/hosts.sh
 builds it as dist/load. It gave these times on one shared x86-64 machine:
 
 | | ns each |
@@ -230,7 +230,7 @@ builds it as dist/load. It gave these times on one shared x86-64 machine:
 | Rendering through a reader | 160 |
 | Rendering by `deferlog_render` | 480 |
 
-hosts/c/bench.c repeats one call at a time. There, packing takes 2 to 30 ns, and snprintf 50 to 500.
+test/speed/bench.c repeats one call at a time. There, packing takes 2 to 30 ns, and snprintf 50 to 500.
 
 A trace of 5 million entries, in 370 MB, is read in about 3 s, and 100 MB of damage in under 1 s.
 
@@ -335,7 +335,7 @@ any bytes and any table, and whatever that reader rendered before:
   one entry are compared with bytes that a separate program worked out.
 - That a damaged trace shows only what was saved, under its own table. Generated traces of several
   builds are damaged in six ways, and compared with a model that knows nothing of the layout.
-- A trace reader's time and memory, with and without a limit, by hosts/c/large_traces.c.
+- A trace reader's time and memory, with and without a limit, by test/c/large_traces.c.
 - That the library needs no random bytes. test/hosts.sh checks that none of its code can ask for them, and
   most of the C tests run where they're refused.
 - All of the viewer, including where it divides a file into parts, by test/viewer.sh and

@@ -4,11 +4,9 @@ set -eu
 
 work=$(mktemp -d)
 trap 'rm -rf "$work"' EXIT
-stet build --lib c deferlog.stet -o "$work/c"
-for program in view save_pieces; do
-  cc -std=c11 -O2 -Wall -Wextra -Werror -I"$work/c" -Iinclude -fsanitize=address,undefined \
-    -fno-sanitize-recover=all "hosts/c/$program.c" "$work/c/libdeferlog.a" -pthread -lm -o "$work/$program"
-done
+. test/c/build.sh
+build view $sanitizers hosts/c/view.c
+build save_pieces $sanitizers test/viewer/save_pieces.c
 cd "$work"
 
 # Takes the exit code and the lines that the file `trace` has to give, whether or not it's piped.

@@ -5,14 +5,10 @@ set -eu
 
 work=$(mktemp -d)
 trap 'rm -rf "$work"' EXIT
-stet build --lib c deferlog.stet -o "$work/c"
-
-build() {
-  cc -std=c11 -O2 -Wall -Wextra -Werror -I"$work/c" -Iinclude "$@" "$work/c/libdeferlog.a" -pthread -lm
-}
-build hosts/c/view.c hosts/c/no_random_bytes.c -o "$work/view"
-build hosts/c/view.c -o "$work/view_by_64" -DWINDOW_SIZE=64 -fsanitize=address,undefined -fno-sanitize-recover=all
-build hosts/c/record_ring.c -o "$work/record_ring"
+. test/c/build.sh
+build view hosts/c/view.c test/c/no_random_bytes.c
+build view_by_64 $sanitizers -DWINDOW_SIZE=64 hosts/c/view.c
+build record_ring test/viewer/record_ring.c
 
 tests=$PWD/test/viewer
 cd "$work"
