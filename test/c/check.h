@@ -1,4 +1,5 @@
 // What the C tests share.
+#pragma once
 #include <stdio.h>
 #include <stdlib.h>
 
@@ -34,3 +35,4 @@ static inline uint64_t random_bits(void) {
 }
 
 static inline uint64_t random_below(uint64_t limit) { return random_bits() % limit; }
+static inline bool one_in(uint64_t count) { return random_below(count) == 0; }

@@ -7,30 +7,9 @@ static deferlog_IntOrNoRoom proved_pack(deferlog_MutableBytes buffer, deferlog_A
   return deferlog_pack(buffer, 7, args);
 }
 
-#include "check.h"
+#include "drawn_memory.h"
 
-// A call's buffer, strings and array are anywhere in `memory`, which holds `before` as it's made.
-static union { uint8_t bytes[1200]; deferlog_Arg args[50]; } memory, before, letters;
-static deferlog_MutableBytes buffer;
 static deferlog_Arg args[16];
-
-static bool one_in(uint64_t count) { return random_below(count) == 0; }
-
-static size_t any_negative_size(void) {
-  return (size_t[]){-1, -1 - random_below(200), (size_t)1 << 48, (size_t)1 << (48 + random_below(16)), INT64_MAX}[random_below(5)];
-}
-
-// Where something of `size` bytes begins. It's often within a byte of bordering the buffer.
-static const uint8_t *any_start(size_t size) {
-  if (!buffer.data || (size | buffer.size) > 255 || !one_in(3)) return memory.bytes + random_below(1100);
-  return (one_in(2) ? buffer.data - size : buffer.data + buffer.size) + random_below(3) - 1;
-}
-
-static void begin_call(void) {
-  memory = before = letters;
-  buffer.data = one_in(40) ? NULL : memory.bytes + 200 + random_below(400);
-  buffer.size = one_in(20) ? any_negative_size() : random_below(250);
-}
 
 // These draw argument `i` as a number, as a `char *` and as a deferlog_Arg that's filled in by hand.
 static int64_t n(int i) { return (args[i] = (deferlog_Arg){deferlog_Arg_signed, {(int64_t)random_bits()}}).signed_; }
@@ -49,32 +28,17 @@ static deferlog_Arg x(int i) {
 
 // ---- What has to happen. ----
 
-typedef enum { PACKED, NO_ROOM, REFUSED } Verdict;
-
-static bool is_negative(size_t size) { return size >= 281474976710656; }
-
-static bool shares_a_byte_with_buffer(const void *start, size_t size) {
-  for (size_t i = 0; i < size; i++) {
-    const uint8_t *byte = (const uint8_t *)start + i;
-    if (buffer.data <= byte && byte < buffer.data + buffer.size) return true;
-  }
-  return false;
-}
-
 static Verdict verdict_on(deferlog_ArgSlice list) {
   if (is_negative(list.size)) return REFUSED;
   if (is_negative(buffer.size) || buffer.size < 8 + 9 * list.size) return NO_ROOM;
-  if (buffer.data == NULL || (list.data == NULL && list.size > 0)) return REFUSED;
-  if (shares_a_byte_with_buffer(list.data, list.size * sizeof *list.data)) return REFUSED;
+  if (buffer.data == NULL || is_refused_for((deferlog_Bytes){(const uint8_t *)list.data, list.size * sizeof *list.data})) return REFUSED;
 
   for (size_t i = 0; i < list.size; i++) {
     deferlog_Arg arg = list.data[i];
     if (arg.kind > deferlog_Arg_null_string) return REFUSED;
-    if (arg.kind != deferlog_Arg_string) continue;
-    if (is_negative(arg.string.size) || (arg.string.data == NULL && arg.string.size > 0)) return REFUSED;
-    if (shares_a_byte_with_buffer(arg.string.data, arg.string.size)) return REFUSED;
+    if (arg.kind == deferlog_Arg_string && is_refused_for(arg.string)) return REFUSED;
   }
-  return PACKED;
+  return WRITTEN;
 }
 
 // Judges a call that has been made, and undoes it.
@@ -83,20 +47,14 @@ static Verdict judge(deferlog_ArgSlice list, deferlog_IntOrNoRoom got) {
   memory = before;
 
   Verdict verdict = verdict_on(list);
-  if (verdict == PACKED) {
-    deferlog_MutableBytes elsewhere = {expected.bytes + (buffer.data - memory.bytes), buffer.size};
-    CHECK(got.kind == deferlog_IntOrNoRoom_ok && got.ok == proved_pack(elsewhere, list).ok);
-  } else {
-    CHECK(got.kind == deferlog_IntOrNoRoom_failed);
-    CHECK((size_t)got.failed.needed == (verdict == NO_ROOM ? 8 + 9 * list.size : 0));
-  }
+  check_result(got, verdict, verdict == WRITTEN ? (size_t)proved_pack(buffer_in(expected.bytes), list).ok : 8 + 9 * list.size);
   CHECK(memcmp(&after, &expected, sizeof after) == 0);
   return verdict;
 }
 
 // ---- The calls. ----
 
-static long by_macro[3], by_array[3];
+static long by_macro[VERDICT_COUNT], by_array[VERDICT_COUNT];
 
 // A pointer to deferlog_pack has to be as safe as a call by its name.
 static void try_array(size_t count) {
@@ -136,5 +94,6 @@ int main(void) {
     TRY(16, 7, x(0), n(1), n(2), n(3), n(4), n(5), n(6), n(7), n(8), n(9), n(10), n(11), n(12), n(13), x(14), s(15));
   }
 
-  for (Verdict verdict = PACKED; verdict <= REFUSED; verdict++) CHECK(by_macro[verdict] > 10000 && by_array[verdict] > 10000);
+  check_each_was_common(by_macro);
+  check_each_was_common(by_array);
 }
