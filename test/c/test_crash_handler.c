@@ -8,13 +8,7 @@
 #include <sys/mman.h>
 #include <unistd.h>
 
-#include "check.h"
-
-int __sanitizer_install_malloc_and_free_hooks(void (*)(const volatile void *, size_t), void (*)(const volatile void *));
-
-static _Thread_local volatile int heap_uses;
-static void on_malloc(const volatile void *block, size_t size) { (void)block, (void)size, heap_uses++; }
-static void on_free(const volatile void *block) { (void)block, heap_uses++; }
+#include "heap.h"
 
 enum { ENTRIES = 2000 };
 static const deferlog_Format formats[] = {DEFERLOG_FORMAT("thread %zu, step %d", "thread, step")};
@@ -73,7 +67,7 @@ static void *crash(void *number) {
 
 int main(void) {
   pthread_t threads[4];
-  CHECK(__sanitizer_install_malloc_and_free_hooks(on_malloc, on_free));
+  watch_heap();
   CHECK(sigaction(SIGSEGV, &(struct sigaction){.sa_handler = on_crash, .sa_flags = SA_ONSTACK}, NULL) == 0);
   CHECK(pthread_barrier_init(&all_ready, NULL, COUNT(threads)) == 0);
   for (size_t i = 0; i < COUNT(threads); i++) CHECK(pthread_create(&threads[i], NULL, crash, (void *)i) == 0);
