@@ -96,7 +96,7 @@ static void a_table_and_its_entries_5000_times(void) {
   static deferlog_Format formats[300];
   for (size_t i = 0; i < COUNT(formats); i++) {
     int size = sprintf(text + 50 * i, "axis %zu: %%s at %%d", i);
-    formats[i] = (deferlog_Format){{(uint8_t *)text + 50 * i, (size_t)size}, DEFERLOG_LITERAL_("part, step")};
+    formats[i] = (deferlog_Format){{(uint8_t *)text + 50 * i, (size_t)size}, LITERAL("part, step")};
   }
   uint64_t id = add_table(formats, COUNT(formats));
   for (int i = 0; i < 1000; i++) add_entry(id, DEFERLOG_PACK(record, 64, i % 300, &"conveyor"[i % 8], i), (uint64_t)i);

@@ -1,27 +1,11 @@
 // Tests the macros, and what passes between C and the library.
 #include <sys/types.h>
 
-#include "check.h"
+#include "every_way.h"
 
-// A reader has to give the same text as deferlog_render.
-static void expect_text(const char *expected, size_t size, const char *text, const void *record, deferlog_IntOrNoRoom packed) {
-  deferlog_Rendered got = render_as(text, record, packed);
-  CHECK(has_text(&got, expected, size));
-
-  deferlog_Format format = {.text = {(const uint8_t *)text, strlen(text)}};
-  deferlog_Reader reader;
-  deferlog_Reader_new((deferlog_FormatSlice){&format, 1}, &reader);
-  deferlog_Reader_render(&reader, (deferlog_Bytes){record, (size_t)packed.ok});
-  deferlog_Line line = deferlog_Reader_line(&reader);
-  CHECK(line.outcome.kind == got.outcome.kind && has_text(&got, (const char *)line.text.data, line.text.size));
-  deferlog_drop_Reader(&reader), deferlog_drop_Rendered(&got);
+static void expect_text(const char *expected, const char *text, const void *record, deferlog_IntOrNoRoom packed) {
+  check_every_way((deferlog_Format){.text = bytes_of(text)}, record, packed, bytes_of(expected));
 }
-
-#define EXPECT(expected, format, ...)                                                                     \
-  do {                                                                                                    \
-    uint8_t record[256];                                                                                  \
-    expect_text(expected, sizeof(expected) - 1, format, record, DEFERLOG_PACK(record, 256, __VA_ARGS__)); \
-  } while (0)
 
 // The call fails and leaves all of `array` as it was. A refusal is a failure that needs 0 bytes.
 #define EXPECT_NO_ROOM(size, array, call)                                                   \
@@ -93,7 +77,7 @@ static void a_failed_read_is_a_null_string(void) {
   char buf[] = "stale";
   deferlog_IntOrNoRoom packed = DEFERLOG_PACK(record, sizeof record, 0, deferlog_sized_string(buf, (ssize_t)-1), 5);
   CHECK(packed.ok == 26 && !deferlog_is_refused(packed));
-  expect_text("got (null), errno 5", 19, "got %s, errno %d", record, packed);
+  expect_text("got (null), errno 5", "got %s, errno %d", record, packed);
 
   deferlog_Rendered got = render_as("got %s, errno %d", record, packed);
   CHECK(got.values.data[0].value.kind == deferlog_Value_null_string);
@@ -147,26 +131,26 @@ static void a_string_may_border_the_buffer_or_be_empty(void) {
   strcpy(slot + 40, "belt");
   deferlog_IntOrNoRoom packed = DEFERLOG_PACK(slot, 40, 0, slot + 40);
   CHECK(packed.ok == 21);
-  expect_text("belt", 4, "%s", slot, packed);
-  expect_text("[]", 2, "[%s]", slot, DEFERLOG_PACK(slot, 40, 0, slot + 30));
+  expect_text("belt", "%s", slot, packed);
+  expect_text("[]", "[%s]", slot, DEFERLOG_PACK(slot, 40, 0, slot + 30));
 
   // The string's zero byte is the buffer's first.
   strcpy(slot, "belt");
-  expect_text("belt", 4, "%s", slot + 4, DEFERLOG_PACK(slot + 4, 60, 0, slot));
+  expect_text("belt", "%s", slot + 4, DEFERLOG_PACK(slot + 4, 60, 0, slot));
 }
 
 static void an_array_inside_the_buffer_is_refused(void) {
   static deferlog_Arg args[4] = {[3] = {deferlog_Arg_signed, {7}}};
   EXPECT_REFUSED(args, pack_array(args, sizeof args, &args[3], 1));
-  expect_text("7", 1, "%d", args, pack_array(args, 3 * sizeof *args, &args[3], 1));
+  expect_text("7", "%d", args, pack_array(args, 3 * sizeof *args, &args[3], 1));
 }
 
 static void an_empty_slot_is_damaged(void) {
   const char *format = "emergency stop released", listing[] = "<raw record: damaged> 00 00 00 00 00 00 00 00";
   uint8_t slot[64] = {0};
-  expect_text(listing, sizeof listing - 1, format, slot, (deferlog_IntOrNoRoom){.ok = 8});
-  expect_text(format, strlen(format), format, slot, DEFERLOG_PACK(slot, sizeof slot, 0));
-  CHECK(memcmp(slot, "\0\0\0\0\xff\xff\xff\xff", 8) == 0);
+  expect_text(listing, format, slot, (deferlog_IntOrNoRoom){.ok = 8});
+  expect_text(format, format, slot, DEFERLOG_PACK(slot, sizeof slot, 0));
+  CHECK(SAME_TEXT(((deferlog_Bytes){slot, deferlog_header_size}), LITERAL("\0\0\0\0\xff\xff\xff\xff")));
 }
 
 static void a_register_may_have_its_top_bit_set(void) {
@@ -187,9 +171,9 @@ static void named_values_outlive_their_record(void) {
 
   CHECK(got.outcome.kind == deferlog_Outcome_sentence && got.format_number.value == 1 && got.values.size == 2);
   deferlog_NamedValue part = got.values.data[0], volts = got.values.data[1];
-  CHECK(part.name.size == 4 && memcmp(part.name.data, "part", 4) == 0);
+  CHECK(SAME_TEXT(part.name, LITERAL("part")));
   CHECK(part.value.kind == deferlog_Value_string && part.value.string.cut == 3);
-  CHECK(part.value.string.bytes.size == 4 && memcmp(part.value.string.bytes.data, "spin", 4) == 0);
+  CHECK(SAME_TEXT(part.value.string.bytes, LITERAL("spin")));
   CHECK(volts.value.kind == deferlog_Value_float_bits && deferlog_double_of(volts.value.float_bits) == 23.75);
   deferlog_drop_Rendered(&got);
 }
@@ -203,7 +187,7 @@ static void the_macro_renders_as_the_function_does(void) {
     DEFERLOG_PACK(record, sizeof record, number < 4 ? number : UINT32_MAX, 7);
     for (deferlog_Bytes packed = {record, 0}; packed.size <= sizeof record; packed.size++) {
       deferlog_Rendered got = deferlog_render(packed, table), expected = (deferlog_render)(packed, table);
-      CHECK(got.outcome.kind == expected.outcome.kind && has_text(&got, (char *)expected.text.data, expected.text.size));
+      CHECK(got.outcome.kind == expected.outcome.kind && SAME_TEXT(got.text, expected.text));
       deferlog_drop_Rendered(&got), deferlog_drop_Rendered(&expected);
     }
   }
@@ -211,7 +195,7 @@ static void the_macro_renders_as_the_function_does(void) {
 
 static void a_line_outlives_its_record_and_table(void) {
   char text[] = "%s stalled", names[] = "part";
-  deferlog_Format format = {{(uint8_t *)text, strlen(text)}, {(uint8_t *)names, strlen(names)}};
+  deferlog_Format format = {bytes_of(text), bytes_of(names)};
   deferlog_Reader reader;
   deferlog_Reader_new((deferlog_FormatSlice){&format, 1}, &reader);
   memset(text, 0, sizeof text), memset(names, 0, sizeof names);
@@ -221,17 +205,18 @@ static void a_line_outlives_its_record_and_table(void) {
   memset(record, 0, sizeof record);
 
   deferlog_Line line = deferlog_Reader_line(&reader);
-  CHECK(line.text.size == 12 && memcmp(line.text.data, "belt stalled", 12) == 0 && line.values.size == 1);
-  CHECK(line.values.data[0].name.size == 4 && memcmp(line.values.data[0].name.data, "part", 4) == 0);
-  CHECK(line.values.data[0].value.string.bytes.size == 4 && memcmp(line.values.data[0].value.string.bytes.data, "belt", 4) == 0);
+  CHECK(SAME_TEXT(line.text, LITERAL("belt stalled")) && line.values.size == 1);
+  CHECK(SAME_TEXT(line.values.data[0].name, LITERAL("part")));
+  CHECK(SAME_TEXT(line.values.data[0].value.string.bytes, LITERAL("belt")));
   deferlog_drop_Reader(&reader);
 }
 
 static void a_limit_is_set_refused_and_removed(void) {
   static const deferlog_Format format = DEFERLOG_FORMAT("axis %d: cannot open %s", "axis, path");
+  static const char path[] = "/var/lib/conveyor/calibration/left/encoder-offsets.table";
   static const char cut[] = "axis 7: cannot open /var/lib/conveyor/calibration/left/en[...line cut]";
   uint8_t record[256];
-  deferlog_IntOrNoRoom packed = DEFERLOG_PACK(record, sizeof record, 0, 7, "/var/lib/conveyor/calibration/left/encoder-offsets.table");
+  deferlog_IntOrNoRoom packed = DEFERLOG_PACK(record, sizeof record, 0, 7, path);
   deferlog_Reader reader;
   deferlog_Reader_new((deferlog_FormatSlice){&format, 1}, &reader);
   CHECK(deferlog_Reader_set_limit(&reader, 70));
@@ -241,13 +226,14 @@ static void a_limit_is_set_refused_and_removed(void) {
     CHECK(!deferlog_Reader_set_limit(&reader, refused[i]));
     deferlog_Reader_render(&reader, (deferlog_Bytes){record, (size_t)packed.ok});
     deferlog_Line line = deferlog_Reader_line(&reader);
-    CHECK(line.is_shortened && line.text.size == 70 && memcmp(line.text.data, cut, 70) == 0);
-    CHECK(line.values.data[1].value.string.bytes.size == 56 && line.values.data[1].value.string.cut == 0);
+    CHECK(line.is_shortened && SAME_TEXT(line.text, bytes_of(cut)));
+    CHECK(SAME_TEXT(line.values.data[1].value.string.bytes, bytes_of(path)) && line.values.data[1].value.string.cut == 0);
   }
 
   deferlog_Reader_remove_limit(&reader);
   deferlog_Reader_render(&reader, (deferlog_Bytes){record, (size_t)packed.ok});
-  CHECK(!deferlog_Reader_line(&reader).is_shortened && deferlog_Reader_line(&reader).text.size == 76);
+  deferlog_Line whole = deferlog_Reader_line(&reader);
+  CHECK(!whole.is_shortened && SAME_TEXT(whole.text, LITERAL("axis 7: cannot open /var/lib/conveyor/calibration/left/encoder-offsets.table")));
   deferlog_drop_Reader(&reader);
 }
 

@@ -42,9 +42,9 @@ static void check_trace(void) {
     CHECK(deferlog_TraceReader_next(&reader, (deferlog_Bytes){trace, trace_size}));
     deferlog_TraceContent got = deferlog_TraceReader_item(&reader).value.content;
     char expected[40];
-    size_t size = (size_t)sprintf(expected, "thread %zu, step %d", thread_number, i);
+    sprintf(expected, "thread %zu, step %d", thread_number, i);
     CHECK(got.kind == deferlog_TraceContent_entry && got.entry.stamp == (uint64_t)i);
-    CHECK(got.entry.line.text.size == size && memcmp(got.entry.line.text.data, expected, size) == 0);
+    CHECK(SAME_TEXT(got.entry.line.text, bytes_of(expected)));
   }
   CHECK(!deferlog_TraceReader_next(&reader, (deferlog_Bytes){trace, trace_size}));
   deferlog_drop_TraceReader(&reader);

@@ -19,7 +19,8 @@ static long compared;
 
 static void compare(const char *format, const char *expected, int size, const uint8_t *record, deferlog_IntOrNoRoom packed) {
   deferlog_Rendered got = render_as(format, record, packed);
-  if (!has_text(&got, expected, (size_t)size)) {
+  deferlog_Bytes printed = {(const uint8_t *)expected, (size_t)size};
+  if (!SAME_TEXT(got.text, printed)) {
     fprintf(stderr, "%s\n  printf:   [%s]\n  deferlog: [%.*s]\n", format, expected, (int)got.text.size, got.text.data);
     exit(1);
   }

@@ -6,7 +6,8 @@
 #include "check.h"
 
 static bool is_listing(const deferlog_Rendered *got) {
-  return got->text.size >= 11 && memcmp(got->text.data, "<raw record", 11) == 0;
+  deferlog_Bytes mark = LITERAL("<raw record"), start = {got->text.data, mark.size};
+  return got->text.size >= mark.size && SAME_TEXT(start, mark);
 }
 
 // The pages are never touched, apart from the first, so this takes no memory.
@@ -17,8 +18,7 @@ static void a_string_of_over_4_gib(void) {
 
   uint8_t record[28];
   deferlog_Rendered got = render_as("%s %d", record, DEFERLOG_PACK(record, sizeof record, 0, deferlog_sized_string(huge, size), 7));
-  const char expected[] = "\0\0[...4999999998 bytes cut] 7";
-  CHECK(has_text(&got, expected, sizeof expected - 1));
+  CHECK(SAME_TEXT(got.text, LITERAL("\0\0[...4999999998 bytes cut] 7")));
   deferlog_drop_Rendered(&got);
   munmap(huge, size);
 }
@@ -73,14 +73,14 @@ static void *log_and_read(void *thread) {
   for (int i = 0; i < 20000; i++) {
     uint8_t record[64];
     char expected[64];
-    int size = snprintf(expected, sizeof expected, "%p %d %.2f", thread, i, i / 3.0);
+    snprintf(expected, sizeof expected, "%p %d %.2f", thread, i, i / 3.0);
     deferlog_IntOrNoRoom packed = DEFERLOG_PACK(record, sizeof record, 0, thread, i, i / 3.0);
     deferlog_Rendered got = render_as("%p %d %.2f", record, packed);
-    CHECK(has_text(&got, expected, (size_t)size));
+    CHECK(SAME_TEXT(got.text, bytes_of(expected)));
 
     deferlog_Reader_render(&reader, (deferlog_Bytes){record, (size_t)packed.ok});
     deferlog_Line line = deferlog_Reader_line(&reader);
-    CHECK(has_text(&got, (const char *)line.text.data, line.text.size));
+    CHECK(SAME_TEXT(line.text, got.text));
     deferlog_drop_Rendered(&got);
   }
   deferlog_drop_Reader(&reader);
