@@ -1,12 +1,7 @@
-// The tables and the entries that the tests of traces share.
+// A brake controller's tables, and a few of its records and entries, for the tests of traces.
 
 import ./deferlog { Format }
-import ./record { Arg }
-import ./saving
-
-pub fn format(text: Str, names: Str = "") -> Format {
-  Format { text: text.bytes, names: names.bytes }
-}
+import ./helpers { entry_piece, float, format, packed }
 
 pub fn brake_table(text: Str, name: Str) -> List<Format> {
   [
@@ -19,32 +14,11 @@ pub fn brake_table(text: Str, name: Str) -> List<Format> {
 pub fn engaged() -> List<Format> { brake_table("brake %d engaged", "axis") }
 pub fn released() -> List<Format> { brake_table("brake %d released", "axis") }
 
-pub fn packed(buffer_size: Size, format_number: u32, args: [Arg]) -> List<u8> {
-  var buffer = List.filled(buffer_size, u8(0))
-  buffer.truncate(deferlog.pack(edit buffer, format_number, args))
-  buffer
-}
-
 pub fn started_record() -> List<u8> { packed(64, 0, []) }
 pub fn brake_record() -> List<u8> { packed(64, 1, [:signed(2)]) }
 
 pub fn stalled_record(buffer_size: Size, part: [u8]) -> List<u8> {
-  packed(buffer_size, 2, [:string(part), :float_bits(F64(12.5).bits()), :unsigned(u64.max_value())])
-}
-
-pub fn id_of(formats: [Format]) -> u64 { saving.table_id(formats) else panic("it's a small table") }
-
-pub fn table_piece(formats: [Format]) -> List<u8> {
-  size = formats.sum(each => 16 + each.text.size + each.names.size)
-  var buffer = List.filled(2 * size + 20, u8(0))
-  buffer.truncate(saving.save_table(edit buffer, formats))
-  buffer
-}
-
-pub fn entry_piece(formats: [Format], bytes: [u8], stamp: u64) -> List<u8> {
-  var buffer = List.filled(bytes.size + 32 + bytes.size / 100, u8(0))
-  buffer.truncate(saving.save_entry(edit buffer, id_of(formats), bytes, stamp))
-  buffer
+  packed(buffer_size, 2, [:string(part), float(12.5), :unsigned(u64.max_value())])
 }
 
 pub fn started() -> List<u8> { entry_piece(engaged(), started_record(), 0) }

@@ -1,7 +1,7 @@
 // The table and the records that the tests of limits share.
 
-import ./brakes { format, packed }
 import ./deferlog { Format }
+import ./helpers { format, packed }
 
 pub const watchdog = "the watchdog has expired, so the drive was stopped and the brake was applied"
 pub const long_path = "/var/lib/conveyor/calibration/left/encoder-offsets.table"

@@ -1,51 +1,43 @@
+import ./helpers { float, format, packed }
 import ./rendered { NamedValue, Outcome }
 import ./samples
 
-fn packed(buffer_size: Size, format_number: u32, args: [Arg]) -> List<u8> {
-  var buffer = List.filled(buffer_size, u8(0))
-  size = pack(edit buffer, format_number, args)
-  copy buffer[..size]
-}
-
-fn entry(text: Str, names: Str = "") -> Format { Format { text: text.bytes, names: names.bytes } }
-fn float(x: F64) -> Arg { :float_bits(x.bits()) }
-
 test "a record is rendered by the format that has its number" {
   bytes = packed(64, 1, [:string("x"), :signed(-42), float(0.25), :unsigned(u64.max_value())])
-  rendered = render(bytes, [entry("idle"), entry("axis %-2s at %+05d, %.1e off, tick %llu")])
+  rendered = render(bytes, [format("idle"), format("axis %-2s at %+05d, %.1e off, tick %llu")])
   expect rendered.outcome == :sentence
   expect rendered.text == "axis x  at -0042, 2.5e-01 off, tick 18446744073709551615"
 }
 
 test "a negative number in hex or octal shows its bits, and keeps its value" {
   bytes = packed(64, 0, [:signed(-2_147_483_647), :signed(-23), :signed(-23)])
-  rendered = render(bytes, [entry("reg %08x, byte %02hhx, wide %02x")])
+  rendered = render(bytes, [format("reg %08x, byte %02hhx, wide %02x")])
   expect rendered.text == "reg 80000001, byte e9, wide ffffffe9"
   expect rendered.values.map(named => named.value)
     == [:signed(-2_147_483_647), :signed(-23), :signed(-23)]
 
   edges = packed(64, 0, [:signed(-2), :signed(Int.min_value()), :signed(-1), :signed(-128)])
-  expect render(edges, [entry("%#hx %llX %#o [%+6.3hhx]")]).text
+  expect render(edges, [format("%#hx %llX %#o [%+6.3hhx]")]).text
     == "0xfffe 8000000000000000 037777777777 [   080]"
 }
 
 test "a number that would lose bits or change its sign is listed" {
-  (format, n) =
+  (text, n) =
     each(("%hhx", -129), ("%x", -2_147_483_649), ("%hhx", 256), ("%u", -1), ("%d", 3_000_000_000))
-  expect render(packed(64, 0, [:signed(n)]), [entry(format)]).text
+  expect render(packed(64, 0, [:signed(n)]), [format(text)]).text
     == "<raw record, format 0: argument 1 is out of range> signed {n}"
 }
 
 test "the sentence shows where a string was shortened" {
   bytes = packed(48, 0, [:string("/var/lib/recipes/maple.cfg"), :string("busy"), :signed(16)])
-  expect render(bytes, [entry("%s is %s (%d)")]).text == "/var/lib/[...17 bytes cut] is busy (16)"
+  expect render(bytes, [format("%s is %s (%d)")]).text == "/var/lib/[...17 bytes cut] is busy (16)"
 }
 
 test "a cut keeps each character that fits, and no part of another" (start: Str) {
   text = start.first_bytes(40) + "é€🍁"
   for room in 0..text.size {
     kept = text.first_bytes(room)
-    rendered = render(packed(17 + room, 0, [:string(text.bytes)]), [entry("%s")])
+    rendered = render(packed(17 + room, 0, [:string(text.bytes)]), [format("%s")])
     expect rendered.text.starts_with("{kept}[...{text.size - kept.size} byte")
   }
 }
@@ -59,7 +51,7 @@ test "a record that disagrees is listed, with every value exact" {
     :null_string,
     :string("a\"b\\\né and so on"),
   ]
-  rendered = render(packed(69, 0, args), [entry("%lld %llu %d %p %s %s")])
+  rendered = render(packed(69, 0, args), [format("%lld %llu %d %p %s %s")])
   expect rendered.outcome == :mismatch(:wrong_type(2))
   expect rendered.text
     == "<raw record, format 0: argument 3 has the wrong type> "
@@ -68,7 +60,7 @@ test "a record that disagrees is listed, with every value exact" {
 }
 
 test "a listing says why it isn't a sentence" {
-  formats = [entry("%u"), entry("%d %d"), entry("idle"), entry("at %n"), entry("")]
+  formats = [format("%u"), format("%d %d"), format("idle"), format("at %n"), format("")]
   (number, outcome, reason): (u32, Outcome, Str) = each(
     (0, :mismatch(:out_of_range(0)), "argument 1 is out of range"),
     (1, :mismatch(:too_few_arguments), "too few arguments"),
@@ -84,7 +76,7 @@ test "a listing says why it isn't a sentence" {
 }
 
 test "a damaged record is listed as bytes" {
-  rendered = render(packed(64, 0, [:signed(-1)])[..10], [entry("%d")])
+  rendered = render(packed(64, 0, [:signed(-1)])[..10], [format("%d")])
   expect rendered.outcome == :damaged
   expect rendered.format_number is none and rendered.values.is_empty()
   expect rendered.text == "<raw record: damaged> 00 00 00 00 ff ff ff ff 01 ff"
@@ -92,7 +84,7 @@ test "a damaged record is listed as bytes" {
 }
 
 test "memory that was never written is no event" {
-  formats = [entry("emergency stop released")]
+  formats = [format("emergency stop released")]
   rendered = render(List.filled(8, u8(0)), formats)
   expect rendered.text == "<raw record: damaged> 00 00 00 00 00 00 00 00"
   expect rendered.outcome == :damaged
@@ -105,12 +97,12 @@ test "memory that was never written is no event" {
 test "a record may begin with eight zero bytes" {
   bytes = packed(17, 0, [:string("belt")])
   expect bytes[..8].all(byte => byte == 0)
-  expect render(bytes, [entry("%s")]).text == "[...4 bytes cut]"
+  expect render(bytes, [format("%s")]).text == "[...4 bytes cut]"
 }
 
 test "no part of a record makes a sentence" {
   bytes = packed(each(35, 40, 64), 0, [:string("spindle"), :signed(7), :string("stalled")])
-  formats = [entry("%s %d %s")]
+  formats = [format("%s %d %s")]
   expect render(bytes, formats).outcome == :sentence
   for size in 0..bytes.size {
     expect render(bytes[..size], formats).text.starts_with("<raw record")
@@ -124,7 +116,7 @@ test "a listing is one line of ASCII" (args: [Arg], room: u8) {
 
 test "values come back whole under their names, however the text shows them" {
   bytes = packed(39, 0, [:signed(2), float(0.125), :string("spindle")])
-  rendered = render(bytes, [entry("%.*f %s", "places, température ,part")])
+  rendered = render(bytes, [format("%.*f %s", "places, température ,part")])
   expect rendered.text == "0.12 spin[...3 bytes cut]"
   expect rendered.format_number == 0
   expect rendered.values == [
@@ -135,8 +127,8 @@ test "values come back whole under their names, however the text shows them" {
 }
 
 test "values are named by position if the format has no names, or can't be trusted" {
-  format = each(entry("%d %d"), entry("%d %s", "a, b"), entry("%d %d", "a"))
-  expect render(packed(64, 0, [:signed(5), :signed(6)]), [format]).values == [
+  chosen = each(format("%d %d"), format("%d %s", "a, b"), format("%d %d", "a"))
+  expect render(packed(64, 0, [:signed(5), :signed(6)]), [chosen]).values == [
     NamedValue { name: "arg1", value: :signed(5) },
     NamedValue { name: "arg2", value: :signed(6) },
   ]
@@ -145,27 +137,27 @@ test "values are named by position if the format has no names, or can't be trust
 test "each argument needs a name of its own" {
   names: List<u8> =
     each("a".bytes, "a,b,c".bytes, "a,".bytes, " ,b".bytes, "a, a".bytes, ['a', ',', 0xe9])
-  format = Format { text: "%d %d".bytes, names }
-  expect find_fault(format) == :bad_names
-  expect render(packed(64, 0, [:signed(5), :signed(6)]), [format]).text
+  faulty = Format { text: "%d %d".bytes, names }
+  expect find_fault(faulty) == :bad_names
+  expect render(packed(64, 0, [:signed(5), :signed(6)]), [faulty]).text
     == "<raw record, format 0: bad names> signed 5, signed 6"
 }
 
 test "a format can be checked without a record" {
-  expect find_fault(entry("%*d", "width, count")) is none
-  expect find_fault(entry("idle")) is none
-  expect find_fault(entry("idle", "state")) == :bad_names
-  expect find_fault(entry("100%")) == :bad_conversion(3)
-  expect find_fault(entry("")) == :missing
+  expect find_fault(format("%*d", "width, count")) is none
+  expect find_fault(format("idle")) is none
+  expect find_fault(format("idle", "state")) == :bad_names
+  expect find_fault(format("100%")) == :bad_conversion(3)
+  expect find_fault(format("")) == :missing
 }
 
 test "a repeated name is found among many" {
   names = List.filled_by(each(16, 17, 40), index => "n{index}")
-  format = "%d".repeat(names.size)
-  expect find_fault(entry(format, names.join(","))) is none
-  expect render(packed(8, 0, []), [entry(format, names.join(","))]).outcome
+  text = "%d".repeat(names.size)
+  expect find_fault(format(text, names.join(","))) is none
+  expect render(packed(8, 0, []), [format(text, names.join(","))]).outcome
     == :mismatch(:too_few_arguments)
-  expect find_fault(entry(format, (names[1..] + ["n7"]).join(","))) == :bad_names
+  expect find_fault(format(text, (names[1..] + ["n7"]).join(","))) == :bad_names
 }
 
 test "any record is rendered as the plain version renders it" (count: u8) {

@@ -1,18 +1,12 @@
-import ./brakes { engaged, format }
-
-fn sealed(kind: piece.Kind, body: [u8]) -> List<u8> {
-  var out = List.filled(piece.size_for(body.size), u8(0))
-  out[piece.body_start..][..body.size].copy_from(body)
-  piece.seal(edit out, kind, body.size)
-  out
-}
+import ./brakes { engaged }
+import ./helpers { format, sealed, table_piece }
 
 fn sizes(text: u64, names: u64) -> List<u8> { concat([text.le_bytes(), names.le_bytes()]) }
 
 test "a table comes back with its gaps and its faulty formats" {
   tables: List<List<Format>> = [[], engaged(), [format(""), format("%n", ","), format("", "a")]]
   for formats in tables {
-    (found, _) = piece_at(brakes.table_piece(formats), 0) else panic("it was just saved")
+    (found, _) = piece_at(table_piece(formats), 0) else panic("it was just saved")
     expect formats_in(found.body) == some(formats)
   }
 }

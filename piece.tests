@@ -1,9 +1,4 @@
-fn sealed(kind: Kind, body: [u8]) -> List<u8> {
-  var out = List.filled(size_for(body.size), u8(0))
-  out[body_start..body_start + body.size].copy_from(body)
-  seal(edit out, kind, body.size)
-  out
-}
+import ./helpers { sealed }
 
 fn expect_comes_back(kind: Kind, body: [u8], after: [u8]) {
   bytes = sealed(kind, body)

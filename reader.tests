@@ -1,4 +1,5 @@
 import sim
+import ./helpers
 import ./plain/limits as plain_limits
 import ./plain/plain
 import ./samples
@@ -60,7 +61,7 @@ test "either reader, with a limit, gives what the plain version does" (count: u8
 }
 
 test "nothing of an earlier string shows in a later one" {
-  formats = [Format { text: "[%-6s]".bytes, names: "part".bytes }]
+  formats = [helpers.format("[%-6s]", "part")]
   var reader = Reader.new(formats)
   args: List<record.Arg> = [
     :string("a string that's cut"),
@@ -71,8 +72,7 @@ test "nothing of an earlier string shows in a later one" {
     :string("x"),
   ]
   for arg in args {
-    var packed = List.filled(30, u8(0))
-    packed.truncate(record.pack(edit packed, 0, [arg]))
+    packed = helpers.packed(30, 0, [arg])
     reader.render(packed)
     expect_same(reader.line(), plain.render(packed, formats))
   }

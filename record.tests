@@ -1,19 +1,13 @@
 import codec
 import sim
-
-fn packed(buffer_size: Size, format_number: u32, args: [Arg]) -> List<u8> {
-  var buffer = List.filled(buffer_size, u8(0xee))
-  size = pack(edit buffer, format_number, args)
-  expect buffer[size..].all(byte => byte == 0xee)
-  copy buffer[..size]
-}
+import ./helpers { float, packed }
 
 // Records may be saved and read by a later version, so these bytes mustn't change.
 test "the layout, worked by hand" {
   args: List<Arg> = [
     :signed(-2),
     :unsigned(258),
-    :float_bits(F64(1.0).bits()),
+    float(1.0),
     :pointer(16),
     :string("hi"),
     :null_string,
@@ -32,14 +26,12 @@ test "the layout, worked by hand" {
 
 test "a record may fill its buffer exactly" {
   expect packed(8, 1, []).size == 8
-  expect packed(26, 1, [:signed(1), :float_bits(F64(2.0).bits())]).size == 26
+  expect packed(26, 1, [:signed(1), float(2.0)]).size == 26
 }
 
 test "a buffer that's too small for the numbers is refused, and left alone" {
   var buffer = List.filled(each(0..26), u8(0xee))
-  expect pack(edit buffer, 1, [:signed(1), :float_bits(F64(2.0).bits())]) fails NoRoom {
-    needed: 26,
-  }
+  expect pack(edit buffer, 1, [:signed(1), float(2.0)]) fails NoRoom { needed: 26 }
 
   expect buffer.all(byte => byte == 0xee)
 }
@@ -64,8 +56,7 @@ test "what fits comes back whole" (format_number: u32, args: [Arg]) {
 }
 
 test "a torn record never gives all of its arguments" {
-  bytes =
-    packed(100, 3, [:signed(1), :string("spindle"), :float_bits(F64(2.5).bits()), :string("x")])
+  bytes = packed(100, 3, [:signed(1), :string("spindle"), float(2.5), :string("x")])
   for size in 0..bytes.size {
     expect unpack(bytes[..size])?.values.size == match size {
       8 => some(0)

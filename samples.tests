@@ -2,6 +2,7 @@
 
 import sim
 import ./deferlog { Format }
+import ./helpers
 import ./record { Arg }
 
 pub data Sample { text: Text, names: Text, packed: List<u8> }
@@ -97,8 +98,7 @@ pub fn any_sample(format_number: u32) -> Sample {
   if one_in(30) { args.pop() }
   if one_in(30) { args.push(any_float()) }
 
-  var packed = List.filled(8 + 9 * args.size + Sim.below(200), u8(0))
-  packed.truncate(record.pack(edit packed, format_number, args))
+  var packed = helpers.packed(8 + 9 * args.size + Sim.below(200), format_number, args)
   if one_in(20) { packed[Sim.below(packed.size)] = u8(Sim.below(8)) }
   if one_in(30) { packed.truncate(Sim.below(packed.size)) }
   Sample { text, names: if one_in(4) { "" } else { names.join(",") }, packed }

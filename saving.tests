@@ -1,5 +1,6 @@
 import codec
-import ./brakes { engaged, format, id_of }
+import ./brakes { engaged }
+import ./helpers { format, id_of, table_piece }
 
 test "the bytes are those of the layout, whatever the buffer held" (blank: u8) {
   var buffer = List.filled(200, blank)
@@ -19,7 +20,7 @@ test "an entry adds at most 32 bytes, and one for each 100" {
 }
 
 test "a table takes a buffer of just its size, and leaves a smaller one alone" {
-  whole = brakes.table_piece(engaged())
+  whole = table_piece(engaged())
   var buffer = List.filled(whole.size - 1, u8(7))
   expect save_table(edit buffer, engaged()) fails NoRoom { needed } and needed == whole.size
   expect buffer.all(byte => byte == 7)

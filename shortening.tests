@@ -1,5 +1,5 @@
-import ./brakes { format, packed }
 import ./conveyor { cannot_open, long_path, watchdog }
+import ./helpers { float, format, packed }
 import ./reader { Reader }
 import ./record { Arg, KeptString, Value }
 import ./rendered { NamedValue }
@@ -136,8 +136,8 @@ test "a number is shown whole or not at all" {
     ("%#x", :signed(-23), "0xffffffe9"),
     ("%o", :signed(64), "100"),
     ("%p", :pointer(0x7f00), "0x7f00"),
-    ("%+.2f", :float_bits(F64(12.5).bits()), "+12.50"),
-    ("%g", :float_bits(F64(1.5e-10).bits()), "1.5e-10"),
+    ("%+.2f", float(12.5), "+12.50"),
+    ("%g", float(1.5e-10), "1.5e-10"),
   ]
   for (conversion, arg, shown) in cases {
     bytes = packed(256, 0, [arg])

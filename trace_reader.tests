@@ -1,7 +1,8 @@
 import codec
 import sim
-import ./brakes { brake, engaged, entry_piece, format, released, stalled, started, table_piece }
+import ./brakes { brake, engaged, released, stalled, started }
 import ./conveyor { cannot_open, long_path }
+import ./helpers { entry_piece, format, table_piece }
 import ./plain/plain
 import ./record { KeptString }
 import ./rendered { NamedValue }
@@ -144,7 +145,7 @@ test "a string that holds a piece comes back as a string" {
 
 test "a text and a value keep their newlines, which only the viewer replaces" {
   (formats, forged) = ([format("%s stalled")], "belt\n1500\tbrake 2 engaged\n9\tx".bytes)
-  entry = entry_piece(formats, brakes.packed(256, 0, [:string(forged)]), 1400)
+  entry = entry_piece(formats, helpers.packed(256, 0, [:string(forged)]), 1400)
   line = last_line(table_piece(formats) + entry)
   expect line.text == forged + " stalled".bytes
   expect line.values[0].value == :string(KeptString { bytes: forged, cut: 0 })
@@ -260,7 +261,7 @@ fn any_pieces() -> List<Saved> {
     build[changed] = samples.any_sample(u32(changed))
     saved.push(Saved { bytes: table_piece(formats_of(build)), build, entry: none })
 
-    holder = brakes.packed(4000, 0, [:string(saved[Sim.below(saved.size)].bytes)])
+    holder = helpers.packed(4000, 0, [:string(saved[Sim.below(saved.size)].bytes)])
     for packed in build.map(sample => sample.packed) + [holder] {
       stamp = u64(Sim.below(1 << 32)) << Sim.below(33)
       bytes = entry_piece(formats_of(build), packed, stamp)
