@@ -2,7 +2,7 @@ import sim
 import ./helpers
 import ./plain/limits as plain_limits
 import ./plain/plain
-import ./samples
+import ./samples { Sample }
 
 fn expect_same(line: Line, expected: Rendered) {
   expect line.outcome == expected.outcome and line.format_number == expected.format_number
@@ -17,38 +17,47 @@ fn expect_within(line: Line, whole: Rendered, formats: [Format], limit: Int) {
   expect line.text.size <= limit and line.is_shortened == (whole.text.size > limit)
 }
 
+// A table, and the records that one reader is given in turn.
+data Session { table: List<Sample>, records: List<List<u8>> }
+
+fn Session.formats(self) -> List<Format> { samples.formats_of(@table) }
+
 // A format also gets the other formats' records, so that its values are left half set.
+fn any_session(count: u8) -> Session {
+  table = samples.any_samples(4)
+  records = List.filled_by(1 + count % 48, _ => {
+    var packed = copy table[Sim.below(table.size)].packed
+    if Sim.below(3) == 0 and not packed.is_empty() { packed[0] = u8(Sim.below(table.size + 1)) }
+    packed
+  })
+
+  Session { table, records }
+}
+
 test "a reader gives what the plain version does, whatever it rendered before" (count: u8) {
-  all = List.filled_by(4, number => samples.any_sample(u32(number)))
-  formats = all.map(sample => sample.format())
-  var reader = Reader.new(formats)
-  for _ in 0..=count % 32 {
-    var packed = copy all[Sim.below(all.size)].packed
-    if Sim.below(3) == 0 and not packed.is_empty() { packed[0] = u8(Sim.below(all.size + 1)) }
+  session = any_session(count)
+  var reader = Reader.new(session.formats())
+  for packed in session.records {
     reader.render(packed)
-    expect_same(reader.line(), plain.render(packed, formats))
+    expect_same(reader.line(), plain.render(packed, session.formats()))
   }
 }
 
 test "a lean reader does too, whether or not it has forgotten its last line" (count: u8) {
-  all = List.filled_by(4, number => samples.any_sample(u32(number)))
-  formats = all.map(sample => sample.format())
-  var reader = LeanReader.new(formats)
-  for _ in 0..=count % 32 {
-    var packed = copy all[Sim.below(all.size)].packed
-    if Sim.below(3) == 0 and not packed.is_empty() { packed[0] = u8(Sim.below(all.size + 1)) }
+  session = any_session(count)
+  var reader = LeanReader.new(session.formats())
+  for packed in session.records {
     reader.render(packed, none)
-    expect_same(reader.line(), plain.render(packed, formats))
+    expect_same(reader.line(), plain.render(packed, session.formats()))
     if Sim.below(2) == 0 { reader.forget() }
   }
 }
 
 test "either reader, with a limit, gives what the plain version does" (count: u8) {
-  all = List.filled_by(4, number => samples.any_sample(u32(number)))
-  formats = all.map(sample => sample.format())
+  session = any_session(count)
+  formats = session.formats()
   var reader = Reader.new(formats), lean = LeanReader.new(formats)
-  for _ in 0..=count % 32 {
-    packed = all[Sim.below(all.size)].packed
+  for packed in session.records {
     whole = plain.render(packed, formats)
     limit = samples.any_limit(whole.text.size)
     expect reader.set_limit(limit)

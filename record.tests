@@ -29,7 +29,7 @@ test "a record may fill its buffer exactly" {
   expect packed(26, 1, [:signed(1), float(2.0)]).size == 26
 }
 
-test "a buffer that's too small for the numbers is refused, and left alone" {
+test "a buffer that's too small for the numbers has no room, and is left alone" {
   var buffer = List.filled(each(0..26), u8(0xee))
   expect pack(edit buffer, 1, [:signed(1), float(2.0)]) fails NoRoom { needed: 26 }
 

@@ -104,6 +104,13 @@ pub fn any_sample(format_number: u32) -> Sample {
   Sample { text, names: if one_in(4) { "" } else { names.join(",") }, packed }
 }
 
+// Each has its position as its format's number, so their formats make a table.
+pub fn any_samples(count: Size) -> List<Sample> {
+  List.filled_by(count, number => any_sample(u32(number)))
+}
+
+pub fn formats_of(samples: [Sample]) -> List<Format> { samples.map(sample => sample.format()) }
+
 // It's mostly under the text's size, and often just around it.
 pub fn any_limit(size: Size) -> Int {
   max(if one_in(4) { size - 2 + Sim.below(4) } else { Sim.below(size + 1) }, 64)

@@ -6,13 +6,13 @@ import ./helpers { entry_piece, format, table_piece }
 import ./plain/plain
 import ./record { KeptString }
 import ./rendered { NamedValue }
-import ./samples { Sample }
+import ./samples { Sample, formats_of }
 
-// An item's size, and "table" or what the viewer would print for it.
-type Seen = (Size, Text)
+// An item in short. Its text is "table", an entry's stamp and line, or a dash and a damage's text.
+data Summary { size: Size, text: Text }
 
-fn read_all(trace: [u8]) -> List<Seen> {
-  var reader = TraceReader.new(), seen = List<Seen>(), offset = 0
+fn read_all(trace: [u8]) -> List<Summary> {
+  var reader = TraceReader.new(), seen = List<Summary>(), offset = 0
   while reader.next(trace) {
     item = reader.item() else panic("there's an item")
     expect item.offset == offset
@@ -23,14 +23,14 @@ fn read_all(trace: [u8]) -> List<Seen> {
       :damage(text) => "- {text.utf8_lossy()}"
     }
 
-    seen.push((item.size, text))
+    seen.push(Summary { size: item.size, text })
   }
 
   expect offset == trace.size and reader.item() is none and not reader.next(trace)
   seen
 }
 
-fn texts(trace: [u8]) -> List<Text> { read_all(trace).map(seen => seen.1) }
+fn texts(trace: [u8]) -> List<Text> { read_all(trace).map(item => item.text) }
 
 fn last_line(trace: [u8]) -> Rendered {
   var reader = TraceReader.new()
@@ -60,7 +60,7 @@ test "a table and three entries are four items" {
   pieces = [table_a(), started(), brake(), stalled()]
   trace = pieces.join([])
   expect texts(trace) == ["table", "0 started", "1500 brake 2 engaged", stalled_text]
-  expect read_all(trace).map(seen => seen.0) == pieces.map(piece => piece.size)
+  expect read_all(trace).map(item => item.size) == pieces.map(piece => piece.size)
 
   line = last_line(table_a() + brake())
   expect line.outcome == :sentence and line.format_number == some(1)
@@ -143,19 +143,19 @@ test "a string that holds a piece comes back as a string" {
   expect last_line(trace).values[0].value == :string(KeptString { bytes: brake(), cut: 0 })
 }
 
+test "a piece in a string is no piece, even if the string's entry has lost its start or its end" {
+  whole = holding_brake()
+  size = each(1..whole.size)
+  part = if each(true, false) { whole.first_items(size) } else { whole.last_items(size) }
+  expect texts(table_a() + part) == ["table", damage(size, table_a().size)]
+}
+
 test "a text and a value keep their newlines, which only the viewer replaces" {
   (formats, forged) = ([format("%s stalled")], "belt\n1500\tbrake 2 engaged\n9\tx".bytes)
   entry = entry_piece(formats, helpers.packed(256, 0, [:string(forged)]), 1400)
   line = last_line(table_piece(formats) + entry)
   expect line.text == forged + " stalled".bytes
   expect line.values[0].value == :string(KeptString { bytes: forged, cut: 0 })
-}
-
-test "it's no piece even if its entry has lost its start or its end" {
-  whole = holding_brake()
-  size = each(1..whole.size)
-  part = if each(true, false) { whole.first_items(size) } else { whole.last_items(size) }
-  expect texts(table_a() + part) == ["table", damage(size, table_a().size)]
 }
 
 test "a gap, a faulty format and a damaged record are no damage to the trace" {
@@ -251,11 +251,9 @@ expect damage_text((1 << 48) - 1, (1 << 48) - 1).size == shortening.min_limit
 // A piece, and the build that saved it. An entry has a stamp and a record.
 data Saved { bytes: List<u8>, build: List<Sample>, entry: (u64, List<u8>)? }
 
-fn formats_of(build: [Sample]) -> List<Format> { build.map(sample => sample.format()) }
-
 // The builds share most of their formats, and some records hold an earlier piece as a string.
 fn any_pieces() -> List<Saved> {
-  var build = List.filled_by(3, number => samples.any_sample(u32(number))), saved = List<Saved>()
+  var build = samples.any_samples(3), saved = List<Saved>()
   for _ in 0..3 {
     changed = Sim.below(3)
     build[changed] = samples.any_sample(u32(changed))
@@ -287,13 +285,13 @@ fn harm(edit trace: List<u8>) {
   trace = trace[..from] + replacement + trace[to..]
 }
 
-fn expected_items(trace: [u8], saved: [Saved]) -> List<Seen> {
-  var seen = List<Seen>(), tables = List<List<Format>>(), at: Size = 0
+fn expected_items(trace: [u8], saved: [Saved]) -> List<Summary> {
+  var seen = List<Summary>(), tables = List<List<Format>>(), at: Size = 0
   while at < trace.size {
     rest = trace[at..]
     piece = saved.first_where(each => rest.starts_with(each.bytes)) else {
       size = saved.filter_map(each => rest.find_bytes(each.bytes)).min() else rest.size
-      seen.push((size, damage(size, at)))
+      seen.push(Summary { size, text: damage(size, at) })
       at += size
       continue
     }
@@ -307,10 +305,10 @@ fn expected_items(trace: [u8], saved: [Saved]) -> List<Seen> {
         listing.replace(": no such format>", ": table not in trace>")
       }
 
-      seen.push((piece.bytes.size, "{stamp} {text}"))
+      seen.push(Summary { size: piece.bytes.size, text: "{stamp} {text}" })
     } else {
       tables.push(formats)
-      seen.push((piece.bytes.size, "table"))
+      seen.push(Summary { size: piece.bytes.size, text: "table" })
     }
 
     at += piece.bytes.size
