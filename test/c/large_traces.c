@@ -195,6 +195,26 @@ static void a_long_string_for_each_format_of_each_table(void) {
   CHECK(tally.sentences == 55 && tally.held < MB / 10);
 }
 
+// The string is read before the second argument turns out to be wrong.
+static void a_long_string_in_a_mismatch_for_each_format(void) {
+  static deferlog_Format formats[10];
+  memset(text, 'x', MB);
+  for (size_t i = 0; i < COUNT(formats); i++) formats[i] = (deferlog_Format)DEFERLOG_FORMAT("%s %d", "");
+  uint64_t id = add_table(formats, COUNT(formats));
+  for (size_t i = 0; i < COUNT(formats); i++) add_entry(id, DEFERLOG_PACK(record, sizeof record, i, deferlog_sized_string(text, MB), 2.5), 0);
+  add_table(formats, 1);
+  Tally tally = read_trace(0, NO_LIMIT);
+  CHECK(tally.listings == COUNT(formats) && tally.held < MB / 10);
+}
+
+// A format's count of arguments mustn't add to the time for a record that has few.
+static void short_records_of_a_format_with_many_arguments(void) {
+  for (size_t i = 0; i < MB; i += 2) memcpy(text + i, "%s", 2);
+  uint64_t id = add_table(&(deferlog_Format){.text = {(uint8_t *)text, MB}}, 1);
+  for (int i = 0; i < 100000; i++) add_entry(id, DEFERLOG_PACK(record, 64, 0, "belt"), 0);
+  CHECK(read_trace(0, NO_LIMIT).listings == 100000);
+}
+
 static void a_hundred_thousand_tables(void) {
   for (int i = 0; i < 100000; i++) {
     deferlog_Format format = {.text = {(uint8_t *)text, (size_t)sprintf(text, "build %d", i)}};
@@ -212,5 +232,7 @@ int main(void) {
   shortened_lines_of_long_sentences();
   shortened_lines_of_wide_fields();
   a_long_string_for_each_format_of_each_table();
+  a_long_string_in_a_mismatch_for_each_format();
+  short_records_of_a_format_with_many_arguments();
   a_hundred_thousand_tables();
 }

@@ -37,6 +37,11 @@ class Texts(unittest.TestCase):
         self.check(b"%s", [b"\n" * 100], b"?" * 51 + b"[...line cut]", "--limit", "64")
         self.check(b"%s", [b"x" * 64 + b"\n"], b"x" * 51 + b"[...line cut]", "--limit", "64")
 
+    def test_a_last_newline_that_just_fits_the_limit_leaves_no_mark(self):
+        table = Table(b"%s")
+        out = self.view(table.piece + table.entry(1, b"x" * 63 + b"\n"), "--limit", "64")
+        self.assertEqual(out, b"1\t" + b"x" * 63 + b"\n")
+
     def test_any_bytes_from_a_format_a_string_or_a_character_stay_in_their_line(self):
         draw = random.Random(0)
 
