@@ -14,6 +14,10 @@ import ./shortening { Limit }
 // Every listing begins with this.
 const mark = "<raw record"
 
+// A listing is at least this long, and has no value in so many of its first bytes. So a cut that
+// moves back to the start of a value never takes the mark.
+const opening_size = "<raw record, format ".size
+
 pub fn of_values(unpacked: Unpacked, reason: Str) -> Text {
   claim result.bytes == listings.of_values(unpacked.format_number, reason.bytes, unpacked.values)
   claim result.starts_with(mark)
@@ -32,7 +36,9 @@ pub fn of_values(unpacked: Unpacked, reason: Str) -> Text {
 
 // Nothing in a damaged record can be trusted, not even its format's number.
 pub fn of_bytes(bytes: [u8]) -> Text {
-  claim result.bytes == listings.of_bytes(bytes), result.starts_with(mark), result.size >= 20
+  claim result.bytes == listings.of_bytes(bytes),
+    result.starts_with(mark),
+    result.size >= opening_size
 
   var out = "{mark}: damaged>"
   for byte in bytes { out.add(" {byte.hex(2)}") }
@@ -42,17 +48,18 @@ pub fn of_bytes(bytes: [u8]) -> Text {
 
 // Returns the listing within any limit, and whether it had to be shortened.
 pub fn within(take listed: Rendered, limit: Limit?) -> (Rendered, Bool) {
-  proved require has_header(listed)
+  proved require has_opening(listed)
 
   spec whole = (old listed).text
   claim result.0.outcome == (old listed).outcome,
     result.0.format_number == (old listed).format_number
   claim result.0.values == (old listed).values, result.0.text.starts_with(mark)
   claim if limit is some(most) and whole.size > most {
+    room = shortening.room_in(most)
     result.1
       and result.0.text == limits.cut_at(
         whole,
-        most - 13 - limits.listing_setback((old listed).values, whole.size, most - 13),
+        room - limits.listing_setback((old listed).values, whole.size, room),
       )
   } else {
     not result.1 and result.0.text == whole
@@ -69,13 +76,14 @@ pub fn within(take listed: Rendered, limit: Limit?) -> (Rendered, Bool) {
 
 // Returns how much earlier than `at` a cut has to be. The values are found from the text's end.
 fn setback(listed: Rendered, at: Size) -> Size {
-  proved require has_header(listed), at >= 20
+  proved require has_opening(listed), at >= opening_size
 
-  claim result == limits.listing_setback(listed.values, listed.text.size, at), result <= at - 20
+  claim result == limits.listing_setback(listed.values, listed.text.size, at),
+    result <= at - opening_size
 
   var end: Int = listed.text.size
   for index, named in reverse listed.values {
-    invariant index == 0 or end >= 20 + items_size(listed.values[..index])
+    invariant index == 0 or end >= opening_size + items_size(listed.values[..index])
 
     item = describe(named.value)
     start = end - item.size
@@ -137,9 +145,9 @@ fn escaped(bytes: [u8]) -> Text {
 
 // ---- The rest is only for the proofs. ----
 
-// No value is in the first 20 bytes, so no limit can take the mark of a listing.
-pub spec fn has_header(listed: Rendered) -> Bool {
-  listed.text.starts_with(mark) and listed.text.size >= 20 + items_size(listed.values)
+// The text has the mark, and its values all come after its first `opening_size` bytes.
+pub spec fn has_opening(listed: Rendered) -> Bool {
+  listed.text.starts_with(mark) and listed.text.size >= opening_size + items_size(listed.values)
 }
 
 spec fn items_size(values: [NamedValue]) -> Int {

@@ -126,7 +126,7 @@ pub inline fn Prepared.write(
 pub fn raw(packed: [u8], obstacle: Obstacle) -> Rendered {
   claim result.outcome is not :sentence,
     result.text.starts_with("<raw record"),
-    listing.has_header(result)
+    listing.has_opening(result)
   claim every format: Format {
     if is_obstacle(obstacle, packed, format) {
       lines.is_line(
@@ -160,14 +160,14 @@ pub fn without_table(packed: [u8]) -> Rendered {
   claim lines.is_line_without_table(
     result.outcome, result.text, result.format_number, result.values, packed,
   )
-  claim listing.has_header(result)
+  claim listing.has_opening(result)
 
   unpacked = record.unpack(packed) else return raw(packed, :no_header)
   listed(unpacked, :no_table, "table not in trace")
 }
 
 fn listed(unpacked: Unpacked, outcome: Outcome, reason: Str) -> Rendered {
-  claim listing.has_header(result) by {
+  claim listing.has_opening(result) by {
     listing.items_have_their_size(result.values, unpacked.values)
   }
 

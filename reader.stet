@@ -152,7 +152,7 @@ fn Reader.write_within(edit self, packed: [u8], limit: Limit) {
     0,
     logged,
     Style {},
-    limit - 13,
+    shortening.room_in(limit),
   )
   (@size, @is_shortened) =
     sentence.write_within(ready.form, args, edit ready.values, edit @text, limit)

@@ -104,7 +104,7 @@ pub fn write_within(
   spec all = records.values_in((old args).rest, (old args).cap)
   spec needs = step_needs(form.steps)
   spec whole = run(form.text, form.steps, all, Style {})
-  spec setback = run_setback(form.text, form.steps, all, Style {}, limit - 13)
+  spec setback = run_setback(form.text, form.steps, all, Style {}, shortening.room_in(limit))
 
   proved require values.size == form.arg_count
   proved require sentences.agree(records.values_in(args.rest, args.cap), step_needs(form.steps))
@@ -113,7 +113,8 @@ pub fn write_within(
   }
 
   claim result.0 <= out.size, result.1 == (whole.size > limit)
-  claim out[..result.0] == if result.1 { limits.cut_at(whole, limit - 13 - setback) } else { whole }
+  claim out[..result.0]
+    == if result.1 { limits.cut_at(whole, shortening.room_in(limit) - setback) } else { whole }
   claim has_same_names(values, old values), every i in 0..values.size { values[i].value == all[i] }
 
   room = shortening.room_in(limit)

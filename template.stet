@@ -128,12 +128,12 @@ pub fn parse(format: [u8]) -> Template fails BadConversion {
       return Template { text, steps, arg_count }
     }
 
-    var reader = Reader { text, at: percent + 1 }
-    if reader.skip('%') {
+    var scanner = Scanner { text, at: percent + 1 }
+    if scanner.skip('%') {
       steps.push(Step { start, size: percent + 1 - start, kind: :percent })
     } else {
       proof overhang_is_ignored(text, format, percent + 1)
-      found = reader.read_conversion() else fail BadConversion { offset: percent }
+      found = scanner.read_conversion() else fail BadConversion { offset: percent }
       prove has_fit_range(found.kind, found.range)
       spec earlier = steps
       var step = Step { start, size: percent - start, style: found.style, kind: :width }
@@ -160,7 +160,7 @@ pub fn parse(format: [u8]) -> Template fails BadConversion {
       }
     }
 
-    start = reader.at
+    start = scanner.at
   }
 }
 
@@ -191,12 +191,12 @@ pub data Conversion {
   has_star_precision: Bool,
 }
 
-// No conversion has a zero byte, so the overhang stops a reader before it reaches the end.
-type Reader { text: [u8], at: Size }
+// No conversion has a zero byte, so the overhang stops a scanner before it reaches the end.
+type Scanner { text: [u8], at: Size }
 
-inline fn Reader.peek(self) -> u8 { @text[@at] }
+inline fn Scanner.peek(self) -> u8 { @text[@at] }
 
-inline fn Reader.skip(edit self, byte: u8) -> Bool {
+inline fn Scanner.skip(edit self, byte: u8) -> Bool {
   is_next = @peek() == byte
   @at += Int(is_next)
   is_next
@@ -206,7 +206,7 @@ inline fn Reader.skip(edit self, byte: u8) -> Bool {
 const unsigned_letters = ascii_set("ouxX")
 
 // Reads what follows a `%`.
-inline fn Reader.read_conversion(edit self) -> Conversion? {
+inline fn Scanner.read_conversion(edit self) -> Conversion? {
   proved require @at < @text.size, @text[@text.size - 1] == 0
 
   spec expected = formats.conversion_at(old @text, old @at)
@@ -244,7 +244,7 @@ inline fn Reader.read_conversion(edit self) -> Conversion? {
 }
 
 // Reads any length modifier, and stops at the letter.
-inline fn Reader.read_meaning(edit self) -> (FieldKind, Range)? {
+inline fn Scanner.read_meaning(edit self) -> (FieldKind, Range)? {
   proved require @at < @text.size, @text[@text.size - 1] == 0
 
   spec end = (old @text).skip(old @at, formats.modifier_bytes)
@@ -263,7 +263,7 @@ inline fn Reader.read_meaning(edit self) -> (FieldKind, Range)? {
 // The flag ' asks for the locale's grouping of digits, and the C locale has none.
 const flag_bytes = ascii_set("-+ #0'")
 
-inline fn Reader.read_flags(edit self) -> Style {
+inline fn Scanner.read_flags(edit self) -> Style {
   proved require @at < @text.size, @text[@text.size - 1] == 0
 
   claim @text == old @text, @at == @text.skip(old @at, formats.flag_bytes), @at < @text.size
@@ -292,7 +292,7 @@ inline fn flag_bit(flag: u8) -> u32 { u32(1) << Int(flag % ' ') }
 inline fn has(flags: u32, flag: u8) -> Bool { (flags & flag_bit(flag)) != 0 }
 
 // As in C, no digits means 0. It returns none for a number that's too large for C's int.
-inline fn Reader.read_number(edit self) -> Int? {
+inline fn Scanner.read_number(edit self) -> Int? {
   proved require @at < @text.size, @text[@text.size - 1] == 0
 
   spec end = (old @text).skip(old @at, formats.digit_bytes)
@@ -324,7 +324,7 @@ type Length = char | short | int | long | long_long
 
 const length_count = 5
 
-inline fn Reader.read_length(edit self) -> Length {
+inline fn Scanner.read_length(edit self) -> Length {
   proved require @at < @text.size, @text[@text.size - 1] == 0
 
   claim @text == old @text, old @at <= @at < @text.size

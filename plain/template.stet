@@ -58,27 +58,27 @@ pub data Template { slots: List<Slot>, after: List<u8> }
 pub data BadConversion { offset: Size }
 
 // The part of a format that hasn't been read yet.
-type Reader { rest: [u8] }
+type Scanner { rest: [u8] }
 
 pub fn parse(format: [u8]) -> Template fails BadConversion {
-  var slots = List<Slot>(), plain = List<u8>(), reader = Reader { rest: format }
+  var slots = List<Slot>(), plain = List<u8>(), scanner = Scanner { rest: format }
   loop {
-    (text, after_percent) = reader.rest.cut('%')
+    (text, after_percent) = scanner.rest.cut('%')
     plain.extend(text)
-    offset = format.size - reader.rest.size + text.size
-    reader.rest = after_percent else return Template { slots, after: plain }
-    if reader.skip("%") {
+    offset = format.size - scanner.rest.size + text.size
+    scanner.rest = after_percent else return Template { slots, after: plain }
+    if scanner.skip("%") {
       plain.push('%')
       continue
     }
 
-    roles = reader.read_conversion() else fail BadConversion { offset }
+    roles = scanner.read_conversion() else fail BadConversion { offset }
     for role in roles { slots.push(Slot { before: plain.take(), role }) }
   }
 }
 
 // Reads what follows a `%`, and returns the roles of the one to three arguments that it takes.
-fn Reader.read_conversion(edit self) -> List<Role>? {
+fn Scanner.read_conversion(edit self) -> List<Role>? {
   var roles = List<Role>(), style = @read_flags()
   if @skip("*") { roles.push(:width) } else { style.width = try Width.of(try @read_number()) }
 
@@ -97,7 +97,7 @@ fn Reader.read_conversion(edit self) -> List<Role>? {
 // The flag ' asks for the locale's grouping of digits, and the C locale has none.
 const flag_bytes = ascii_set("-+ #0'")
 
-fn Reader.read_flags(edit self) -> Style {
+fn Scanner.read_flags(edit self) -> Style {
   flags = @read_run(flag_bytes)
   Style {
     is_left_aligned: flags.has('-'),
@@ -111,14 +111,14 @@ fn Reader.read_flags(edit self) -> Style {
 const digit_bytes = ascii_set("0123456789")
 
 // As in C, no digits means 0.
-fn Reader.read_number(edit self) -> Int? {
+fn Scanner.read_number(edit self) -> Int? {
   digits = @read_run(digit_bytes)
   if digits.is_empty() { 0 } else { digits.parse_digits(10) }
 }
 
 const modifier_bytes = ascii_set("hljzt")
 
-fn Reader.read_kind(edit self) -> Kind? {
+fn Scanner.read_kind(edit self) -> Kind? {
   modifier = @read_run(modifier_bytes)
   letter = try @rest.first()
   @rest = @rest[1..]
@@ -143,12 +143,12 @@ table length_of(modifier: [u8]) -> Length? {
   else                             => none
 }
 
-fn Reader.skip(edit self, prefix: [u8]) -> Bool {
+fn Scanner.skip(edit self, prefix: [u8]) -> Bool {
   @rest = @rest.strip_prefix(prefix) else return false
   true
 }
 
-fn Reader.read_run(edit self, set: AsciiSet) -> [u8] {
+fn Scanner.read_run(edit self, set: AsciiSet) -> [u8] {
   run = @rest[..@rest.skip(0, set)]
   @rest = @rest[run.size..]
   run

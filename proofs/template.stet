@@ -135,7 +135,7 @@ spec fn is_longest_modifier(length: Length, bytes: [u8], next: u8) -> Bool {
   }
 }
 
-// The reader stops at the longest modifier that it knows. If more of one follows, it's no letter.
+// The scanner stops at the longest modifier that it knows. If more of one follows, it's no letter.
 proof fn longest_modifier(text: [u8], start: Int, at: Int, length: Length) {
   require 0 <= start <= at < text.size, text[text.size - 1] == 0
   require is_longest_modifier(length, text[start..at], text[at])
