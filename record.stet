@@ -219,58 +219,27 @@ pub fn unpack(bytes: [u8]) -> Unpacked? {
     }
   }
 
-  if not has_header(bytes) { return none }
-
-  cap = bytes.load_le32(4)
-  var values = List<Value>(), rest = bytes[header_size..]
-  while not rest.is_empty() {
-    invariant records.is_whole(rest, cap) == records.is_whole(bytes[header_size..], cap)
-    invariant values + records.values_in(rest, cap) == records.values_in(bytes[header_size..], cap)
+  (format_number, all) = try open(bytes)
+  var values = List<Value>(), unread = copy all
+  while not unread.is_empty() {
+    invariant unread.cap == all.cap
+    invariant records.is_whole(unread.rest, all.cap) == records.is_whole(all.rest, all.cap)
+    invariant values + records.values_in(unread.rest, all.cap)
+      == records.values_in(all.rest, all.cap)
     invariant every args: List<Arg> {
-      if are_args(bytes[header_size..], args, cap) {
+      if are_args(all.rest, args, all.cap) {
         values.size <= args.size
-          and are_args(rest, args[values.size..], cap)
-          and are_kept(values, args[..values.size], cap)
+          and are_args(unread.rest, args[values.size..], all.cap)
+          and are_kept(values, args[..values.size], all.cap)
       }
     }
 
-    (value, size) = try first_value(rest, cap)
-    values.push(value)
-    rest = rest[size..]
+    decreases unread.rest.size
+
+    values.push(try unread.next_value())
   }
 
-  Unpacked { format_number: bytes.load_le32(0), values }
-}
-
-// Returns the argument that `bytes` begins with, and how many bytes it takes.
-fn first_value(bytes: [u8], cap: u32) -> (Value, Size)? {
-  claim if result is some((_, size)) { arg_size <= size <= bytes.size }
-  claim result == records.first(bytes, cap)
-  claim every arg: Arg {
-    if begins_with_arg(bytes, arg, cap) {
-      result is some((value, size)) and size == packed_size(arg, cap) and is_kept(value, arg, cap)
-    }
-  }
-
-  if bytes.size < arg_size { return none }
-
-  word = bytes.load_le64(1)
-  match bytes[0] {
-    record.signed_tag => (:signed(Int.wrap(word)), arg_size)
-    record.unsigned_tag => (:unsigned(word), arg_size)
-    record.float_tag => (:float_bits(word), arg_size)
-    record.pointer_tag => (:pointer(word), arg_size)
-    record.null_string_tag if word == 0 => (:null_string, arg_size)
-    record.string_tag => {
-      end = arg_size + Int(min(word, u64(cap)))
-      stored = try bytes.slice(arg_size, end)
-
-      // The packer cuts at any byte, to save time. Half of a UTF-8 character is dropped here.
-      kept = if word > cap { stored.trim_partial_char() } else { stored }
-      (:string(KeptString { bytes: kept, cut: word - u64(kept.size) }), end)
-    }
-    else => none
-  }
+  Unpacked { format_number, values }
 }
 
 // The arguments of a record that haven't been read yet, for reading them where they lie.
@@ -297,8 +266,43 @@ pub inline fn Arguments.next_word(edit self) -> (u8, u64)? {
 pub inline fn Arguments.next_string(edit self, size: u64) -> ([u8], u64)? {
   stored = try @rest.slice(0, Int(min(size, u64(@cap))))
   @rest = @rest[stored.size..]
+
+  // The packer cuts at any byte, to save time. Half of a UTF-8 character is dropped here.
   kept = if size > @cap { stored.trim_partial_char() } else { stored }
   (kept, size - u64(kept.size))
+}
+
+// Reads a whole argument of any type, into a value that owns its bytes.
+fn Arguments.next_value(edit self) -> Value? {
+  spec bytes = old @rest
+  claim @cap == old @cap
+  claim if records.first(bytes, @cap) is some((value, size)) {
+    result == some(value) and @rest == bytes[size..]
+  } else {
+    result is none
+  }
+
+  claim every arg: Arg {
+    if begins_with_arg(bytes, arg, @cap) {
+      result is some(value)
+        and is_kept(value, arg, @cap)
+        and @rest == bytes[packed_size(arg, @cap)..]
+    }
+  }
+
+  (tag, word) = try @next_word()
+  match tag {
+    record.signed_tag => :signed(Int.wrap(word))
+    record.unsigned_tag => :unsigned(word)
+    record.float_tag => :float_bits(word)
+    record.pointer_tag => :pointer(word)
+    record.null_string_tag if word == 0 => :null_string
+    record.string_tag => {
+      (kept, cut) = try @next_string(word)
+      :string(KeptString { bytes: kept, cut })
+    }
+    else => none
+  }
 }
 
 // ---- The rest is only for the proofs. ----
