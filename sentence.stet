@@ -212,15 +212,11 @@ inline fn take_step(
     :general => float.rounded(edit out, at, next.float_bits(edit values), :general, style)
     :hex_float => float.exactly(edit out, at, next.float_bits(edit values), :hex, style)
     :width => {
-      starred = with_width(style, next.integer(:width, edit values))
+      starred = with_width(style, next.integer(step.range, edit values))
       at
     }
     :precision => {
-      starred = with_precision(style, next.integer(:precision, edit values))
-      at
-    }
-    :string_precision => {
-      starred = with_precision(style, next.integer(:int, edit values))
+      starred = with_precision(style, next.integer(step.range, edit values))
       at
     }
     :percent | :end => at
@@ -451,8 +447,8 @@ pub fn find_mismatch(steps: [Step], values: [Value], needs: ProofOnly<List<Need>
       (:fixed | :exponent | :general | :hex_float, :float_bits(_)) => {}
       (:pointer | :string | :fixed | :exponent | :general | :hex_float, _) =>
         return :wrong_type(index)
-      (_, :signed(n)) => if not takes_integer(step, i128(n)) { return :out_of_range(index) }
-      (_, :unsigned(n)) => if not takes_integer(step, i128(n)) { return :out_of_range(index) }
+      (_, :signed(n)) => if not takes_integer(step.range, i128(n)) { return :out_of_range(index) }
+      (_, :unsigned(n)) => if not takes_integer(step.range, i128(n)) { return :out_of_range(index) }
       else => return :wrong_type(index)
     }
   }
@@ -460,13 +456,4 @@ pub fn find_mismatch(steps: [Step], values: [Value], needs: ProofOnly<List<Need>
   none
 }
 
-fn takes_integer(step: Step, n: i128) -> Bool {
-  range: Range = match step.kind {
-    :width => :width
-    :precision => :precision
-    :string_precision => :int
-    else => step.range
-  }
-
-  -i128(range.below) <= n <= i128(range.above)
-}
+fn takes_integer(range: Range, n: i128) -> Bool { -i128(range.below) <= n <= i128(range.above) }

@@ -29,7 +29,7 @@ pub table Range  | below: u64 | above: u64 {
   precision      | 1 << 31    | max_width
 }
 
-// What a step does after its plain text. `width` and the precisions take the argument for a `*`,
+// What a step does after its plain text. `width` and `precision` take the argument for a `*`,
 // while `percent` and `end` take none. A `long_decimal` is written as a `decimal` is, but by its
 // own copy of the code, whose branch on having over eight digits mostly goes the other way.
 pub type Kind =
@@ -46,12 +46,11 @@ pub type Kind =
   | hex_float
   | width
   | precision
-  | string_precision
   | percent
   | end
 
-// `start` and `size` say where its plain text is, and `range` only matters for an integer. The
-// steps of one conversion have the same style, which its stars then change.
+// `start` and `size` say where its plain text is, and `range` only matters for an integer, such
+// as a star's. The steps of one conversion have the same style, which its stars then change.
 pub data Step {
   start: Size,
   size: Size,
@@ -76,9 +75,14 @@ pub spec fn Template.is_for(self, format: [u8]) -> Bool {
   format.is_prefix_of(@text) and @steps == steps_from(format, 0)
 }
 
-// Hex and octal use the top of their range as a mask.
+// Hex and octal use the top of their range as a mask, and a star's number has to fit in a Style.
 pub spec fn has_fit_range(kind: Kind, range: Range) -> Bool {
-  kind is not :hex | :octal or range is :any_char | :any_short | :any_int | :any_long
+  match kind {
+    :hex | :octal => range is :any_char | :any_short | :any_int | :any_long
+    :width => range is :width
+    :precision => range is :precision | :int
+    else => true
+  }
 }
 
 pub spec fn takes_arg(kind: Kind) -> Bool { kind is not :percent | :end }
@@ -136,7 +140,13 @@ pub fn parse(format: [u8]) -> Template fails BadConversion {
       found = scanner.read_conversion() else fail BadConversion { offset: percent }
       prove has_fit_range(found.kind, found.range)
       spec earlier = steps
-      var step = Step { start, size: percent - start, style: found.style, kind: :width }
+      var step = Step {
+        start,
+        size: percent - start,
+        style: found.style,
+        kind: :width,
+        range: :width,
+      }
 
       if found.has_star_width {
         steps.push(step)
@@ -144,11 +154,9 @@ pub fn parse(format: [u8]) -> Template fails BadConversion {
       }
 
       if found.has_star_precision {
-        steps.push(Step {
-          ..step,
-          kind: if found.kind == :string { :string_precision } else { :precision },
-        })
-
+        // A string's precision adds nothing to its field, so it may be any int.
+        range: Range = if found.kind == :string { :int } else { :precision }
+        steps.push(Step { ..step, kind: :precision, range })
         (step.size, step.follows_star, arg_count) = (0, true, arg_count + 1)
       }
 

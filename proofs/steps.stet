@@ -7,9 +7,6 @@ spec fn need_of(step: Step) -> Need {
     :pointer => :pointer
     :string => :string
     :fixed | :exponent | :general | :hex_float => :float
-    :width => within(:width)
-    :precision => within(:precision)
-    :string_precision => within(:int)
     else => within(step.range)
   }
 }
@@ -60,7 +57,7 @@ spec fn written(kind: Kind, range: Range, value: Value, style: Style) -> List<u8
 spec fn starred_after(kind: Kind, value: Value, style: Style, starred: Style) -> Style {
   match kind {
     :width => sentences.with_width(style, number(value))
-    :precision | :string_precision => sentences.with_precision(style, number(value))
+    :precision => sentences.with_precision(style, number(value))
     else => starred
   }
 }
@@ -330,7 +327,7 @@ proof fn setback_of_conversion(
 proof fn same_field(letter: formats.Letter, bits: formats.Bits, value: Value, style: Style) {
   claim written(template.kind_for(letter, bits), template.range_for(letter, bits), value, style)
     == sentences.field_of(letter, bits, value, style)
-  claim template.kind_for(letter, bits) is not :width | :precision | :string_precision
+  claim template.kind_for(letter, bits) is not :width | :precision
 }
 
 proof fn mark_is_written(step: Step, value: Value, style: Style) {

@@ -24,19 +24,19 @@ pub spec fn steps_from(format: [u8], from: Int) -> List<Step> {
 pub spec fn steps_of(start: Size, size: Size, found: Conversion) -> List<Step> {
   opaque
 
-  first = Step { start, size, style: found.style, kind: :width }
+  first = Step { start, size, style: found.style, kind: :width, range: :width }
   later = Step { ..first, size: 0, follows_star: true }
-  precision: Kind = if found.kind == :string { :string_precision } else { :precision }
+  precisions: Range = if found.kind == :string { :int } else { :precision }
   match (found.has_star_width, found.has_star_precision) {
     (false, false) => [Step { ..first, kind: found.kind, range: found.range }]
     (true, false) => [first, Step { ..later, kind: found.kind, range: found.range }]
     (false, true) => [
-      Step { ..first, kind: precision },
+      Step { ..first, kind: :precision, range: precisions },
       Step { ..later, kind: found.kind, range: found.range },
     ]
     (true, true) => [
       first,
-      Step { ..later, kind: precision },
+      Step { ..later, kind: :precision, range: precisions },
       Step { ..later, kind: found.kind, range: found.range },
     ]
   }
