@@ -6,9 +6,8 @@
 part of reader
 
 import ./record { Unpacked, Value }
-import ./rules/formats { pieces_of }
 import ./rules/records
-import ./rules/sentences { Need }
+import ./rules/sentences
 import ./sentence
 import ./template { Step }
 
@@ -16,12 +15,8 @@ pub type LeanReader { reader: Reader, arg_steps: List<List<Step>> }
   claim @arg_steps.size == @reader.table().size
   claim every i in 0..@arg_steps.size { are_steps_for(@arg_steps[i], @reader.table()[i]) }
 
-spec fn needs_of(format: Format) -> List<Need> {
-  sentences.needs_of(pieces_of(format.text, 0) catch _ { [] })
-}
-
 spec fn are_steps_for(steps: [Step], format: Format) -> Bool {
-  not lines.is_usable(format) or sentence.are_arg_steps(steps, needs_of(format))
+  not lines.is_usable(format) or sentence.are_arg_steps(steps, prepared.needs_of(format))
 }
 
 pub spec fn LeanReader.table(self) -> List<Format> { @reader.table() }
@@ -84,7 +79,7 @@ fn LeanReader.check(self, packed: [u8]) -> Unpacked fails Obstacle {
   claim if succeeds {
     lines.is_usable(format)
       and records.values_of(packed) is some(values)
-      and sentences.agree(values, needs_of(format))
+      and sentences.agree(values, prepared.needs_of(format))
       and result.values == values
       and result.format_number == packed.load_le32(0)
   }
@@ -94,7 +89,7 @@ fn LeanReader.check(self, packed: [u8]) -> Unpacked fails Obstacle {
   if entry is :faulty(fault) { fail :bad_format(fault) }
 
   steps = @arg_steps[unpacked.format_number]
-  mismatch = sentence.find_mismatch(steps, unpacked.values, proof_only(needs_of(format)))
+  mismatch = sentence.find_mismatch(steps, unpacked.values, proof_only(prepared.needs_of(format)))
     else return unpacked
   fail :stopped(mismatch, steps.size)
 }

@@ -6,12 +6,14 @@ import ./deferlog { Format }
 import ./field
 import ./listing
 import ./record { Arguments, Unpacked }
-import ./rendered { FormatFault, Mismatch, NamedValue, Outcome, Rendered }
+import ./rendered { FormatFault, Line, Mismatch, NamedValue, Outcome, Rendered }
 import ./rules/formats { pieces_of }
+import ./rules/limits
 import ./rules/lines
 import ./rules/records
 import ./rules/sentences
 import ./sentence
+import ./shortening { Limit }
 import ./template { Template }
 
 // A format that has been found to be usable. `values` has its names, and a place for each argument
@@ -29,6 +31,23 @@ pub fn prepare(format: Format) -> Prepared fails FormatFault {
   proof sentence.needs_are_the_formats(format.text, 0)
   values = read_names(format.names, form.arg_count) else fail :bad_names
   Prepared { form, values }
+}
+
+// What a reader keeps of one format of its table.
+pub type Entry = usable(Prepared) | faulty(FormatFault)
+
+pub fn entries_of(formats: [Format]) -> List<Entry> {
+  claim are_for(result, formats)
+
+  formats.map(format => entry_of(format))
+}
+
+fn entry_of(format: Format) -> Entry {
+  claim result.is_for(format)
+
+  var ready = prepare(format) catch fault { return :faulty(fault) }
+  ready.form.shrink_to_fit()
+  :usable(ready)
 }
 
 fn read_names(list: [u8], count: Size) -> List<NamedValue>? {
@@ -99,10 +118,7 @@ pub inline fn Prepared.write(
   packed: ProofOnly<[u8]>,
   format: ProofOnly<Format>,
 ) -> Size fails Obstacle {
-  proved require @is_for(format),
-    records.has_header(packed),
-    args.rest == packed[8..],
-    args.cap == packed.load_le32(4)
+  proved require @is_for(format), are_args_of(args, packed)
 
   claim @is_for(format)
   claim if fails obstacle { is_obstacle(obstacle, packed, format) }
@@ -119,6 +135,39 @@ pub inline fn Prepared.write(
 
   proof sentence.run_is_the_sentence(@form.text, format.text, 0, logged, field.Style {})
   size
+}
+
+// Writes the sentence within a limit, for a record whose values are set. It returns the text's
+// size, and whether it was shortened.
+pub inline fn Prepared.write_within(
+  edit self,
+  take args: Arguments,
+  edit text: List<u8>,
+  limit: Limit,
+  packed: ProofOnly<[u8]>,
+  format: ProofOnly<Format>,
+) -> (Size, Bool) {
+  proved require @is_for(format), @has_values_of(packed, format), are_args_of(args, packed)
+
+  claim @is_for(format), result.0 <= text.size
+  claim limits.is_line(
+    @line(packed.load_le32(0), text[..result.0], result.1),
+    packed,
+    format,
+    limit,
+  )
+
+  spec logged = records.values_in(args.rest, args.cap)
+  spec room = shortening.room_in(limit)
+  proof sentence.needs_are_the_formats(format.text, 0)
+  proof sentence.run_is_the_sentence(@form.text, format.text, 0, logged, field.Style {})
+  proof sentence.setback_is_the_sentences(@form.text, format.text, 0, logged, field.Style {}, room)
+  sentence.write_within(@form, args, edit @values, edit text, limit)
+}
+
+// The line of a sentence that was just written.
+pub inline fn Prepared.line(self, format_number: u32, text: [u8], is_shortened: Bool) -> Line {
+  Line { outcome: :sentence, text, format_number, values: @values, is_shortened }
 }
 
 // Returns a record's raw listing. Damage is the first reason to give, and a wrong number of

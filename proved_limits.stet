@@ -3,7 +3,7 @@
 
 part of proved
 
-import ./reader { Line }
+import ./rendered { Line }
 import ./rules/limits
 import ./shortening { Limit }
 

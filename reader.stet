@@ -3,25 +3,13 @@
 part lean_reader
 
 import ./deferlog { Format }
-import ./field { Style }
 import ./listing
-import ./prepared { Obstacle, Prepared, raw }
+import ./prepared { Entry, Obstacle, are_for, raw }
 import ./record
-import ./rendered { FormatFault, NamedValue, Outcome, Rendered }
+import ./rendered { Line, NamedValue, Rendered, line_of }
 import ./rules/limits
 import ./rules/lines
-import ./sentence
 import ./shortening { Limit }
-
-// A Rendered that's lent by a reader. It lasts until that reader renders again or is dropped.
-// `is_shortened` says whether the reader's limit took the end of the text.
-pub data Line {
-  outcome: Outcome,
-  text: [u8],
-  format_number: u32?,
-  values: [NamedValue],
-  is_shortened: Bool,
-}
 
 // A copy of a table of formats, and the memory for its lines. It's for one thread at a time.
 pub type Reader {
@@ -48,19 +36,6 @@ pub type Reader {
       and @entries[@format_number] is :usable(_)
   }
 
-type Entry = usable(Prepared) | faulty(FormatFault)
-
-spec fn are_for(entries: [Entry], formats: [Format]) -> Bool {
-  entries.size == formats.size and every i in 0..entries.size { entries[i].is_for(formats[i]) }
-}
-
-spec fn Entry.is_for(self, format: Format) -> Bool {
-  match self {
-    :usable(ready) => ready.is_for(format)
-    :faulty(fault) => lines.has_fault(format, fault)
-  }
-}
-
 // The table that it was made from.
 pub spec fn Reader.table(self) -> List<Format> { @formats }
 
@@ -73,18 +48,10 @@ export fn Reader.new(formats: [Format]) -> Reader {
   claim terminates
 
   Reader {
-    entries: formats.map(format => entry_of(format)),
+    entries: prepared.entries_of(formats),
     formats: proof_only(formats),
     listing: raw([], :no_header),
   }
-}
-
-fn entry_of(format: Format) -> Entry {
-  claim result.is_for(format)
-
-  var ready = prepared.prepare(format) catch fault { return :faulty(fault) }
-  ready.form.shrink_to_fit()
-  :usable(ready)
 }
 
 // Keeps each text within this many bytes, from the next record on. If that's under `min_limit`, it
@@ -143,31 +110,16 @@ fn Reader.write_within(edit self, packed: [u8], limit: Limit) {
 
   (number, args) = record.open(packed) else panic("it makes a sentence")
   :usable(ready) = edit @entries[number] else panic("it makes a sentence")
-  spec logged = records.values_in(args.rest, args.cap)
-  proof sentence.needs_are_the_formats(format.text, 0)
-  proof sentence.run_is_the_sentence(ready.form.text, format.text, 0, logged, Style {})
-  proof sentence.setback_is_the_sentences(
-    ready.form.text,
-    format.text,
-    0,
-    logged,
-    Style {},
-    shortening.room_in(limit),
-  )
   (@size, @is_shortened) =
-    sentence.write_within(ready.form, args, edit ready.values, edit @text, limit)
+    ready.write_within(args, edit @text, limit, proof_only(packed), proof_only(format))
   (@format_number, @listing) = (number, none)
 }
 
 // The record makes a sentence, and its format's entry has its values.
 spec fn Reader.has_values_of(self, packed: [u8]) -> Bool {
-  logged = records.values_of(packed) else return false
-  format = lines.format_of(packed, @table())
-  lines.is_usable(format)
-    and sentences.agree(logged, needs_of(format))
+  packed.size >= 8
     and @entries.get(packed.load_le32(0)) is some(:usable(ready))
-    and ready.values.size == logged.size
-    and every i in 0..logged.size { ready.values[i].value == logged[i] }
+    and ready.has_values_of(packed, lines.format_of(packed, @table()))
 }
 
 fn Reader.list(edit self, packed: [u8], obstacle: Obstacle) {
@@ -214,22 +166,5 @@ export fn Reader.line(self) -> Line {
   if @listing is some(listed) { return line_of(listed, @is_shortened) }
 
   :usable(ready) = @entries[@format_number] else panic("it made a sentence")
-  text = @text[..@size]
-  Line {
-    outcome: :sentence,
-    text,
-    format_number: @format_number,
-    values: ready.values,
-    is_shortened: @is_shortened,
-  }
-}
-
-pub inline fn line_of(listed: Rendered, is_shortened: Bool) -> Line {
-  Line {
-    outcome: listed.outcome,
-    text: listed.text,
-    format_number: listed.format_number,
-    values: listed.values,
-    is_shortened,
-  }
+  ready.line(@format_number, @text[..@size], @is_shortened)
 }

@@ -47,3 +47,23 @@ pub data Rendered {
   format_number: u32?,
   values: List<NamedValue>,
 }
+
+// A Rendered that's lent by a reader. It lasts until that reader renders again or is dropped.
+// `is_shortened` says whether the reader's limit took the end of the text.
+pub data Line {
+  outcome: Outcome,
+  text: [u8],
+  format_number: u32?,
+  values: [NamedValue],
+  is_shortened: Bool,
+}
+
+pub inline fn line_of(listed: Rendered, is_shortened: Bool) -> Line {
+  Line {
+    outcome: listed.outcome,
+    text: listed.text,
+    format_number: listed.format_number,
+    values: listed.values,
+    is_shortened,
+  }
+}

@@ -6,8 +6,8 @@ import ./id_tree { IdTree }
 import ./intact
 import ./listing
 import ./prepared
-import ./reader { LeanReader, Line }
-import ./rendered { Rendered }
+import ./reader { LeanReader }
+import ./rendered { Line, Rendered, line_of }
 import ./rules/items
 import ./saving
 import ./shortening { Limit }
@@ -179,7 +179,7 @@ export fn TraceReader.item(self) -> TraceItem? {
     :table => :table
     :entry(stamp, number) => :entry(TraceEntry { stamp, line: @tables.readers[number].line() })
     :orphan(stamp, listed, is_shortened) =>
-      :entry(TraceEntry { stamp, line: reader.line_of(listed, is_shortened) })
+      :entry(TraceEntry { stamp, line: line_of(listed, is_shortened) })
     :damage(text) => :damage(text)
   }
 

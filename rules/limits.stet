@@ -1,9 +1,8 @@
 // What a reader's limit does to a line.
 
 import ../deferlog { Format }
-import ../reader { Line }
 import ../record { Value }
-import ../rendered { NamedValue, Outcome }
+import ../rendered { Line, NamedValue, Outcome }
 import ./formats { Piece, pieces_of }
 import ./lines
 import ./listings
