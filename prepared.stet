@@ -50,6 +50,15 @@ fn entry_of(format: Format) -> Entry {
   :usable(ready)
 }
 
+// Returns the format that has a record's number.
+pub inline fn find(entries: [Entry], number: u32) -> edit Prepared fails Obstacle {
+  if number >= entries.size { fail :bad_format(:missing) }
+  match edit entries[number] {
+    :faulty(fault) => fail :bad_format(fault)
+    :usable(ready) => ready
+  }
+}
+
 fn read_names(list: [u8], count: Size) -> List<NamedValue>? {
   claim if result is some(values) { values.size == count and lines.has_names(values, list) }
   claim (result is not none) == lines.are_good_names(list, count)

@@ -1,12 +1,10 @@
 // Renders many records against one table, which is only read and checked once.
 
-part lean_reader
-
 import ./deferlog { Format }
 import ./listing
 import ./prepared { Entry, Obstacle, are_for, raw }
 import ./record
-import ./rendered { Line, NamedValue, Rendered, line_of }
+import ./rendered { Line, Rendered, line_of }
 import ./rules/limits
 import ./rules/lines
 import ./shortening { Limit }
@@ -99,8 +97,8 @@ export fn Reader.render(edit self, packed: [u8]) {
   if @limit is some(limit) and @size > limit { @write_within(packed, limit) }
 }
 
-// Writes the sentence of a record whose values are set. It's apart from the usual way, so that only
-// a line that may be shortened pays for finding where its numbers are.
+// Writes a sentence again, once it has turned out too long. It's apart from the usual way, so that
+// only a line that's shortened pays for finding where its numbers are.
 fn Reader.write_within(edit self, packed: [u8], limit: Limit) {
   proved require @has_values_of(packed)
 
@@ -151,11 +149,8 @@ inline fn write_sentence(
   }
 
   (number, args) = record.open(packed) else fail :no_header
-  edit entry = entries.get(number) else fail :bad_format(:missing)
-  match edit entry {
-    :faulty(fault) => fail :bad_format(fault)
-    :usable(ready) => (number, ready.write(args, edit text, proof_only(packed), proof_only(format)))
-  }
+  edit ready = prepared.find(edit entries, number)
+  (number, ready.write(args, edit text, proof_only(packed), proof_only(format)))
 }
 
 // Returns what was last rendered. A new reader has the listing of an empty record.

@@ -1,5 +1,6 @@
 import sim
 import ./helpers
+import ./lean_reader { LeanReader }
 import ./plain/limits as plain_limits
 import ./plain/plain
 import ./samples { Sample }
@@ -16,6 +17,8 @@ fn expect_within(line: Line, whole: Rendered, formats: [Format], limit: Int) {
     and line.values == whole.values
   expect line.text.size <= limit and line.is_shortened == (whole.text.size > limit)
 }
+
+fn LeanReader.rendered_line(self) -> Line { @line() else panic("it has just rendered") }
 
 // A table, and the records that one reader is given in turn.
 data Session { table: List<Sample>, records: List<List<u8>> }
@@ -48,8 +51,11 @@ test "a lean reader does too, whether or not it has forgotten its last line" (co
   var reader = LeanReader.new(session.formats())
   for packed in session.records {
     reader.render(packed, none)
-    expect_same(reader.line(), plain.render(packed, session.formats()))
-    if Sim.below(2) == 0 { reader.forget() }
+    expect_same(reader.rendered_line(), plain.render(packed, session.formats()))
+    if Sim.below(2) == 0 {
+      reader.forget()
+      expect reader.line() is none
+    }
   }
 }
 
@@ -64,7 +70,7 @@ test "either reader, with a limit, gives what the plain version does" (count: u8
     reader.render(packed)
     expect_within(reader.line(), whole, formats, limit)
     lean.render(packed, Limit.of(limit))
-    expect_within(lean.line(), whole, formats, limit)
+    expect_within(lean.rendered_line(), whole, formats, limit)
     if Sim.below(2) == 0 { lean.forget() }
   }
 }

@@ -206,7 +206,11 @@ inline fn take_step(
       field.octal(edit out, at, next.integer(step.range, edit values).bits(step.range), style)
     :char => char(edit out, at, next.integer(step.range, edit values), style)
     :pointer => field.pointer(edit out, at, next.pointer(edit values), style)
-    :string => string(edit out, at, edit next, edit values, style)
+    :string => if next.string(edit values) is some((kept, cut)) {
+      field.string(edit out, at, kept, cut, style)
+    } else {
+      field.null_string(edit out, at, style)
+    }
     :fixed => float.fixed(edit out, at, next.float_bits(edit values), style)
     :exponent => float.rounded(edit out, at, next.float_bits(edit values), :exponent, style)
     :general => float.rounded(edit out, at, next.float_bits(edit values), :general, style)
@@ -238,7 +242,7 @@ inline fn put_plain_text(edit out: List<u8>, at: Size, text: [u8], step: Step) -
 }
 
 // The arguments that are left, and the position of the first. Its methods read one, check it and
-// set its value.
+// set its value. They alone decide whether an argument has the right type and range.
 type Cursor { args: Arguments, index: Size = 0 }
 
 inline fn Cursor.word(edit self) -> (u8, u64) fails Mismatch {
@@ -330,37 +334,55 @@ inline fn Cursor.pointer(edit self, edit values: [NamedValue]) -> u64 fails Mism
   word
 }
 
-inline fn string(
-  edit out: List<u8>,
-  at: Size,
-  edit next: Cursor,
-  edit values: [NamedValue],
-  style: Style,
-) -> Size fails Mismatch {
-  proved require at <= out.size, next.index < values.size
+// Returns what's kept of the string and how much was cut, or none for a null string.
+inline fn Cursor.string(edit self, edit values: [NamedValue]) -> ([u8], u64)? fails Mismatch {
+  proved require @index < values.size
 
-  claim succeeds == (old next).meets(:string)
+  claim succeeds == (old self).meets(:string)
   claim if fails mismatch {
-    (old next).is_stopped_by(mismatch, :string) and values == old values
+    (old self).is_stopped_by(mismatch, :string) and values == old values
   }
 
-  claim if succeeds { next.has_read(old next, values, old values) }
+  claim if succeeds { @has_read(old self, values, old values) }
   claim if succeeds {
-    (old next).first() is some(value)
-      and appends(old out, at, written(:string, :int, value, style), out, result)
+    if result is some((bytes, cut)) {
+      (old self).first() is some(:string(kept)) and kept.bytes == bytes and kept.cut == cut
+    } else {
+      (old self).first() is some(:null_string)
+    }
   }
 
-  (tag, word) = next.word()
+  (tag, word) = @word()
   if tag != record.string_tag {
-    if tag != record.null_string_tag or word != 0 { fail :wrong_type(next.index) }
-    next.set(edit values, :null_string)
-    return field.null_string(edit out, at, style)
+    if tag != record.null_string_tag or word != 0 { fail :wrong_type(@index) }
+    @set(edit values, :null_string)
+    return none
   }
 
-  (kept, cut) = next.args.next_string(word) else fail :too_few_arguments
-  set_string(edit values[next.index].value, kept, cut)
-  next.index += 1
-  field.string(edit out, at, kept, cut, style)
+  (kept, cut) = @args.next_string(word) else fail :too_few_arguments
+  set_string(edit values[@index].value, kept, cut)
+  @index += 1
+  (kept, cut)
+}
+
+// Reads a step's argument, of whatever type. For speed, `take_step` doesn't call this, and picks
+// the same method in each of its own arms. That saves it a second branch on the kind.
+inline fn Cursor.read(edit self, step: Step, edit values: [NamedValue]) fails Mismatch {
+  proved require @index < values.size
+
+  claim succeeds == (old self).meets(need_of(step))
+  claim if fails mismatch {
+    (old self).is_stopped_by(mismatch, need_of(step)) and values == old values
+  }
+
+  claim if succeeds { @has_read(old self, values, old values) }
+
+  match step.kind {
+    :pointer => _ = @pointer(edit values)
+    :string => _ = @string(edit values)
+    :fixed | :exponent | :general | :hex_float => _ = @float_bits(edit values)
+    else => _ = @integer(step.range, edit values)
+  }
 }
 
 inline fn decimal(edit out: List<u8>, at: Size, n: Integer, style: Style) -> Size {
@@ -410,7 +432,7 @@ fn with_precision(style: Style, n: Integer) -> Style {
   if n.is_negative { style } else { Style { ..style, precision: i32(n.magnitude) } }
 }
 
-// The steps that take an argument, which are all that `find_mismatch` needs of a template.
+// The steps that take an argument, which are all that `read_values` needs of a template.
 pub fn arg_steps(form: Template) -> List<Step> {
   claim are_arg_steps(result, step_needs(form.steps))
 
@@ -426,34 +448,40 @@ pub fn arg_steps(form: Template) -> List<Step> {
   steps
 }
 
-// Returns why values would make no sentence. Unlike `write`, it takes no longer for a longer text.
-pub fn find_mismatch(steps: [Step], values: [Value], needs: ProofOnly<List<Need>>) -> Mismatch? {
-  proved require are_arg_steps(steps, needs)
+// Checks the arguments and sets `values`, just as `write` does. But it writes no text, so it takes
+// no longer for a longer format.
+pub fn read_values(
+  steps: [Step],
+  take args: Arguments,
+  edit values: [NamedValue],
+  needs: ProofOnly<List<Need>>,
+) fails Mismatch {
+  proved require are_arg_steps(steps, needs), values.size == steps.size
 
-  claim if result is some(mismatch) {
-    sentences.is_reason(mismatch, values, needs)
-  } else {
-    sentences.agree(values, needs)
+  spec all = records.values_in((old args).rest, (old args).cap)
+  spec is_whole = records.is_whole((old args).rest, (old args).cap)
+  claim succeeds == (is_whole and sentences.agree(all, needs))
+  claim if fails mismatch {
+    if is_whole and all.size == needs.size { sentences.is_reason(mismatch, all, needs) }
   }
 
-  if values.size < steps.size { return :too_few_arguments }
-  if values.size > steps.size { return :too_many_arguments }
-
-  for index, step in steps {
-    invariant sentences.first_meet(values, needs, index)
-
-    match (step.kind, values[index]) {
-      (:pointer, :pointer(_)) | (:string, :string(_) | :null_string) => {}
-      (:fixed | :exponent | :general | :hex_float, :float_bits(_)) => {}
-      (:pointer | :string | :fixed | :exponent | :general | :hex_float, _) =>
-        return :wrong_type(index)
-      (_, :signed(n)) => if not takes_integer(step.range, i128(n)) { return :out_of_range(index) }
-      (_, :unsigned(n)) => if not takes_integer(step.range, i128(n)) { return :out_of_range(index) }
-      else => return :wrong_type(index)
-    }
+  claim if succeeds {
+    every i in 0..values.size { values[i].value == all[i] }
   }
 
-  none
+  claim has_same_names(values, old values)
+
+  var next = Cursor { args }
+  for done, step in steps {
+    invariant next.index == done, done <= all.size
+    invariant records.values_in(next.args.rest, next.args.cap) == all[done..]
+    invariant records.is_whole(next.args.rest, next.args.cap) == is_whole
+    invariant sentences.first_meet(all, needs, done)
+    invariant has_same_names(values, old values)
+    invariant every i in 0..done { values[i].value == all[i] }
+
+    next.read(step, edit values)
+  }
+
+  if not next.args.is_empty() { fail :too_many_arguments }
 }
-
-fn takes_integer(range: Range, n: i128) -> Bool { -i128(range.below) <= n <= i128(range.above) }

@@ -4,9 +4,9 @@ import ./checksum
 import ./deferlog { Format }
 import ./id_tree { IdTree }
 import ./intact
+import ./lean_reader { LeanReader }
 import ./listing
 import ./prepared
-import ./reader { LeanReader }
 import ./rendered { Line, Rendered, line_of }
 import ./rules/items
 import ./saving
@@ -29,7 +29,9 @@ pub type TraceReader {
   found: Found = :nothing,
 }
   claim @offset <= @end
-  claim if @found is :entry(_, number) { number < @tables.readers.size }
+  claim if @found is :entry(_, number) {
+    number < @tables.readers.size and @tables.readers[number].line() is not none
+  }
 
 // Each table's reader is at the number that its id has.
 type Tables { ids: IdTree, readers: List<LeanReader> = [] }
@@ -177,7 +179,10 @@ export fn TraceReader.item(self) -> TraceItem? {
   content: TraceContent = match @found {
     :nothing => return none
     :table => :table
-    :entry(stamp, number) => :entry(TraceEntry { stamp, line: @tables.readers[number].line() })
+    :entry(stamp, number) => {
+      line = @tables.readers[number].line() else panic("it's kept until the reader moves on")
+      :entry(TraceEntry { stamp, line })
+    }
     :orphan(stamp, listed, is_shortened) =>
       :entry(TraceEntry { stamp, line: line_of(listed, is_shortened) })
     :damage(text) => :damage(text)
