@@ -338,6 +338,6 @@ any bytes and any table, and whatever that reader rendered before:
 - A trace reader's time and memory, with and without a limit, by test/c/large_traces.c.
 - That the library needs no random bytes. test/hosts.sh checks that none of its code can ask for them, and
   most of the C tests run where they're refused.
-- All of the viewer, including where it divides a file into parts, by test/viewer.sh and
-  test/viewer_faults.sh. The second draws texts, damage, files that are written over or cut, and outputs
+- All of the viewer, including where it divides a file into parts, by test/viewer.sh.
+  It draws texts, damage, files that are written over or cut, and outputs
   that are slow or fill up, and prints a file of 1 GB.
