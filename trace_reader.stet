@@ -143,6 +143,7 @@ export fn TraceReader.next(edit self, trace: [u8]) -> Bool {
   true
 }
 
+// The viewer writes the same words for a run that spans parts, in hosts/c/view/items.h.
 fn damage_text(size: Size, offset: Size) -> List<u8> {
   claim result == items.damage_text(size, offset)
   claim if size <= 1 << 48 and offset <= 1 << 48 { result.size <= 64 }

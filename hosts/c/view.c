@@ -10,18 +10,15 @@
 
 enum { MAX_LIMIT = 1000000000 };
 
-// A file is read in parts, so that it needn't fit in memory. A pipe can't be read again, so it's one part.
 static void print_file(View *view, const char *path) {
-  File file = {.path = path, .stream = fopen(path, "rb")};
-  if (!file.stream) fail_to_read(&file);
-
-  file.size = size_at_start(&file);
-  if (file.size == 0) print_part(view, read_all(&file));
-  while (view->offset < file.size) print_part(view, read_part(&file, view->offset));
-  report_damage(view);
-  flush(&view->out);
-  free(file.copy);
-  fclose(file.stream);
+  File file = open_file(path);
+  if (file.has_size) {
+    while (view->offset < file.size) print_part(view, read_part(&file, view->offset));
+  } else {
+    print_part(view, read_all(&file));
+  }
+  end_trace(view);
+  close_file(&file);
 }
 
 // strtoll alone would take spaces and a sign. It gives 0 for no digits, and its largest for too many.

@@ -7,24 +7,45 @@
 #include "exits.h"
 
 // The library looks at a byte more than once, and the file may be written over meanwhile. So the
-// library is only given `copy`, which lasts until the next read. `size` is the file's at the start.
-typedef struct { const char *path; FILE *stream; size_t size; uint8_t *copy; size_t room; } File;
+// library is only given `copy`, which lasts until the next read. A file that `has_size` is read by
+// ranges, and `size` is what it had at the start. Any other can only be read whole.
+typedef struct { const char *path; FILE *stream; bool has_size; size_t size; uint8_t *copy; size_t room; } File;
 
 static _Noreturn void fail_to_read(const File *file) { fail("read", file->path, strerror(errno)); }
 
-// It's 0 for anything but an ordinary file, such as a pipe.
-static size_t size_now(const File *file) {
+static struct stat status_now(const File *file) {
   struct stat status;
   if (fstat(fileno(file->stream), &status) != 0) fail_to_read(file);
-  return S_ISREG(status.st_mode) ? (size_t)status.st_size : 0;
+  return status;
 }
 
-// It's 0 if that isn't known. A file in /sys, say, always claims more bytes than it has.
-static size_t size_at_start(const File *file) {
-  size_t size = size_now(file);
+static size_t size_now(const File *file) { return (size_t)status_now(file).st_size; }
+
+static bool is_true_size(const File *file, size_t size) {
+  // A file in /proc claims to be empty, whatever it holds.
+  if (size == 0) return false;
+
+  // One in /sys claims more bytes than it has. One that has just been cut lacks its last byte too,
+  // but has a new size.
   uint8_t last;
-  bool lacks_last = size > 0 && pread(fileno(file->stream), &last, 1, (off_t)size - 1) == 0;
-  return lacks_last && size_now(file) == size ? 0 : size;
+  bool lacks_last = pread(fileno(file->stream), &last, 1, (off_t)size - 1) == 0;
+  return !lacks_last || size_now(file) != size;
+}
+
+static File open_file(const char *path) {
+  File file = {.path = path, .stream = fopen(path, "rb")};
+  if (!file.stream) fail_to_read(&file);
+
+  // Only an ordinary file has a size. A pipe, say, doesn't.
+  struct stat status = status_now(&file);
+  file.size = (size_t)status.st_size;
+  file.has_size = S_ISREG(status.st_mode) && is_true_size(&file, file.size);
+  return file;
+}
+
+static void close_file(File *file) {
+  free(file->copy);
+  fclose(file->stream);
 }
 
 static void make_room(File *file, size_t room) {

@@ -9,6 +9,8 @@
 // since their run may go on in the next part.
 typedef struct { deferlog_TraceReader reader; size_t offset, damaged; int code; Output out; } View;
 
+// The library's text for damage has a size and an offset within one part, and a run may span several.
+// So this writes the same words for the whole run. They're those of `damage_text` in trace_reader.stet.
 static void report_damage(View *view) {
   size_t size = view->damaged;
   if (size == 0) return;
@@ -40,5 +42,11 @@ static void print_part(View *view, deferlog_Bytes part) {
   }
 
   // If the next read fails, the output then ends on a whole line.
+  flush(&view->out);
+}
+
+// Reports any damage that the last part ended with.
+static void end_trace(View *view) {
+  report_damage(view);
   flush(&view->out);
 }

@@ -19,16 +19,19 @@ static deferlog_Bytes read_window(File *file, size_t from, size_t to) {
   return read_range(file, from, MIN(from + WINDOW_SIZE, to));
 }
 
-// Returns where the end marker of the piece at `start` is, or 0 if it has none.
-static size_t find_end_marker(File *file, size_t start) {
+// Returns whether the piece at `start` has an end marker, and if so, sets `found` to its offset.
+static bool find_end_marker(File *file, size_t start, size_t *found) {
   for (size_t at = start + 1; at < file->size; at += WINDOW_SIZE) {
     deferlog_Bytes window = read_window(file, at, file->size);
     const uint8_t *end = memchr(window.data, END_MARKER, window.size);
     size_t before = end ? (size_t)(end - window.data) : window.size;
-    if (memchr(window.data, START_MARKER, before)) return 0;
-    if (end) return at + before;
+    if (memchr(window.data, START_MARKER, before)) return false;
+    if (end) {
+      *found = at + before;
+      return true;
+    }
   }
-  return 0;
+  return false;
 }
 
 // Returns whether a range is followed by its checksum.
@@ -54,7 +57,8 @@ static deferlog_Bytes read_part(File *file, size_t start) {
   if (before > 0) return (deferlog_Bytes){window.data, before};
 
   // Damage can look like a piece of any length, so a long one is only held if its checksum is right.
-  size_t end = find_end_marker(file, start);
-  bool is_piece = end > start + CHECKSUM_SIZE && has_checksum(file, start, end - CHECKSUM_SIZE);
+  size_t end;
+  bool is_piece = find_end_marker(file, start, &end) && end > start + CHECKSUM_SIZE &&
+                  has_checksum(file, start, end - CHECKSUM_SIZE);
   return is_piece ? read_range(file, start, end + 1) : read_window(file, start, file->size);
 }
