@@ -1,50 +1,90 @@
 # deferlog
-A C library for logging from control loops on 64-bit Linux. A log call only packs a format's number
-and its raw arguments into a small record. Later, a reader gives the library that record and the
-table of printf-style formats, and gets back text and named values. Records can also be saved in a
-[trace](#traces), which needs nothing else to be read. Your program keeps the clocks, the ring buffers
-and the files. The library has no global state, so any thread may call it. It needs no random bytes.
+Formatting text takes too long inside a control loop, so this C library puts it off. A log call only
+packs a format's number and its raw arguments into a small *record*. Later, you give the library that
+record and your table of printf-style formats, and get back text and named values. You can also save
+records in a *trace*, which needs nothing else to be read, and print that with the viewer.
 
+Your program keeps the clocks, the ring buffers and the files. The library is for 64-bit Linux. It has
+no global state, so any thread may call it.
+
+## An example
+This program logs one event, renders it, saves it in a trace and reads that back. Save it as app.c, in
+this folder.
 ```c
 #include <stdio.h>
 #include "deferlog_macros.h"
 
+// A format's number is its position in the table. The second string names its arguments.
 enum { STALLED };
-
 static const deferlog_Format formats[] = {
   [STALLED] = DEFERLOG_FORMAT("%s stalled at %+.2f mm, tick %llu", "part, mm, tick"),
 };
+static const deferlog_FormatSlice table = {formats, sizeof formats / sizeof *formats};
 
 int main(void) {
-  // In the control loop:
-  uint8_t record[44];
+  // Log. This is all that the control loop does. The slot is too small for the whole string.
+  uint8_t slot[44];
   deferlog_IntOrNoRoom packed =
-      DEFERLOG_PACK(record, sizeof record, STALLED, "left conveyor belt", 12.5, UINT64_MAX);
+      DEFERLOG_PACK(slot, sizeof slot, STALLED, "left conveyor belt", 12.5, UINT64_MAX);
   if (packed.kind != deferlog_IntOrNoRoom_ok) return 1;
+  deferlog_Bytes record = {slot, (size_t)packed.ok};
 
-  // Once, when the reader starts:
+  // Render. One reader does for any number of records.
   deferlog_Reader reader;
-  deferlog_Reader_new((deferlog_FormatSlice){formats, 1}, &reader);
-
-  // And then for each record:
-  deferlog_Reader_render(&reader, (deferlog_Bytes){record, (size_t)packed.ok});
+  deferlog_Reader_new(table, &reader);
+  deferlog_Reader_render(&reader, record);
   deferlog_Line line = deferlog_Reader_line(&reader);
-  fwrite(line.text.data, 1, line.text.size, stdout);
-  putchar('\n');
-
+  printf("%.*s\n", (int)line.text.size, line.text.data);
   deferlog_drop_Reader(&reader);
+
+  // Save the table once, and then an entry for each record. This one's stamp is 1500.
+  uint8_t trace[256];
+  uint64_t id = deferlog_table_id(table).value;
+  deferlog_IntOrNoRoom saved = deferlog_save_table((deferlog_MutableBytes){trace, sizeof trace}, table);
+  if (saved.kind != deferlog_IntOrNoRoom_ok) return 1;
+  size_t size = (size_t)saved.ok;
+
+  saved = deferlog_save_entry((deferlog_MutableBytes){trace + size, sizeof trace - size}, id, record, 1500);
+  if (saved.kind != deferlog_IntOrNoRoom_ok) return 1;
+  size += (size_t)saved.ok;
+
+  FILE *file = fopen("out/app.trace", "wb");
+  if (!file || fwrite(trace, 1, size, file) != size || fclose(file) != 0) return 1;
+
+  // Read the trace, as any later build could. This reader keeps each text within 64 bytes.
+  deferlog_TraceReader items;
+  deferlog_TraceReader_new(&items);
+  if (!deferlog_TraceReader_set_limit(&items, 64)) return 1;
+  while (deferlog_TraceReader_next(&items, (deferlog_Bytes){trace, size})) {
+    deferlog_TraceItem item = deferlog_TraceReader_item(&items).value;
+    if (item.content.kind != deferlog_TraceContent_entry) continue;
+    deferlog_Bytes text = item.content.entry.line.text;
+    printf("%.*s\n", (int)text.size, text.data);
+  }
+  deferlog_drop_TraceReader(&items);
 }
 ```
-Save that as app.c, and then:
+Build the library and the program, and run it.
 ```sh
-stet release deferlog.stet --lib c -o out
-cc -O2 -Iout -Iinclude app.c out/libdeferlog.a -pthread -lm -o out/app && out/app
+stet build --lib c deferlog.stet -o out
+cc -O2 -Iout -Iinclude app.c out/libdeferlog.a -pthread -lm -o out/app
+out/app
 ```
 ```text
 left conv[...9 bytes cut] stalled at +12.50 mm, tick 18446744073709551615
+left conv[...9 bytes cut] stalled at +12.50 mm, tic[...line cut]
 ```
-hosts/c/demo.c builds the same way. It has a ring buffer and two threads, and prints the named
-values too. out/deferlog.h documents each type and function.
+Then build the viewer, and print the trace with it.
+```sh
+cc -O2 -Iout hosts/c/view.c out/libdeferlog.a -pthread -lm -o out/view
+out/view out/app.trace
+```
+```text
+1500	left conv[...9 bytes cut] stalled at +12.50 mm, tick 18446744073709551615
+```
+For a library that you'll ship, write `stet release` in place of `stet build`. That first runs the
+proofs and the tests, which takes a few minutes. out/deferlog.h documents each type and function, and
+hosts/c/demo.c is a larger example, with a ring buffer, two threads and named values.
 
 ## Packing
 - A record takes 8 bytes, 9 more for each argument, and its strings. The buffer's size is its bound.
@@ -105,16 +145,7 @@ a listing or a cut's mark. A program should go by `outcome`, and by each string 
 A bare record has no checksum, so a changed bit in a number isn't noticed. In a trace, it is.
 
 ## Limiting a line's length
-A `deferlog_Reader` or a `deferlog_TraceReader` can keep each text within a number of bytes.
-```c
-  if (!deferlog_Reader_set_limit(&reader, 64)) return 1;
-  deferlog_Reader_render(&reader, (deferlog_Bytes){record, (size_t)packed.ok});
-  if (deferlog_Reader_line(&reader).is_shortened) puts("there was more");
-  deferlog_Reader_remove_limit(&reader);
-```
-```text
-axis 7: cannot open /var/lib/conveyor/calibration/l[...line cut]
-```
+`deferlog_Reader_set_limit` keeps each text within a number of bytes, until `deferlog_Reader_remove_limit`.
 - A new reader has no limit. Setting or removing one applies from the next record or item on. A trace
   reader has `deferlog_TraceReader_set_limit` and `deferlog_TraceReader_remove_limit`.
 - A limit under 64, which is `deferlog_min_limit`, is refused. The call returns false, and the reader
@@ -127,34 +158,7 @@ axis 7: cannot open /var/lib/conveyor/calibration/l[...line cut]
 
 ## Traces
 A trace is pieces, end to end. A *table piece* holds a table of formats, and an *entry* holds a record,
-a stamp that you choose, and the id of its table. With `formats`, `record` and `packed` from above:
-```c
-  // Once, since it reads the whole table:
-  deferlog_FormatSlice table = {formats, 1};
-  uint64_t id = deferlog_table_id(table).value;
-
-  // To save, even in a crash handler:
-  uint8_t trace[256];
-  deferlog_IntOrNoRoom saved = deferlog_save_table((deferlog_MutableBytes){trace, sizeof trace}, table);
-  if (saved.kind != deferlog_IntOrNoRoom_ok) return 1;
-  size_t size = (size_t)saved.ok;
-
-  deferlog_MutableBytes rest = {trace + size, sizeof trace - size};
-  saved = deferlog_save_entry(rest, id, (deferlog_Bytes){record, (size_t)packed.ok}, 1500);
-  if (saved.kind != deferlog_IntOrNoRoom_ok) return 1;
-  size += (size_t)saved.ok;
-
-  // Weeks later, in any build:
-  deferlog_TraceReader items;
-  deferlog_TraceReader_new(&items);
-  while (deferlog_TraceReader_next(&items, (deferlog_Bytes){trace, size})) {
-    deferlog_TraceItem item = deferlog_TraceReader_item(&items).value;
-    if (item.content.kind != deferlog_TraceContent_entry) continue;
-    deferlog_Bytes text = item.content.entry.line.text;
-    printf("%.*s\n", (int)text.size, text.data);
-  }
-  deferlog_drop_TraceReader(&items);
-```
+a stamp that you choose, and the id of its table.
 
 **Saving**
 - An entry takes at most 32 bytes more than its record, and one more for each 100 of the record's. To
@@ -181,7 +185,7 @@ a stamp that you choose, and the id of its table. With `formats`, `record` and `
   at most.** The checksum and the id each have 64 bits, so for random changes it's nearer once in 2^64.
   Neither stops someone who forges a trace on purpose.
 
-hosts/c/view.c builds as app.c does, and `view [--limit N] FILE` prints a trace. N is decimal digits,
+`view [--limit N] FILE` prints a trace. N is decimal digits,
 from 64 to 1000000000, and limits each text, not counting its stamp, tab or newline. It exits with 1
 after damage or `no_table`, with 2 and a message if N is wrong or it can't read the file, and otherwise
 with 0.
