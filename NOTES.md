@@ -33,10 +33,13 @@
 - The zero byte that ends a `char *` is no part of its string, so it may be in the buffer, and be
   written over.
 - A sized string whose pointer is null is a null string, unless its size is 0, when it's an empty one.
-- A buffer whose pointer is null is refused, unless its size leaves no room.
-- A call is refused even if the buffer has no room, when there's no `needed` to give. That's so for an
-  array of arguments, a record, a table, a text or a list of names whose size is negative, for a table
-  whose own pointer is null, and for a piece that would take 2^48 bytes or more.
+- Any size from 2^48 up counts as negative. A buffer whose size is negative has no room, and one whose
+  pointer is null is refused.
+- A refusal has a `failed.needed` of 0. A call that has no room and would also be refused fails for no room.
+  But it's refused if there's no `needed` to give. That's so for an array of arguments, a record, a table,
+  a text or a list of names whose size is negative, for a table whose own pointer is null, and for a piece
+  that would take 2^48 bytes or more.
+- `deferlog_table_id` gives none for a table that no buffer could take.
 
 ### Formats and texts
 - A format with no text counts as missing, so that a gap in the table can't hide a record.
@@ -55,8 +58,11 @@
 - A raw listing is one line of ASCII. Its strings are quoted and escaped, and its floats have up to
   17 digits.
 - A reader has to be given just the record's bytes. Bytes left over after it give a raw listing.
+- Zero bytes of any length are a damaged record, so a slot that was never written doesn't read as format 0.
+  A damaged record has no number and no values, and is listed in hex.
 - `deferlog_format_number_of` gives a number for any eight bytes or more, even those of a damaged record.
-- Before its first record, a `deferlog_Reader`'s line is the listing of an empty one.
+- Before its first record, a `deferlog_Reader`'s line is the listing of an empty one. It takes about 700
+  bytes for a usual format, and keeps room for the longest sentence and strings that it has seen.
 
 ### Limits
 - The numbers that a limit keeps whole are the logged integers, floats and pointers, in a sentence or
@@ -73,10 +79,14 @@
 - A piece whose checksum is right, but whose kind is unknown or whose body doesn't suit its kind, is
   damage.
 - A trace can't show that whole pieces were removed, repeated or put in another order.
-- The viewer's N may begin with zeros. It takes `--limit` only once, and only as its first argument,
-  so a file of that name has to be given as `./--limit`. It exits with 2 unless it's given just one file.
-- A pipe that its reader has closed, as in `view FILE | head`, is a failed write like any other. So the
-  viewer gives its message and exits with 2, and isn't ended by SIGPIPE.
+- Each byte of a trace is in just one item, and each run of bytes that belongs to no intact piece is one
+  item of damage.
+- The viewer's N is just decimal digits, and may begin with zeros. It takes `--limit` only once, and only as
+  its first argument, so a file of that name has to be given as `./--limit`.
+- After any limit, the viewer drops one newline that ends a text. The control bytes that it then replaces
+  are 0 to 31 and 127, and all other bytes stay as they are.
+- The viewer waits for an output that's only full. A pipe that its reader has closed, as in
+  `view FILE | head`, is a failed write like any other, so the viewer isn't ended by SIGPIPE.
 - The viewer reads as many bytes as its file had at the start. It stops as soon as it finds the file
-  shorter than that, even if some entries are left before the cut. A file that has grown back by then
-  counts as written over.
+  shorter than that, on a whole line, even if some entries are left before the cut. A file that has grown
+  back by then counts as written over.

@@ -86,39 +86,30 @@ For a library that you'll ship, write `stet release` in place of `stet build`. T
 proofs and the tests, which takes a few minutes. out/deferlog.h documents each type and function, and
 hosts/c/demo.c is a larger example, with a ring buffer, two threads and named values.
 
-## Packing
-- A record takes 8 bytes, 9 more for each argument, and its strings. The buffer's size is its bound.
-- If it's too big, the longest strings are cut to one length, the largest that fits. A UTF-8
-  character is never split. If even empty strings wouldn't fit, the call fails for no room.
-- `DEFERLOG_PACK` takes up to 16 arguments, and `deferlog_pack` takes an array of any length.
-- **The macro calls `strlen` on each `char *`,** since it doesn't see the format. For bytes that
-  have no zero after them, even under `%.*s`, pass `deferlog_sized_string(data, size)`.
-- An `unsigned char *`, a `signed char *` or a `volatile char *` is an address, so under `%s` it gives
-  a raw listing. To log the text at an `unsigned char *p`, pass `(const char *)p` if it ends in a zero
-  byte, or else `deferlog_sized_string(p, size)`.
-- A sized string whose size is negative, as a failed `read`'s is, is logged as a null string. A buffer
-  whose size is negative has no room. Any size from 2^48 up counts as negative.
-- A call is *refused* if a string or the array of arguments shares a byte with the buffer. So is one
-  with a `deferlog_Arg` or an array that you filled in with a negative size, a null pointer and a size
-  above 0, or an unknown `kind`.
-- A call that fails writes nothing, and its `kind` is `deferlog_IntOrNoRoom_failed`. If there's no room,
-  `failed.needed` is the smallest size that would do. After a refusal it's 0, which
-  `deferlog_is_refused(packed)` tests. If both apply, it's no room.
-- **Include deferlog_macros.h in each file that logs,** even by `deferlog_pack`. It makes those tests,
-  and with deferlog.h alone, such a call aborts the process.
-- The macro is quickest with up to eight arguments and three strings, and with the optimizer on. It
-  then calls one of the exports named `deferlog_pack_S_N`, which are only there for it.
+## Logging
+`DEFERLOG_PACK` takes up to 16 arguments, and `deferlog_pack` takes an array of any length. A record
+takes 8 bytes, 9 more for each argument, and its strings. If that's too big for your buffer, the longest
+strings are cut to one length, the largest that fits, and no UTF-8 character is split.
+
+A call that fails writes nothing. If there's *no room* even for empty strings, `failed.needed` is the
+smallest size that would do. Otherwise the call was *refused*, which `deferlog_is_refused` tests. That
+happens if a string or the array shares a byte with the buffer, or if you filled in a `deferlog_Arg` or
+an array with a negative size, a null pointer and a size above 0, or an unknown `kind`.
+
+- **Include deferlog_macros.h in each file that logs or saves.** With deferlog.h alone, a call that
+  should be refused aborts the process.
+- **The macro calls `strlen` on each `char *`,** since it doesn't see the format. For bytes that have no
+  zero after them, even under `%.*s`, pass `deferlog_sized_string(data, size)`. If that size is
+  negative, as a failed `read`'s is, you log a null string.
+- An `unsigned char *`, a `signed char *` or a `volatile char *` is logged as an address. To log its
+  text, cast it to `const char *`, or pass a sized string.
+- With `-O2 -g`, log calls take about 12 times as long to compile as snprintf's.
 
 ## Rendering
-There are two ways to render, and they give the same text and values, unless you set a
-[limit](#limiting-a-lines-length).
-- **A `deferlog_Reader`** copies and checks the table once, and reuses its memory, so it's the one for
-  many records. It only lends its line, until it renders again or is dropped. It's for one thread at
-  a time. It takes about 700 bytes for a usual format, and keeps room for the longest sentence and
-  strings that it has seen.
-- **`deferlog_render(record, formats)`** needs no setting up, and returns a result that's yours until
-  you pass it to `deferlog_drop_Rendered`. Include deferlog_macros.h, or it takes longer with each
-  format in the table.
+A `deferlog_Reader` copies and checks the table once, and reuses its memory, so it suits many records.
+It's for one thread at a time, and it only lends its line, until it renders again or is dropped.
+`deferlog_render(record, table)` gives the same text and values with no setting up, and its result is
+yours until you pass it to `deferlog_drop_Rendered`.
 
 | Conversion | Its argument |
 |-|-|
@@ -133,74 +124,80 @@ The flags are `- + space # 0 '`, and a width or a precision may be `*`. A width,
 anything but a string, can be up to 65,535. There's no `%n`, `%m`, `%1$d`, `%Lf`, `%lc` or `%ls`.
 `deferlog_find_fault` checks a format before any record needs it.
 
-If a record disagrees with its format, or the format is faulty or missing, the text is a raw
-listing, and the result's `outcome` says why. A damaged record is listed in hex. Zero bytes of
-any length are one, so a slot that was never written doesn't read as format 0.
+If a record is damaged or disagrees with its format, or the format is faulty or missing, the text is a
+*raw listing*, and the line's `outcome` says why.
 ```text
 <raw record, format 3: argument 2 has the wrong type> signed 2, float 104.5
 <raw record: damaged> 00 00 00 00 ff ff ff ff 01 ff
 ```
-A sentence has its strings' bytes as they were logged, so a string could begin a new line, or imitate
-a listing or a cut's mark. A program should go by `outcome`, and by each string value's `cut`.
-A bare record has no checksum, so a changed bit in a number isn't noticed. In a trace, it is.
+- **A logged string can imitate a listing or a mark,** or begin a new line. So a program should go by
+  `outcome`, by `is_shortened` and by each string value's `cut`.
+- **A negative size aborts the process** if you give it to either reader or to `deferlog_render`.
+- **The bytes mustn't change during a call.** Copy a record or a trace that's still being written, and
+  read the copy.
+- **A reader mustn't be given a record that it has lent,** such as one that was logged as a string.
+  Nothing refuses that, and the text may be wrong, so copy it first.
+- A bare record has no checksum, so a changed bit in a number is only noticed in a trace.
 
-## Limiting a line's length
-`deferlog_Reader_set_limit` keeps each text within a number of bytes, until `deferlog_Reader_remove_limit`.
-- A new reader has no limit. Setting or removing one applies from the next record or item on. A trace
-  reader has `deferlog_TraceReader_set_limit` and `deferlog_TraceReader_remove_limit`.
-- A limit under 64, which is `deferlog_min_limit`, is refused. The call returns false, and the reader
-  keeps the limit that it had.
-- A sentence or a raw listing that's too long loses its end to `[...line cut]`, which counts toward
-  the limit. A string could imitate that, so a program should go by the line's `is_shortened`.
-- It keeps as much of its start as it can without splitting a UTF-8 character, **a logged number or a
-  shortened string's mark.** So you may see `tick [...line cut]`, but never `tick 1844[...line cut]`.
-- Nothing but the text changes. The values are all there, even those that the text no longer shows.
+### Limiting a line's length
+`deferlog_Reader_set_limit` keeps each text within a number of bytes, and `deferlog_Reader_remove_limit`
+lifts that again. A trace reader has the same two calls. A new reader has no limit, and a change applies
+from the next record or item on. A limit under 64 is refused, so the call returns false and changes nothing.
+
+A text that's too long loses its end to `[...line cut]`, which counts toward the limit, and the values
+are all still there. The text keeps as much as it can without splitting a UTF-8 character, a logged
+number or a shortened string's mark, so you never see `tick 1844[...line cut]`.
+
+- A limit may cut between the two numbers of `%d.%03d`, so 12.034 can end as `12[...line cut]`.
+- **A limit doesn't bound a `deferlog_Reader`'s memory,** since that writes the whole text first.
+- **Give a trace reader a limit if you don't trust the trace.** A forged one of a few megabytes can ask
+  for a line of many gigabytes, and running out of memory aborts the process.
 
 ## Traces
 A trace is pieces, end to end. A *table piece* holds a table of formats, and an *entry* holds a record,
-a stamp that you choose, and the id of its table.
+a stamp that you choose, and the id of its table. Get the id once, since that reads the whole table.
 
-**Saving**
-- An entry takes at most 32 bytes more than its record, and one more for each 100 of the record's. To
-  learn a piece's exact size, save it into an empty buffer, and read `failed.needed`.
-- A save allocates nothing, and its own frames take under 1 KB of stack. Link with `-Wl,-z,now`, so
-  that the first call doesn't use more to look up `memcpy`.
-- It fails as a log call does, and writes nothing: for no room, or refused for an impossible size or
-  pointer, or because the record or the table shares a byte with the buffer. `deferlog_table_id` gives
-  none for a table that no buffer could take. **Include deferlog_macros.h in each file that saves,**
-  or such a call aborts the process.
+### Saving
+A save allocates nothing, and its own frames take under 1 KB of stack, so a crash handler may call it.
+Link with `-Wl,-z,now`, so that the first call doesn't use more to look up `memcpy`.
 
-**Reading**
-- Pass the whole trace to each `deferlog_TraceReader_next`, and don't let its bytes change. A reader is
-  for one trace, and for one thread at a time. It only lends its item, until it moves on or is dropped.
-- Or read a trace in parts that split no piece, and call `deferlog_TraceReader_start_part` before each.
-  The reader keeps its tables and its limit, but offsets and runs of damage begin again in each part.
-  `deferlog_add_to_checksum` helps to find out whether a long stretch is a piece, without holding it.
-- An item is a table, an entry or damage. It has its offset and size, and every byte is in just one.
-- An entry has its stamp, and the line that its record has under its own table, if an intact copy of
-  that came anywhere earlier. So traces may be joined or interleaved, and a table repeated. Otherwise
-  it's a raw listing whose `outcome` is `no_table`.
-- Each run of bytes that belongs to no intact piece is one item of damage.
-- **Damage, or another table, may pass for the real thing by chance, about once in four billion times
-  at most.** The checksum and the id each have 64 bits, so for random changes it's nearer once in 2^64.
-  Neither stops someone who forges a trace on purpose.
+An entry takes at most 32 bytes more than its record, and one more for each 100 of the record's. A save
+fails as a log call does, so to learn a piece's exact size, save it into an empty buffer and read
+`failed.needed`.
 
-`view [--limit N] FILE` prints a trace. N is decimal digits,
-from 64 to 1000000000, and limits each text, not counting its stamp, tab or newline. It exits with 1
-after damage or `no_table`, with 2 and a message if N is wrong or it can't read the file, and otherwise
-with 0.
+### Reading
+A `deferlog_TraceReader` gives each table, entry and run of damage as an *item*, with its offset and size.
+It's for one trace and one thread at a time, and it only lends its item, until it moves on or is dropped.
+An entry is rendered under its own table, if an intact copy of that came anywhere earlier, so traces may
+be joined or interleaved. Otherwise it's a raw listing whose `outcome` is `no_table`.
+
+Pass the whole trace, unchanged, to each `deferlog_TraceReader_next`. Or read it in parts that split no
+piece, and call `deferlog_TraceReader_start_part` before each. The reader then keeps its tables and its
+limit, but offsets and runs of damage begin again. `deferlog_add_to_checksum` helps you find out whether
+a long stretch is a piece, without holding it.
+
+- **A trace reader can't follow a growing trace,** since a half-written entry becomes damage.
+- **Damage, or another table, may pass for the real thing.** The checksum and the id each have 64 bits,
+  so for random changes that's under once in four billion times. Neither stops a forger.
+- **Two tables that swap formats 32,767 bytes apart can share an id.** That was measured at about once in
+  200,000, which is far worse than those odds. One table's entries are then read under the other.
+
+### Viewing
+`view [--limit N] FILE` prints one line for each entry, and one for each run of damage. N is from 64 to
+1000000000, and limits the text after the tab.
 ```text
 1500	brake 2 engaged
 -	<damaged trace: 37 bytes at offset 4096>
 1620	<raw record, format 1: table not in trace> signed 2
 ```
-- **Each entry is one line.** After any limit, the viewer drops one newline that ends a text, and prints
-  `?` for each other byte from 0 to 31, except a tab, and for 127. All other bytes stay as they are.
-- **Its file may be written over while it's read.** An entry that's half written over is damage.
-- If the file shrinks, the viewer ends on a whole line, gives its message and exits with 2.
-- It waits for an output that's only full. After any other failed write, it writes nothing more, gives its
-  message and exits with 2. That may leave a last line with no newline, and **such a line isn't whole.**
-- A named file needn't fit in memory, since it's copied a megabyte or a piece at a time. A pipe is held whole.
+It exits with 1 after damage or an entry without its table. It exits with 2 and a message if its arguments
+are wrong, if it can't read or print, or if the file shrinks. Otherwise it exits with 0.
+
+- It prints `?` for each control byte but a tab, so that no string can forge a line.
+- A named file needn't fit in memory, but a pipe is held whole.
+- The file may be written over while it's read, and an entry that's half written over is damage. But
+  **the viewer doesn't warn that its file was replaced,** so after a `cp` it may print some of each trace.
+- After a failed write it prints nothing more, so **a last line that has no newline isn't whole.**
 
 ### The layout
 Later versions have to read this. A piece whose body has n bytes takes 13 + n + ⌈n / 100⌉.
@@ -225,123 +222,39 @@ taken for one. A *word* below is 8 bytes, and all numbers are little-endian.
   word, but no more of them than the cap.
 
 ## Speed
-test/speed/load.c logs calls of 300 formats in mixed order into a ring, and renders them. test/hosts.sh
-builds it as dist/load. It gave these times on one shared x86-64 machine:
+test/speed/load.c logs calls of 300 formats in mixed order. On one shared x86-64 machine, a log call took
+32 ns, of which about 20 were the load's own work. Rendering took 160 ns through a reader, and 480 ns by
+`deferlog_render`. A trace of 5 million entries, in 370 MB, is read in about 3 s.
 
-| | ns each |
-|-|-:|
-| Packing, with about 20 ns of the load's own work | 32 |
-| Rendering through a reader | 160 |
-| Rendering by `deferlog_render` | 480 |
-
-test/speed/bench.c repeats one call at a time. There, packing takes 2 to 30 ns, and snprintf 50 to 500.
-
-A trace of 5 million entries, in 370 MB, is read in about 3 s, and 100 MB of damage in under 1 s.
+The macro is quickest with up to eight arguments and three strings, and with the optimizer on. Include
+deferlog_macros.h where you call `deferlog_render` too, or it takes longer with each format in the table.
 
 ## What's proved
-The list below is proved of the code in the built library. Its exact wording is in rules/. All of it
-has these gaps:
-- **No C is proved.** The macros, their tests that refuse a log call or a save, and the viewer are only
-  tested. So is that a sentence is what printf would print.
-- **The proofs assume true sizes, and a buffer that overlaps nothing.** Nothing refuses a negative size
-  that you give to a reader or to `deferlog_render`, so it aborts the process.
-- **They assume that nothing changes a call's bytes while it runs.** So copy a record or a trace that's
-  still being written, and read the copy, as the viewer does.
-- **They don't limit time or memory.** Running out of memory aborts the process, and a forged trace of
-  a few megabytes can ask for a line of many gigabytes, unless the trace reader has a limit.
-
-**Packing,** by `deferlog_pack` and by each export that the macro calls:
-- It never allocates, panics or loops forever, and changes no byte past the size that it returns.
-- A call that isn't refused fails only if even empty strings wouldn't fit, and then changes nothing.
-- The record holds the format's number and every number, bit for bit and in order.
-- If the record fits, each string under 4 GiB is whole. Otherwise the strings are cut to the largest
-  length that fits, and each has an exact count of the bytes that it lost.
-- A reader gets all of that back, except that a cut string may lose up to 3 more bytes, which are
-  counted too.
-- The macro's exports write the same bytes as `deferlog_pack` does for the same arguments. They fail if
-  the macro describes those in a way that can't be right.
-
-**Rendering,** by `deferlog_render`, `deferlog_render_by` and a `deferlog_Reader` with no limit, for
-any bytes and any table, and whatever that reader rendered before:
-- It ends, and doesn't panic.
-- There's a sentence just when the record is undamaged, its format has no fault, and it has as many
-  values as the format takes, each of the right type and range. Otherwise `outcome` has the right
-  reason, and the text begins with `<raw record`. `deferlog_find_fault` finds just the same faults.
-- Zero bytes of any length are a damaged record, with no number and no values.
-- The values are the record's, in order and under the right names.
-- A sentence is the format's plain text with each conversion's field in its place, and nothing else.
-  The field of an integer, a character, a pointer or a string is byte for byte what rules/ says, for
-  any flags, width and precision.
-- So an integer has its sign and its exact digits, or in hex and octal those of its two's complement,
-  and padding never cuts them. A string that was cut has its mark right after what's shown of it,
-  with the exact count of the bytes that were lost.
-- No format can hide that mark. `%lld` and `%llu` print what Stet's own library does.
-- `o`, `x` and `X` take just the integers that fit the signed or the unsigned type of their size, and
-  show what a cast to the unsigned one gives.
-- A raw listing has each value in order, with exact integers and the same marks. A damaged record's
-  listing has each of its bytes.
-- A double's value comes back bit for bit, and its field has the right sign and padding. **The rest of
-  its text is only tested,** in a sentence or a listing: the digits, where the point is, the exponent,
-  `inf` and `nan`.
-
-**A limit,** on either reader, for any record and any table:
-- It's refused just when it's under 64. Setting or removing it changes nothing else, and reading doesn't
-  change it. Reading still ends, and doesn't panic.
-- No text is longer than the limit, not even that of a trace's damage.
-- A line has the outcome, the number and the values that it has with no limit, and the same text if that
-  fits. Otherwise it has the start of that text and the mark, and just then is `is_shortened` true.
-- The cut leaves just room for the mark, unless it moves back to the start of a number, a string's mark
-  or a character.
-- It never splits a valid character, a string's mark or a sentence's integer. That it never splits a
-  double, or a number in a raw listing, is only tested.
-
-**Saving,** by `deferlog_save_table` and `deferlog_save_entry`:
-- It never allocates, panics or loops forever, and changes no byte past the size that it returns.
-- It fails just when the piece doesn't fit, and then changes nothing and gives the piece's exact size,
-  or 0 if that's 2^48 or more. An entry is no larger than [Traces](#traces) says.
-- The piece has its markers, its checksum and its body as in the layout. Which keys it picks is only
-  tested.
-- `deferlog_table_id` gives the id that the layout describes, and never allocates, panics or loops
-  forever.
-
-**Reading a trace,** for any bytes:
-- Each step ends, and doesn't panic. Each item begins where the last one ended, up to the trace's end.
-- A table or an entry is a piece whose checksum is right, and whose body suits its kind. Damage runs
-  just up to the next such piece, and its text has its size and offset.
-- So a saved piece is an item, whatever lies before or after it. A table comes back with all of its
-  formats, and an entry with its stamp, its record and its table's id.
-- An entry's line is what rendering gives under the first earlier table that has that id, within any
-  limit. If there's no such table, it's the `no_table` listing, or that of a damaged record.
-- No part of an intact piece is taken for a piece, whatever was logged in it. Nor is a run of zeros, or
-  a piece with one byte changed. Noticing damage to several bytes is left to the checksum's odds, and
-  so is that different tables have different ids.
-- Starting a part keeps the tables and the limit, and all of this then holds of that part.
-  `deferlog_add_to_checksum` gives the layout's checksum.
+These are proved of the library's Stet code, and rules/ has their exact wording. The proofs assume true
+sizes, a buffer that overlaps nothing, bytes that don't change during a call, and enough memory.
+- **Logging and saving** always end, and never allocate or panic. They fail just when there's no room,
+  and otherwise write a record or a piece in the layout above, and nothing past it.
+- **You get back what you logged.** Numbers come back bit for bit. Strings are cut only if the record is
+  too big or they reach 4 GiB, and a text with no limit says exactly how many bytes each lost.
+- **Rendering** ends without a panic, for any bytes and any table. There's a sentence just when the record
+  agrees with its format, and otherwise a raw listing with the right reason. The text is exactly what
+  rules/ says, apart from how a double is written, and the values have the right names.
+- **A limit** is never exceeded, and changes only a text that's over it. It splits no character, no
+  string's mark and no integer in a sentence.
+- **Reading a trace** ends without a panic, for any bytes. Every intact piece is found, and all else is
+  reported as damage, including a piece with one changed byte. An entry is read under the first earlier
+  table that has its id.
 
 ## What's only tested
-- That rules/ says what printf does. 750,000 sentences are compared with glibc's snprintf, and
-  generated formats and records with the slow renderer in plain/, which isn't in the built library.
-- The text of a double, in the same two ways.
-- The wording of a listing's reason, that a listing is one line of ASCII, and that a string's cut
-  doesn't split a character.
-- That a limit keeps as much as it can. Generated lines are compared with a plain version that lists
-  each character, number and mark, and tries each size in turn.
-- The C side: that the macro gives each argument its type and each string its size, and passes them to
-  the right export, and that `deferlog_render` in deferlog_macros.h picks the record's entry.
-- That a log call with a negative size, a null pointer, an unknown `kind` or an overlap returns the
-  right failure and writes nothing, and that no other is refused. 480,000 drawn calls are each judged
-  by a plain version of those rules.
-- The macros and the generated C, under the address and undefined-behavior sanitizers, with damaged
-  records, a 5 GB string, 100,000 arguments and several threads. test/hosts.sh runs these.
-- That a save with an impossible size or pointer, or an overlap, returns the right failure and writes
-  nothing, in 200,000 drawn calls. And that saving works in crash handlers, on small stacks.
-- That equal tables, records and stamps give equal bytes, and that those are the layout's. One table and
-  one entry are compared with bytes that a separate program worked out.
-- That a damaged trace shows only what was saved, under its own table. Generated traces of several
-  builds are damaged in six ways, and compared with a model that knows nothing of the layout.
-- A trace reader's time and memory, with and without a limit, by test/c/large_traces.c.
-- That the library needs no random bytes. test/hosts.sh checks that none of its code can ask for them, and
-  most of the C tests run where they're refused.
-- All of the viewer, including where it divides a file into parts, by test/viewer.sh.
-  It draws texts, damage, files that are written over or cut, and outputs
-  that are slow or fill up, and prints a file of 1 GB.
+- No C is proved, so the macros, their refusals and the viewer are only tested.
+- That a sentence is what printf would print, and how a double is written, are tested against glibc's
+  snprintf and the slow renderer in plain/.
+- Tests check the wording of a listing's reason, that a listing is one line of ASCII, and that a string's
+  cut splits no character. They also check that a limit keeps as much as it can, and splits no double and
+  no number in a listing.
+- Tests check which keys a piece gets, so that equal input gives equal bytes, and that damage to
+  several bytes is noticed.
+- The readers' time and memory are only tested, and so are saving from a crash handler and running
+  without random bytes.
+
+`stet prove --thorough` runs the proofs, and `stet test --thorough --scripts` runs all of the tests.
