@@ -222,7 +222,6 @@ pub fn unpack(bytes: [u8]) -> Unpacked? {
   (format_number, all) = try open(bytes)
   var values = List<Value>(), unread = copy all
   while not unread.is_empty() {
-    invariant unread.cap == all.cap
     invariant records.is_whole(unread.rest, all.cap) == records.is_whole(all.rest, all.cap)
     invariant values + records.values_in(unread.rest, all.cap)
       == records.values_in(all.rest, all.cap)

@@ -477,8 +477,6 @@ pub fn read_values(
     invariant records.values_in(next.args.rest, next.args.cap) == all[done..]
     invariant records.is_whole(next.args.rest, next.args.cap) == is_whole
     invariant sentences.first_meet(all, needs, done)
-    invariant has_same_names(values, old values)
-    invariant every i in 0..done { values[i].value == all[i] }
 
     next.read(step, edit values)
   }
