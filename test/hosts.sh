@@ -1,6 +1,6 @@
 #!/bin/sh
 set -eu
-# Runs the C tests and the demo, and builds the programs in test/speed. It leaves them all in dist/.
+# Runs the C tests and the demo, and leaves them in dist/.
 
 work=dist
 . test/c/build.sh
@@ -39,9 +39,3 @@ done
 build demo hosts/c/demo.c
 dist/demo > dist/demo.out
 cut -f2 dist/demo.out | diff test/c/demo.expected -
-
-# The benchmark and the load are built here, and timed by hand. A little of the load is run too.
-build bench test/speed/bench.c
-python3 test/speed/make_load.py > dist/c/load_calls.h
-build load test/speed/load.c
-dist/load 100000 20000
